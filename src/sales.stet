@@ -1,23 +1,98 @@
-// The routes that announce a sale.
+// The routes that announce a sale, and show it to anyone.
 import error
 import json { Json }
-import server/http { Created, Reply, Request, Response }
+import server/http { Anyone, Created, Reply, Request, Response }
 import server/verbs { Verbs }
 import ./access { Organizer }
+import ./paging { Listing, Wanted }
 import ./sale { OfferSeconds, Sale, Title }
-import ./state { database }
+import ./state { State, database }
+import ./stock { Area, Code, Stock, Units, Warehouse }
 
-pub fn add_routes(edit router: http.Router<Text>) { router.write("POST /sales", create) }
+pub fn add_routes(edit router: http.Router<Text>) {
+  router.write("POST /sales", create)
+  router.read("GET /sales", list)
+  router.read("GET /sales/:sale_id", show)
+}
 
-data NewSale is Json { title: Title, closes_at: Moment, offer_seconds: OfferSeconds }
-data SaleView is Json { id: Text, title: Text, closes_at: Moment, offer_seconds: Int }
+type Areas = List<Area> where 1 <= it.size <= 500, "must have 1 to 500 areas"
+type Inventory = Map<Code, Units> where 1 <= it.size <= 50, "must have 1 to 50 items"
+data NewWarehouse { id: Code, delivers_to: Areas, stock: Inventory }
+type NewWarehouses = List<NewWarehouse> where 1 <= it.size <= 20, "must have 1 to 20 warehouses"
+
+data NewSale is Json {
+  title: Title,
+  closes_at: Moment,
+  offer_seconds: OfferSeconds,
+  warehouses: NewWarehouses,
+}
 
 fn create(organizer: Organizer, request: Request, new: NewSale) -> Response {
+  NewSale { title, closes_at, offer_seconds, warehouses } = new
+  ids = Set.of(warehouses.map(warehouse => warehouse.id))
+  error.check(ids.size == warehouses.size, "two warehouses have the same id", code: "repeated")
+
   database.write(request, organizer.caller, (state, tx) => {
-    error.check(tx.now < new.closes_at, "closes_at has to be in the future", code: "already_closed")
+    error.check(tx.now < closes_at, "closes_at has to be in the future", code: "already_closed")
     id = tx.new_id()
-    NewSale { title, closes_at, offer_seconds } = new
     state.sales.insert(id, Sale { title, closes_at, offer_seconds })
-    Created(SaleView { id, title, closes_at, offer_seconds }).respond()
+    state.warehouses.insert(id, warehouses.map(each => Warehouse {
+      id: each.id,
+      delivers_to: each.delivers_to,
+    }))
+
+    for warehouse in warehouses {
+      for item, units in warehouse.stock {
+        state.stocks.insert((id, warehouse.id, item), Stock { units })
+      }
+    }
+
+    Created(view(state, id)).respond()
   })
+}
+
+data Summary is Json { id: Text, title: Text, closes_at: Moment }
+
+// The newest sale comes first.
+fn list(_: Anyone, request: Request, wanted: Wanted) -> Listing<Summary> {
+  database.read(request, state => {
+    paging.listing(state.sales.all().reversed().page(wanted.from, wanted.limit, (id, sale) => {
+      Summary { id, title: sale.title, closes_at: sale.closes_at }
+    }))
+  })
+}
+
+fn show(_: Anyone, request: Request, sale_id: Str) -> SaleView {
+  database.read(request, state => view(state, sale_id))
+}
+
+data StockView { units: Int, held: Int, sold: Int }
+data WarehouseView { id: Text, delivers_to: List<Area>, stock: Map<Text, StockView> }
+
+data SaleView is Json {
+  id: Text,
+  title: Text,
+  closes_at: Moment,
+  offer_seconds: Int,
+  warehouses: List<WarehouseView>,
+}
+
+fn view(state: State, sale_id: Str) -> SaleView {
+  sale = error.found(state.sales.get(sale_id))
+  SaleView {
+    id: sale_id,
+    title: sale.title,
+    closes_at: sale.closes_at,
+    offer_seconds: sale.offer_seconds,
+    warehouses: state.warehouses_of(sale_id).map(each => warehouse_view(state, sale_id, each)),
+  }
+}
+
+fn warehouse_view(state: State, sale_id: Str, warehouse: Warehouse) -> WarehouseView {
+  var stock = Map<Text, StockView>()
+  for ((_, _, item), row) in state.stocks.all().under((sale_id, warehouse.id)).to_list() {
+    stock[item] = StockView { units: row.units, held: row.held, sold: row.sold }
+  }
+
+  WarehouseView { id: warehouse.id, delivers_to: warehouse.delivers_to, stock }
 }

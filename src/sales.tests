@@ -1,5 +1,5 @@
 import server/scenarios { anonymous }
-import ./scenes { log_in, sale_terms, sign_up, with_server }
+import ./scenes { announce, log_in, sale_terms, sign_up, with_server }
 
 test "only an organizer can announce a sale" with scenarios {
   with_server(() => {
@@ -12,5 +12,34 @@ test "only an organizer can announce a sale" with scenarios {
 test "a sale can't close in the past" with scenarios {
   with_server(() => {
     expect log_in("olga").post("/sales", sale_terms(closes_in: -1s)).status() == 400
+  })
+}
+
+test "anyone can see a sale and its stock" with scenarios {
+  with_server(() => {
+    sale = announce(log_in("olga"))
+    expect anonymous().get(sale).json_at("warehouses.0.stock.console")
+      == `{"units":1,"held":0,"sold":0}`
+    expect "/sales/{anonymous().get("/sales").text_at("items.0.id")}" == sale
+    expect anonymous().get("/sales/unknown").status() == 404
+  })
+}
+
+test "a sale needs sensible warehouses" with scenarios {
+  with_server(() => {
+    olga = log_in("olga")
+    hub = `{"id":"hub","delivers_to":["56"],"stock":{"console":1}}`
+    for warehouses in [
+      "",
+      "{hub},{hub}",
+      hub.replace(":1", ":-1"),
+      hub.replace(`"56"`, ""),
+      hub.replace("56", "sw1"),
+      hub.replace("console", "a/b"),
+    ] {
+      expect olga.post("/sales", sale_terms("[{warehouses}]")).status() == 400
+    }
+
+    expect anonymous().get("/sales").int_at("items.size") == 0
   })
 }

@@ -1,5 +1,4 @@
 // Steps that the scenario tests share.
-import json
 import server/scenarios { TestClient, anonymous, as_user, checkpoint }
 import ./main
 
@@ -17,11 +16,17 @@ pub fn log_in(name: Str) -> TestClient {
     .with_login(anonymous().post("/login", "name={name}&password={name}+password", :form))
 }
 
-// A sale that closes in an hour, and whose offers last ten minutes.
-pub fn sale_terms(closes_in: Duration = 1h) -> Text {
-  json.object()
-    .put("title", "Festival")
-    .put("closes_at", Moment.from_ms(checkpoint().at) + closes_in)
-    .put("offer_seconds", 600)
-    .finish()
+pub const one_console = `[{"id":"hub","delivers_to":[""],"stock":{"console":1}}]`
+
+// A sale whose offers last ten minutes.
+pub fn sale_terms(warehouses: Str = one_console, closes_in: Duration = 1h) -> Text {
+  closes_at = Moment.from_ms(checkpoint().at) + closes_in
+  """
+    \{"title":"Festival","closes_at":"{closes_at}","offer_seconds":600,"warehouses":{warehouses}}
+    """
+}
+
+// Returns the new sale's path.
+pub fn announce(organizer: TestClient, warehouses: Str = one_console) -> Text {
+  "/sales/{organizer.post("/sales", sale_terms(warehouses)).text_at("id")}"
 }

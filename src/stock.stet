@@ -1,0 +1,28 @@
+// Warehouses, where they deliver, and what they have.
+
+// The name of an item or a warehouse.
+pub type Code = Text where is_code(it), "must be 1 to 40 letters, digits, - or _"
+
+fn is_code(text: Str) -> Bool {
+  1 <= text.size <= 40 and text.bytes.all(b => b.is_letter() or b.is_digit() or b is '-' | '_')
+}
+
+// The start of a postcode. An empty one covers every postcode.
+pub type Area = Text where is_area(it), "must be up to 12 capital letters or digits"
+
+fn is_area(text: Str) -> Bool {
+  text.size <= 12 and text.bytes.all(b => b is 'A'..='Z' | '0'..='9')
+}
+
+pub data Warehouse { id: Code, delivers_to: List<Area> }
+
+pub fn Warehouse.reaches(self, postcode: Str) -> Bool {
+  @delivers_to.any(area => postcode.starts_with(area))
+}
+
+pub type Units = Int where 0 <= it <= 1_000_000
+
+// One warehouse's stock of one item. `held` counts the units that are under an open offer.
+pub data Stock { units: Units, held: Units = 0, sold: Units = 0 } where held + sold <= units
+
+pub fn Stock.free(self) -> Units { @units - @held - @sold }
