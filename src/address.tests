@@ -1,0 +1,58 @@
+fn at(street: Str, unit: Str = "") -> Location { locate(street, unit, "560001") }
+
+test "a building's usual spellings are the same building" {
+  street = each(
+    "12 mg rd",
+    " 12,  M.G. ROAD. ",
+    "No. 12 M G Road",
+    "#012 MG Road",
+    "MG Road 12",
+    "１２ ＭＧ Road",
+    "१२ MG Róad",
+    "12 M\u{200b}G Ro\u{ad}ad",
+  )
+
+  expect at(street) == Location { building: "560001|12 mgrd", unit: "" }
+}
+
+test "different buildings stay different" {
+  expect at(each("21 MG Road", "1/2 MG Road", "12A MG Road", "12 MG Lane")).building
+    != at("12 MG Road").building
+  expect locate("12 MG Road", "", "560002") != at("12 MG Road")
+  expect at("12 काली मार्ग") != at("12 कोली मार्ग")
+}
+
+test "a unit is found in its own field or in the street line" {
+  (street, unit) = each(
+    ("12 MG Road", "4B"),
+    ("12 MG Road", "Flat No. 04-b"),
+    ("12 MG Road", "#4 B"),
+    ("Flat 4B, 12 MG Road", ""),
+    ("Flat 4B 12 MG Road", ""),
+    ("Flat 4B, 12 MG Road", "4b"),
+    ("12 MG Road Apt.4 B", ""),
+    ("12 MG Road #4B", ""),
+    ("12 MG Road, #4B", "N/A"),
+  )
+
+  expect at(street, unit) == Location { building: "560001|12 mgrd", unit: "4 b" }
+}
+
+test "different units stay different" {
+  expect at("12 MG Road", "1-23") != at("12 MG Road", "12-3")
+  expect at("Flat 4, Room 1, 12 MG Road") != at("Flat 4, Room 2, 12 MG Road")
+}
+
+test "a placeholder isn't a unit, and nor is part of a street's name" {
+  expect at("12 MG Road", each("", " ", "-", "N/A", "none", "0", "Flat", "#")).unit == ""
+  expect at("3 Flat Iron Road") == Location { building: "560001|3 flatironrd", unit: "" }
+}
+
+test "case and outer spaces never matter" (street: Text, unit: Text) {
+  expect at(" {street.upper_ascii()} ", " {unit.upper_ascii()} ") == at(street, unit)
+}
+
+expect postcode_key("sw1a 1-aa") == "SW1A1AA"
+expect name_of("Dr. Zoë  O'Neil") == Name { full: "oneil zoe", family: "oneil" }
+expect name_of("RAO, Asha").full == name_of("Asha Rao").full
+expect name_of("?!") == Name { full: "", family: "" }
