@@ -8,3 +8,5 @@ pub data Sale {
   closes_at: Moment,
   offer_seconds: OfferSeconds,  // how long a household has to claim its offer
 }
+
+pub fn Sale.takes_entries(self, now: Moment) -> Bool { now < @closes_at }

@@ -1,5 +1,7 @@
 // Steps that the scenario tests share.
+import json { Json }
 import server/scenarios { TestClient, anonymous, as_user, checkpoint }
+import ./entry { Delivery }
 import ./main
 
 pub fn with_server(scene: fn()) {
@@ -29,4 +31,32 @@ pub fn sale_terms(warehouses: Str = one_console, closes_in: Duration = 1h) -> Te
 // Returns the new sale's path.
 pub fn announce(organizer: TestClient, warehouses: Str = one_console) -> Text {
   "/sales/{organizer.post("/sales", sale_terms(warehouses)).text_at("id")}"
+}
+
+// An entry to send. By default the shopper has a house and a card of their own.
+pub data Form {
+  name: Text,
+  street: Text? = none,
+  unit: Text = "",
+  postcode: Text = "560001",
+  card: Text? = none,
+  ranking: List<Text> = ["console"],
+}
+
+data FormBody is Json { ranking: List<Text>, delivery: Delivery, payment: Text }
+
+pub fn Form.body(self) -> Text {
+  street = @street else "1 {@name} Road"
+  json.encode(FormBody {
+    ranking: @ranking,
+    delivery: Delivery { recipient: @name, street, unit: @unit, town: "Pune", postcode: @postcode },
+    payment: "card-of-{@card else @name.replace(" ", "-")}",
+  })
+}
+
+// Enters the sale from a new account.
+pub fn enter(sale: Str, account: Str, form: Form) -> TestClient {
+  shopper = sign_up(account)
+  expect shopper.put("{sale}/entry", form.body()).status() == 201
+  shopper
 }

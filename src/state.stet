@@ -1,16 +1,28 @@
 // The stored data, and the rules that every change to it has to follow.
+import server/private_rows { Private }
 import server/saved_state { Tx }
 import server/store
+import ./entry { Entry }
 import ./sale { Sale }
 import ./stock { Stock, Warehouse }
 
 pub type StockKey = (Text, Text, Text)  // a sale, a warehouse and an item
+pub type EntryKey = (Text, Text)        // a sale and an entry, whose ids are in order of time
+
+pub data EntryIndexes { account: store.Index<(Text, Text)> }
+
+pub EntryIndexes is store.Indexes<EntryKey, Private<Entry>> {
+  fn add_keys(edit self, key: EntryKey, entry: Private<Entry>) {
+    @account.add_unique((key.0, entry.owner))
+  }
+}
 
 // Every key begins with a sale's id.
 pub type State {
   pub sales: store.Table<Text, Sale> = store.Table(),
   pub warehouses: store.Table<Text, List<Warehouse>> = store.Table(),  // in order of preference
   pub stocks: store.Table<StockKey, Stock> = store.Table(),
+  pub entries: store.Table<EntryKey, Private<Entry>, store.InMemory, EntryIndexes> = store.Table(),
 }
 
 pub State is store.Tables
@@ -26,11 +38,20 @@ pub State is saved_state.Stored {
 
   fn rules(before: State, after: State, edit tx: Tx) {
     // A new table won't compile until it's listed here.
-    State { sales, warehouses, stocks } = after
+    State { sales, warehouses, stocks, entries } = after
 
     terms_are_fixed = sales.all_old_rows(before.sales, _ => false)
       and warehouses.all_old_rows(before.warehouses, _ => false)
       and stocks.all_old_rows(before.stocks, _ => false)
     tx.guard_rule("a sale's terms are fixed", terms_are_fixed)
+
+    entries_are_sealed = entries.all_changes(before.entries, ((sale_id, _), was, now) => {
+      before.sales.get(sale_id) is some(sale)
+        and sale.takes_entries(tx.now)
+        and (was?.owner else tx.user_id) == tx.user_id
+        and (now?.owner else tx.user_id) == tx.user_id
+    })
+
+    tx.guard_rule("only its shopper changes an entry, and only before closing", entries_are_sealed)
   }
 }

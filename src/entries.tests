@@ -1,0 +1,54 @@
+import tasks
+import server/scenarios { move_clock }
+import ./scenes { Form, announce, log_in, sign_up, with_server }
+
+const ann_form: Form = Form { name: "Ann Rao" }
+
+test "a shopper can replace or withdraw an entry until the sale closes" with scenarios {
+  with_server(() => {
+    path = "{announce(log_in("olga"))}/entry"
+    ann = sign_up("ann")
+    id = ann.put(path, ann_form.body()).text_at("id")
+    expect ann.put(path, Form { ..ann_form, unit: "4B" }.body()).status() == 200
+    expect ann.get(path).text_at("id") == id and ann.get(path).text_at("delivery.unit") == "4B"
+    expect sign_up("bo").get(path).status() == 404
+
+    expect ann.delete(path).status() == 204
+    expect ann.get(path).status() == 404
+    expect ann.put(path, ann_form.body()).status() == 201
+
+    move_clock(1h)
+    expect ann.put(path, ann_form.body()).status() == 409
+    expect ann.delete(path).status() == 409
+    expect sign_up("cy").put(path, ann_form.body()).status() == 409
+  })
+}
+
+test "an entry that could never win is refused" with scenarios {
+  with_server(() => {
+    sale = announce(log_in("olga"), `[{"id":"south","delivers_to":["56"],"stock":{"console":1}}]`)
+    ann = sign_up("ann")
+    for (form, status) in [
+      (Form { ..ann_form, postcode: "110001" }, 422),
+      (Form { ..ann_form, ranking: ["console", "pony"] }, 400),
+      (Form { ..ann_form, ranking: ["console", "console"] }, 400),
+      (Form { ..ann_form, ranking: [] }, 400),
+      (Form { ..ann_form, postcode: "5 60-001" }, 201),
+    ] {
+      expect ann.put("{sale}/entry", form.body()).status() == status
+    }
+
+    expect ann.put("{sale}/entry", ann_form.body().replace("card-of-Ann-Rao", "COD")).status()
+      == 400
+  })
+}
+
+test "an account that enters twice at once has one entry" with scenarios {
+  with_server(() => {
+    path = "{announce(log_in("olga"))}/entry"
+    ann = sign_up("ann")
+    replies = simulate(only: [], () => tasks.map_index(2, _ => ann.put(path, ann_form.body())))
+    expect replies.map(reply => Int(reply.status())).sorted() == [200, 201]
+    expect replies[0].text_at("id") == replies[1].text_at("id")
+  })
+}
