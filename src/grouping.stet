@@ -1,0 +1,102 @@
+// Finds the entries that appear to be one household.
+//
+// Entries are linked if they share a payment reference, an address, or a name within a building.
+// A group is everything that's linked, directly or not. A link merges nobody: a group is only
+// confirmed as a household on firmer evidence, and any other goes to a reviewer.
+import graph
+import ./address
+import ./entry { Entry }
+
+// All that grouping knows of an entry, in normalized form.
+pub data Clues { id: Text, payment: Text, location: address.Location, name: address.Name }
+
+pub fn clues_of(id: Str, entry: Entry) -> Clues {
+  delivery = entry.delivery
+  Clues {
+    id,
+    payment: entry.payment.lower_ascii(),
+    location: address.locate(delivery.street, delivery.unit, delivery.postcode),
+    name: address.name_of(delivery.recipient),
+  }
+}
+
+// Why a group needs a reviewer. Each kind has more than one payment reference.
+// - `shared_building`: there's no unit, so it may be a family's house or a hostel.
+// - `different_names`: one unit has several family names, so it may be a dormitory.
+// - `crowded_unit`: one unit has more entries than a family would make.
+// - `several_addresses`: a name or a payment reference links one address with another.
+pub type Doubt = shared_building | different_names | crowded_unit | several_addresses
+
+const largest_family = 8
+
+pub type Group { pub readonly entries: List<Clues>, pub readonly doubt: Doubt? }
+  claim not @entries.is_empty()
+  // A shared building alone never merges two shoppers.
+  claim if @doubt is none {
+    every a in @entries {
+      every b in @entries { share_more_than_a_building(a, b) }
+    }
+  }
+
+spec fn share_more_than_a_building(a: Clues, b: Clues) -> Bool {
+  a.payment == b.payment
+    or (a.location == b.location
+      and not a.location.unit.is_empty()
+      and a.name.family == b.name.family
+      and not a.name.family.is_empty())
+}
+
+fn Group.new(take entries: List<Clues>) -> Group {
+  require not entries.is_empty()
+
+  // Entries that are all paid for by one card never wait for a reviewer.
+  claim if every each in result.entries { each.payment == result.entries[0].payment } {
+    result.doubt is none
+  }
+
+  doubt = doubt_about(entries)
+  Group { entries, doubt }
+}
+
+fn doubt_about(entries: [Clues]) -> Doubt? {
+  first = entries[0]
+  if entries.all(each => each.payment == first.payment) { return none }
+  if entries.any(each => each.location != first.location) { return :several_addresses }
+  if first.location.unit.is_empty() { return :shared_building }
+  if first.name.family.is_empty() or entries.any(each => each.name.family != first.name.family) {
+    return :different_names
+  }
+
+  if entries.size > largest_family { :crowded_unit } else { none }
+}
+
+// A group is named after its first entry.
+pub fn Group.id(self) -> Str { @entries[0].id }
+
+// Each entry's payer, which is the id of the first entry with the same payment reference.
+pub fn Group.payers(self) -> List<Text> {
+  var firsts = Map<Text, Text>()
+  @entries.map(each => copy firsts.get_or_insert(each.payment, each.id))
+}
+
+// Puts each entry in one group. The groups, and the entries in each, keep the order given.
+pub fn groups_of(take entries: List<Clues>) -> List<Group> {
+  var links = graph.UnionFind()
+  link_by(edit links, entries, each => each.payment)
+  link_by(edit links, entries, each => each.location)
+  link_by(edit links, entries, each => {
+    if each.name.full.is_empty() { none } else { some((each.location.building, each.name.full)) }
+  })
+
+  var by_root = Map<Size, List<Clues>>()
+  for at, each in take entries { by_root.get_or_insert(links.find(at), []).push(each) }
+  by_root.map((_, linked) => Group(linked))
+}
+
+// Links the entries that have the same key. One whose key is none is left alone.
+fn link_by<K: Key + Copy>(edit links: graph.UnionFind, entries: [Clues], key: fn(Clues) -> K?) {
+  var firsts = Map<K, Size>()
+  for at, each in entries {
+    if key(each) is some(shared) { _ = links.union(firsts.get_or_insert(shared, at), at) }
+  }
+}
