@@ -34,3 +34,13 @@ pub fn Shopper.entry_in(self, state: State, sale_id: Str) -> OwnEntry? {
   ((_, id), stored) = try state.entries.find(it => it.account, (sale_id, @reader.owner))
   OwnEntry { id, entry: stored.read(@reader) else panic("the index has each entry's owner") }
 }
+
+// For grouping, the draw and staff, once the entry period is over.
+pub fn closed_entry(state: State, sale_id: Str, entry_id: Str) -> Entry {
+  claim state.sales.row(sale_id) is some(sale) and sale.phase is not :open
+
+  sale = state.sales.get(sale_id) else panic("a sale is never removed")
+  if sale.phase is :open { panic("entries are sealed while their sale is open") }
+  stored = state.entries.get((sale_id, entry_id)) else panic("a closed sale keeps its entries")
+  stored.read(private_rows.read_as(stored.owner)) else panic("a row's owner can read it")
+}

@@ -12,17 +12,23 @@ import server/private_rows
 import server/saved_state
 import ./access
 import ./accounts
+import ./closing
 import ./entries
 import ./sales
 import ./state { database }
 
 // These are the only ways to read an entry, and each has a claim about when it allows that.
-claim never uses private_rows.read_as except [access.shopper_for, access.writer_for]
+claim never uses private_rows.read_as except [
+  access.shopper_for,
+  access.writer_for,
+  access.closed_entry,
+]
 
 fn add_routes(edit router: http.Router<Text>) {
   accounts.add_routes(edit router)
   sales.add_routes(edit router)
   entries.add_routes(edit router)
+  closing.add_routes(edit router)
   router.health("/healthz", () => true)
 }
 

@@ -1,12 +1,27 @@
-// A sale's terms.
+// A sale's terms, and the phases that it goes through.
+import server/store
 
 pub type Title = Text where not it.is_blank() and it.size <= 200, "must have 1 to 200 bytes"
 pub type OfferSeconds = Int where 1 <= it <= 2_592_000  // up to 30 days
 
-pub data Sale {
+pub data Terms {
   title: Title,
   closes_at: Moment,
   offer_seconds: OfferSeconds,  // how long a household has to claim its offer
 }
 
-pub fn Sale.takes_entries(self, now: Moment) -> Bool { now < @closes_at }
+// A sale goes through these in order, and never goes back.
+pub type Phase = open | grouping | review
+
+pub type Sale {
+  pub readonly terms: Terms,
+  pub phase: Phase = :open,
+  pub next_step: Moment?,  // when the sale next has something to do by itself
+}
+
+pub Sale is store.Row
+
+pub fn Sale.new(take terms: Terms) -> Sale { Sale { next_step: terms.closes_at, terms } }
+
+// The phase is tested too, so that a clock that's set back doesn't reopen a sale.
+pub fn Sale.takes_entries(self, now: Moment) -> Bool { @phase is :open and now < @terms.closes_at }

@@ -5,7 +5,7 @@ import server/http { Anyone, Created, Reply, Request, Response }
 import server/verbs { Verbs }
 import ./access { Organizer }
 import ./paging { Listing, Wanted }
-import ./sale { OfferSeconds, Sale, Title }
+import ./sale { OfferSeconds, Phase, Sale, Terms, Title }
 import ./state { State, database }
 import ./stock { Area, Code, Stock, Units, Warehouse }
 
@@ -35,7 +35,7 @@ fn create(organizer: Organizer, request: Request, new: NewSale) -> Response {
   database.write(request, organizer.caller, (state, tx) => {
     error.check(tx.now < closes_at, "closes_at has to be in the future", code: "already_closed")
     id = tx.new_id()
-    state.sales.insert(id, Sale { title, closes_at, offer_seconds })
+    state.sales.insert(id, Sale(Terms { title, closes_at, offer_seconds }))
     state.warehouses.insert(id, warehouses.map(each => Warehouse {
       id: each.id,
       delivers_to: each.delivers_to,
@@ -51,13 +51,13 @@ fn create(organizer: Organizer, request: Request, new: NewSale) -> Response {
   })
 }
 
-data Summary is Json { id: Text, title: Text, closes_at: Moment }
+data Summary is Json { id: Text, title: Text, closes_at: Moment, phase: Phase }
 
 // The newest sale comes first.
 fn list(_: Anyone, request: Request, wanted: Wanted) -> Listing<Summary> {
   database.read(request, state => {
     paging.listing(state.sales.all().reversed().page(wanted.from, wanted.limit, (id, sale) => {
-      Summary { id, title: sale.title, closes_at: sale.closes_at }
+      Summary { id, title: sale.terms.title, closes_at: sale.terms.closes_at, phase: sale.phase }
     }))
   })
 }
@@ -74,6 +74,7 @@ data SaleView is Json {
   title: Text,
   closes_at: Moment,
   offer_seconds: Int,
+  phase: Phase,
   warehouses: List<WarehouseView>,
 }
 
@@ -81,9 +82,10 @@ fn view(state: State, sale_id: Str) -> SaleView {
   sale = error.found(state.sales.get(sale_id))
   SaleView {
     id: sale_id,
-    title: sale.title,
-    closes_at: sale.closes_at,
-    offer_seconds: sale.offer_seconds,
+    title: sale.terms.title,
+    closes_at: sale.terms.closes_at,
+    offer_seconds: sale.terms.offer_seconds,
+    phase: sale.phase,
     warehouses: state.warehouses_of(sale_id).map(each => warehouse_view(state, sale_id, each)),
   }
 }

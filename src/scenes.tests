@@ -1,6 +1,6 @@
 // Steps that the scenario tests share.
 import json { Json }
-import server/scenarios { TestClient, anonymous, as_user, checkpoint }
+import server/scenarios { TestClient, anonymous, as_user, becomes_true, checkpoint, move_clock }
 import ./entry { Delivery }
 import ./main
 
@@ -59,4 +59,13 @@ pub fn enter(sale: Str, account: Str, form: Form) -> TestClient {
   shopper = sign_up(account)
   expect shopper.put("{sale}/entry", form.body()).status() == 201
   shopper
+}
+
+pub fn wait_for_phase(sale: Str, phase: Str) {
+  expect becomes_true(5m, () => anonymous().get(sale).text_at("phase") == phase)
+}
+
+pub fn close(sale: Str) {
+  move_clock(1h)
+  wait_for_phase(sale, "review")
 }

@@ -3,11 +3,18 @@ import server/private_rows { Private }
 import server/saved_state { Tx }
 import server/store
 import ./entry { Entry }
-import ./sale { Sale }
+import ./household { Match, Review }
+import ./sale { Phase, Sale }
 import ./stock { Stock, Warehouse }
 
 pub type StockKey = (Text, Text, Text)  // a sale, a warehouse and an item
 pub type EntryKey = (Text, Text)        // a sale and an entry, whose ids are in order of time
+
+pub data SaleIndexes { next_step: store.Due }
+
+pub SaleIndexes is store.Indexes<Text, Sale> {
+  fn add_keys(edit self, _id: Text, sale: Sale) { @next_step.add(sale.next_step) }
+}
 
 pub data EntryIndexes { account: store.Index<(Text, Text)> }
 
@@ -19,10 +26,12 @@ pub EntryIndexes is store.Indexes<EntryKey, Private<Entry>> {
 
 // Every key begins with a sale's id.
 pub type State {
-  pub sales: store.Table<Text, Sale> = store.Table(),
+  pub sales: store.Table<Text, Sale, store.InMemory, SaleIndexes> = store.Table(),
   pub warehouses: store.Table<Text, List<Warehouse>> = store.Table(),  // in order of preference
   pub stocks: store.Table<StockKey, Stock> = store.Table(),
   pub entries: store.Table<EntryKey, Private<Entry>, store.InMemory, EntryIndexes> = store.Table(),
+  pub matches: store.Table<EntryKey, Match> = store.Table(),
+  pub reviews: store.Table<EntryKey, Review> = store.Table(),  // by group
 }
 
 pub State is store.Tables
@@ -33,17 +42,37 @@ pub fn State.warehouses_of(self, sale_id: Str) -> List<Warehouse> {
   @warehouses.get(sale_id) else panic("a sale is saved with its warehouses")
 }
 
+pub fn State.is_in(self, sale_id: Str, phase: Phase) -> Bool { @sales.get(sale_id)?.phase == phase }
+
+pub fn State.move_on(edit self, sale_id: Str, phase: Phase, next_step: Moment? = none) {
+  var sale = @sales.get(sale_id) else panic("a sale is never removed")
+  sale.phase = phase
+  sale.next_step = next_step
+  @sales.put(sale_id, sale)
+}
+
 pub State is saved_state.Stored {
   keeps_members = true
+  keeps_jobs = true
 
   fn rules(before: State, after: State, edit tx: Tx) {
     // A new table won't compile until it's listed here.
-    State { sales, warehouses, stocks, entries } = after
+    State { sales, warehouses, stocks, entries, matches, reviews } = after
 
-    terms_are_fixed = sales.all_old_rows(before.sales, _ => false)
+    terms_are_fixed = sales.all_changes(before.sales, (_, was, now) => {
+      was is none or now?.terms == was?.terms
+    })
       and warehouses.all_old_rows(before.warehouses, _ => false)
       and stocks.all_old_rows(before.stocks, _ => false)
     tx.guard_rule("a sale's terms are fixed", terms_are_fixed)
+
+    phases_in_order = sales.all_changes(before.sales, (_, was, now) => match (was, now) {
+      (none, some(sale)) => sale.phase is :open
+      (some(earlier), some(sale)) => 0 <= Int(sale.phase) - Int(earlier.phase) <= 1
+      (_, none) => false
+    })
+
+    tx.guard_rule("a sale goes through its phases in order", phases_in_order)
 
     entries_are_sealed = entries.all_changes(before.entries, ((sale_id, _), was, now) => {
       before.sales.get(sale_id) is some(sale)
@@ -53,5 +82,14 @@ pub State is saved_state.Stored {
     })
 
     tx.guard_rule("only its shopper changes an entry, and only before closing", entries_are_sealed)
+
+    groups_are_frozen = matches.all_changes(before.matches, ((sale_id, _), _, _) => {
+      before.is_in(sale_id, :grouping)
+    })
+      and reviews.all_changes(
+        before.reviews,
+        ((sale_id, _), _, _) => before.is_in(sale_id, :grouping),
+      )
+    tx.guard_rule("groups change only before they're frozen", groups_are_frozen)
   }
 }
