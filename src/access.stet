@@ -1,4 +1,5 @@
 // Who may do what. An entry can only be read through these functions.
+import error
 import server/http
 import server/private_rows { Reader }
 import server/saved_state { Tx }
@@ -6,7 +7,8 @@ import server/verbs
 import ./entry { Entry }
 import ./state { State }
 
-// Everyone else is a shopper. An organizer may also do whatever a reviewer may.
+// Each role may also do whatever a lower one may.
+pub const shopper_role = 0
 pub const reviewer_role = 1
 pub const organizer_role = 2
 
@@ -43,4 +45,16 @@ pub fn closed_entry(state: State, sale_id: Str, entry_id: Str) -> Entry {
   if sale.phase is :open { panic("entries are sealed while their sale is open") }
   stored = state.entries.get((sale_id, entry_id)) else panic("a closed sale keeps its entries")
   stored.read(private_rows.read_as(stored.owner)) else panic("a row's owner can read it")
+}
+
+pub fn check_is_organizer(staff: http.Staff<Text>) {
+  if staff.role < organizer_role { fail error.forbidden() }
+}
+
+// Nobody decides a group that has their own entry in it.
+pub fn check_is_impartial(state: State, tx: Tx, sale_id: Str, group_id: Str) {
+  own = writer_for(tx).entry_in(state, sale_id) else return
+  if state.matches.get((sale_id, own.id))?.group == group_id {
+    fail error.forbidden("another reviewer has to decide your own group", code: "own_group")
+  }
 }

@@ -14,6 +14,7 @@ import ./access
 import ./accounts
 import ./closing
 import ./entries
+import ./reviews
 import ./sales
 import ./state { database }
 
@@ -29,6 +30,7 @@ fn add_routes(edit router: http.Router<Text>) {
   sales.add_routes(edit router)
   entries.add_routes(edit router)
   closing.add_routes(edit router)
+  reviews.add_routes(edit router)
   router.health("/healthz", () => true)
 }
 

@@ -25,3 +25,5 @@ pub fn Sale.new(take terms: Terms) -> Sale { Sale { next_step: terms.closes_at, 
 
 // The phase is tested too, so that a clock that's set back doesn't reopen a sale.
 pub fn Sale.takes_entries(self, now: Moment) -> Bool { @phase is :open and now < @terms.closes_at }
+
+pub fn Sale.has_reached(self, phase: Phase) -> Bool { Int(@phase) >= Int(phase) }

@@ -69,3 +69,19 @@ pub fn close(sale: Str) {
   move_clock(1h)
   wait_for_phase(sale, "review")
 }
+
+pub fn entry_id(sale: Str, shopper: TestClient) -> Text {
+  shopper.get("{sale}/entry").text_at("id")
+}
+
+// Four entries from one building with no units. The last two have the same card.
+pub fn enter_hostel(sale: Str) -> List<TestClient> {
+  [("ann", "a"), ("bo", "b"), ("cy", "c"), ("di", "c")].map(((name, card)) => {
+    enter(sale, name, Form { name, street: "9 Hill Road", card })
+  })
+}
+
+// The body of a reviewer's decision.
+pub fn decision(verdict: Str, together: List<List<Text>> = []) -> Text {
+  json.object().put("verdict", verdict).put("together", together).put("reason", "I phoned").finish()
+}

@@ -1,4 +1,5 @@
 // The stored data, and the rules that every change to it has to follow.
+import error
 import server/private_rows { Private }
 import server/saved_state { Tx }
 import server/store
@@ -24,14 +25,28 @@ pub EntryIndexes is store.Indexes<EntryKey, Private<Entry>> {
   }
 }
 
+pub data MatchIndexes { group: store.Index<(Text, Text)> }
+
+pub MatchIndexes is store.Indexes<EntryKey, Match> {
+  fn add_keys(edit self, key: EntryKey, found: Match) { @group.add((key.0, found.group)) }
+}
+
+pub data ReviewIndexes { is_decided: store.Index<(Text, Int)> }
+
+pub ReviewIndexes is store.Indexes<EntryKey, Review> {
+  fn add_keys(edit self, key: EntryKey, review: Review) {
+    @is_decided.add((key.0, if review.decision is none { 0 } else { 1 }))
+  }
+}
+
 // Every key begins with a sale's id.
 pub type State {
   pub sales: store.Table<Text, Sale, store.InMemory, SaleIndexes> = store.Table(),
   pub warehouses: store.Table<Text, List<Warehouse>> = store.Table(),  // in order of preference
   pub stocks: store.Table<StockKey, Stock> = store.Table(),
   pub entries: store.Table<EntryKey, Private<Entry>, store.InMemory, EntryIndexes> = store.Table(),
-  pub matches: store.Table<EntryKey, Match> = store.Table(),
-  pub reviews: store.Table<EntryKey, Review> = store.Table(),  // by group
+  pub matches: store.Table<EntryKey, Match, store.InMemory, MatchIndexes> = store.Table(),
+  pub reviews: store.Table<EntryKey, Review, store.InMemory, ReviewIndexes> = store.Table(),
 }
 
 pub State is store.Tables
@@ -43,6 +58,19 @@ pub fn State.warehouses_of(self, sale_id: Str) -> List<Warehouse> {
 }
 
 pub fn State.is_in(self, sale_id: Str, phase: Phase) -> Bool { @sales.get(sale_id)?.phase == phase }
+
+pub fn State.check_is_in(self, sale_id: Str, phase: Phase) {
+  sale = error.found(@sales.get(sale_id))
+  if sale.phase != phase {
+    fail error.conflict("that needs the phase {phase}, and it's {sale.phase}", code: "wrong_phase")
+  }
+}
+
+pub fn State.check_has_reached(self, sale_id: Str, phase: Phase) {
+  if not error.found(@sales.get(sale_id)).has_reached(phase) {
+    fail error.conflict("the sale hasn't reached the phase {phase}", code: "wrong_phase")
+  }
+}
 
 pub fn State.move_on(edit self, sale_id: Str, phase: Phase, next_step: Moment? = none) {
   var sale = @sales.get(sale_id) else panic("a sale is never removed")
@@ -83,13 +111,14 @@ pub State is saved_state.Stored {
 
     tx.guard_rule("only its shopper changes an entry, and only before closing", entries_are_sealed)
 
-    groups_are_frozen = matches.all_changes(before.matches, ((sale_id, _), _, _) => {
-      before.is_in(sale_id, :grouping)
-    })
-      and reviews.all_changes(
-        before.reviews,
-        ((sale_id, _), _, _) => before.is_in(sale_id, :grouping),
-      )
+    groups_are_frozen = matches.all_changes(
+      before.matches,
+      (key, _, _) => before.is_in(key.0, :grouping),
+    )
+      and reviews.all_changes(before.reviews, (key, _, _) => {
+        before.is_in(key.0, :grouping) or before.is_in(key.0, :review)
+      })
+
     tx.guard_rule("groups change only before they're frozen", groups_are_frozen)
   }
 }

@@ -1,0 +1,60 @@
+import server/scenarios { TestClient }
+import ./scenes {
+  Form, announce, close, decision, enter, enter_hostel, entry_id, log_in, sign_up, with_server,
+}
+
+fn households(reviewer: TestClient, group: Str) -> List<Text> {
+  reply = reviewer.get("{group}/entries")
+  List.filled_by(reply.int_at("items.size"), at => reply.text_at("items.{at}.household"))
+}
+
+test "a reviewer can merge a hostel, split it, or merge part of it" with scenarios {
+  with_server(() => {
+    olga = log_in("olga")
+    sale = announce(olga)
+    [a, b, c, d] = enter_hostel(sale).map(each => entry_id(sale, each)) else panic("four entered")
+    outsider = entry_id(sale, enter(sale, "ed", Form { name: "Ed" }))
+    expect olga.get("{sale}/reviews").status() == 409
+    close(sale)
+
+    expect olga.get("{sale}/reviews").json_at("items")
+      == `[{"id":"ID","doubt":"shared_building","entries":4}]`.replace("ID", a)
+    group = "{sale}/reviews/{a}"
+    expect olga.get("{group}/entries").contains("9 Hill Road")
+    expect not olga.get("{group}/entries").contains("card-of")
+    expect olga.get("{sale}/reviews/{outsider}/entries").status() == 404
+
+    expect olga.put(group, decision("one_household")).status() == 200
+    expect households(olga, group) == [a, a, a, a]
+    expect olga.put(group, decision("separate")).status() == 200
+    expect households(olga, group) == [a, b, c, c]
+    expect olga.put(group, decision("separate", [[d, b]])).status() == 200
+    expect households(olga, group) == [a, b, b, b]
+
+    expect olga.put(group, decision("separate", [[a, c], [b, d]])).status() == 400
+    expect olga.put(group, decision("separate", [[a, outsider]])).status() == 400
+    expect olga.put(group, decision("one_household", [[a, b]])).status() == 400
+    expect households(olga, group) == [a, b, b, b]
+  })
+}
+
+test "only an appointed reviewer decides a group, and never their own" with scenarios {
+  with_server(() => {
+    (olga, rita) = (log_in("olga"), sign_up("rita"))
+    sale = announce(olga)
+    ann = copy enter_hostel(sale)[0]
+    close(sale)
+    group = "{sale}/reviews/{entry_id(sale, ann)}"
+    expect rita.put(group, decision("separate")).status() == 403
+
+    expect olga.put("/reviewers/rita", "").status() == 204
+    expect rita.put(group, decision("separate")).status() == 200
+    expect rita.put("/reviewers/ann", "").status() == 403
+
+    expect olga.put("/reviewers/ann", "").status() == 204
+    expect ann.put(group, decision("separate")).status() == 403
+
+    expect olga.delete("/reviewers/rita").status() == 204
+    expect rita.get("{group}/entries").status() == 403
+  })
+}
