@@ -14,6 +14,7 @@ import ./access
 import ./accounts
 import ./closing
 import ./entries
+import ./freezing
 import ./reviews
 import ./sales
 import ./state { database }
@@ -31,6 +32,7 @@ fn add_routes(edit router: http.Router<Text>) {
   entries.add_routes(edit router)
   closing.add_routes(edit router)
   reviews.add_routes(edit router)
+  freezing.add_routes(edit router)
   router.health("/healthz", () => true)
 }
 

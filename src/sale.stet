@@ -11,7 +11,7 @@ pub data Terms {
 }
 
 // A sale goes through these in order, and never goes back.
-pub type Phase = open | grouping | review
+pub type Phase = open | grouping | review | freezing | frozen
 
 pub type Sale {
   pub readonly terms: Terms,

@@ -85,3 +85,8 @@ pub fn enter_hostel(sale: Str) -> List<TestClient> {
 pub fn decision(verdict: Str, together: List<List<Text>> = []) -> Text {
   json.object().put("verdict", verdict).put("together", together).put("reason", "I phoned").finish()
 }
+
+pub fn freeze(organizer: TestClient, sale: Str) {
+  expect organizer.post("{sale}/freeze", "").status() == 202
+  wait_for_phase(sale, "frozen")
+}

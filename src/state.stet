@@ -1,4 +1,6 @@
-// The stored data, and the rules that every change to it has to follow.
+// The stored data. rules.stet has the rules that every change to it has to follow.
+part rules
+
 import error
 import server/private_rows { Private }
 import server/saved_state { Tx }
@@ -39,6 +41,16 @@ pub ReviewIndexes is store.Indexes<EntryKey, Review> {
   }
 }
 
+// `firsts` has each household once, by its first entry.
+pub data MembershipIndexes { household: store.Index<(Text, Text)>, firsts: store.Index<Text> }
+
+pub MembershipIndexes is store.Indexes<EntryKey, Text> {
+  fn add_keys(edit self, key: EntryKey, household_id: Text) {
+    @household.add((key.0, household_id))
+    if household_id == key.1 { @firsts.add(key.0) }
+  }
+}
+
 // Every key begins with a sale's id.
 pub type State {
   pub sales: store.Table<Text, Sale, store.InMemory, SaleIndexes> = store.Table(),
@@ -47,6 +59,8 @@ pub type State {
   pub entries: store.Table<EntryKey, Private<Entry>, store.InMemory, EntryIndexes> = store.Table(),
   pub matches: store.Table<EntryKey, Match, store.InMemory, MatchIndexes> = store.Table(),
   pub reviews: store.Table<EntryKey, Review, store.InMemory, ReviewIndexes> = store.Table(),
+  // each entry's household
+  pub memberships: store.Table<EntryKey, Text, store.InMemory, MembershipIndexes> = store.Table(),
 }
 
 pub State is store.Tables
@@ -72,53 +86,13 @@ pub fn State.check_has_reached(self, sale_id: Str, phase: Phase) {
   }
 }
 
+pub fn State.undecided_count(self, sale_id: Str) -> Int {
+  @reviews.count_by(it => it.is_decided, (sale_id, 0))
+}
+
 pub fn State.move_on(edit self, sale_id: Str, phase: Phase, next_step: Moment? = none) {
   var sale = @sales.get(sale_id) else panic("a sale is never removed")
   sale.phase = phase
   sale.next_step = next_step
   @sales.put(sale_id, sale)
-}
-
-pub State is saved_state.Stored {
-  keeps_members = true
-  keeps_jobs = true
-
-  fn rules(before: State, after: State, edit tx: Tx) {
-    // A new table won't compile until it's listed here.
-    State { sales, warehouses, stocks, entries, matches, reviews } = after
-
-    terms_are_fixed = sales.all_changes(before.sales, (_, was, now) => {
-      was is none or now?.terms == was?.terms
-    })
-      and warehouses.all_old_rows(before.warehouses, _ => false)
-      and stocks.all_old_rows(before.stocks, _ => false)
-    tx.guard_rule("a sale's terms are fixed", terms_are_fixed)
-
-    phases_in_order = sales.all_changes(before.sales, (_, was, now) => match (was, now) {
-      (none, some(sale)) => sale.phase is :open
-      (some(earlier), some(sale)) => 0 <= Int(sale.phase) - Int(earlier.phase) <= 1
-      (_, none) => false
-    })
-
-    tx.guard_rule("a sale goes through its phases in order", phases_in_order)
-
-    entries_are_sealed = entries.all_changes(before.entries, ((sale_id, _), was, now) => {
-      before.sales.get(sale_id) is some(sale)
-        and sale.takes_entries(tx.now)
-        and (was?.owner else tx.user_id) == tx.user_id
-        and (now?.owner else tx.user_id) == tx.user_id
-    })
-
-    tx.guard_rule("only its shopper changes an entry, and only before closing", entries_are_sealed)
-
-    groups_are_frozen = matches.all_changes(
-      before.matches,
-      (key, _, _) => before.is_in(key.0, :grouping),
-    )
-      and reviews.all_changes(before.reviews, (key, _, _) => {
-        before.is_in(key.0, :grouping) or before.is_in(key.0, :review)
-      })
-
-    tx.guard_rule("groups change only before they're frozen", groups_are_frozen)
-  }
 }

@@ -1,0 +1,89 @@
+// The rules that every change has to follow, whichever route or job makes it. A change that breaks
+// one saves nothing.
+part of state
+
+pub State is saved_state.Stored {
+  keeps_members = true
+  keeps_jobs = true
+
+  fn rules(before: State, after: State, edit tx: Tx) {
+    // A new table won't compile until it's listed here.
+    State {
+      sales: _,
+      warehouses: _,
+      stocks: _,
+      entries: _,
+      matches: _,
+      reviews: _,
+      memberships: _,
+    } = after
+
+    tx.guard_rule("a sale's terms are fixed", terms_are_fixed(before, after))
+    tx.guard_rule("a sale goes through its phases in order", phases_are_in_order(before, after))
+    tx.guard_rule("a phase ends only when its work is complete", phases_are_complete(before, after))
+    tx.guard_rule(
+      "only its shopper changes an entry, before closing",
+      entries_are_sealed(before, after, tx),
+    )
+    tx.guard_rule("groups change only before they're frozen", groups_stay_frozen(before, after))
+    tx.guard_rule("an entry joins one household", households_are_sound(before, after))
+  }
+}
+
+fn terms_are_fixed(before: State, after: State) -> Bool {
+  after.sales.all_changes(before.sales, (_, was, now) => was is none or now?.terms == was?.terms)
+    and after.warehouses.all_old_rows(before.warehouses, _ => false)
+    and after.stocks.all_old_rows(before.stocks, _ => false)
+}
+
+fn phases_are_in_order(before: State, after: State) -> Bool {
+  after.sales.all_changes(before.sales, (_, was, now) => match (was, now) {
+    (none, some(sale)) => sale.phase is :open
+    (some(earlier), some(sale)) => 0 <= Int(sale.phase) - Int(earlier.phase) <= 1
+    (_, none) => false
+  })
+}
+
+fn phases_are_complete(before: State, after: State) -> Bool {
+  after.sales.all_changes(before.sales, (id, was, now) => {
+    now is some(sale) and (was?.phase == sale.phase or after.is_ready_for(id, sale.phase))
+  })
+}
+
+fn State.is_ready_for(self, sale_id: Str, phase: Phase) -> Bool {
+  match phase {
+    :open | :grouping => true
+    :review => @matches.count_under(sale_id) == @entries.count_under(sale_id)
+    :freezing => @undecided_count(sale_id) == 0
+    :frozen => @memberships.count_under(sale_id) == @entries.count_under(sale_id)
+  }
+}
+
+fn entries_are_sealed(before: State, after: State, tx: Tx) -> Bool {
+  after.entries.all_changes(before.entries, ((sale_id, _), was, now) => {
+    before.sales.get(sale_id) is some(sale)
+      and sale.takes_entries(tx.now)
+      and (was?.owner else tx.user_id) == tx.user_id
+      and (now?.owner else tx.user_id) == tx.user_id
+  })
+}
+
+fn groups_stay_frozen(before: State, after: State) -> Bool {
+  after.matches.all_changes(before.matches, (key, _, _) => before.is_in(key.0, :grouping))
+    and after.reviews.all_changes(before.reviews, (key, _, _) => {
+      before.is_in(key.0, :grouping) or before.is_in(key.0, :review)
+    })
+    and after.memberships.all_changes(before.memberships, (key, _, _) => {
+      before.is_in(key.0, :freezing)
+    })
+}
+
+// A membership is saved once, for a real entry, and names a household whose first entry is in it.
+fn households_are_sound(before: State, after: State) -> Bool {
+  after.memberships.all_changes(before.memberships, (key, was, now) => {
+    was is none
+      and after.entries.has(key)
+      and now is some(first)
+      and after.memberships.get((key.0, first)) == first
+  })
+}
