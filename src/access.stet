@@ -41,8 +41,7 @@ pub fn Shopper.entry_in(self, state: State, sale_id: Str) -> OwnEntry? {
 pub fn closed_entry(state: State, sale_id: Str, entry_id: Str) -> Entry {
   claim state.sales.row(sale_id) is some(sale) and sale.phase is not :open
 
-  sale = state.sales.get(sale_id) else panic("a sale is never removed")
-  if sale.phase is :open { panic("entries are sealed while their sale is open") }
+  if state.sale(sale_id).phase is :open { panic("entries are sealed while their sale is open") }
   stored = state.entries.get((sale_id, entry_id)) else panic("a closed sale keeps its entries")
   stored.read(private_rows.read_as(stored.owner)) else panic("a row's owner can read it")
 }

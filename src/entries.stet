@@ -32,7 +32,7 @@ fn enter(caller: SignedIn<Text>, request: Request, sale_id: Str, new: NewEntry) 
 
     id = earlier?.id else tx.new_id()
     state.entries.put((sale_id, id), Private(tx.user_id, entry))
-    http.json_of(if earlier is none { 201 } else { 200 }, view(id, entry))
+    http.json_of(if earlier is none { 201 } else { 200 }, view(state, sale_id, id, entry))
   })
 }
 
@@ -72,12 +72,33 @@ fn check_can_be_sent(state: State, sale_id: Str, entry: Entry) {
 fn show(caller: SignedIn<Text>, request: Request, sale_id: Str) -> EntryView {
   database.read(request, state => {
     own = error.found(access.shopper_for(caller).entry_in(state, sale_id))
-    view(own.id, own.entry)
+    view(state, sale_id, own.id, own.entry)
   })
 }
 
-data EntryView is Json { id: Text, ranking: Ranking, delivery: Delivery, payment: Text }
+// Only a household's first entry counts. Its ranking and its address stand for the household.
+data HouseholdView { id: Text, this_entry_counts: Bool, position: Int? }
 
-fn view(id: Str, entry: Entry) -> EntryView {
-  EntryView { id, ranking: entry.ranking, delivery: entry.delivery, payment: entry.payment }
+data EntryView is Json {
+  id: Text,
+  ranking: Ranking,
+  delivery: Delivery,
+  payment: Text,
+  household: HouseholdView?,
+}
+
+fn view(state: State, sale_id: Str, id: Str, entry: Entry) -> EntryView {
+  household = state.memberships.get((sale_id, id)).map(first => HouseholdView {
+    id: first,
+    this_entry_counts: first == id,
+    position: state.position_of(sale_id, first),
+  })
+
+  EntryView {
+    id,
+    ranking: entry.ranking,
+    delivery: entry.delivery,
+    payment: entry.payment,
+    household,
+  }
 }

@@ -13,6 +13,7 @@ import server/saved_state
 import ./access
 import ./accounts
 import ./closing
+import ./drawing
 import ./entries
 import ./freezing
 import ./reviews
@@ -33,6 +34,7 @@ fn add_routes(edit router: http.Router<Text>) {
   closing.add_routes(edit router)
   reviews.add_routes(edit router)
   freezing.add_routes(edit router)
+  drawing.add_routes(edit router)
   router.health("/healthz", () => true)
 }
 

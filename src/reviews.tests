@@ -1,11 +1,11 @@
 import server/scenarios { TestClient }
 import ./scenes {
-  Form, announce, close, decision, enter, enter_hostel, entry_id, log_in, sign_up, with_server,
+  Form, announce, close, column, decision, enter, enter_hostel, entry_id, log_in, sign_up,
+  with_server,
 }
 
 fn households(reviewer: TestClient, group: Str) -> List<Text> {
-  reply = reviewer.get("{group}/entries")
-  List.filled_by(reply.int_at("items.size"), at => reply.text_at("items.{at}.household"))
+  column(reviewer.get("{group}/entries"), "household")
 }
 
 test "a reviewer can merge a hostel, split it, or merge part of it" with scenarios {

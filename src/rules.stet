@@ -16,9 +16,10 @@ pub State is saved_state.Stored {
       matches: _,
       reviews: _,
       memberships: _,
+      places: _,
     } = after
 
-    tx.guard_rule("a sale's terms are fixed", terms_are_fixed(before, after))
+    tx.guard_rule("a sale's terms and seed are fixed", terms_are_fixed(before, after))
     tx.guard_rule("a sale goes through its phases in order", phases_are_in_order(before, after))
     tx.guard_rule("a phase ends only when its work is complete", phases_are_complete(before, after))
     tx.guard_rule(
@@ -27,11 +28,15 @@ pub State is saved_state.Stored {
     )
     tx.guard_rule("groups change only before they're frozen", groups_stay_frozen(before, after))
     tx.guard_rule("an entry joins one household", households_are_sound(before, after))
+    tx.guard_rule("a position goes to a household, for good", places_are_sound(before, after))
   }
 }
 
 fn terms_are_fixed(before: State, after: State) -> Bool {
-  after.sales.all_changes(before.sales, (_, was, now) => was is none or now?.terms == was?.terms)
+  after.sales.all_changes(before.sales, (_, was, now) => {
+    now is some(sale)
+      and (was is none or (was is some(earlier) and sale.has_terms_and_seed_of(earlier)))
+  })
     and after.warehouses.all_old_rows(before.warehouses, _ => false)
     and after.stocks.all_old_rows(before.stocks, _ => false)
 }
@@ -52,10 +57,11 @@ fn phases_are_complete(before: State, after: State) -> Bool {
 
 fn State.is_ready_for(self, sale_id: Str, phase: Phase) -> Bool {
   match phase {
-    :open | :grouping => true
+    :open | :grouping | :drawing => true
     :review => @matches.count_under(sale_id) == @entries.count_under(sale_id)
     :freezing => @undecided_count(sale_id) == 0
     :frozen => @memberships.count_under(sale_id) == @entries.count_under(sale_id)
+    :offering => @places.count_under(sale_id) == @household_count(sale_id)
   }
 }
 
@@ -85,5 +91,15 @@ fn households_are_sound(before: State, after: State) -> Bool {
       and after.entries.has(key)
       and now is some(first)
       and after.memberships.get((key.0, first)) == first
+  })
+}
+
+// With the unique index and the count in `is_ready_for`, this gives each household one position.
+fn places_are_sound(before: State, after: State) -> Bool {
+  after.places.all_changes(before.places, ((sale_id, _), was, now) => {
+    was is none
+      and before.is_in(sale_id, :drawing)
+      and now is some(household_id)
+      and before.memberships.get((sale_id, household_id)) == household_id
   })
 }

@@ -1,5 +1,7 @@
 // A sale's terms, and the phases that it goes through.
+import codec
 import server/store
+import ./lottery
 
 pub type Title = Text where not it.is_blank() and it.size <= 200, "must have 1 to 200 bytes"
 pub type OfferSeconds = Int where 1 <= it <= 2_592_000  // up to 30 days
@@ -11,17 +13,33 @@ pub data Terms {
 }
 
 // A sale goes through these in order, and never goes back.
-pub type Phase = open | grouping | review | freezing | frozen
+pub type Phase = open | grouping | review | freezing | frozen | drawing | offering
 
 pub type Sale {
   pub readonly terms: Terms,
   pub phase: Phase = :open,
   pub next_step: Moment?,  // when the sale next has something to do by itself
+  seed: Text,
 }
 
 pub Sale is store.Row
 
-pub fn Sale.new(take terms: Terms) -> Sale { Sale { next_step: terms.closes_at, terms } }
+pub fn Sale.new(take terms: Terms) -> Sale {
+  Sale { next_step: terms.closes_at, terms, seed: codec.hex(Random.bytes(32)) }
+}
+
+pub fn Sale.seed_commitment(self) -> Text { lottery.commitment(@seed) }
+
+// This is the only way to read the seed.
+pub fn Sale.revealed_seed(self) -> Text? {
+  claim (result is none) == (@phase is :open | :grouping | :review | :freezing | :frozen)
+
+  if @has_reached(:drawing) { @seed } else { none }
+}
+
+pub fn Sale.has_terms_and_seed_of(self, other: Sale) -> Bool {
+  @terms == other.terms and @seed == other.seed
+}
 
 // The phase is tested too, so that a clock that's set back doesn't reopen a sale.
 pub fn Sale.takes_entries(self, now: Moment) -> Bool { @phase is :open and now < @terms.closes_at }

@@ -75,6 +75,8 @@ data SaleView is Json {
   closes_at: Moment,
   offer_seconds: Int,
   phase: Phase,
+  seed_commitment: Text,
+  seed: Text?,
   warehouses: List<WarehouseView>,
 }
 
@@ -86,6 +88,8 @@ fn view(state: State, sale_id: Str) -> SaleView {
     closes_at: sale.terms.closes_at,
     offer_seconds: sale.terms.offer_seconds,
     phase: sale.phase,
+    seed_commitment: sale.seed_commitment(),
+    seed: sale.revealed_seed(),
     warehouses: state.warehouses_of(sale_id).map(each => warehouse_view(state, sale_id, each)),
   }
 }

@@ -1,6 +1,8 @@
 // Steps that the scenario tests share.
 import json { Json }
-import server/scenarios { TestClient, anonymous, as_user, becomes_true, checkpoint, move_clock }
+import server/scenarios {
+  Reply, TestClient, anonymous, as_user, becomes_true, checkpoint, move_clock,
+}
 import ./entry { Delivery }
 import ./main
 
@@ -89,4 +91,14 @@ pub fn decision(verdict: Str, together: List<List<Text>> = []) -> Text {
 pub fn freeze(organizer: TestClient, sale: Str) {
   expect organizer.post("{sale}/freeze", "").status() == 202
   wait_for_phase(sale, "frozen")
+}
+
+pub fn draw(organizer: TestClient, sale: Str) {
+  expect organizer.post("{sale}/draw", "").status() == 202
+  expect becomes_true(5m, () => anonymous().get("{sale}/draw").status() == 200)
+}
+
+// One field of each item in a list.
+pub fn column(list: Reply, field: Str) -> List<Text> {
+  List.filled_by(list.int_at("items.size"), at => list.text_at("items.{at}.{field}"))
 }

@@ -51,6 +51,15 @@ pub MembershipIndexes is store.Indexes<EntryKey, Text> {
   }
 }
 
+// A household can't be saved at two positions.
+pub data PlaceIndexes { household: store.Index<(Text, Text)> }
+
+pub PlaceIndexes is store.Indexes<(Text, Int), Text> {
+  fn add_keys(edit self, key: (Text, Int), household_id: Text) {
+    @household.add_unique((key.0, household_id))
+  }
+}
+
 // Every key begins with a sale's id.
 pub type State {
   pub sales: store.Table<Text, Sale, store.InMemory, SaleIndexes> = store.Table(),
@@ -61,11 +70,18 @@ pub type State {
   pub reviews: store.Table<EntryKey, Review, store.InMemory, ReviewIndexes> = store.Table(),
   // each entry's household
   pub memberships: store.Table<EntryKey, Text, store.InMemory, MembershipIndexes> = store.Table(),
+  // the household at each position of the draw, counting from 1
+  pub places: store.Table<(Text, Int), Text, store.InMemory, PlaceIndexes> = store.Table(),
 }
 
 pub State is store.Tables
 
 pub const database = saved_state.Database<State>.new()
+
+// For an id that's known to be a sale's.
+pub fn State.sale(self, sale_id: Str) -> Sale {
+  @sales.get(sale_id) else panic("a sale is never removed")
+}
 
 pub fn State.warehouses_of(self, sale_id: Str) -> List<Warehouse> {
   @warehouses.get(sale_id) else panic("a sale is saved with its warehouses")
@@ -90,8 +106,17 @@ pub fn State.undecided_count(self, sale_id: Str) -> Int {
   @reviews.count_by(it => it.is_decided, (sale_id, 0))
 }
 
+pub fn State.household_count(self, sale_id: Str) -> Int {
+  @memberships.count_by(it => it.firsts, sale_id)
+}
+
+pub fn State.position_of(self, sale_id: Str, household_id: Str) -> Int? {
+  ((_, position), _) = try @places.find(it => it.household, (sale_id, household_id))
+  position
+}
+
 pub fn State.move_on(edit self, sale_id: Str, phase: Phase, next_step: Moment? = none) {
-  var sale = @sales.get(sale_id) else panic("a sale is never removed")
+  var sale = @sale(sale_id)
   sale.phase = phase
   sale.next_step = next_step
   @sales.put(sale_id, sale)
