@@ -12,7 +12,7 @@ data Groupings {}
 Groupings is jobs.Queue { name = "groupings" }
 
 pub fn add_routes(edit router: http.Router<Text>) {
-  router.background(() => jobs.when_due(database, s => s.sales.times(it => it.next_step), close))
+  router.background(() => jobs.when_due(database, s => s.sales.times(it => it.closes), close))
   router.background(() => {
     Groupings {}.run(database, :exact, save_groups, begin_review, batches.job_options)
   })

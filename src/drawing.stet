@@ -43,8 +43,9 @@ fn save_line(job: jobs.Job<Text>) {
   })
 }
 
-fn finish(edit state: State, edit _tx: Tx, sale_id: Text, _done: ()) {
+fn finish(edit state: State, edit tx: Tx, sale_id: Text, _done: ()) {
   state.move_on(sale_id, :offering)
+  state.deal_at(sale_id, tx.now)
 }
 
 data PlaceView is Json { position: Int, household: Text }

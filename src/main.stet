@@ -13,9 +13,11 @@ import server/saved_state
 import ./access
 import ./accounts
 import ./closing
+import ./dealing
 import ./drawing
 import ./entries
 import ./freezing
+import ./offers
 import ./reviews
 import ./sales
 import ./state { database }
@@ -35,6 +37,8 @@ fn add_routes(edit router: http.Router<Text>) {
   reviews.add_routes(edit router)
   freezing.add_routes(edit router)
   drawing.add_routes(edit router)
+  dealing.add_routes(edit router)
+  offers.add_routes(edit router)
   router.health("/healthz", () => true)
 }
 

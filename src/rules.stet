@@ -17,6 +17,7 @@ pub State is saved_state.Stored {
       reviews: _,
       memberships: _,
       places: _,
+      offers: _,
     } = after
 
     tx.guard_rule("a sale's terms and seed are fixed", terms_are_fixed(before, after))
@@ -29,6 +30,7 @@ pub State is saved_state.Stored {
     tx.guard_rule("groups change only before they're frozen", groups_stay_frozen(before, after))
     tx.guard_rule("an entry joins one household", households_are_sound(before, after))
     tx.guard_rule("a position goes to a household, for good", places_are_sound(before, after))
+    tx.guard_rule("stock counts every offer and purchase", stock_adds_up(before, after))
   }
 }
 
@@ -38,7 +40,9 @@ fn terms_are_fixed(before: State, after: State) -> Bool {
       and (was is none or (was is some(earlier) and sale.has_terms_and_seed_of(earlier)))
   })
     and after.warehouses.all_old_rows(before.warehouses, _ => false)
-    and after.stocks.all_old_rows(before.stocks, _ => false)
+    and after.stocks.all_changes(before.stocks, (key, was, now) => {
+      if was is none { not before.sales.has(key.0) } else { now?.units == was?.units }
+    })
 }
 
 fn phases_are_in_order(before: State, after: State) -> Bool {
@@ -102,4 +106,24 @@ fn places_are_sound(before: State, after: State) -> Bool {
       and now is some(household_id)
       and before.memberships.get((sale_id, household_id)) == household_id
   })
+}
+
+// A Stock can't have more held and sold than its units, so this keeps the offers within them too.
+fn stock_adds_up(before: State, after: State) -> Bool {
+  after.offers.totals_match(
+    before.offers,
+    key: offer => offer.stock,
+    amount: offer => if offer.status is :open { 1 } else { 0 },
+    totals: after.stocks,
+    totals_before: before.stocks,
+    total: row => row.held,
+  )
+    and after.offers.totals_match(
+      before.offers,
+      key: offer => offer.stock,
+      amount: offer => if offer.status is :purchased { 1 } else { 0 },
+      totals: after.stocks,
+      totals_before: before.stocks,
+      total: row => row.sold,
+    )
 }

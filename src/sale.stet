@@ -18,15 +18,13 @@ pub type Phase = open | grouping | review | freezing | frozen | drawing | offeri
 pub type Sale {
   pub readonly terms: Terms,
   pub phase: Phase = :open,
-  pub next_step: Moment?,  // when the sale next has something to do by itself
+  pub next_deal: Moment? = none,  // when to look at its offers again
   seed: Text,
 }
 
 pub Sale is store.Row
 
-pub fn Sale.new(take terms: Terms) -> Sale {
-  Sale { next_step: terms.closes_at, terms, seed: codec.hex(Random.bytes(32)) }
-}
+pub fn Sale.new(take terms: Terms) -> Sale { Sale { terms, seed: codec.hex(Random.bytes(32)) } }
 
 pub fn Sale.seed_commitment(self) -> Text { lottery.commitment(@seed) }
 

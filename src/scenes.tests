@@ -1,7 +1,7 @@
 // Steps that the scenario tests share.
 import json { Json }
 import server/scenarios {
-  Reply, TestClient, anonymous, as_user, becomes_true, checkpoint, move_clock,
+  Reply, TestClient, anonymous, as_user, becomes_true, checkpoint, move_clock, wait,
 }
 import ./entry { Delivery }
 import ./main
@@ -101,4 +101,20 @@ pub fn draw(organizer: TestClient, sale: Str) {
 // One field of each item in a list.
 pub fn column(list: Reply, field: Str) -> List<Text> {
   List.filled_by(list.int_at("items.size"), at => list.text_at("items.{at}.{field}"))
+}
+
+// Runs a sale that has no doubtful groups up to its first offers. Returns the shoppers in line.
+pub fn run_draw(organizer: TestClient, sale: Str, shoppers: [TestClient]) -> List<TestClient> {
+  close(sale)
+  freeze(organizer, sale)
+  draw(organizer, sale)
+  wait(1s)
+  shoppers.sorted_by(each => each.get("{sale}/entry").int_at("household.position"))
+}
+
+// Describes a shopper's offer, as in "console from hub, open".
+pub fn offer_of(sale: Str, shopper: TestClient) -> Text {
+  reply = shopper.get("{sale}/offer")
+  if reply.status() == 404 { return "none" }
+  "{reply.text_at("item")} from {reply.text_at("warehouse")}, {reply.text_at("status")}"
 }

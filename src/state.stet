@@ -7,16 +7,20 @@ import server/saved_state { Tx }
 import server/store
 import ./entry { Entry }
 import ./household { Match, Review }
+import ./offer { Offer }
 import ./sale { Phase, Sale }
-import ./stock { Stock, Warehouse }
+import ./stock { Stock, StockKey, Warehouse }
 
-pub type StockKey = (Text, Text, Text)  // a sale, a warehouse and an item
-pub type EntryKey = (Text, Text)        // a sale and an entry, whose ids are in order of time
+pub type EntryKey = (Text, Text)  // a sale and an entry, whose ids are in order of time
 
-pub data SaleIndexes { next_step: store.Due }
+pub data Deals {}
+pub data SaleIndexes { closes: store.Due, next_deal: store.Due<Deals> }
 
 pub SaleIndexes is store.Indexes<Text, Sale> {
-  fn add_keys(edit self, _id: Text, sale: Sale) { @next_step.add(sale.next_step) }
+  fn add_keys(edit self, _id: Text, sale: Sale) {
+    if sale.phase is :open { @closes.add(sale.terms.closes_at) }
+    @next_deal.add(sale.next_deal)
+  }
 }
 
 pub data EntryIndexes { account: store.Index<(Text, Text)> }
@@ -72,6 +76,8 @@ pub type State {
   pub memberships: store.Table<EntryKey, Text, store.InMemory, MembershipIndexes> = store.Table(),
   // the household at each position of the draw, counting from 1
   pub places: store.Table<(Text, Int), Text, store.InMemory, PlaceIndexes> = store.Table(),
+  // by household, so that none has two
+  pub offers: store.Table<EntryKey, Offer> = store.Table(),
 }
 
 pub State is store.Tables
@@ -115,9 +121,30 @@ pub fn State.position_of(self, sale_id: Str, household_id: Str) -> Int? {
   position
 }
 
-pub fn State.move_on(edit self, sale_id: Str, phase: Phase, next_step: Moment? = none) {
+pub fn State.move_on(edit self, sale_id: Str, phase: Phase) {
   var sale = @sale(sale_id)
   sale.phase = phase
-  sale.next_step = next_step
   @sales.put(sale_id, sale)
+}
+
+pub fn State.deal_at(edit self, sale_id: Str, time: Moment?) {
+  var sale = @sale(sale_id)
+  sale.next_deal = time
+  @sales.put(sale_id, sale)
+}
+
+fn State.stock(self, key: StockKey) -> Stock {
+  @stocks.get(key) else panic("stock is never removed")
+}
+
+pub fn State.mark_searched(edit self, key: StockKey, position: Int) {
+  row = @stock(key)
+  @stocks.put(key, Stock { ..row, searched: max(row.searched, position) })
+}
+
+pub fn State.make_offer(edit self, household_id: Str, key: StockKey, expires_at: Moment) {
+  row = @stock(key)
+  if row.free() == 0 { panic("only free stock is offered") }
+  @stocks.put(key, Stock { ..row, held: row.held + 1 })
+  @offers.insert((key.0, household_id), Offer { stock: key, expires_at })
 }

@@ -22,7 +22,14 @@ pub fn Warehouse.reaches(self, postcode: Str) -> Bool {
 
 pub type Units = Int where 0 <= it <= 1_000_000
 
-// One warehouse's stock of one item. `held` counts the units that are under an open offer.
-pub data Stock { units: Units, held: Units = 0, sold: Units = 0 } where held + sold <= units
+pub type StockKey = (Text, Text, Text)  // a sale, a warehouse and an item
+
+// One warehouse's stock of one item.
+pub data Stock {
+  units: Units,
+  held: Units = 0,  // under an open offer
+  sold: Units = 0,
+  searched: Int = 0,  // No household up to this position is still eligible for it.
+} where held + sold <= units
 
 pub fn Stock.free(self) -> Units { @units - @held - @sold }

@@ -1,0 +1,84 @@
+// Goes down the line, and offers the free stock to the households that it can be sent to.
+import server/http
+import server/jobs
+import server/saved_state { Tx }
+import ./access
+import ./offer { Shelf, Want }
+import ./state { State, database }
+import ./stock { Warehouse }
+
+pub fn add_routes(edit router: http.Router<Text>) {
+  router.background(() => jobs.when_due(database, s => s.sales.times(it => it.next_deal), step))
+}
+
+fn step(edit state: State, edit tx: Tx, sale_id: Str) {
+  deal(edit state, sale_id, tx.now, batch_size: 500)
+}
+
+// Looks at up to `batch_size` households, and says when to deal again.
+fn deal(edit state: State, sale_id: Str, now: Moment, batch_size: Size) {
+  has_more = offer_free_stock(edit state, sale_id, now, batch_size)
+  state.deal_at(sale_id, if has_more { now + 1ms } else { none })
+}
+
+// Returns whether there's more of the line to search.
+//
+// Each stock remembers how far down the line it has been passed over. A household that couldn't use
+// it then never will, so a unit that comes back starts from there and not from the front.
+fn offer_free_stock(edit state: State, sale_id: Str, now: Moment, batch_size: Size) -> Bool {
+  warehouses = state.warehouses_of(sale_id)
+  line_size = state.places.count_under(sale_id)
+  var (shelves, start) = free_shelves(state, sale_id, warehouses)
+  end = min(start + batch_size, line_size)
+  expires_at = now + Duration.from_seconds(state.sale(sale_id).terms.offer_seconds)
+
+  for position in start + 1..=end {
+    household_id = state.places.get((sale_id, position)) else panic("the line has no gaps")
+    if state.offers.has((sale_id, household_id)) { continue }
+
+    want = want_of(state, sale_id, household_id, warehouses)
+    at = offer.best_shelf(want, shelves) else continue
+    edit shelf = shelves[at]
+    key = (sale_id, shelf.warehouse, shelf.item)
+    state.make_offer(household_id, key, expires_at)
+    shelf.free -= 1
+    if shelf.free == 0 { state.mark_searched(key, position) }
+  }
+
+  for shelf in shelves {
+    if shelf.free > 0 {
+      state.mark_searched((sale_id, shelf.warehouse, shelf.item), end)
+    }
+  }
+
+  free_shelves(state, sale_id, warehouses).1 < line_size
+}
+
+// The free stock, with preferred warehouses first, and how much of the line none of it can go to.
+fn free_shelves(state: State, sale_id: Str, warehouses: [Warehouse]) -> (List<Shelf>, Int) {
+  var shelves = List<Shelf>(), searched = state.places.count_under(sale_id)
+  for warehouse in warehouses {
+    for ((_, _, item), row) in state.stocks.all().under((sale_id, warehouse.id)).to_list() {
+      if row.free() == 0 { continue }
+      shelves.push(Shelf { warehouse: warehouse.id, item, free: row.free() })
+      searched = min(searched, row.searched)
+    }
+  }
+
+  (shelves, searched)
+}
+
+// Only the first entry counts. If the others' rankings or addresses did, each extra account would
+// widen the household's chances.
+fn want_of(state: State, sale_id: Str, household_id: Str, warehouses: [Warehouse]) -> Want {
+  first = access.closed_entry(state, sale_id, household_id)
+  postcode = first.delivery.postcode_key()
+  Want {
+    ranking: first.ranking.map(item => copy item[..]),
+    warehouses: warehouses.filter_map(each => if each.reaches(postcode) {
+      copy each.id[..]
+    } else {
+      none
+    }),
+  }
+}

@@ -1,0 +1,50 @@
+// What a household is offered.
+import json { Json }
+import ./stock { StockKey, Units }
+
+pub type Status = open | purchased | declined | lapsed
+pub Status is Json
+
+// An offer is for one unit.
+pub data Offer { stock: StockKey, expires_at: Moment, status: Status = :open }
+
+// One warehouse's free stock of one item.
+pub data Shelf { warehouse: Text, item: Text, free: Units }
+
+// `warehouses` are those that deliver to the household.
+pub data Want { ranking: List<Text>, warehouses: List<Text> }
+
+spec fn can_send(shelf: Shelf, want: Want) -> Bool {
+  shelf.free > 0 and want.warehouses.has(shelf.warehouse)
+}
+
+// Finds the highest-ranked item that can be sent, on the first shelf that can send it.
+pub fn best_shelf(want: Want, shelves: [Shelf]) -> Size? {
+  // Nobody is offered something that's gone, can't reach them, or is worse than they could have.
+  claim if result is some(at) {
+    at < shelves.size and can_send(shelves[at], want) and any rank in 0..want.ranking.size {
+      want.ranking[rank] == shelves[at].item and every better in 0..rank {
+        every shelf in shelves {
+          not (shelf.item == want.ranking[better] and can_send(shelf, want))
+        }
+      }
+    }
+  }
+
+  // Nobody is passed over while something that they ranked could be sent to them.
+  claim if result is none {
+    every item in want.ranking {
+      every shelf in shelves { not (shelf.item == item and can_send(shelf, want)) }
+    }
+  }
+
+  for item in want.ranking {
+    found = shelves.find_where(shelf => {
+      shelf.free > 0 and shelf.item == item and want.warehouses.has(shelf.warehouse)
+    })
+
+    if found is not none { return found }
+  }
+
+  none
+}
