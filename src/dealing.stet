@@ -1,4 +1,5 @@
-// Goes down the line, and offers the free stock to the households that it can be sent to.
+// Goes down the line, and offers the free stock to the households that it can be sent to. A unit
+// whose offer is declined or lapses is free again.
 import server/http
 import server/jobs
 import server/saved_state { Tx }
@@ -15,10 +16,22 @@ fn step(edit state: State, edit tx: Tx, sale_id: Str) {
   deal(edit state, sale_id, tx.now, batch_size: 500)
 }
 
-// Looks at up to `batch_size` households, and says when to deal again.
+// Does a batch of the sale's work, and says when to go on.
 fn deal(edit state: State, sale_id: Str, now: Moment, batch_size: Size) {
-  has_more = offer_free_stock(edit state, sale_id, now, batch_size)
-  state.deal_at(sale_id, if has_more { now + 1ms } else { none })
+  expired = state.offers
+    .all_by(it => it.expiry)
+    .under(sale_id)
+    .through((sale_id, now))
+    .limit(batch_size)
+    .keys()
+  for key in expired { state.end_offer(key, :lapsed) }
+
+  // All that has expired comes back before any of it is offered. Otherwise the next household might
+  // get its second choice a moment before its first came free.
+  has_more = expired.size == batch_size or offer_free_stock(edit state, sale_id, now, batch_size)
+  next = if has_more { some(now + 1ms) } else { state.next_expiry(sale_id) }
+  state.deal_at(sale_id, next)
+  if next is none { state.move_on(sale_id, :finished) }
 }
 
 // Returns whether there's more of the line to search.

@@ -8,6 +8,9 @@ pub Status is Json
 // An offer is for one unit.
 pub data Offer { stock: StockKey, expires_at: Moment, status: Status = :open }
 
+// The time is tested too, since an offer may be marked as lapsed a little late.
+pub fn Offer.can_be_answered(self, now: Moment) -> Bool { @status is :open and now < @expires_at }
+
 // One warehouse's free stock of one item.
 pub data Shelf { warehouse: Text, item: Text, free: Units }
 

@@ -1,13 +1,17 @@
 // The routes for a household's offer.
 import error
 import json { Json }
-import server/http { Request, SignedIn }
+import server/http { Request, Response, SignedIn }
 import server/verbs { Verbs }
 import ./access
 import ./offer { Offer, Status }
 import ./state { database }
 
-pub fn add_routes(edit router: http.Router<Text>) { router.read("GET /sales/:sale_id/offer", show) }
+pub fn add_routes(edit router: http.Router<Text>) {
+  router.read("GET /sales/:sale_id/offer", show)
+  router.write("POST /sales/:sale_id/offer/claim", claim_offer)
+  router.write("POST /sales/:sale_id/offer/decline", decline)
+}
 
 data OfferView is Json { item: Text, warehouse: Text, expires_at: Moment, status: Status }
 
@@ -21,5 +25,31 @@ fn show(caller: SignedIn<Text>, request: Request, sale_id: Str) -> OfferView {
   database.read(request, state => {
     own = error.found(access.shopper_for(caller).entry_in(state, sale_id))
     view(error.found(state.offers.get((sale_id, own.id))))
+  })
+}
+
+fn claim_offer(caller: SignedIn<Text>, request: Request, sale_id: Str) -> Response {
+  answer(caller, request, sale_id, :purchased)
+}
+
+fn decline(caller: SignedIn<Text>, request: Request, sale_id: Str) -> Response {
+  answer(caller, request, sale_id, :declined)
+}
+
+// Giving the same answer again changes nothing, so a client can always retry.
+fn answer(caller: SignedIn<Text>, request: Request, sale_id: Str, status: Status) -> Response {
+  database.write(request, caller, (state, tx) => {
+    own = error.found(access.writer_for(tx).entry_in(state, sale_id))
+    offer = error.found(state.offers.get((sale_id, own.id)))
+    if offer.status != status {
+      if not offer.can_be_answered(tx.now) {
+        fail error.conflict("this offer is no longer open", code: "offer_ended")
+      }
+
+      state.end_offer((sale_id, own.id), status)
+      state.deal_at(sale_id, tx.now)
+    }
+
+    http.json_of(200, view(Offer { ..offer, status }))
   })
 }

@@ -31,6 +31,10 @@ pub State is saved_state.Stored {
     tx.guard_rule("an entry joins one household", households_are_sound(before, after))
     tx.guard_rule("a position goes to a household, for good", places_are_sound(before, after))
     tx.guard_rule("stock counts every offer and purchase", stock_adds_up(before, after))
+    tx.guard_rule(
+      "an offer is answered once, in time, by its shopper",
+      offers_are_sound(before, after, tx),
+    )
   }
 }
 
@@ -66,6 +70,7 @@ fn State.is_ready_for(self, sale_id: Str, phase: Phase) -> Bool {
     :freezing => @undecided_count(sale_id) == 0
     :frozen => @memberships.count_under(sale_id) == @entries.count_under(sale_id)
     :offering => @places.count_under(sale_id) == @household_count(sale_id)
+    :finished => @next_expiry(sale_id) is none
   }
 }
 
@@ -126,4 +131,23 @@ fn stock_adds_up(before: State, after: State) -> Bool {
       totals_before: before.stocks,
       total: row => row.sold,
     )
+}
+
+fn offers_are_sound(before: State, after: State, tx: Tx) -> Bool {
+  after.offers.all_changes(before.offers, (key, was, now) => match (was, now) {
+    (none, some(offer)) => offer.status is :open
+      and offer.stock.0 == key.0
+      and before.is_in(key.0, :offering)
+      and before.memberships.get(key) == key.1
+    (some(earlier), some(offer)) => earlier.status is :open
+      and offer.stock == earlier.stock
+      and offer.expires_at == earlier.expires_at
+      and match offer.status {
+        :open => true
+        :lapsed => tx.now >= offer.expires_at
+        :purchased | :declined =>
+          tx.now < offer.expires_at and before.entries.get(key)?.owner == tx.user_id
+      }
+    (_, none) => false
+  })
 }

@@ -13,7 +13,7 @@ pub data Terms {
 }
 
 // A sale goes through these in order, and never goes back.
-pub type Phase = open | grouping | review | freezing | frozen | drawing | offering
+pub type Phase = open | grouping | review | freezing | frozen | drawing | offering | finished
 
 pub type Sale {
   pub readonly terms: Terms,

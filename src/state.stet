@@ -7,7 +7,7 @@ import server/saved_state { Tx }
 import server/store
 import ./entry { Entry }
 import ./household { Match, Review }
-import ./offer { Offer }
+import ./offer { Offer, Status }
 import ./sale { Phase, Sale }
 import ./stock { Stock, StockKey, Warehouse }
 
@@ -64,6 +64,15 @@ pub PlaceIndexes is store.Indexes<(Text, Int), Text> {
   }
 }
 
+// Only open offers are in `expiry`.
+pub data OfferIndexes { expiry: store.Index<(Text, Moment)> }
+
+pub OfferIndexes is store.Indexes<EntryKey, Offer> {
+  fn add_keys(edit self, key: EntryKey, offer: Offer) {
+    if offer.status is :open { @expiry.add((key.0, offer.expires_at)) }
+  }
+}
+
 // Every key begins with a sale's id.
 pub type State {
   pub sales: store.Table<Text, Sale, store.InMemory, SaleIndexes> = store.Table(),
@@ -77,7 +86,7 @@ pub type State {
   // the household at each position of the draw, counting from 1
   pub places: store.Table<(Text, Int), Text, store.InMemory, PlaceIndexes> = store.Table(),
   // by household, so that none has two
-  pub offers: store.Table<EntryKey, Offer> = store.Table(),
+  pub offers: store.Table<EntryKey, Offer, store.InMemory, OfferIndexes> = store.Table(),
 }
 
 pub State is store.Tables
@@ -147,4 +156,20 @@ pub fn State.make_offer(edit self, household_id: Str, key: StockKey, expires_at:
   if row.free() == 0 { panic("only free stock is offered") }
   @stocks.put(key, Stock { ..row, held: row.held + 1 })
   @offers.insert((key.0, household_id), Offer { stock: key, expires_at })
+}
+
+pub fn State.end_offer(edit self, key: EntryKey, status: Status) {
+  require status is not :open
+
+  offer = @offers.get(key) else panic("an offer is never removed")
+  if offer.status is not :open { panic("an offer ends only once") }
+  row = @stock(offer.stock)
+  sold = if status is :purchased { row.sold + 1 } else { row.sold }
+  @stocks.put(offer.stock, Stock { ..row, held: row.held - 1, sold })
+  @offers.put(key, Offer { ..offer, status })
+}
+
+// When the sale's next open offer expires.
+pub fn State.next_expiry(self, sale_id: Str) -> Moment? {
+  @offers.all_by(it => it.expiry).under(sale_id).limit(1).values().first()?.expires_at
 }
