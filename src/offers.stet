@@ -1,16 +1,19 @@
-// The routes for a household's offer.
+// The routes for a household's offer, and for the purchases that the shop has to fulfill.
 import error
 import json { Json }
 import server/http { Request, Response, SignedIn }
 import server/verbs { Verbs }
-import ./access
+import ./access { Organizer }
+import ./entry { Delivery }
 import ./offer { Offer, Status }
+import ./paging { Listing, Wanted }
 import ./state { database }
 
 pub fn add_routes(edit router: http.Router<Text>) {
   router.read("GET /sales/:sale_id/offer", show)
   router.write("POST /sales/:sale_id/offer/claim", claim_offer)
   router.write("POST /sales/:sale_id/offer/decline", decline)
+  router.read("GET /sales/:sale_id/purchases", list_purchases)
 }
 
 data OfferView is Json { item: Text, warehouse: Text, expires_at: Moment, status: Status }
@@ -51,5 +54,30 @@ fn answer(caller: SignedIn<Text>, request: Request, sale_id: Str, status: Status
     }
 
     http.json_of(200, view(Offer { ..offer, status }))
+  })
+}
+
+data Purchase is Json {
+  household: Text,
+  item: Text,
+  warehouse: Text,
+  delivery: Delivery,
+  payment: Text,
+}
+
+fn list_purchases(
+  _: Organizer,
+  request: Request,
+  sale_id: Str,
+  wanted: Wanted,
+) -> Listing<Purchase> {
+  database.read(request, state => {
+    state.check_has_reached(sale_id, :offering)
+    rows = state.offers.all_with_key(it => it.purchases, sale_id)
+    paging.listing(rows.page(wanted.from, wanted.limit, ((_, household), offer) => {
+      (_, warehouse, item) = offer.stock
+      first = access.closed_entry(state, sale_id, household)
+      Purchase { household, item, warehouse, delivery: first.delivery, payment: first.payment }
+    }))
   })
 }

@@ -122,3 +122,20 @@ test "a claim at the moment of expiry never sells one unit twice" with scenarios
     expect claims.count(status => status == 200) <= 1 and statuses(sale, line) == expected
   })
 }
+
+test "only the organizer sees the purchases, with where to send and what to charge" with scenarios {
+  with_server(() => {
+    (sale, line) = console_sale(["ann", "bo"])
+    (olga, path) = (log_in("olga"), "{sale}/purchases")
+    expect olga.get(path).int_at("items.size") == 0
+    expect line[0].post("{sale}/offer/claim", "").status() == 200
+
+    (purchases, entry) = (olga.get(path), line[0].get("{sale}/entry"))
+    expect purchases.int_at("items.size") == 1 and purchases.text_at("items.0.item") == "console"
+    expect purchases.json_at("items.0.delivery") == entry.json_at("delivery")
+    expect purchases.text_at("items.0.payment") == entry.text_at("payment")
+
+    expect olga.put("/reviewers/ann", "").status() == 204
+    expect line.all(shopper => shopper.get(path).status() == 403)
+  })
+}

@@ -65,11 +65,12 @@ pub PlaceIndexes is store.Indexes<(Text, Int), Text> {
 }
 
 // Only open offers are in `expiry`.
-pub data OfferIndexes { expiry: store.Index<(Text, Moment)> }
+pub data OfferIndexes { expiry: store.Index<(Text, Moment)>, purchases: store.Index<Text> }
 
 pub OfferIndexes is store.Indexes<EntryKey, Offer> {
   fn add_keys(edit self, key: EntryKey, offer: Offer) {
     if offer.status is :open { @expiry.add((key.0, offer.expires_at)) }
+    if offer.status is :purchased { @purchases.add(key.0) }
   }
 }
 
