@@ -22,17 +22,28 @@ pub fn log_in(name: Str) -> TestClient {
 
 pub const one_console = `[{"id":"hub","delivers_to":[""],"stock":{"console":1}}]`
 
-// A sale whose offers last ten minutes.
-pub fn sale_terms(warehouses: Str = one_console, closes_in: Duration = 1h) -> Text {
-  closes_at = Moment.from_ms(checkpoint().at) + closes_in
-  """
-    \{"title":"Festival","closes_at":"{closes_at}","offer_seconds":600,"warehouses":{warehouses}}
-    """
+pub fn sale_terms(
+  warehouses: Str = one_console,
+  closes_in: Duration = 1h,
+  offer_seconds: Int = 600,
+) -> Text {
+  json.object()
+    .put("title", "Festival")
+    .put("closes_at", Moment.from_ms(checkpoint().at) + closes_in)
+    .put("offer_seconds", offer_seconds)
+    .put("warehouses", json.decode<json.RawJson>(warehouses) catch _ { panic("that isn't JSON") })
+    .finish()
 }
 
 // Returns the new sale's path.
-pub fn announce(organizer: TestClient, warehouses: Str = one_console) -> Text {
-  "/sales/{organizer.post("/sales", sale_terms(warehouses)).text_at("id")}"
+pub fn announce(
+  organizer: TestClient,
+  warehouses: Str = one_console,
+  closes_in: Duration = 1h,
+  offer_seconds: Int = 600,
+) -> Text {
+  reply = organizer.post("/sales", sale_terms(warehouses, closes_in, offer_seconds))
+  "/sales/{reply.text_at("id")}"
 }
 
 // An entry to send. By default the shopper has a house and a card of their own.

@@ -1,0 +1,143 @@
+// Tests of the whole server: crashes, privacy, and generated requests.
+import tasks
+import server/access_test { Customer }
+import server/request_search
+import server/scenarios { anonymous, move_clock, wait }
+import server/two_worlds
+import ./scenes {
+  Form, announce, close, column, decision, enter, enter_hostel, entry_id, log_in, offer_of,
+  run_draw, sign_up, wait_for_phase, with_server,
+}
+import ./lottery
+
+test "whatever fails, a sale ends up with one position for each household" with scenarios {
+  set_time_limit(120s)
+  with_server(() => {
+    olga = log_in("olga")
+    sale = announce(olga)
+    shoppers = [("ann", "a"), ("bo", "b"), ("cy", "a")].map(((name, card)) => {
+      enter(sale, name, Form { name, card })
+    })
+
+    simulate(() => {
+      move_clock(1h)
+      for action in ["freeze", "draw"] {
+        wait(3s)
+        _ = olga.post("{sale}/{action}", "")
+      }
+
+      wait(1s)
+    })
+
+    // The organizer repeats whatever didn't get through.
+    expect scenarios.becomes_true(5m, () => {
+      match olga.get(sale).text_at("phase")[..] {
+        "review" => _ = olga.post("{sale}/freeze", "")
+        "frozen" => _ = olga.post("{sale}/draw", "")
+        else => {}
+      }
+
+      shoppers.any(each => offer_of(sale, each) != "none")
+    })
+
+    households = [entry_id(sale, shoppers[0]), entry_id(sale, shoppers[1])]
+    expect column(olga.get("{sale}/draw"), "household")
+      == lottery.line_up(olga.get(sale).text_at("seed"), households)
+    expect shoppers.count(each => offer_of(sale, each) == "console from hub, open") == 1
+  })
+}
+
+test "whatever fails, a unit is passed on once, and a purchase is kept" with scenarios {
+  set_time_limit(120s)
+  with_server(() => {
+    olga = log_in("olga")
+    sale = announce(olga)
+    line = run_draw(olga, sale, ["ann", "bo", "cy"].map(name => enter(sale, name, Form { name })))
+    claimed = simulate(() => {
+      _ = line[0].post("{sale}/offer/decline", "")
+      wait(1s)
+      line[1].post("{sale}/offer/claim", "")
+    })
+
+    if claimed.end is :status(200) {
+      expect olga.get("{sale}/purchases").int_at("items.size") == 1
+    }
+
+    expect line[0].post("{sale}/offer/decline", "").status() == 200
+    expect scenarios.becomes_true(2m, () => line[1].post("{sale}/offer/claim", "").status() == 200)
+    wait_for_phase(sale, "finished")
+    expect line.map(each => offer_of(sale, each))
+      == ["console from hub, declined", "console from hub, purchased", "none"]
+  })
+}
+
+test "while a sale is open, not even staff can tell that Ann has entered" with scenarios {
+  set_time_limit(120s)
+  two_worlds.run(with_server, worlds => {
+    (olga, ann) = (log_in("olga"), sign_up("ann"))
+    sale = announce(olga)
+    bo = enter(sale, "bo", Form { name: "Bo Rao", street: "9 Hill Road", card: "shared" })
+    form = Form { name: "Ann Rao", street: "9 Hill Road", card: "shared" }
+    _ = worlds.secretly(
+      owner: ann,
+      outsiders: [bo, olga, anonymous()],
+      () => ann.put("{sale}/entry", form.body()),
+    )
+
+    for outsider in [bo, olga] {
+      for action in ["freeze", "draw"] { _ = outsider.post("{sale}/{action}", "") }
+      _ = outsider.put("{sale}/reviews/{entry_id(sale, bo)}", decision("separate"))
+    }
+  })
+}
+
+// A shopper with an open offer in one sale, a doubtful group in another, and an entry in a third
+// that's still open. The offer and the third sale outlast the next shopper's set-up.
+fn set_up_shopper(name: Str) -> Customer {
+  (olga, shopper, neighbor) = (log_in("olga"), sign_up(name), sign_up("{name}-next-door"))
+  drawn = announce(olga, offer_seconds: 86_400)
+  (doubted, open) = (announce(olga), announce(olga, closes_in: 24h))
+  for sale in [drawn, doubted, open] {
+    expect shopper.put("{sale}/entry", Form { name }.body()).status() == 201
+  }
+
+  expect shopper.delete("{open}/entry").status() == 204
+  expect shopper.put("{open}/entry", Form { name }.body()).status() == 201
+  expect neighbor.put("{doubted}/entry", Form { name, card: "other" }.body()).status() == 201
+  _ = run_draw(olga, drawn, [])
+  wait_for_phase(doubted, "review")
+  (own, other) = (entry_id(doubted, shopper), entry_id(doubted, neighbor))
+  partings: List<List<List<Text>>> = [[[own], [other]], [[own, other]]]
+  for together in partings {
+    expect olga.put("{doubted}/reviews/{own}", decision("separate", together)).status() == 200
+  }
+
+  Customer {
+    people: [shopper],
+    staff: [olga],
+    staff_only: [
+      "POST /sales",
+      "/reviewers/*",
+      "/sales/:sale_id/reviews/*",
+      "POST /sales/:sale_id/freeze",
+      "POST /sales/:sale_id/draw",
+      "/sales/:sale_id/purchases",
+    ],
+  }
+}
+
+test "each route keeps shoppers apart" with scenarios {
+  set_time_limit(5m)
+  access_test.run(with_server, set_up_shopper, [
+    :shared_input("/sales/*", "sale_id"),  // Any shopper may enter any sale.
+    :shared_reply("GET /sales"),
+    :shared("GET /sales/:sale_id"),
+    :shared("GET /sales/:sale_id/households"),
+    :shared("GET /sales/:sale_id/draw"),
+  ])
+}
+
+test "no sequence of requests breaks a rule" (seed: request_search.Seed) with scenarios {
+  set_time_limit(5m)
+  request_search.run(with_server, seed, set_up_shopper)
+}
