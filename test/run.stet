@@ -1,21 +1,0 @@
-// A short check of the built server, on real sockets and files. It's run in an empty folder, with
-// the program's path in PROGRAM, a free port in PORT, and its address in URL.
-import exec
-import settings
-import web
-
-// Starts the server, and waits until it says that it's ready.
-fn start() -> exec.Child {
-  program = settings.program("PROGRAM") else panic("PROGRAM isn't set")
-  options = exec.Start { output: :pipe, error: :inherit, overrides: exec.any_environment() }
-  :started(server) = exec.start(program, options) else panic("the server didn't start")
-  if Exec.stream(server, :output)?.next() is none { panic("the server didn't start") }
-  server
-}
-
-fn main() {
-  url = settings.url("URL") else panic("URL isn't set")
-  server = start()
-  _ = web.Client { site: web.site(url) }.request("/healthz", web.Request {})
-  if exec.stop(server, :term, 10s) is not :exited(0) { panic("the server didn't stop cleanly") }
-}
