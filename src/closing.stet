@@ -18,7 +18,7 @@ pub fn add_routes(edit router: http.Router<Text>) {
   })
 }
 
-fn close(edit state: State, edit tx: Tx, sale_id: Str) {
+pub fn close(edit state: State, edit tx: Tx, sale_id: Str) {
   state.move_on(sale_id, :grouping)
   Groupings {}.add(edit tx, sale_id, sale_id)
 }

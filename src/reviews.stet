@@ -13,7 +13,9 @@ import ./state { State, database }
 pub fn add_routes(edit router: http.Router<Text>) {
   router.read("GET /sales/:sale_id/reviews", list)
   router.read("GET /sales/:sale_id/reviews/:group_id/entries", list_entries)
-  router.write("PUT /sales/:sale_id/reviews/:group_id", decide)
+  router.with(http.Options { max_body: 1 << 20 }, group => {
+    group.write("PUT /sales/:sale_id/reviews/:group_id", decide)
+  })
 }
 
 data DecisionView { verdict: Verdict, reason: Text, reviewer_id: Text }

@@ -10,7 +10,7 @@ import ./state { State, database }
 import ./stock { Area, Code, Stock, Units, Warehouse }
 
 pub fn add_routes(edit router: http.Router<Text>) {
-  router.write("POST /sales", create)
+  router.with(http.Options { max_body: 1 << 20 }, group => group.write("POST /sales", create))
   router.read("GET /sales", list)
   router.read("GET /sales/:sale_id", show)
 }
