@@ -60,9 +60,14 @@ fn fill_store() {
   opened = database.open_in("data")
   operator = opened.operator()
   with saved_state.Store = take opened {
-    database.change(rules.no_caller(), (state, _) => add_sale(edit state))
+    database.change(rules.no_caller(), (state, tx) => {
+      tx.skip_proof()  // This is only a fixture. The rules still check it.
+      add_sale(edit state)
+    })
+
     _ = tasks.map_index(max_entries, max_tasks: 500, n => {
       database.change(rules.no_caller(), (state, tx) => {
+        tx.skip_proof()
         tx.act_for(operator, "shopper{n}")
         state.entries.insert(("big", tx.new_id()), Private(tx.user_id, entry_for(n)))
       })

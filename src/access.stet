@@ -33,6 +33,8 @@ pub fn writer_for(tx: Tx) -> Shopper {
 pub data OwnEntry { id: Text, entry: Entry }
 
 pub fn Shopper.entry_in(self, state: State, sale_id: Str) -> OwnEntry? {
+  claim if result is some(own) { state.entries.row((sale_id, own.id))?.owner == @reader.owner }
+
   ((_, id), stored) = try state.entries.find(it => it.account, (sale_id, @reader.owner))
   OwnEntry { id, entry: stored.read(@reader) else panic("the index has each entry's owner") }
 }

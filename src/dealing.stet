@@ -5,7 +5,7 @@ import server/jobs
 import server/saved_state { Tx }
 import ./access
 import ./offer { Shelf, Want }
-import ./state { State, database }
+import ./state { State, database, keeps_counts, keeps_terms }
 import ./stock { Warehouse }
 
 pub fn add_routes(edit router: http.Router<Text>) {
@@ -18,13 +18,19 @@ fn step(edit state: State, edit tx: Tx, sale_id: Str) {
 
 // Does a batch of the sale's work, and says when to go on.
 fn deal(edit state: State, sale_id: Str, now: Moment, batch_size: Size) {
+  claim keeps_terms(old state, state), keeps_counts(old state, state)
+
   expired = state.offers
     .all_by(it => it.expiry)
     .under(sale_id)
     .through((sale_id, now))
     .limit(batch_size)
     .keys()
-  for key in expired { state.end_offer(key, :lapsed) }
+  for key in expired {
+    invariant keeps_terms(old state, state), keeps_counts(old state, state)
+
+    state.end_offer(key, :lapsed)
+  }
 
   // All that has expired comes back before any of it is offered. Otherwise the next household might
   // get its second choice a moment before its first came free.
@@ -39,13 +45,17 @@ fn deal(edit state: State, sale_id: Str, now: Moment, batch_size: Size) {
 // Each stock remembers how far down the line it has been passed over. A household that couldn't use
 // it then never will, so a unit that comes back starts from there and not from the front.
 fn offer_free_stock(edit state: State, sale_id: Str, now: Moment, batch_size: Size) -> Bool {
+  claim keeps_terms(old state, state), keeps_counts(old state, state)
+
   warehouses = state.warehouses_of(sale_id)
   line_size = state.places.count_under(sale_id)
   var (shelves, start) = free_shelves(state, sale_id, warehouses)
   end = min(start + batch_size, line_size)
   expires_at = now + Duration.from_seconds(state.sale(sale_id).terms.offer_seconds)
 
-  for position in start + 1..=end {
+  for position in start + 1..end + 1 {
+    invariant keeps_terms(old state, state), keeps_counts(old state, state)
+
     household_id = state.places.get((sale_id, position)) else panic("the line has no gaps")
     if state.offers.has((sale_id, household_id)) { continue }
 
@@ -59,6 +69,8 @@ fn offer_free_stock(edit state: State, sale_id: Str, now: Moment, batch_size: Si
   }
 
   for shelf in shelves {
+    invariant keeps_terms(old state, state), keeps_counts(old state, state)
+
     if shelf.free > 0 {
       state.mark_searched((sale_id, shelf.warehouse, shelf.item), end)
     }

@@ -31,6 +31,7 @@ fn enter(caller: SignedIn<Text>, request: Request, sale_id: Str, new: NewEntry) 
     }
 
     id = earlier?.id else tx.new_id()
+    if earlier is none and state.entries.has((sale_id, id)) { panic("a new id is in use") }
     state.entries.put((sale_id, id), Private(tx.user_id, entry))
     http.json_of(if earlier is none { 201 } else { 200 }, view(state, sale_id, id, entry))
   })

@@ -20,17 +20,25 @@ pub State is saved_state.Stored {
       offers: _,
     } = after
 
-    tx.guard_rule("a sale's terms and seed are fixed", terms_are_fixed(before, after))
-    tx.guard_rule("a sale goes through its phases in order", phases_are_in_order(before, after))
-    tx.guard_rule("a phase ends only when its work is complete", phases_are_complete(before, after))
-    tx.guard_rule(
+    kept_terms = tx.keeps_rule("a sale's terms and seed are fixed", terms_are_fixed(before, after))
+    proved require kept_terms
+
+    kept_seal = tx.keeps_rule(
       "only its shopper changes an entry, before closing",
       entries_are_sealed(before, after, tx),
     )
+    proved require kept_seal
+
+    kept_stock =
+      tx.keeps_rule("stock counts every offer and purchase", stock_adds_up(before, after))
+    proved require kept_stock
+
+    // These are checked on every change, but not proved. Most rest on what a job read earlier.
+    tx.guard_rule("a sale goes through its phases in order", phases_are_in_order(before, after))
+    tx.guard_rule("a phase ends only when its work is complete", phases_are_complete(before, after))
     tx.guard_rule("groups change only before they're frozen", groups_stay_frozen(before, after))
     tx.guard_rule("an entry joins one household", households_are_sound(before, after))
     tx.guard_rule("a position goes to a household, for good", places_are_sound(before, after))
-    tx.guard_rule("stock counts every offer and purchase", stock_adds_up(before, after))
     tx.guard_rule(
       "an offer is answered once, in time, by its shopper",
       offers_are_sound(before, after, tx),
@@ -115,6 +123,8 @@ fn places_are_sound(before: State, after: State) -> Bool {
 
 // A Stock can't have more held and sold than its units, so this keeps the offers within them too.
 fn stock_adds_up(before: State, after: State) -> Bool {
+  claim if keeps_counts(before, after) { result }
+
   after.offers.totals_match(
     before.offers,
     key: offer => offer.stock,
@@ -150,4 +160,33 @@ fn offers_are_sound(before: State, after: State, tx: Tx) -> Bool {
       }
     (_, none) => false
   })
+}
+
+// ## What the proofs of these rules need from a change that deals offers
+
+pub spec fn keeps_terms(before: State, after: State) -> Bool {
+  identical(after.warehouses, before.warehouses)
+    and every id: Text {
+      after.sales.row(id)?.terms == before.sales.row(id)?.terms
+        and after.sales.row(id)?.secret() == before.sales.row(id)?.secret()
+    }
+    and every key: StockKey {
+      after.stocks.row(key)?.units == before.stocks.row(key)?.units
+    }
+}
+
+pub spec fn keeps_counts(before: State, after: State) -> Bool {
+  after.stocks.has_same_origin(before.stocks)
+    and after.offers.has_same_origin(before.offers)
+    and every key: StockKey {
+      held = (after.stocks.row(key)?.held else 0) - (before.stocks.row(key)?.held else 0)
+      sold = (after.stocks.row(key)?.sold else 0) - (before.stocks.row(key)?.sold else 0)
+      after.offers.sum_change(before.offers, offer => units_in(offer, key, :open)) == held
+        and after.offers.sum_change(before.offers, offer => units_in(offer, key, :purchased))
+          == sold
+    }
+}
+
+spec fn units_in(offer: Offer, key: StockKey, status: Status) -> Int {
+  if offer.stock == key and offer.status == status { 1 } else { 0 }
 }

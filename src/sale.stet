@@ -43,3 +43,5 @@ pub fn Sale.has_terms_and_seed_of(self, other: Sale) -> Bool {
 pub fn Sale.takes_entries(self, now: Moment) -> Bool { @phase is :open and now < @terms.closes_at }
 
 pub fn Sale.has_reached(self, phase: Phase) -> Bool { Int(@phase) >= Int(phase) }
+
+pub spec fn Sale.secret(self) -> Text { @seed }
