@@ -124,6 +124,18 @@ fn means_no_unit(label: Str) -> Bool {
   label is "" | "0" | "na" | "n a" | "nil" | "none" | "null" | "not applicable"
 }
 
+// Whether the unit picks out one home. "Block A", "Ground Floor" and "City Hostel" don't, since
+// they're shared just as the building is.
+pub fn Location.is_one_home(self) -> Bool {
+  parts = words(@unit)
+  parts.count(word => word.can_be_label()) > parts.count(word => word.is_shared_area())
+}
+
+fn Word.is_shared_area(self) -> Bool {
+  @text[..] is "block" | "blk" | "tower" | "wing" | "floor" | "building" | "bldg" | "hostel"
+    | "dorm"
+}
+
 // ## Buildings
 
 table abbreviation(word: Str) -> Str {

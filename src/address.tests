@@ -48,6 +48,16 @@ test "a placeholder isn't a unit, and nor is part of a street's name" {
   expect at("3 Flat Iron Road") == Location { building: "560001|3 flatironrd", unit: "" }
 }
 
+test "a flat or a room is one home" {
+  expect at("12 MG Road", each("4", "B", "Flat 4B", "Block A Flat 4", "2nd floor, room 7"))
+    .is_one_home()
+}
+
+test "a part of a building isn't one home" {
+  expect not at("12 MG Road", each("", "Block A", "2nd Floor", "Ground Floor", "City Hostel"))
+    .is_one_home()
+}
+
 test "case and outer spaces never matter" (street: Text, unit: Text) {
   expect at(" {street.upper_ascii()} ", " {unit.upper_ascii()} ") == at(street, unit)
 }

@@ -21,7 +21,7 @@ pub fn clues_of(id: Str, entry: Entry) -> Clues {
 }
 
 // Why a group needs a reviewer. Each kind has more than one payment reference.
-// - `shared_building`: there's no unit, so it may be a family's house or a hostel.
+// - `shared_building`: no single home is named, so it may be a family's house or a hostel.
 // - `different_names`: one unit has several family names, so it may be a dormitory.
 // - `crowded_unit`: one unit has more entries than a family would make.
 // - `several_addresses`: a name or a payment reference links one address with another.
@@ -62,7 +62,7 @@ fn doubt_about(entries: [Clues]) -> Doubt? {
   first = entries[0]
   if entries.all(each => each.payment == first.payment) { return none }
   if entries.any(each => each.location != first.location) { return :several_addresses }
-  if first.location.unit.is_empty() { return :shared_building }
+  if first.location.unit.is_empty() or not first.location.is_one_home() { return :shared_building }
   if first.name.family.is_empty() or entries.any(each => each.name.family != first.name.family) {
     return :different_names
   }

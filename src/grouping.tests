@@ -39,6 +39,14 @@ test "a hostel goes to a reviewer" {
     == ["0 1 different_names"]
 }
 
+test "namesakes who only name their block go to a reviewer" {
+  in_block = clues([("Ann Rao", "9 Hill Rd", "a"), ("Bo Rao", "9 Hill Rd", "b")]).map(each => {
+    Clues { ..each, location: address.locate("9 Hill Rd", "Block A", "560001") }
+  })
+
+  expect groups_of(in_block).map(group => group.doubt) == [some(Doubt.shared_building)]
+}
+
 test "a ninth entry from one flat is too many for a family" {
   nine = List.filled_by(9, n => (copy "Ann Rao", copy "Flat 1, 9 Hill Rd", "{n}"))
   expect described(nine[..8]) == ["0 1 2 3 4 5 6 7 confirmed"]
