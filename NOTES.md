@@ -1,5 +1,19 @@
 # Notes
 
+## Open questions
+- **Who vouches for the references?** The service takes a payment reference and an address as
+  given, and charges nothing. The shop has to charge and ship to exactly those in the purchase, or
+  made-up ones bring extra chances. Someone with different names, cards and flats for each account
+  looks like different households. Someone who knows a shopper's payment reference, or their flat
+  and family name, can enter first and become the entry that counts for that household.
+- **May a reviewer merge shoppers who only share a building?** Today they may, with a written
+  reason, since a family's house has no flat numbers either. The service itself never does.
+- **Whose ranking counts in a household?** Today it's the first entry's, and only that account gets
+  the offer. Combining rankings or addresses would give extra accounts extra chances.
+- **Is the operator trusted with the seed?** It's made when the sale is announced, and no route shows
+  it before the draw, but whoever can read the data folder can see it.
+- **How do shoppers hear of an offer?** Today they, or the shop's site, have to ask.
+
 ## What must always hold
 1. My household gets exactly one position in the draw, however many entries it made.
 2. I'm never merged with a stranger just because we live in the same building.
@@ -10,3 +24,19 @@
 6. Nobody behind me in the draw is offered something that I ranked and could be sent, while I've
    had no offer.
 7. A household gets at most one offer, and so buys at most one item.
+
+## Other rules
+- Entries with the same payment reference, ignoring case, are one household. A reviewer can't split
+  them, and can't decide a group that has their own entry in it.
+- A reviewer sees the addresses in doubtful groups only, and never payment references or rankings.
+  A decision can be replaced until the freeze.
+- A unit such as "Block A", "Ground Floor" or "N/A" doesn't count as a flat. The town is ignored.
+- An entry that's replaced stays as early as it was. One that's withdrawn and made again doesn't.
+- An entry ranks 1 to 20 items. It's refused if no warehouse that lists one of them delivers to its
+  postcode.
+- If several warehouses can send an item, the one that's listed first does.
+- A household whose offer was declined or lapsed gets no other, and one that holds an offer isn't
+  moved up when a better item comes free.
+- An offer lasts from 1 second to 30 days, and its time runs even while the server is down.
+- Repeating a claim or a decline succeeds and changes nothing.
+- A sale can't be edited or canceled once it's announced, and accounts and closed entries are kept.

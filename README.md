@@ -2,3 +2,94 @@
 
 An HTTP service that draws buyers for a festival sale's scarce goods. Duplicate entries are merged
 into households, so extra accounts bring no extra chances.
+
+## Running it
+
+    stet build
+    ORGANIZER_NAME=olga ORGANIZER_PASSWORD='a long password' tmp/main
+
+It listens on `HOST`:`PORT` (127.0.0.1:8080), and keeps its data in the folder `DATA` (data/). With
+curl and jq, this runs a sale from start to finish:
+
+```sh
+api() { curl -s -X "$1" "127.0.0.1:8080$2" -H "Authorization: Bearer $3" ${4:+--json "$4"}; }
+token() { curl -s "127.0.0.1:8080/$1" -d "name=$2&password=a+long+password" | jq -r .token; }
+olga=$(token login olga); ann=$(token join ann)
+
+sale=/sales/$(api POST /sales "$olga" '{"title": "Festival", "offer_seconds": 600,
+  "closes_at": '"$(jq -n 'now + 5 | todate')"',
+  "warehouses": [{"id": "south", "delivers_to": ["56"], "stock": {"console": 2}}]}' | jq -r .id)
+
+api PUT $sale/entry "$ann" '{"ranking": ["console"], "payment": "fp_8Hq2LmZx",
+  "delivery": {"recipient": "Ann Rao", "street": "12 M.G. Road", "unit": "Flat 4B",
+               "town": "Bengaluru", "postcode": "560 001"}}'
+
+sleep 7; api POST $sale/freeze "$olga"
+sleep 1; api POST $sale/draw "$olga"
+sleep 1; api POST $sale/offer/claim "$ann"
+api GET $sale/purchases "$olga"
+```
+
+## How a sale goes
+
+1. **open.** Each account may make one sealed entry. `payment` is the payment provider's
+   fingerprint of a card or an account, and never a card number.
+2. **grouping, review.** At `closes_at`, entries are linked if they share a payment reference, an
+   address, or a name within a building. A linked group is confirmed as one household if it has a
+   single payment reference, or is up to eight entries from one flat under one family name. Any
+   other group, such as a hostel, waits for a reviewer.
+3. **freezing, frozen.** Once every group is decided, the organizer freezes them, and the roster of
+   households is public. A household has the id of its first entry, and only that entry's ranking
+   and address count.
+4. **drawing.** The organizer reveals the seed. Anyone can check that its SHA-256 is the
+   `seed_commitment` that the sale was announced with, and that the households are in ascending
+   order of the SHA-256 of `SEED:HOUSEHOLD_ID`.
+5. **offering, finished.** Each household in turn is offered one unit of its highest-ranked item
+   that a warehouse can deliver. If it declines, or doesn't claim within `offer_seconds`, the unit
+   goes to the first eligible household that has had no offer.
+
+| Who | Route | |
+|-|-|-|
+| Anyone | `POST /join`, `POST /login` | `name` and `password`, for a bearer token. `POST /logout` ends it |
+| | `GET /sales`, `GET /sales/:id` | Phase, stock, commitment, and later the seed |
+| | `GET /sales/:id/households`, `GET /sales/:id/draw` | The roster and the line |
+| Shopper | `PUT`, `GET`, `DELETE /sales/:id/entry` | Their entry, and later its household and position |
+| | `GET /sales/:id/offer`, `POST …/offer/claim`, `POST …/offer/decline` | Their offer |
+| Reviewer | `GET /sales/:id/reviews`, `GET …/reviews/:group/entries` | Doubtful groups, undecided first |
+| | `PUT /sales/:id/reviews/:group` | A `reason`, and a `verdict` of `one_household` or `separate`. With `separate`, `"together": [[ID, ID]]` makes each list of entries one household |
+| Organizer | `POST /sales` | `delivers_to` has the starts of postcodes, and `""` is everywhere |
+| | `PUT`, `DELETE /reviewers/:name` | Appoints or dismisses a reviewer |
+| | `POST /sales/:id/freeze`, `POST /sales/:id/draw` | These answer 202, and the phase shows when they're done |
+| | `GET /sales/:id/purchases` | What to send, where, and which reference to charge |
+
+A list answers `{"items": […], "next": CURSOR}`, and takes `?from=CURSOR&limit=100`. A sale can have
+250,000 entries, and 20 warehouses with 50 items each. At that size, grouping, freezing and drawing
+each take seconds, and the server needs about 750 MB.
+
+## How sure it is
+
+**Proved**
+- Two entries are only confirmed as one household without a reviewer if they share a payment
+  reference, or a building, a unit and a family name. Normalizing those, and finding the groups, is
+  only tested.
+- Lining up the roster gives each household in it exactly one position.
+- Every route and job keeps a stock's `held` and `sold` equal to its open offers and purchases, and
+  none changes a sale's units, warehouses, terms or seed.
+- The function that gives out the seed gives nothing before the phase `drawing`.
+- Only its shopper can change an entry, and only before closing.
+- Given the free stock and the warehouses that deliver to a household, it's offered its
+  highest-ranked item among them, and is passed over only if there's none. Working out those two
+  inputs is only tested.
+
+**Checked at run time,** so that a request or a job that would break one saves nothing
+- `held` plus `sold` never exceeds a stock's units.
+- Phases go in order, freezing needs every group decided, and no group changes after it.
+- Every entry is in one household, and every household has one saved position and at most one offer.
+- An offer is answered once, in time, by the shopper whose entry counts.
+- While a sale is open, an entry is only read for its own shopper.
+
+**Only tested**
+- Grouping, and passing offers down the line in order, against plain models on generated sales.
+- What a reviewer's decision merges, who may call each route, and that the line follows the seed.
+- Races, crashes, power failures and a full disk, in simulation.
+- The built server on a small sale (test/), and on the largest (slow/).
