@@ -81,6 +81,9 @@ each take seconds, and the server needs about 750 MB.
   highest-ranked item among them, and is passed over only if there's none. Working out those two
   inputs is only tested.
 
+The proofs about stock, terms and entries cover the whole server. They leave out the script in slow/,
+which fills a store directly (`skip_proof`), and for which those rules are checked as it runs.
+
 **Checked at run time,** so that a request or a job that would break one saves nothing
 - `held` plus `sold` never exceeds a stock's units.
 - Phases go in order, freezing needs every group decided, and no group changes after it.
