@@ -55,3 +55,119 @@ test "a decision that races with the freeze either counts or is refused" with sc
     expect (merged == 200 and sizes(sale) == [4]) or (merged == 409 and sizes(sale) == [1, 1, 2])
   })
 }
+
+// Closes a new sale, in which each form has an account and, unless it names one, a card of its own.
+// Returns the sale's path and its entries' ids.
+fn closed_sale(forms: List<Form>) -> (Text, List<Text>) {
+  sale = announce(log_in("olga"))
+  ids = List.filled_by(forms.size, at => {
+    form = Form { ..forms[at], card: forms[at].card else "{at}" }
+    entry_id(sale, enter(sale, "shopper{at}", form))
+  })
+
+  close(sale)
+  (sale, ids)
+}
+
+// Describes each doubtful group, as in "2 shared_building".
+fn doubts(sale: Str) -> List<Text> {
+  list = log_in("olga").get("{sale}/reviews")
+  List.filled_by(list.int_at("items.size"), at => {
+    "{list.int_at("items.{at}.entries")} {list.text_at("items.{at}.doubt")}"
+  })
+}
+
+fn decide(sale: Str, group_id: Str, verdict: Str, together: List<List<Text>> = []) {
+  expect log_in("olga").put("{sale}/reviews/{group_id}", decision(verdict, together)).status()
+    == 200
+}
+
+fn sizes_once_frozen(sale: Str) -> List<Int> {
+  scenes.freeze(log_in("olga"), sale)
+  sizes(sale)
+}
+
+fn ann_five_ways(card: Text?) -> List<Form> {
+  [
+    "12 MG Road",
+    "12 MG Road, Indiranagar",
+    "Lotus Apartments, 12 MG Road",
+    "12 MG Raod",
+    "House No 12, Mahatma Gandhi Road",
+  ].map(street => Form { name: "Ann Rao", street, unit: "4B", card })
+}
+
+test "a shopper who rewords her street waits for a reviewer" with scenarios {
+  with_server(() => {
+    (sale, ids) = closed_sale(ann_five_ways(none))
+    expect doubts(sale) == ["5 several_addresses"]
+    refusal = log_in("olga").post("{sale}/freeze", "")
+    expect refusal.status() == 409 and refusal.contains("undecided")
+
+    decide(sale, ids[0], "one_household")
+    expect sizes_once_frozen(sale) == [5]
+  })
+}
+
+test "reworded streets with one card need no reviewer" with scenarios {
+  with_server(() => {
+    (sale, _) = closed_sale(ann_five_ways("ann"))
+    expect doubts(sale) == []
+    expect sizes_once_frozen(sale) == [5]
+  })
+}
+
+test "a shopper who rewords her unit too waits for a reviewer" with scenarios {
+  with_server(() => {
+    (sale, _) = closed_sale([
+      Form { name: "Ann Rao", unit: "4B", street: "12 MG Road" },
+      Form { name: "Ann Rao", unit: "4B, 4th Floor", street: "12 MG Road, Bengaluru" },
+    ])
+
+    expect doubts(sale) == ["2 several_addresses"]
+  })
+}
+
+test "a reviewer can part a family from a namesake in another street" with scenarios {
+  with_server(() => {
+    (sale, ids) = closed_sale([
+      Form { name: "Ann Rao", unit: "4B", street: "12 MG Road" },
+      Form { name: "Bo Rao", unit: "4B", street: "12 MG Road" },
+      Form { name: "Cy Rao", street: "Flat 4B, 12 Church Street" },
+    ])
+
+    expect doubts(sale) == ["3 several_addresses"]
+    decide(sale, ids[0], "separate", [ids[..2]])
+    expect sizes_once_frozen(sale) == [2, 1]
+  })
+}
+
+test "another unit, family, house number or postcode is another household" with scenarios {
+  with_server(() => {
+    (sale, _) = closed_sale([
+      Form { name: "Ann Rao", unit: "4B", street: "12 MG Road" },
+      Form { name: "Bo Rao", unit: "5", street: "12 MG Road, Indiranagar" },
+      Form { name: "Cy Li", unit: "4B", street: "12 Church Street" },
+      Form { name: "Di Rao", unit: "4B", street: "14 MG Road" },
+      Form { name: "Ann Rao", unit: "4B", street: "12 MG Road", postcode: "560002" },
+    ])
+
+    expect doubts(sale) == []
+    expect sizes_once_frozen(sale) == [1, 1, 1, 1, 1]
+  })
+}
+
+test "streets with no number are only linked by a unit" with scenarios {
+  with_server(() => {
+    (sale, ids) = closed_sale([
+      Form { name: "Ann Rao", unit: "4B", street: "Lotus Apartments" },
+      Form { name: "Bo Rao", unit: "4B", street: "Lotus Apartments, MG Road" },
+      Form { name: "Raj Patil", street: "Temple Lane" },
+      Form { name: "Raj Patil", street: "Market Road" },
+    ])
+
+    expect doubts(sale) == ["2 several_addresses"]
+    decide(sale, ids[0], "one_household")
+    expect sizes_once_frozen(sale) == [2, 1, 1]
+  })
+}
