@@ -1,11 +1,25 @@
+import ./entry { Delivery }
+
+fn to(recipient: Str, street: Str, unit: Str = "", postcode: Str = "560001") -> Delivery {
+  Delivery { recipient, street, unit, town: "Pune", postcode }
+}
+
+fn clues_at(at: Int, delivery: Delivery, card: Str) -> Clues {
+  clues_of("{at}", Entry { ranking: ["console"], delivery, payment: "card-of-{card}" })
+}
+
+// The groups that entries make if each has a card of its own.
+fn groups_for(deliveries: List<Delivery>) -> List<Group> {
+  groups_of(List.filled_by(deliveries.size, at => clues_at(at, deliveries[at], "{at}")))
+}
+
 // A recipient, a street line and a card.
 type Row = (Text, Text, Text)
 
 fn clues(rows: [Row]) -> List<Clues> {
   List.filled_by(rows.size, at => {
     (recipient, street, card) = rows[at]
-    delivery = entry.Delivery { recipient, street, town: "Pune", postcode: "560001" }
-    clues_of("{at}", Entry { ranking: ["console"], delivery, payment: "card-of-{card}" })
+    clues_at(at, to(recipient, street), card)
   })
 }
 
@@ -69,20 +83,107 @@ test "a stranger can't chain two families together by entering at both of their 
 
 expect described([]) == []
 
-// There are few of each, so that entries often overlap.
-type Few = Int where 0 <= it <= 3
-data Pick { person: Few, house: Few, flat: Few, card: Few, bank: Few }
+// ## Rewording a street
 
-fn Pick.row(self) -> Row {
-  names: List<Text> = ["Ann Rao", "Bo Rao", "Cy Li", "Di Li"]
-  flat: Text = if @flat == 0 { "" } else { "Flat {@flat}, " }
-  (names[@person], "{flat}{@house} Elm St", "{@bank}-{@card}")
+table Phrase | text: Str {
+  road       | "MG Road"
+  spelled    | "Mahatma Gandhi Road"
+  area       | "Indiranagar"
+  building   | "Lotus Apartments"
+  initials   | "Lotus Apartment M.G. Road"
+  wing       | "Lotus Apartment A Wing"
+  landmark   | "opp. Metro (near the bank)"
+  script     | "महात्मा गांधी मार्ग"
+  flat       | "Flat 4B"
+}
+
+type Phrases = List<Phrase> where it.size <= 2
+type Sign = Int where 0 <= it <= 3
+data Wording { before: Phrases, sign: Sign, after: Phrases, free_text: Text }
+
+fn parts(phrases: [Phrase]) -> Text { phrases.map(phrase => "{phrase.text}, ").join("") }
+
+// Anything at all may follow the house number.
+fn Wording.of_house_12(self) -> Text {
+  sign = ["", "No. ", "#0", "House No "][@sign]
+  "{parts(@before)}{sign}12 {parts(@after)}{@free_text}".first_bytes(200)
+}
+
+fn Wording.with_no_number(self) -> Text {
+  letters = @free_text.bytes.filter(b => b.is_letter() or b is ' ' | ',' | '.').utf8_lossy()
+  "{parts(@before)}{letters} Road".first_bytes(200)
+}
+
+test "no wording of a street with a house number gets a second group" (a: Wording, b: Wording) {
+  unit = each("", "4B", "Block B2")
+  expect groups_for([a, b].map(it => to("Ann Rao", it.of_house_12(), unit))).size == 1
+}
+
+test "no wording of a street with no number gets a unit a second group" (a: Wording, b: Wording) {
+  unit = each("4B", "4B, 4th Floor")
+  expect groups_for([a, b].map(it => to("Ann Rao", it.with_no_number(), unit))).size == 1
+}
+
+// ## A plain model
+
+table Person | written: Str | full: Str | family: Str {
+  ann        | "Ann Rao"    | "ann rao" | "rao"
+  ann_turned | "Rao, Ann"   | "ann rao" | "ann"
+  bo         | "Bo Rao"     | "bo rao"  | "rao"
+  cy         | "Cy Li"      | "cy li"   | "li"
+  di         | "Di Li"      | "di li"   | "li"
+  nameless   | "?"          | ""        | ""
+}
+
+// There are few of each, so that entries often overlap. A house or a flat that's 0 is left out.
+type Few = Int where 0 <= it <= 3
+data Home { postcode: Bool, street: Bool, house: Few, flat: Few, is_flat_in_street: Bool }
+data Pick { person: Person, home: Home, card: Few, bank: Few }
+
+fn Pick.clues(self, at: Int) -> Clues {
+  home = @home
+  flat: Text = if home.flat == 0 { "" } else { "Flat {home.flat}" }
+  house: Text = if home.house == 0 { "" } else { "{home.house}" }
+  street = "{house} {if home.street { "Elm St" } else { "Oak Road" }}"
+  postcode = if home.postcode { "560001" } else { "560002" }
+  delivery = if home.is_flat_in_street {
+    to(@person.written, "{flat}, {street}", "", postcode)
+  } else {
+    to(@person.written, street, flat, postcode)
+  }
+
+  clues_at(at, delivery, "{@bank}-{@card}")
 }
 
 fn Pick.has_card_of(self, other: Pick) -> Bool { @card == other.card and @bank == other.bank }
 
 fn are_linked(a: Pick, b: Pick) -> Bool {
-  a.has_card_of(b) or (a.house == b.house and (a.flat == b.flat or a.person == b.person))
+  if a.has_card_of(b) { return true }
+  if a.home.postcode != b.home.postcode or a.home.house != b.home.house { return false }
+
+  same_unit = a.home.flat == b.home.flat
+  same_name = a.person is not :nameless and a.person.full == b.person.full
+  same_family = a.person is not :nameless and a.person.family == b.person.family
+  if a.home.street == b.home.street and (same_unit or same_name) { return true }
+
+  same_house_number = a.home.house != 0 or (same_unit and a.home.flat != 0)
+  same_house_number and (same_name or (same_family and same_unit))
+}
+
+test "two entries are in one group just when the model links them" (a: Pick, b: Pick) {
+  // Each trait is tried both shared and not, since two picks seldom have much in common.
+  other = Pick {
+    ..b,
+    home: Home {
+      postcode: each(a, b).home.postcode,
+      street: each(true, false),
+      house: each(a, b).home.house,
+      flat: each(a, b).home.flat,
+      is_flat_in_street: b.home.is_flat_in_street,
+    },
+  }
+
+  expect (groups_of([a.clues(0), other.clues(1)]).size == 1) == are_linked(a, other)
 }
 
 // The slow way to find all that an entry is linked with, in order.
@@ -101,7 +202,7 @@ fn reached_from(start: Int, picks: [Pick]) -> List<Int> {
 
 test "the groups and their payers match a plain search" (picks: List<Pick>) {
   var seen = List<Int>()
-  for group in groups_of(clues(picks.map(pick => pick.row()))) {
+  for group in groups_of(List.filled_by(picks.size, at => picks[at].clues(at))) {
     members = group.entries.map(each => each.id.to_int() else panic("an id is a position"))
     expect members == reached_from(members[0], picks)
     for at, payer in group.payers() {
