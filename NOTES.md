@@ -24,6 +24,8 @@
 6. Nobody behind me in the draw is offered something that I ranked and could be sent, while I've
    had no offer.
 7. A household gets at most one offer, and so buys at most one item.
+8. With the same name, unit, house number and postcode, rewording the rest of my street never gets
+   me a second position unless a reviewer decides so.
 
 ## Other rules
 - Entries with the same payment reference, ignoring case, are one household. A reviewer can't split
@@ -31,6 +33,9 @@
 - A reviewer sees the addresses in doubtful groups only, and never payment references or rankings.
   A decision can be replaced until the freeze.
 - A unit such as "Block A", "Ground Floor" or "N/A" doesn't count as a flat. The town is ignored.
+- Entries with the same full name, postcode and `unit` field, and no house number, are linked even
+  if one's street line seems to name another flat, as "Lotus Apartment A Wing" does.
+- A sale that's in review, or past it, keeps its groups when the rules for grouping change.
 - An entry that's replaced stays as early as it was. One that's withdrawn and made again doesn't.
 - An entry ranks 1 to 20 items. It's refused if no warehouse that lists one of them delivers to its
   postcode.

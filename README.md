@@ -34,10 +34,8 @@ api GET $sale/purchases "$olga"
 
 1. **open.** Each account may make one sealed entry. `payment` is the payment provider's
    fingerprint of a card or an account, and never a card number.
-2. **grouping, review.** At `closes_at`, entries are linked if they share a payment reference, an
-   address, or a name within a building. A linked group is confirmed as one household if it has a
-   single payment reference, or is up to eight entries from one flat under one family name. Any
-   other group, such as a hostel, waits for a reviewer.
+2. **grouping, review.** At `closes_at`, entries that appear to be one household are grouped, as
+   described below. A doubtful group, such as a hostel, waits for a reviewer.
 3. **freezing, frozen.** Once every group is decided, the organizer freezes them, and the roster of
    households is public. A household has the id of its first entry, and only that entry's ranking
    and address count.
@@ -65,6 +63,30 @@ api GET $sale/purchases "$olga"
 A list answers `{"items": […], "next": CURSOR}`, and takes `?from=CURSOR&limit=100`. A sale can have
 250,000 entries, and 20 warehouses with 50 items each. At that size, grouping, freezing and drawing
 each take seconds, and the server needs about 750 MB.
+
+## How entries are grouped
+
+Two entries are **linked** if they share a payment reference, an address, or a full name within a
+building. They're also linked, however the rest of the street is worded, if they have the same
+postcode, the same house number, and either:
+- the same full name, or
+- the same family name and the same unit, where two empty units are the same.
+
+The house number is the first number in the street line, once any flat is taken out of it. That flat
+counts as part of the unit. Two street lines with no number have the same house number only if the
+entries have the same unit and it isn't empty. The family name is the name's last word, and a name
+with no words in it links nothing.
+
+A link confirms nothing. A group of linked entries is **confirmed** as one household if it has a
+single payment reference, or is up to eight entries from one flat under one family name. Any other
+waits for a reviewer, as `several_addresses` if it has more than one address.
+
+**What still escapes the link,** if the payment references differ too:
+- Another postcode, another family name, or another first name along with another unit.
+- Another first number in the street line, as in "4th Cross, 12 MG Road" or "4B, 12 MG Road".
+- A house number that's left out, spelled out, or read as a flat, as in "Lotus Apartment 12 MG Road".
+- A reworded street with no number, if the unit is empty or is reworded too.
+- A reworded street under a name with no words, such as "?".
 
 ## How sure it is
 

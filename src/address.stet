@@ -5,8 +5,12 @@ import unicode
 // `unit` is the flat or room within the building, and is empty if the shopper named none.
 pub data Location { building: Text, unit: Text }
 
+// `house_number` is the street line's first number, once any flat is taken out of it.
+// `given_unit` is what the unit's own field says, without any flat from the street line.
+pub data Address { location: Location, postcode: Text, house_number: Text?, given_unit: Text }
+
 // The town is left out, since the postcode says the same with fewer ways to spell it.
-pub fn locate(street: Str, unit: Str, postcode: Str) -> Location {
+pub fn normalize(street: Str, unit: Str, postcode: Str) -> Address {
   var building = List<Word>(), labels = List<Text>()
   for part in unicode.nfkc(street).split(',') {
     var rest = words(part)
@@ -14,9 +18,20 @@ pub fn locate(street: Str, unit: Str, postcode: Str) -> Location {
     building.append(rest)
   }
 
-  given = unit_label(words(unit))
-  if not means_no_unit(given) and given != labels.join(" ") { labels.push_unique(given) }
-  Location { building: "{postcode_key(postcode)}|{building_key(building)}", unit: labels.join(" ") }
+  var given_unit = unit_label(words(unit))
+  if means_no_unit(given_unit) {
+    given_unit.clear()
+  } else if given_unit != labels.join(" ") {
+    labels.push_unique(given_unit)
+  }
+
+  area = postcode_key(postcode)
+  Address {
+    location: Location { building: "{area}|{building_key(building)}", unit: labels.join(" ") },
+    postcode: area,
+    house_number: building.first_where(word => word.kind is :number)?.text,
+    given_unit,
+  }
 }
 
 pub fn postcode_key(postcode: Str) -> Text {

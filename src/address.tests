@@ -1,4 +1,4 @@
-fn at(street: Str, unit: Str = "") -> Location { locate(street, unit, "560001") }
+fn at(street: Str, unit: Str = "") -> Location { normalize(street, unit, "560001").location }
 
 test "a building's usual spellings are the same building" {
   street = each(
@@ -18,7 +18,7 @@ test "a building's usual spellings are the same building" {
 test "different buildings stay different" {
   expect at(each("21 MG Road", "1/2 MG Road", "12A MG Road", "12 MG Lane")).building
     != at("12 MG Road").building
-  expect locate("12 MG Road", "", "560002") != at("12 MG Road")
+  expect normalize("12 MG Road", "", "560002").location != at("12 MG Road")
   expect at("12 काली मार्ग") != at("12 कोली मार्ग")
 }
 
@@ -47,6 +47,22 @@ test "a placeholder isn't a unit, and nor is part of a street's name" {
   expect at("12 MG Road", each("", " ", "-", "N/A", "none", "0", "Flat", "#")).unit == ""
   expect at("3 Flat Iron Road") == Location { building: "560001|3 flatironrd", unit: "" }
 }
+
+test "the house number is the first that isn't a flat's" {
+  street = each(
+    "12 MG Road",
+    "MG Road 012, Sector 5",
+    "12A, 4th Cross",
+    "12/3 MG Road",
+    "#१२ MG Road",
+    "Flat 4B, 12 MG Road",
+    "Lotus Apartments, Room No. 7 12 MG Road #4",
+  )
+
+  expect normalize(street, "9", "560001").house_number == "12"
+}
+
+expect normalize("Flat 4B, Lotus Apartments", "9", "560001").house_number is none
 
 test "a flat or a room is one home" {
   expect at("12 MG Road", each("4", "B", "Flat 4B", "Block A Flat 4", "2nd floor, room 7"))

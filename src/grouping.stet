@@ -1,21 +1,24 @@
 // Finds the entries that appear to be one household.
 //
 // Entries are linked if they share a payment reference, an address, or a name within a building.
+// No rule knows every wording of a street, so they're also linked if they share a house number and
+// either a full name, or a family name and a unit.
+//
 // A group is everything that's linked, directly or not. A link merges nobody: a group is only
 // confirmed as a household on firmer evidence, and any other goes to a reviewer.
 import graph
-import ./address
+import ./address { Address, Name }
 import ./entry { Entry }
 
 // All that grouping knows of an entry, in normalized form.
-pub data Clues { id: Text, payment: Text, location: address.Location, name: address.Name }
+pub data Clues { id: Text, payment: Text, address: Address, name: Name }
 
 pub fn clues_of(id: Str, entry: Entry) -> Clues {
   delivery = entry.delivery
   Clues {
     id,
     payment: entry.payment.lower_ascii(),
-    location: address.locate(delivery.street, delivery.unit, delivery.postcode),
+    address: address.normalize(delivery.street, delivery.unit, delivery.postcode),
     name: address.name_of(delivery.recipient),
   }
 }
@@ -40,8 +43,8 @@ pub type Group { pub readonly entries: List<Clues>, pub readonly doubt: Doubt? }
 
 spec fn share_more_than_a_building(a: Clues, b: Clues) -> Bool {
   a.payment == b.payment
-    or (a.location == b.location
-      and not a.location.unit.is_empty()
+    or (a.address.location == b.address.location
+      and not a.address.location.unit.is_empty()
       and a.name.family == b.name.family
       and not a.name.family.is_empty())
 }
@@ -61,8 +64,14 @@ fn Group.new(take entries: List<Clues>) -> Group {
 fn doubt_about(entries: [Clues]) -> Doubt? {
   first = entries[0]
   if entries.all(each => each.payment == first.payment) { return none }
-  if entries.any(each => each.location != first.location) { return :several_addresses }
-  if first.location.unit.is_empty() or not first.location.is_one_home() { return :shared_building }
+  if entries.any(each => each.address.location != first.address.location) {
+    return :several_addresses
+  }
+
+  if first.address.location.unit.is_empty() or not first.address.location.is_one_home() {
+    return :shared_building
+  }
+
   if first.name.family.is_empty() or entries.any(each => each.name.family != first.name.family) {
     return :different_names
   }
@@ -83,14 +92,40 @@ pub fn Group.payers(self) -> List<Text> {
 pub fn groups_of(take entries: List<Clues>) -> List<Group> {
   var links = graph.UnionFind()
   link_by(edit links, entries, each => each.payment)
-  link_by(edit links, entries, each => each.location)
+  link_by(edit links, entries, each => each.address.location)
+  link_by(edit links, entries, each => named(each.name.full, each.address.location.building))
   link_by(edit links, entries, each => {
-    if each.name.full.is_empty() { none } else { some((each.location.building, each.name.full)) }
+    named(each.name.full, try each.house(each.address.location.unit))
+  })
+
+  link_by(edit links, entries, each => {
+    unit = each.address.location.unit
+    named(each.name.family, (try each.house(unit), unit))
+  })
+
+  // A street line can add to the unit, as "Lotus Apartment A Wing" does. Where the unit stands in
+  // for the house number, that mustn't part entries that gave the same name and unit.
+  link_by(edit links, entries, each => {
+    named(each.name.full, try each.house(each.address.given_unit))
   })
 
   var by_root = Map<Size, List<Clues>>()
   for at, each in take entries { by_root.get_or_insert(links.find(at), []).push(each) }
   by_root.map((_, linked) => Group(linked))
+}
+
+// What's left of an address however its street is worded: a postcode, and a house number or, if
+// the street line has none, a unit.
+type House = numbered(Text, Text) | unnumbered(Text, Text)
+
+fn Clues.house(self, unit: Str) -> House? {
+  if @address.house_number is some(number) { return :numbered(@address.postcode, number) }
+  if unit.is_empty() { none } else { :unnumbered(@address.postcode, unit) }
+}
+
+// A name with no words in it links nothing.
+fn named<P>(name: Str, take place: P) -> (Text, P)? {
+  if name.is_empty() { none } else { (name, place) }
 }
 
 // Links the entries that have the same key. One whose key is none is left alone.

@@ -54,11 +54,8 @@ test "a hostel goes to a reviewer" {
 }
 
 test "namesakes who only name their block go to a reviewer" {
-  in_block = clues([("Ann Rao", "9 Hill Rd", "a"), ("Bo Rao", "9 Hill Rd", "b")]).map(each => {
-    Clues { ..each, location: address.locate("9 Hill Rd", "Block A", "560001") }
-  })
-
-  expect groups_of(in_block).map(group => group.doubt) == [some(Doubt.shared_building)]
+  in_block = ["Ann Rao", "Bo Rao"].map(name => to(name, "9 Hill Rd", "Block A"))
+  expect groups_for(in_block).map(group => group.doubt) == [some(Doubt.shared_building)]
 }
 
 test "a ninth entry from one flat is too many for a family" {
