@@ -171,3 +171,36 @@ test "streets with no number are only linked by a unit" with scenarios {
     expect sizes_once_frozen(sale) == [2, 1, 1]
   })
 }
+
+fn two_sharmas(unit: Str) -> List<Form> {
+  ["Amit Sharma", "Neha Sharma"].map(name => Form { name, street: "9 Hill Road", unit })
+}
+
+test "strangers who name the same block can have a position each" with scenarios {
+  unit = each(
+    "Block B2",
+    "Hostel H-4",
+    "Hall 5",
+    "I.I.T. Hostel",
+    "2nd Flr",
+    "Level 3",
+    "P.G.",
+    "C/O Warden",
+  )
+
+  with_server(() => {
+    (sale, ids) = closed_sale(two_sharmas(unit))
+    expect doubts(sale) == ["2 shared_building"]
+    decide(sale, ids[0], "separate")
+    expect sizes_once_frozen(sale) == [1, 1]
+  })
+}
+
+test "a family that names its flat needs no reviewer" with scenarios {
+  unit = each("4B", "B", "A-101", "Flat No. 12", "Block B2, Flat 4", "Hall 5, Room 12")
+  with_server(() => {
+    (sale, _) = closed_sale(two_sharmas(unit))
+    expect doubts(sale) == []
+    expect sizes_once_frozen(sale) == [2]
+  })
+}
