@@ -121,6 +121,98 @@ test "no wording of a street with no number gets a unit a second group" (a: Word
   expect groups_for([a, b].map(it => to("Ann Rao", it.with_no_number(), unit))).size == 1
 }
 
+// ## Naming a flat
+
+// A label, as the ticket defines it.
+type Label = letter(Letter) | numbers(Number, Number?)
+data Number { before: Letter?, value: Positive, after: Letter?, has_hyphens: Bool }
+type Positive = Int where 1 <= it <= 9_999
+type Letter = Int where 0 <= it <= 3
+
+fn letter_text(letter: Letter) -> Str { ["B", "h", "É", "ब"][letter] }
+
+fn Number.text(self) -> Text {
+  var pieces: List<Text> = ["{@value}"]
+  if @before is some(letter) { pieces.insert(0, letter_text(letter)) }
+  if @after is some(letter) { pieces.push(letter_text(letter)) }
+  pieces.join(if @has_hyphens { "-" } else { "" })
+}
+
+fn Label.text(self) -> Text {
+  match self {
+    :letter(letter) => letter_text(letter)
+    :numbers(first, none) => first.text()
+    :numbers(first, some(second)) => "{first.text()}/{second.text()}"
+  }
+}
+
+// Something that many homes share. Its name can be any word, so no list of them would pass.
+type Area = block | hall | hostel | initials | made_up(u16)
+
+fn Area.text(self) -> Text {
+  match self {
+    :block => "Block"
+    :hall => "Hall"
+    :hostel => "I.I.T. Hostel"
+    :initials => "P.G. Annex"
+    :made_up(n) => "Zo{Int(n).to_radix(36, 1).bytes.filter(b => b.is_letter()).utf8_lossy()}"
+  }
+}
+
+fn doubts_about_sharmas(street: Str, unit: Str) -> List<Doubt?> {
+  sharmas = ["Amit Sharma", "Neha Sharma"].map(name => to(name, street, unit))
+  groups_for(sharmas).map(group => group.doubt)
+}
+
+test "naming a shared area never merges strangers" (area: Area, label: Label) {
+  (name, mark) = (area.text(), label.text())
+  text = each(
+    name,
+    "{name} {mark}",
+    "{name} No. {mark}",
+    "{name} #{mark}",
+    "{mark} {name}",
+    "{name} {mark}, 2nd Floor",
+    "Lotus Apartment, {mark} {name}",
+  )
+
+  (street, unit) =
+    each(("9 Hill Road", text), ("9 Hill Road, {text}", ""), ("9 Hill Road {text}", ""))
+  expect doubts_about_sharmas(street, unit) == [some(Doubt.shared_building)]
+}
+
+test "a label after a word for a flat confirms a family, in any area" (area: Area, label: Label) {
+  word =
+    each("Flat", "Apartment", "Apt.", "Unit", "Suite", "Ste", "Room No.", "Rm #", "Flat Number")
+  flat = "{word} {label.text()}"
+  (street, unit) = each(
+    ("9 Hill Road", "{area.text()} 5, {flat}"),
+    ("9 Hill Road", "{flat} {area.text()} B2"),
+    ("{flat}, 9 Hill Road", area.text()),
+  )
+
+  expect doubts_about_sharmas(street, unit) == [none]
+}
+
+test "a unit that's only a label confirms a family" (label: Label) {
+  mark = label.text()
+  (street, unit) = each(
+    ("9 Hill Road", mark),
+    ("9 Hill Road", "No. {mark}"),
+    ("9 Hill Road #{mark}", ""),
+    ("9 Hill Road, #{mark}", ""),
+  )
+
+  expect doubts_about_sharmas(street, unit) == [none]
+}
+
+test "one entry that names no flat sends its group to a reviewer" {
+  // These normalize to the same unit.
+  (first, second) = each(("Hall Room 5", "Hall 5"), ("Hall 5", "Hall Room 5"))
+  sharmas = [to("Amit Sharma", "9 Hill Road", first), to("Neha Sharma", "9 Hill Road", second)]
+  expect groups_for(sharmas).map(group => group.doubt) == [some(Doubt.shared_building)]
+}
+
 // ## A plain model
 
 table Person | written: Str | full: Str | family: Str {
