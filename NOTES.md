@@ -16,7 +16,8 @@
 
 ## What must always hold
 1. My household gets exactly one position in the draw, however many entries it made.
-2. I'm never merged with a stranger just because we live in the same building.
+2. The service never merges me with a stranger just because we live in the same building, or because
+   we named the same block, hall or hostel.
 3. A warehouse never promises more than it has: open offers plus purchases stay within its stock.
 4. Nobody sees the seed until the groups are frozen, and no group changes after that.
 5. My entry is sealed. Until the sale closes only I can read or change it, and afterward nobody
@@ -32,7 +33,11 @@
   them, and can't decide a group that has their own entry in it.
 - A reviewer sees the addresses in doubtful groups only, and never payment references or rankings.
   A decision can be replaced until the freeze.
-- A unit such as "Block A", "Ground Floor" or "N/A" doesn't count as a flat. The town is ignored.
+- A unit such as "N/A" or "0" counts as empty. The town is ignored.
+- A comma parts a word such as "apartment" from a label. A label that belongs to a wing, a block or
+  the like, as in "Lotus Apartment A Wing", isn't a flat's.
+- With no other unit, "#4B" in the street line names a flat if it follows a comma or a word such as
+  "Road", and comes last or before a comma. "Hostel #4" doesn't.
 - Entries with the same full name, postcode and `unit` field, and no house number, are linked even
   if one's street line seems to name another flat, as "Lotus Apartment A Wing" does.
 - A sale that's in review, or past it, keeps its groups when the rules for grouping change.

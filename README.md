@@ -78,8 +78,15 @@ entries have the same unit and it isn't empty. The family name is the name's las
 with no words in it links nothing.
 
 A link confirms nothing. A group of linked entries is **confirmed** as one household if it has a
-single payment reference, or is up to eight entries from one flat under one family name. Any other
-waits for a reviewer, as `several_addresses` if it has more than one address.
+single payment reference, or is up to eight entries at one address under one family name, each of
+which names a flat. Any other waits for a reviewer: as `several_addresses` if it has more than one
+address, and otherwise as `shared_building` if an entry names no flat.
+
+An entry **names a flat** only if its unit is a label and nothing else, or its address has one of
+the words flat, apartment, apt, unit, suite, ste, room or rm just before a label. "No.", "Number"
+and "#" are passed over. A label is one letter, or one or more numbers with or without single
+letters beside them: B, 12, 4B, A-101. So "Hall 5, Room 12" names a flat, and "Hall 5", "Block B2"
+and "P.G." don't.
 
 **What still escapes the link,** if the payment references differ too:
 - Another postcode, another family name, or another first name along with another unit.
@@ -88,12 +95,18 @@ waits for a reviewer, as `several_addresses` if it has more than one address.
 - A reworded street with no number, if the unit is empty or is reworded too.
 - A reworded street under a name with no words, such as "?".
 
+**What's wrongly taken for a flat,** so that strangers with one family name who both write it are
+merged with no review:
+- A bare label, such as "T2", even if it means a tower.
+- A word for a flat that's really part of a building's name, if a label follows with no comma, as in
+  "Lotus Apartment 12 MG Road".
+
 ## How sure it is
 
 **Proved**
 - Two entries are only confirmed as one household without a reviewer if they share a payment
-  reference, or a building, a unit and a family name. Normalizing those, and finding the groups, is
-  only tested.
+  reference, or share a building, a unit and a family name and each names a flat. Normalizing those,
+  telling whether an address names a flat, and finding the groups are only tested.
 - Lining up the roster gives each household in it exactly one position.
 - Every route and job keeps a stock's `held` and `sold` equal to its open offers and purchases, and
   none changes a sale's units, warehouses, terms or seed.
@@ -115,6 +128,8 @@ which fills a store directly (`skip_proof`), and for which those rules are check
 
 **Only tested**
 - Grouping, and passing offers down the line in order, against plain models on generated sales.
+- That a reworded street stays in its group, and that a block, a hall or a hostel isn't taken for a
+  flat, on generated addresses.
 - What a reviewer's decision merges, who may call each route, and that the line follows the seed.
 - Races, crashes, power failures and a full disk, in simulation.
 - The built server on a small sale (test/), and on the largest (slow/).

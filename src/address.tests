@@ -64,14 +64,62 @@ test "the house number is the first that isn't a flat's" {
 
 expect normalize("Flat 4B, Lotus Apartments", "9", "560001").house_number is none
 
+fn names_flat(street: Str, unit: Str) -> Bool { normalize(street, unit, "560001").names_flat }
+
 test "a flat or a room is one home" {
-  expect at("12 MG Road", each("4", "B", "Flat 4B", "Block A Flat 4", "2nd floor, room 7"))
-    .is_one_home()
+  unit = each(
+    "4",
+    "B",
+    "Flat 4B",
+    "Block A Flat 4",
+    "2nd floor, room 7",
+    "T2",
+    "# 4 B",
+    "Flat4B",
+    "Flat 4,Block B",
+    "Room 12/Hall 5",
+    "Room 12 Hostel",
+    "Apartment B Block 2",
+  )
+  expect names_flat("12 MG Road", unit)
 }
 
 test "a part of a building isn't one home" {
-  expect not at("12 MG Road", each("", "Block A", "2nd Floor", "Ground Floor", "City Hostel"))
-    .is_one_home()
+  unit = each(
+    "",
+    "Block A",
+    "2nd Floor",
+    "Ground Floor",
+    "City Hostel",
+    "2nd",
+    "A B",
+    "P.G. 2",
+    "0",
+    "N/A",
+    "B Apartment",
+    "Apartments 4",
+  )
+  expect not names_flat("12 MG Road", unit)
+}
+
+test "a word for a flat needs a label of its own" {
+  text = each(
+    "Flat",
+    "Room N/A",
+    "Unit C/O Warden",
+    "Apartment 2nd Floor",
+    "Lotus Apartment M.G. Road",
+    "Lotus Apartment A Wing",
+    "Lotus Apt. B-Block 2nd Floor",
+  )
+
+  expect not names_flat("12 MG Road", text) and not names_flat("12 MG Road, {text}", "")
+}
+
+test "a # in the street line only names a flat if its label is the whole unit" {
+  expect names_flat("#12 MG Road #4B", "N/A")
+  expect not names_flat("12 MG Road #4", "Block A")
+  expect not names_flat(each("#12, MG Road", "#12 MG Road, Hall #4", "12 MG Road, #4 Hall"), "")
 }
 
 test "case and outer spaces never matter" (street: Text, unit: Text) {

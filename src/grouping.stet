@@ -24,7 +24,7 @@ pub fn clues_of(id: Str, entry: Entry) -> Clues {
 }
 
 // Why a group needs a reviewer. Each kind has more than one payment reference.
-// - `shared_building`: no single home is named, so it may be a family's house or a hostel.
+// - `shared_building`: an entry names no flat, so it may be a family's house or a hostel.
 // - `different_names`: one unit has several family names, so it may be a dormitory.
 // - `crowded_unit`: one unit has more entries than a family would make.
 // - `several_addresses`: a name or a payment reference links one address with another.
@@ -45,6 +45,8 @@ spec fn share_more_than_a_building(a: Clues, b: Clues) -> Bool {
   a.payment == b.payment
     or (a.address.location == b.address.location
       and not a.address.location.unit.is_empty()
+      and a.address.names_flat
+      and b.address.names_flat
       and a.name.family == b.name.family
       and not a.name.family.is_empty())
 }
@@ -68,7 +70,7 @@ fn doubt_about(entries: [Clues]) -> Doubt? {
     return :several_addresses
   }
 
-  if first.address.location.unit.is_empty() or not first.address.location.is_one_home() {
+  if first.address.location.unit.is_empty() or not entries.all(each => each.address.names_flat) {
     return :shared_building
   }
 

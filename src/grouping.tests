@@ -123,7 +123,7 @@ test "no wording of a street with no number gets a unit a second group" (a: Word
 
 // ## Naming a flat
 
-// A label, as the ticket defines it.
+// One letter, or one or two numbers with or without single letters beside them.
 type Label = letter(Letter) | numbers(Number, Number?)
 data Number { before: Letter?, value: Positive, after: Letter?, has_hyphens: Bool }
 type Positive = Int where 1 <= it <= 9_999
