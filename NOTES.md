@@ -1,25 +1,15 @@
 # Notes
 
 ## Open questions
-- **Who vouches for the references?** The service takes a payment reference and an address as
-  given, and charges nothing. The shop has to charge and ship to exactly those in the purchase, or
-  made-up ones bring extra chances. Someone with different names, cards and flats for each account
-  looks like different households. Someone who knows a shopper's payment reference, or their flat
-  and family name, can enter first and become the entry that counts for that household.
-- **May a reviewer merge shoppers who only share a building?** Today they may, with a written
-  reason, since a family's house has no flat numbers either. The service itself never does.
-- **Whose ranking counts in a household?** Today it's the first entry's, and only that account gets
-  the offer. Combining rankings or addresses would give extra accounts extra chances.
-- **Is the operator trusted with the seed?** It's made when the sale is announced, and no route shows
-  it before the draw, but whoever can read the data folder can see it.
-- **How do shoppers hear of an offer?** Today they, or the shop's site, have to ask.
+None.
 
 ## What must always hold
 1. My household gets exactly one position in the draw, however many entries it made.
 2. The service never merges me with a stranger just because we live in the same building, or because
    we named the same block, hall or hostel.
 3. A warehouse never promises more than it has: open offers plus purchases stay within its stock.
-4. Nobody sees the seed until the groups are frozen, and no group changes after that.
+4. Nobody but the operator can see the seed until the groups are frozen, and no group changes after
+   that.
 5. My entry is sealed. Until the sale closes only I can read or change it, and afterward nobody
    can change it.
 6. Nobody behind me in the draw is offered something that I ranked and could be sent, while I've
@@ -29,6 +19,14 @@
    me a second position unless a reviewer decides so.
 
 ## Other rules
+- The shop vouches for payment references, and charges and ships to exactly what the purchase says.
+  The service takes a reference and an address as given, and charges nothing. So someone who knows a
+  shopper's reference, or their flat and family name, can enter first and be the entry that counts.
+- A reviewer may merge shoppers in one building, with a written reason. The service never does.
+- Only a household's first entry counts, and only that account gets the offer.
+- The operator is trusted with the seed. No route shows it before the draw, but whoever can read the
+  data folder can see it.
+- Shoppers, or the shop's site, ask for their offer. The service notifies nobody.
 - Entries with the same payment reference, ignoring case, are one household. A reviewer can't split
   them, and can't decide a group that has their own entry in it.
 - A reviewer sees the addresses in doubtful groups only, and never payment references or rankings.
