@@ -1,7 +1,8 @@
 // Runs a sale with the most entries and warehouses that are allowed through the built server.
 //
 // Signing up that many shoppers would take hours, so this writes their entries straight into the
-// store. Half are one hostel, a quarter are one person's accounts, and the rest live alone.
+// store. Half are one hostel, a quarter are one person's accounts, an eighth are another's with a
+// new card and a new wording of her street each time, and the rest live alone.
 // Run it in an empty folder, with the built server's path in PROGRAM, a free port in PORT and that
 // port's address in URL. It takes about a minute.
 import error
@@ -43,12 +44,12 @@ fn add_sale(edit state: State) {
 
 fn entry_for(n: Int) -> Entry {
   padding = "Long Name ".repeat(17)
-  house = if n % 2 == 0 { 0 } else { n }
+  (person, house) = if n % 8 == 3 { (3, 3) } else if n % 2 == 0 { (n, 0) } else { (n, n) }
   Entry {
     ranking: List.filled_by(20, rank => Code("item{(n + rank) % 49}")),
     delivery: Delivery {
-      recipient: "{padding} {n}",
-      street: "{house} {padding} Road",
+      recipient: "{padding} {person}",
+      street: "{house} {padding} Road {if person == 3 { n } else { 1 }}",
       town: padding,
       postcode: "412001",
     },
@@ -167,16 +168,23 @@ fn check_sale_is_full(api: web.Client) {
 // About as many ids as fit in one decision.
 const merged = 29_000
 
-fn review_hostel(api: web.Client) {
-  [hostel] = api.get_json<Page>("/sales/big/reviews").items else panic("one group is doubtful")
+fn review_groups(api: web.Client) {
+  doubtful = api.get_json<Page>("/sales/big/reviews").items.sorted_by(group => group.entries)
+  [reworded, hostel] = doubtful else panic("two groups are doubtful")
+  if reworded.entries != max_entries / 8 { panic("a reworded street left its group") }
+  decide(api, reworded.id, "one_household", [])
+
   guests = all_items(
     from => api.get_json<Page>("/sales/big/reviews/{hostel.id}/entries?limit=1000&from={from}")
   )
   if guests.size != max_entries / 2 { panic("the hostel has the wrong entries") }
 
-  together: List<List<Text>> = [guests[..merged].map(guest => guest.id)]
-  decision = json.object().put("verdict", "separate").put("together", together).put("reason", "x")
-  _ = api.request("/sales/big/reviews/{hostel.id}", web.Request {
+  decide(api, hostel.id, "separate", [guests[..merged].map(guest => guest.id)])
+}
+
+fn decide(api: web.Client, group_id: Str, verdict: Str, together: List<List<Text>>) {
+  decision = json.object().put("verdict", verdict).put("together", together).put("reason", "x")
+  _ = api.request("/sales/big/reviews/{group_id}", web.Request {
     method: "PUT",
     body: :json(decision.finish()),
   })
@@ -193,12 +201,12 @@ fn main() {
   close_sale()
   server = start()
   wait_for_phase(api, "review")
-  review_hostel(api)
+  review_groups(api)
 
   _ = api.post("/sales/big/freeze", :empty)
   wait_for_phase(api, "frozen")
   roster = all_items(from => api.get_json<Page>("/sales/big/households?limit=1000&from={from}"))
-  if roster.size != max_entries / 4 * 3 + 1 - (merged - 1)
+  if roster.size != max_entries / 8 * 5 + 2 - (merged - 1)
       or roster.sum(each => each.entries) != max_entries {
     panic("the roster has the wrong households")
   }
