@@ -145,7 +145,7 @@ fn cut_unit(edit words: List<Word>, follows_number: Bool) -> UnitPhrase? {
     if end == words.size - 1 and words[end].can_be_label() { end += 1 }  // as in "Apt 4 B"
 
     label = unit_label(words[start..end])
-    is_bare = is_unit_sign and gives_bare_label(words, start)
+    is_bare = is_unit_sign and end == words.size and gives_bare_label(words, start)
     words.remove_range(start, end)
     return UnitPhrase { label, is_bare }
   }
@@ -184,11 +184,8 @@ fn is_label(phrase: [Word]) -> Bool {
 fn after_label(words: [Word]) -> [Word]? {
   first = try words.find_where(word => not word.is_filler())
   var end = first + 1
-  while words.get(end) is some(next)
-      and (next.is_attached or (next.is_joined and next.can_be_label())) {
-    end += 1
-  }
-
+  while words.get(end) is some(next) and next.is_joined and next.can_be_label() { end += 1 }
+  if words.get(end) is some(next) and next.is_attached and not next.is_filler() { return none }
   if is_label(words[..end]) { words[end..] } else { none }
 }
 
