@@ -16,8 +16,37 @@ pub data Decision { verdict: Verdict, joins: Map<Text, Text>, reason: Text, revi
 
 // Makes each list of payers one household. Returns none if a payer is in two of the lists.
 pub fn joins_for(together: [List<Text>]) -> Map<Text, Text>? {
+  claim (result is not none) == are_apart(together)
+
+  // Each list goes to its own first payer, so no two lists are merged and none is split.
+  claim if result is some(made) {
+    every payers in together {
+      every payer in payers {
+        made.get(payer) is some(first) and payers.has(first) and first == payers.min()
+      }
+    }
+  }
+
+  // Nobody is joined whom the reviewer didn't list.
+  claim if result is some(made) {
+    every payer, _ in made {
+      any payers in together { payers.has(payer) }
+    }
+  }
+
   var joins = Map<Text, Text>()
-  for payers in together {
+  for at, payers in together {
+    invariant are_apart(together[..at])
+    invariant every i in 0..at {
+      every payer in together[i] {
+        joins.get(payer) is some(first) and together[i].has(first) and first == together[i].min()
+      }
+    }
+
+    invariant every payer, _ in joins {
+      any i in 0..at { together[i].has(payer) }
+    }
+
     first = payers.min() else continue
     if payers.any(payer => joins.has(payer)) { return none }
     for payer in payers { joins[payer] = first }
@@ -26,11 +55,30 @@ pub fn joins_for(together: [List<Text>]) -> Map<Text, Text>? {
   joins
 }
 
+spec fn are_apart(lists: [List<Text>]) -> Bool {
+  every j in 0..lists.size {
+    every i in 0..j {
+      every payer in lists[j] { not lists[i].has(payer) }
+    }
+  }
+}
+
 // A household is named after its first entry. Returns none while the group waits for a reviewer.
 pub fn household_of(found: Match, review: read Review?) -> Text? {
   // A doubtful group is never merged or split until a reviewer has decided.
   claim (result is none) == (review is some(doubtful) and doubtful.decision is none)
   claim if review is none { result == found.group }
+
+  // A decision gives just what the reviewer asked for.
+  claim if review?.decision is some(made) {
+    if made.verdict is :one_household {
+      result == found.group
+    } else if made.joins.get(found.payer) is some(first) {
+      result == first
+    } else {
+      result == found.payer
+    }
+  }
 
   doubtful = review else return found.group
   decision = try doubtful.decision
@@ -38,4 +86,16 @@ pub fn household_of(found: Match, review: read Review?) -> Text? {
     :one_household => found.group
     :separate => decision.joins.get(found.payer) else found.payer
   }
+}
+
+// In a group that's separated, two entries share a household just when they have one payer, or the
+// reviewer put their payers in one list.
+pub proof fn separates_as_listed(together: [List<Text>], review: Review, a: Match, b: Match) {
+  require review.decision is some(made)
+    and made.verdict is :separate
+    and joins_for(together) == made.joins
+
+  claim (household_of(a, review) == household_of(b, review))
+    == (a.payer == b.payer
+      or any payers in together { payers.has(a.payer) and payers.has(b.payer) })
 }
