@@ -9,7 +9,7 @@ import ./access { Organizer }
 import ./batches
 import ./household
 import ./paging { Listing, Wanted }
-import ./state { State, database }
+import ./state { EntryKey, State, database }
 
 data Freezings {}
 Freezings is jobs.Queue { name = "freezings" }
@@ -36,21 +36,20 @@ fn freeze(organizer: Organizer, request: Request, sale_id: Str) -> Response {
   })
 }
 
-// Pairs each entry's id with its household's. A household's first entry comes before its others.
-fn memberships(state: State, sale_id: Str) -> List<(Text, Text)> {
-  reviews = state.reviews.all().under(sale_id).to_map()
-  state.matches.all().under(sale_id).to_list().map((((_, entry_id), found)) => {
-    household_id = household.household_of(found, reviews.get((sale_id, found.group)))
-    (entry_id, household_id else panic("every group is decided before freezing"))
-  })
+// In the order of their ids, a household's first entry is saved before its others.
+fn save_households(job: jobs.Job<Text>) {
+  keys = batches.work_out(state => state.matches.all().under(job.value).keys())
+  batches.save(keys, (state, key) => state.memberships.put(key, household_for(state, key)))
 }
 
-fn save_households(job: jobs.Job<Text>) {
-  sale_id = job.value
-  rows = batches.work_out(state => memberships(state, sale_id))
-  batches.save(rows, (state, (entry_id, household_id)) => {
-    state.memberships.put((sale_id, entry_id), household_id)
-  })
+fn household_for(state: State, key: EntryKey) -> Text {
+  found = state.matches.get(key) else panic("matches don't change after grouping")
+
+  // `get` would copy the whole of a hostel's decision for each of its entries.
+  reviewed =
+    state.reviews.read((key.0, found.group), review => household.household_of(found, review))
+  household_id = reviewed else household.household_of(found, none)
+  household_id else panic("every group is decided before freezing")
 }
 
 fn finish(edit state: State, edit _tx: Tx, sale_id: Text, _done: ()) {

@@ -33,6 +33,12 @@ pub State is saved_state.Stored {
       tx.keeps_rule("stock counts every offer and purchase", stock_adds_up(before, after))
     proved require kept_stock
 
+    kept_groups = tx.keeps_rule(
+      "an entry's household is the one that its group or its reviewer gives",
+      households_follow_groups(before, after),
+    )
+    proved require kept_groups
+
     // These are checked on every change, but not proved. Most rest on what a job read earlier.
     tx.guard_rule("a sale goes through its phases in order", phases_are_in_order(before, after))
     tx.guard_rule("a phase ends only when its work is complete", phases_are_complete(before, after))
@@ -101,13 +107,32 @@ fn groups_stay_frozen(before: State, after: State) -> Bool {
     })
 }
 
+// This doesn't call `household_of`, or a mistake there would be in the rule too.
+fn households_follow_groups(before: State, after: State) -> Bool {
+  after.memberships.all_changes(before.memberships, (key, _, now) => {
+    found = after.matches.get(key) else return false
+    is_as_decided = after.reviews.read((key.0, found.group), review => {
+      review.decision is some(decision) and match decision.verdict {
+        :one_household => now == found.group
+        :separate => now == (decision.joins.get(found.payer) else found.payer)
+      }
+    })
+
+    is_as_decided else (now == found.group)
+  })
+}
+
 // A membership is saved once, for a real entry, and names a household whose first entry is in it.
+// Whatever a decision says, no payer is split and no household takes in two groups.
 fn households_are_sound(before: State, after: State) -> Bool {
   after.memberships.all_changes(before.memberships, (key, was, now) => {
     was is none
       and after.entries.has(key)
       and now is some(first)
       and after.memberships.get((key.0, first)) == first
+      and after.matches.get(key) is some(found)
+      and after.memberships.get((key.0, found.payer)) == first
+      and after.matches.get((key.0, first))?.group == found.group
   })
 }
 

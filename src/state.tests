@@ -1,6 +1,7 @@
 // These break each rule on purpose. The routes never do, so nothing else would notice if a rule
 // were weakened or removed.
 import ./entry { Delivery }
+import ./household { Decision, Verdict }
 import ./sale { Terms }
 
 const closing: Moment = Moment.epoch() + 1h
@@ -39,10 +40,13 @@ fn sale_in(phase: Phase) -> State {
 }
 
 fn allows(phase: Phase, change: fn(edit State), by: Str = "", now: Moment = closing) -> Bool {
-  before = sale_in(phase)
-  var after = copy before, tx = saved_state.fake_tx(by, now)
+  sale_in(phase).allows(change, by, now)
+}
+
+fn State.allows(self, change: fn(edit State), by: Str = "", now: Moment = closing) -> Bool {
+  var after = copy self, tx = saved_state.fake_tx(by, now)
   change(edit after)
-  saved_state.run_rules(before, after, edit tx)
+  saved_state.run_rules(self, after, edit tx)
   tx.broken_rule is none
 }
 
@@ -85,12 +89,71 @@ test "no group changes once frozen" {
     == (phase is :grouping | :review)
   expect allows(phase, state => state.matches.put(("s", "b"), Match { group: "b", payer: "b" }))
     == (phase is :grouping)
-  expect allows(phase, state => state.memberships.put(("s", "b"), "b")) == (phase is :freezing)
+  expect allows(phase, state => state.memberships.put(("s", "c"), "c"))
+    == (phase is :freezing or sale_in(phase).memberships.has(("s", "c")))
+  expect not allows(phase, state => state.memberships.put(("s", "b"), "b"))
 }
 
 test "a household is made of real entries" {
   expect not allows(:freezing, state => state.memberships.put(("s", "z"), "z"))
   expect not allows(:freezing, state => state.memberships.put(("s", "b"), "a"))
+}
+
+// Whether a, b and c may be saved in these households, as in "aac".
+fn State.allows_households(self, firsts: Str) -> Bool {
+  @allows(
+    state => for at, id in ["a", "b", "c"] { state.memberships.put(("s", id), firsts[at..at + 1]) }
+  )
+}
+
+// Of all 27 ways to give the three entries households, those that the rules allow.
+fn State.allowed_households(self) -> List<Text> {
+  ids = ["a", "b", "c"]
+  all = ids.flat_map(a => ids.flat_map(b => ids.map(c => "{a}{b}{c}")))
+  all.filter(firsts => @allows_households(firsts))
+}
+
+test "a confirmed group is saved as one household, and takes in no other" {
+  var state = sale_in(:freezing)
+  expect state.allowed_households() == ["aac"]
+  state.matches.put(("s", "b"), Match { group: "a", payer: "b" })
+  expect state.allowed_households() == ["aac"]
+}
+
+fn decided(verdict: Verdict, joins: List<(Text, Text)> = [], by: Str = "rita") -> Review {
+  decision = Decision { verdict, joins: Map.of_pairs(joins), reason: "I phoned", reviewer_id: by }
+  Review { doubt: :shared_building, decision }
+}
+
+// All three entries are in one doubtful group, where a and b have the same payer.
+fn hostel_in(phase: Phase, review: Review) -> State {
+  var state = sale_in(phase)
+  state.matches.put(("s", "c"), Match { group: "a", payer: "c" })
+  state.reviews.put(("s", "a"), review)
+  state
+}
+
+test "a doubtful group is saved only as its reviewer decided" {
+  (review, allowed): (Review, List<Text>) = each(
+    (Review { doubt: :shared_building }, []),
+    (decided(:one_household), ["aaa"]),
+    (decided(:separate), ["aac"]),
+    (decided(:separate, [("a", "a"), ("c", "a")]), ["aaa"]),
+  )
+
+  expect hostel_in(:freezing, review).allowed_households() == allowed
+}
+
+test "no decision joins a payer to another group" {
+  var state = sale_in(:freezing)
+  state.reviews.put(("s", "c"), decided(:separate, [("c", "a")]))
+  expect state.allowed_households() == []
+}
+
+test "one payer is never saved as two households, even if grouping parted its entries" {
+  var state = sale_in(:freezing)
+  state.matches.put(("s", "b"), Match { group: "b", payer: "a" })
+  expect state.allowed_households() == []
 }
 
 test "a position goes only to a household, and stays with it" {
