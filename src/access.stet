@@ -52,10 +52,15 @@ pub fn check_is_organizer(staff: http.Staff<Text>) {
   if staff.role < organizer_role { fail error.forbidden() }
 }
 
-// Nobody decides a group that has their own entry in it.
-pub fn check_is_impartial(state: State, tx: Tx, sale_id: Str, group_id: Str) {
-  own = writer_for(tx).entry_in(state, sale_id) else return
-  if state.matches.get((sale_id, own.id))?.group == group_id {
+// Only staff decide a group, and nobody decides one that has their own entry in it.
+pub fn may_decide(state: State, tx: Tx, sale_id: Str, group_id: Str) -> Bool {
+  if tx.role < reviewer_role { return false }
+  own = writer_for(tx).entry_in(state, sale_id) else return true
+  state.matches.get((sale_id, own.id))?.group != group_id
+}
+
+pub fn check_may_decide(state: State, tx: Tx, sale_id: Str, group_id: Str) {
+  if not may_decide(state, tx, sale_id, group_id) {
     fail error.forbidden("another reviewer has to decide your own group", code: "own_group")
   }
 }

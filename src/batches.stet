@@ -25,8 +25,8 @@ pub fn work_out<T: Copy + Owned>(plan: pure fn(State) -> List<T>) -> Frozen<List
 
 const batch_size = 1_000
 
-pub fn save<T>(rows: [T], save_row: pure fn(edit State, T)) {
+pub fn save<T>(rows: [T], save_batch: pure fn(edit State, [T])) {
   for batch in rows.chunks(batch_size) {
-    database.change(rules.no_caller(), (state, _) => for row in batch { save_row(edit state, row) })
+    database.change(rules.no_caller(), (state, _) => save_batch(edit state, batch))
   }
 }

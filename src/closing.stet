@@ -4,9 +4,9 @@ import server/jobs
 import server/saved_state { Tx }
 import ./access
 import ./batches
-import ./grouping
+import ./grouping { Doubt }
 import ./household { Match, Review }
-import ./state { State, database }
+import ./state { EntryKey, State, database }
 
 data Groupings {}
 Groupings is jobs.Queue { name = "groupings" }
@@ -23,8 +23,8 @@ pub fn close(edit state: State, edit tx: Tx, sale_id: Str) {
   Groupings {}.add(edit tx, sale_id, sale_id)
 }
 
-// `review` is only set for the first entry of a doubtful group.
-data Sorted { entry_id: Text, found: Match, review: Review? }
+// `doubt` is only set for the first entry of a doubtful group.
+data Sorted { entry_id: Text, found: Match, doubt: Doubt? }
 
 fn sort_entries(state: State, sale_id: Str) -> List<Sorted> {
   clues = state.entries.all().under(sale_id).keys().map(((_, id)) => {
@@ -37,7 +37,7 @@ fn sort_entries(state: State, sale_id: Str) -> List<Sorted> {
       sorted.push(Sorted {
         entry_id: group.entries[at].id,
         found: Match { group: group.id(), payer },
-        review: if at == 0 { group.doubt.map(doubt => Review { doubt }) } else { none },
+        doubt: if at == 0 { group.doubt } else { none },
       })
     }
   }
@@ -47,17 +47,28 @@ fn sort_entries(state: State, sale_id: Str) -> List<Sorted> {
 
 fn save_groups(job: jobs.Job<Text>) {
   sale_id = job.value
-  batches.save(batches.work_out(state => sort_entries(state, sale_id)), (state, row) => {
+  rows = batches.work_out(state => sort_entries(state, sale_id))
+  batches.save(rows, (state, batch) => save_sorted(edit state, sale_id, batch))
+}
+
+fn save_sorted(edit state: State, sale_id: Str, rows: [Sorted]) {
+  if not state.is_in(sale_id, :grouping) { panic("the sale waits for this job") }
+  for row in rows {
+    invariant every key: EntryKey {
+      identical(state.reviews.row(key), (old state).reviews.row(key))
+        or (key.0 == sale_id and state.reviews.row(key)?.decision is none)
+    }
+
     key = (sale_id, row.entry_id)
     state.matches.put(key, row.found)
 
     // An earlier try may have been made by a release that grouped differently.
-    if row.review is some(review) {
-      state.reviews.put(key, review)
+    if row.doubt is some(doubt) {
+      state.reviews.put(key, Review { doubt })
     } else {
       state.reviews.remove(key)
     }
-  })
+  }
 }
 
 fn begin_review(edit state: State, edit _tx: Tx, sale_id: Text, _done: ()) {

@@ -38,9 +38,12 @@ fn places(state: State, sale_id: Str) -> List<(Int, Text)> {
 fn save_line(job: jobs.Job<Text>) {
   sale_id = job.value
   rows = batches.work_out(state => places(state, sale_id))
-  batches.save(rows, (state, (position, household_id)) => {
-    state.places.put((sale_id, position), household_id)
-  })
+  batches.save(
+    rows,
+    (state, batch) => for (position, household_id) in batch {
+      state.places.put((sale_id, position), household_id)
+    },
+  )
 }
 
 fn finish(edit state: State, edit tx: Tx, sale_id: Text, _done: ()) {

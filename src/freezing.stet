@@ -39,7 +39,10 @@ fn freeze(organizer: Organizer, request: Request, sale_id: Str) -> Response {
 // In the order of their ids, a household's first entry is saved before its others.
 fn save_households(job: jobs.Job<Text>) {
   keys = batches.work_out(state => state.matches.all().under(job.value).keys())
-  batches.save(keys, (state, key) => state.memberships.put(key, household_for(state, key)))
+  batches.save(
+    keys,
+    (state, batch) => for key in batch { state.memberships.put(key, household_for(state, key)) },
+  )
 }
 
 fn household_for(state: State, key: EntryKey) -> Text {

@@ -86,7 +86,7 @@ fn decide(
   database.write(request, reviewer, (state, tx) => {
     state.check_is_in(sale_id, :review)
     var review = error.found(state.reviews.get((sale_id, group_id)))
-    access.check_is_impartial(state, tx, sale_id, group_id)
+    access.check_may_decide(state, tx, sale_id, group_id)
 
     var together = List<List<Text>>()
     for ids in new.together { together.push(payers_of(state, sale_id, group_id, ids)) }

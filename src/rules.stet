@@ -39,6 +39,12 @@ pub State is saved_state.Stored {
     )
     proved require kept_groups
 
+    kept_doubts = tx.keeps_rule(
+      "only an impartial reviewer settles a doubt",
+      doubts_wait_for_reviewers(before, after, tx),
+    )
+    proved require kept_doubts
+
     // These are checked on every change, but not proved. Most rest on what a job read earlier.
     tx.guard_rule("a sale goes through its phases in order", phases_are_in_order(before, after))
     tx.guard_rule("a phase ends only when its work is complete", phases_are_complete(before, after))
@@ -105,6 +111,15 @@ fn groups_stay_frozen(before: State, after: State) -> Bool {
     and after.memberships.all_changes(before.memberships, (key, _, _) => {
       before.is_in(key.0, :freezing)
     })
+}
+
+// A group with no review counts as confirmed, so removing one would merge a hostel.
+fn doubts_wait_for_reviewers(before: State, after: State, tx: Tx) -> Bool {
+  after.reviews.all_changes(before.reviews, (key, _, now) => {
+    review = now else return before.is_in(key.0, :grouping)
+    decision = review.decision else return true
+    decision.reviewer_id == tx.user_id and access.may_decide(before, tx, key.0, key.1)
+  })
 }
 
 // This doesn't call `household_of`, or a mistake there would be in the rule too.

@@ -5,6 +5,7 @@ import error
 import server/private_rows { Private }
 import server/saved_state { Tx }
 import server/store
+import ./access
 import ./entry { Entry }
 import ./household { Match, Review }
 import ./offer { Offer, Status }

@@ -43,8 +43,14 @@ fn allows(phase: Phase, change: fn(edit State), by: Str = "", now: Moment = clos
   sale_in(phase).allows(change, by, now)
 }
 
-fn State.allows(self, change: fn(edit State), by: Str = "", now: Moment = closing) -> Bool {
-  var after = copy self, tx = saved_state.fake_tx(by, now)
+fn State.allows(
+  self,
+  change: fn(edit State),
+  by: Str = "",
+  now: Moment = closing,
+  role: Int = access.shopper_role,
+) -> Bool {
+  var after = copy self, tx = saved_state.fake_tx(by, now, role)
   change(edit after)
   saved_state.run_rules(self, after, edit tx)
   tx.broken_rule is none
@@ -142,6 +148,21 @@ test "a doubtful group is saved only as its reviewer decided" {
   )
 
   expect hostel_in(:freezing, review).allowed_households() == allowed
+}
+
+test "a doubt is settled only by a reviewer from outside the group, in their own name" {
+  waiting = hostel_in(:review, Review { doubt: :shared_building })
+  (by, role, signed, is_allowed) = each(
+    ("rita", access.reviewer_role, "rita", true),
+    ("rita", access.shopper_role, "rita", false),
+    ("rita", access.reviewer_role, "olga", false),
+    ("c", access.organizer_role, "c", false),
+  )
+
+  review = decided(:one_household, by: signed)
+  expect waiting.allows(state => state.reviews.put(("s", "a"), review), by, role: role)
+    == is_allowed
+  expect not waiting.allows(state => state.reviews.remove(("s", "a")), by, role: role)
 }
 
 test "no decision joins a payer to another group" {
