@@ -14,6 +14,8 @@ import ./entry { Entry }
 pub data Clues { id: Text, payment: Text, address: Address, name: Name }
 
 pub fn clues_of(id: Str, entry: Entry) -> Clues {
+  claim result.id == id and result.payment == entry.payment.lower_ascii()
+
   delivery = entry.delivery
   Clues {
     id,
@@ -90,8 +92,76 @@ pub fn Group.payers(self) -> List<Text> {
   @entries.map(each => copy firsts.get_or_insert(each.payment, each.id))
 }
 
-// Puts each entry in one group. The groups, and the entries in each, keep the order given.
+// The links that README.md promises, written without the keys that `links_among` finds them by.
+pub spec fn must_share_a_group(a: Clues, b: Clues) -> Bool {
+  (here, there) = (a.address, b.address)
+  same_name = a.name.full == b.name.full and not a.name.full.is_empty()
+  same_family = a.name.family == b.name.family and not a.name.family.is_empty()
+  same_unit = here.location.unit == there.location.unit
+  same_number = here.postcode == there.postcode and here.house_number == there.house_number
+  same_house = same_number
+    and (here.house_number is not none or (same_unit and not here.location.unit.is_empty()))
+  same_given_unit = here.given_unit == there.given_unit and not here.given_unit.is_empty()
+
+  a.payment == b.payment
+    or here.location == there.location
+    or (same_name and here.location.building == there.location.building)
+    or (same_house and (same_name or (same_family and same_unit)))
+    or (same_name and same_number and same_given_unit)
+}
+
+// The groups, and the entries in each, keep the order given.
 pub fn groups_of(take entries: List<Clues>) -> List<Group> {
+  // No entry is lost, repeated or made up.
+  claim every each in old entries {
+    any group in result { group.entries.has(each) }
+  }
+
+  claim every group in result {
+    every each in group.entries { (old entries).has(each) }
+  }
+
+  claim result.sum(group => group.entries.size) == (old entries).size
+
+  // Linked entries are never parted. An entry is linked with itself, so it's in only one group.
+  claim every i, one in result {
+    every j, other in result {
+      every a in one.entries {
+        every b in other.entries {
+          if must_share_a_group(a, b) { i == j }
+        }
+      }
+    }
+  }
+
+  roots = links_among(entries).labels(entries.size)
+  var by_root = Map<Size, List<Clues>>()
+  for at, each in take entries {
+    invariant every k in 0..at {
+      by_root.get(roots[k]) is some(linked) and linked.has((old entries)[k])
+    }
+
+    invariant every root, linked in by_root {
+      every one in linked {
+        any k in 0..at { (old entries)[k] == one and roots[k] == root }
+      }
+    }
+
+    invariant by_root.values().sum(linked => linked.size) == at
+
+    by_root.get_or_insert(roots[at], []).push(each)
+  }
+
+  by_root.map((_, linked) => Group(linked))
+}
+
+fn links_among(entries: [Clues]) -> graph.UnionFind {
+  claim every i, a in entries {
+    every j, b in entries {
+      if must_share_a_group(a, b) { result.smallest_in_set(i) == result.smallest_in_set(j) }
+    }
+  }
+
   var links = graph.UnionFind()
   link_by(edit links, entries, each => each.payment)
   link_by(edit links, entries, each => each.address.location)
@@ -111,9 +181,7 @@ pub fn groups_of(take entries: List<Clues>) -> List<Group> {
     named(each.name.full, try each.house(each.address.given_unit))
   })
 
-  var by_root = Map<Size, List<Clues>>()
-  for at, each in take entries { by_root.get_or_insert(links.find(at), []).push(each) }
-  by_root.map((_, linked) => Group(linked))
+  links
 }
 
 // What's left of an address however its street is worded: a postcode, and a house number or, if
@@ -132,8 +200,35 @@ fn named<P>(name: Str, take place: P) -> (Text, P)? {
 
 // Links the entries that have the same key. One whose key is none is left alone.
 fn link_by<K: Key + Copy>(edit links: graph.UnionFind, entries: [Clues], key: fn(Clues) -> K?) {
+  claim stays_linked(old links, links)
+  claim every i, a in entries {
+    every j, b in entries {
+      if key(a) is not none and key(a) == key(b) {
+        links.smallest_in_set(i) == links.smallest_in_set(j)
+      }
+    }
+  }
+
   var firsts = Map<K, Size>()
   for at, each in entries {
+    invariant stays_linked(old links, links)
+    invariant every i in 0..at {
+      if key(entries[i]) is some(shared) {
+        firsts.get(shared) is some(first)
+          and links.smallest_in_set(first) == links.smallest_in_set(i)
+      }
+    }
+
     if key(each) is some(shared) { _ = links.union(firsts.get_or_insert(shared, at), at) }
+  }
+}
+
+spec fn stays_linked(before: graph.UnionFind, after: graph.UnionFind) -> Bool {
+  every i: Int {
+    every j: Int {
+      if before.smallest_in_set(i) == before.smallest_in_set(j) {
+        after.smallest_in_set(i) == after.smallest_in_set(j)
+      }
+    }
   }
 }
