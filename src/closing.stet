@@ -4,8 +4,9 @@ import server/jobs
 import server/saved_state { Tx }
 import ./access
 import ./batches
-import ./grouping { Doubt }
-import ./household { Match, Review }
+import ./grouping { Clues }
+import ./household { Review }
+import ./sorting { Sorted }
 import ./state { EntryKey, State, database }
 
 data Groupings {}
@@ -23,26 +24,34 @@ pub fn close(edit state: State, edit tx: Tx, sale_id: Str) {
   Groupings {}.add(edit tx, sale_id, sale_id)
 }
 
-// `doubt` is only set for the first entry of a doubtful group.
-data Sorted { entry_id: Text, found: Match, doubt: Doubt? }
-
 fn sort_entries(state: State, sale_id: Str) -> List<Sorted> {
-  clues = state.entries.all().under(sale_id).keys().map(((_, id)) => {
-    grouping.clues_of(id, access.closed_entry(state, sale_id, id))
-  })
-
-  var sorted = List<Sorted>()
-  for group in take grouping.groups_of(clues) {
-    for at, payer in group.payers() {
-      sorted.push(Sorted {
-        entry_id: group.entries[at].id,
-        found: Match { group: group.id(), payer },
-        doubt: if at == 0 { group.doubt } else { none },
-      })
+  // Each of the sale's entries has a row, which is worked out from that entry.
+  claim every id: Text {
+    if state.entries.row((sale_id, id)) is not none {
+      any row in result { row.entry_id == id }
     }
   }
 
-  sorted
+  claim every a in result {
+    every b in result {
+      sorting.are_well_matched(
+        clues_at(state, sale_id, a.entry_id),
+        clues_at(state, sale_id, b.entry_id),
+        a.found,
+        b.found,
+        result,
+      )
+    }
+  }
+
+  keys = state.entries.all().under(sale_id).keys()
+  sorting.sorted_rows(keys.map(((_, id)) => clues_at(state, sale_id, id)))
+}
+
+fn clues_at(state: State, sale_id: Str, entry_id: Str) -> Clues {
+  claim result.id == entry_id
+
+  grouping.clues_of(entry_id, access.closed_entry(state, sale_id, entry_id))
 }
 
 fn save_groups(job: jobs.Job<Text>) {

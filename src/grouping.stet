@@ -43,7 +43,7 @@ pub type Group { pub readonly entries: List<Clues>, pub readonly doubt: Doubt? }
     }
   }
 
-spec fn share_more_than_a_building(a: Clues, b: Clues) -> Bool {
+pub spec fn share_more_than_a_building(a: Clues, b: Clues) -> Bool {
   a.payment == b.payment
     or (a.address.location == b.address.location
       and not a.address.location.unit.is_empty()
@@ -88,8 +88,28 @@ pub fn Group.id(self) -> Str { @entries[0].id }
 
 // Each entry's payer, which is the id of the first entry with the same payment reference.
 pub fn Group.payers(self) -> List<Text> {
-  var firsts = Map<Text, Text>()
-  @entries.map(each => copy firsts.get_or_insert(each.payment, each.id))
+  claim result.size == @entries.size
+  claim every at, each in @entries { result[at] == @payer_of(each) }
+
+  var firsts = Map<Text, Text>(), payers = List<Text>()
+  for at, each in @entries {
+    invariant payers.size == at
+    invariant every i in 0..at {
+      payers[i] == @payer_of(@entries[i]) and firsts.get(@entries[i].payment) == payers[i]
+    }
+
+    invariant every payment, _ in firsts {
+      any i in 0..at { @entries[i].payment == payment }
+    }
+
+    payers.push(firsts.get_or_insert(each.payment, each.id))
+  }
+
+  payers
+}
+
+pub spec fn Group.payer_of(self, entry: Clues) -> Text? {
+  @entries.first_where(each => each.payment == entry.payment)?.id
 }
 
 // The links that README.md promises, written without the keys that `links_among` finds them by.
