@@ -61,8 +61,12 @@ fn save_groups(job: jobs.Job<Text>) {
 }
 
 fn save_sorted(edit state: State, sale_id: Str, rows: [Sorted]) {
+  // Each row is saved as it was worked out, whatever an earlier try left there.
+  claim every row in rows { holds_a_row_for(row.entry_id, state, sale_id, rows) }
+
   if not state.is_in(sale_id, :grouping) { panic("the sale waits for this job") }
-  for row in rows {
+  for at, row in rows {
+    invariant every done in rows[..at] { holds_a_row_for(done.entry_id, state, sale_id, rows) }
     invariant every key: EntryKey {
       identical(state.reviews.row(key), (old state).reviews.row(key))
         or (key.0 == sale_id and state.reviews.row(key)?.decision is none)
@@ -77,6 +81,14 @@ fn save_sorted(edit state: State, sale_id: Str, rows: [Sorted]) {
     } else {
       state.reviews.remove(key)
     }
+  }
+}
+
+spec fn holds_a_row_for(entry_id: Text, state: State, sale_id: Str, rows: [Sorted]) -> Bool {
+  any row in rows {
+    row.entry_id == entry_id
+      and state.matches.row((sale_id, entry_id)) == row.found
+      and state.reviews.row((sale_id, entry_id))?.doubt == row.doubt
   }
 }
 

@@ -49,6 +49,7 @@ pub State is saved_state.Stored {
     tx.guard_rule("a sale goes through its phases in order", phases_are_in_order(before, after))
     tx.guard_rule("a phase ends only when its work is complete", phases_are_complete(before, after))
     tx.guard_rule("groups change only before they're frozen", groups_stay_frozen(before, after))
+    tx.guard_rule("an entry is in its payer's group", matches_are_sound(before, after))
     tx.guard_rule("an entry joins one household", households_are_sound(before, after))
     tx.guard_rule("a position goes to a household, for good", places_are_sound(before, after))
     tx.guard_rule(
@@ -111,6 +112,16 @@ fn groups_stay_frozen(before: State, after: State) -> Bool {
     and after.memberships.all_changes(before.memberships, (key, _, _) => {
       before.is_in(key.0, :freezing)
     })
+}
+
+// A match is for a real entry, so the count in `is_ready_for` shows that every entry has one.
+fn matches_are_sound(before: State, after: State) -> Bool {
+  after.matches.all_changes(before.matches, (key, _, now) => {
+    after.entries.has(key)
+      and now is some(found)
+      and after.matches.get((key.0, found.payer)) == found
+      and after.matches.get((key.0, found.group))?.group == found.group
+  })
 }
 
 // A group with no review counts as confirmed, so removing one would merge a hostel.

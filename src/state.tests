@@ -100,6 +100,21 @@ test "no group changes once frozen" {
   expect not allows(phase, state => state.memberships.put(("s", "b"), "b"))
 }
 
+test "a match is for a real entry, in a real group that has its payer" {
+  (id, group, payer, is_allowed) = each(
+    ("b", "a", "a", true),
+    ("b", "a", "b", true),
+    ("b", "b", "a", false),
+    ("b", "c", "b", false),
+    ("z", "z", "z", false),
+  )
+
+  expect is_allowed == allows(:grouping, state => {
+    state.matches.put(("s", "a"), Match { group: "a", payer: "a" })
+    state.matches.put(("s", id), Match { group, payer })
+  })
+}
+
 test "a household is made of real entries" {
   expect not allows(:freezing, state => state.memberships.put(("s", "z"), "z"))
   expect not allows(:freezing, state => state.memberships.put(("s", "b"), "a"))
