@@ -42,10 +42,17 @@ pub fn Shopper.entry_in(self, state: State, sale_id: Str) -> OwnEntry? {
 // For grouping, the draw and staff, once the entry period is over.
 pub fn closed_entry(state: State, sale_id: Str, entry_id: Str) -> Entry {
   claim state.sales.row(sale_id) is some(sale) and sale.phase is not :open
+  claim result == stored_entry(state, sale_id, entry_id)
 
   if state.sale(sale_id).phase is :open { panic("entries are sealed while their sale is open") }
   stored = state.entries.get((sale_id, entry_id)) else panic("a closed sale keeps its entries")
   stored.read(private_rows.read_as(stored.owner)) else panic("a row's owner can read it")
+}
+
+// For claims, which never run.
+pub spec fn stored_entry(state: State, sale_id: Str, entry_id: Str) -> Entry? {
+  stored = try state.entries.row((sale_id, entry_id))
+  stored.read(private_rows.read_as(stored.owner))
 }
 
 pub fn check_is_organizer(staff: http.Staff<Text>) {

@@ -5,7 +5,7 @@ import server/jobs
 import server/saved_state { Tx }
 import ./access
 import ./offer { Shelf, Want }
-import ./state { State, database, keeps_counts, keeps_terms }
+import ./state { State, adds_only_wanted_offers, database, keeps_counts, keeps_terms }
 import ./stock { Warehouse }
 
 pub fn add_routes(edit router: http.Router<Text>) {
@@ -19,6 +19,7 @@ fn step(edit state: State, edit tx: Tx, sale_id: Str) {
 // Does a batch of the sale's work, and says when to go on.
 fn deal(edit state: State, sale_id: Str, now: Moment, batch_size: Size) {
   claim keeps_terms(old state, state), keeps_counts(old state, state)
+  claim adds_only_wanted_offers(old state, state)
 
   expired = state.offers
     .all_by(it => it.expiry)
@@ -28,6 +29,7 @@ fn deal(edit state: State, sale_id: Str, now: Moment, batch_size: Size) {
     .keys()
   for key in expired {
     invariant keeps_terms(old state, state), keeps_counts(old state, state)
+    invariant adds_only_wanted_offers(old state, state)
 
     state.end_offer(key, :lapsed)
   }
@@ -46,6 +48,7 @@ fn deal(edit state: State, sale_id: Str, now: Moment, batch_size: Size) {
 // it then never will, so a unit that comes back starts from there and not from the front.
 fn offer_free_stock(edit state: State, sale_id: Str, now: Moment, batch_size: Size) -> Bool {
   claim keeps_terms(old state, state), keeps_counts(old state, state)
+  claim adds_only_wanted_offers(old state, state)
 
   warehouses = state.warehouses_of(sale_id)
   line_size = state.places.count_under(sale_id)
@@ -55,6 +58,7 @@ fn offer_free_stock(edit state: State, sale_id: Str, now: Moment, batch_size: Si
 
   for position in start + 1..end + 1 {
     invariant keeps_terms(old state, state), keeps_counts(old state, state)
+    invariant adds_only_wanted_offers(old state, state)
 
     household_id = state.places.get((sale_id, position)) else panic("the line has no gaps")
     if state.offers.has((sale_id, household_id)) { continue }
@@ -70,6 +74,7 @@ fn offer_free_stock(edit state: State, sale_id: Str, now: Moment, batch_size: Si
 
   for shelf in shelves {
     invariant keeps_terms(old state, state), keeps_counts(old state, state)
+    invariant adds_only_wanted_offers(old state, state)
 
     if shelf.free > 0 {
       state.mark_searched((sale_id, shelf.warehouse, shelf.item), end)
@@ -96,6 +101,14 @@ fn free_shelves(state: State, sale_id: Str, warehouses: [Warehouse]) -> (List<Sh
 // Only the first entry counts. If the others' rankings or addresses did, each extra account would
 // widen the household's chances.
 fn want_of(state: State, sale_id: Str, household_id: Str, warehouses: [Warehouse]) -> Want {
+  proved require state.warehouses.row(sale_id) is some(listed) and listed == warehouses
+  claim every warehouse: Text {
+    every item: Text {
+      (result.ranking.has(item) and result.warehouses.has(warehouse))
+        == state.is_eligible(household_id, (sale_id, warehouse, item))
+    }
+  }
+
   first = access.closed_entry(state, sale_id, household_id)
   postcode = first.delivery.postcode_key()
   Want {

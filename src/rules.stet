@@ -45,6 +45,12 @@ pub State is saved_state.Stored {
     )
     proved require kept_doubts
 
+    kept_wants = tx.keeps_rule(
+      "an offer is for a ranked item, from a warehouse that delivers",
+      offers_are_wanted(before, after),
+    )
+    proved require kept_wants
+
     // These are checked on every change, but not proved. Most rest on what a job read earlier.
     tx.guard_rule("a sale goes through its phases in order", phases_are_in_order(before, after))
     tx.guard_rule("a phase ends only when its work is complete", phases_are_complete(before, after))
@@ -194,6 +200,29 @@ fn stock_adds_up(before: State, after: State) -> Bool {
     )
 }
 
+fn offers_are_wanted(before: State, after: State) -> Bool {
+  claim if adds_only_wanted_offers(before, after) { result }
+
+  after.offers.all_changes(before.offers, ((sale_id, household_id), was, now) => {
+    offer = now else return true
+    was?.stock == offer.stock
+      or (offer.stock.0 == sale_id and is_wanted(before, household_id, offer.stock))
+  })
+}
+
+fn is_wanted(state: State, household_id: Str, key: StockKey) -> Bool {
+  claim result == state.is_eligible(household_id, key)
+
+  (sale_id, warehouse_id, item) = key
+  first = access.closed_entry(state, sale_id, household_id)
+  postcode = first.delivery.postcode_key()
+  is_delivered = state.warehouses.read(sale_id, warehouses => {
+    warehouses.any(each => each.id == warehouse_id and each.reaches(postcode))
+  })
+
+  first.ranking.any(ranked => ranked == item) and is_delivered == true
+}
+
 fn offers_are_sound(before: State, after: State, tx: Tx) -> Bool {
   after.offers.all_changes(before.offers, (key, was, now) => match (was, now) {
     (none, some(offer)) => offer.status is :open
@@ -240,4 +269,22 @@ pub spec fn keeps_counts(before: State, after: State) -> Bool {
 
 spec fn units_in(offer: Offer, key: StockKey, status: Status) -> Int {
   if offer.stock == key and offer.status == status { 1 } else { 0 }
+}
+
+// The household's first entry ranks the stock's item, and its warehouse delivers to that entry.
+pub spec fn State.is_eligible(self, household_id: Str, key: StockKey) -> Bool {
+  (sale_id, warehouse_id, item) = key
+  first = access.stored_entry(self, sale_id, household_id) else return false
+  warehouses = @warehouses.row(sale_id) else return false
+  (any ranked in first.ranking { ranked == item }) and any each in warehouses {
+    each.id == warehouse_id and each.reaches(first.delivery.postcode_key())
+  }
+}
+
+pub spec fn adds_only_wanted_offers(before: State, after: State) -> Bool {
+  every key: EntryKey {
+    if after.offers.row(key) is some(offer) and before.offers.row(key)?.stock != offer.stock {
+      offer.stock.0 == key.0 and before.is_eligible(key.1, offer.stock)
+    }
+  }
 }

@@ -7,6 +7,8 @@ import ./sale { Terms }
 const closing: Moment = Moment.epoch() + 1h
 const expiry: Moment = closing + 1h
 const consoles: StockKey = ("s", "hub", "console")
+const far_consoles: StockKey = ("s", "far", "console")  // This warehouse delivers to no entry.
+const phones: StockKey = ("s", "hub", "phone")          // No entry ranks these.
 
 fn entry_of(owner: Str) -> Private<Entry> {
   delivery = Delivery { recipient: "A", street: "B", town: "C", postcode: "1" }
@@ -19,7 +21,12 @@ fn sale_in(phase: Phase) -> State {
   var state = State {}
   state.sales.insert("s", Sale(Terms { title: "Sale", closes_at: closing, offer_seconds: 60 }))
   state.move_on("s", phase)
-  state.stocks.insert(consoles, Stock { units: 2 })
+  state.warehouses.insert("s", [
+    Warehouse { id: "far", delivers_to: ["2"] },
+    Warehouse { id: "hub", delivers_to: ["2", "1"] },
+  ])
+
+  for key in [consoles, far_consoles, phones] { state.stocks.insert(key, Stock { units: 2 }) }
   sale = state.sale("s")
   for (id, first) in [("a", "a"), ("b", "a"), ("c", "c")] {
     state.entries.insert(("s", id), entry_of(id))
@@ -214,6 +221,10 @@ test "an offer needs a household and a unit of stock" {
     held: 1,
     sold: 1,
   }))
+}
+
+test "an offer is for an item that was ranked, from a warehouse that delivers" {
+  expect not allows(:offering, state => state.make_offer("c", each(phones, far_consoles), expiry))
 }
 
 test "an offer is answered in time by its shopper, and lapses only afterward" {

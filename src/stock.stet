@@ -17,6 +17,10 @@ fn is_area(text: Str) -> Bool {
 pub data Warehouse { id: Code, delivers_to: List<Area> }
 
 pub fn Warehouse.reaches(self, postcode: Str) -> Bool {
+  claim result == any area in @delivers_to {
+    area.size <= postcode.size and postcode.bytes[..area.size] == area.bytes
+  }
+
   @delivers_to.any(area => postcode.starts_with(area))
 }
 
