@@ -20,7 +20,9 @@ fn step(edit state: State, edit tx: Tx, sale_id: Str) {
 fn deal(edit state: State, sale_id: Str, now: Moment, batch_size: Size) {
   claim keeps_terms(old state, state), keeps_counts(old state, state)
   claim adds_only_wanted_offers(old state, state)
+  claim if (old state).is_fair() { state.is_fair() }
 
+  if not state.is_in(sale_id, :offering) { panic("a sale is only dealt while it's offering") }
   expired = state.offers
     .all_by(it => it.expiry)
     .under(sale_id)
@@ -30,6 +32,7 @@ fn deal(edit state: State, sale_id: Str, now: Moment, batch_size: Size) {
   for key in expired {
     invariant keeps_terms(old state, state), keeps_counts(old state, state)
     invariant adds_only_wanted_offers(old state, state)
+    invariant if (old state).is_fair() { state.is_fair() }
 
     state.end_offer(key, :lapsed)
   }
@@ -49,6 +52,8 @@ fn deal(edit state: State, sale_id: Str, now: Moment, batch_size: Size) {
 fn offer_free_stock(edit state: State, sale_id: Str, now: Moment, batch_size: Size) -> Bool {
   claim keeps_terms(old state, state), keeps_counts(old state, state)
   claim adds_only_wanted_offers(old state, state)
+  proved require state.has_closed(sale_id)
+  claim if (old state).is_fair() { state.is_fair() }
 
   warehouses = state.warehouses_of(sale_id)
   line_size = state.places.count_under(sale_id)
@@ -59,6 +64,9 @@ fn offer_free_stock(edit state: State, sale_id: Str, now: Moment, batch_size: Si
   for position in start + 1..end + 1 {
     invariant keeps_terms(old state, state), keeps_counts(old state, state)
     invariant adds_only_wanted_offers(old state, state)
+    invariant if (old state).is_fair() {
+      state.is_fair() and can_deal_after(position - 1, shelves, state, sale_id)
+    }
 
     household_id = state.places.get((sale_id, position)) else panic("the line has no gaps")
     if state.offers.has((sale_id, household_id)) { continue }
@@ -75,6 +83,9 @@ fn offer_free_stock(edit state: State, sale_id: Str, now: Moment, batch_size: Si
   for shelf in shelves {
     invariant keeps_terms(old state, state), keeps_counts(old state, state)
     invariant adds_only_wanted_offers(old state, state)
+    invariant if (old state).is_fair() {
+      state.is_fair() and can_deal_after(end, shelves, state, sale_id)
+    }
 
     if shelf.free > 0 {
       state.mark_searched((sale_id, shelf.warehouse, shelf.item), end)
@@ -84,11 +95,26 @@ fn offer_free_stock(edit state: State, sale_id: Str, now: Moment, batch_size: Si
   free_shelves(state, sale_id, warehouses).1 < line_size
 }
 
+// Nobody up to this position is waiting for a shelf that has stock left.
+spec fn can_deal_after(position: Int, shelves: [Shelf], state: State, sale_id: Str) -> Bool {
+  every shelf in shelves {
+    if shelf.free > 0 {
+      state.nobody_waits_for((sale_id, shelf.warehouse, shelf.item), position)
+    }
+  }
+}
+
 // The free stock, with preferred warehouses first, and how much of the line none of it can go to.
 fn free_shelves(state: State, sale_id: Str, warehouses: [Warehouse]) -> (List<Shelf>, Int) {
+  claim are_in_stock(result.0, result.1, state, sale_id)
+
   var shelves = List<Shelf>(), searched = state.places.count_under(sale_id)
   for warehouse in warehouses {
+    invariant are_in_stock(shelves, searched, state, sale_id)
+
     for ((_, _, item), row) in state.stocks.all().under((sale_id, warehouse.id)).to_list() {
+      invariant are_in_stock(shelves, searched, state, sale_id)
+
       if row.free() == 0 { continue }
       shelves.push(Shelf { warehouse: warehouse.id, item, free: row.free() })
       searched = min(searched, row.searched)
@@ -96,6 +122,14 @@ fn free_shelves(state: State, sale_id: Str, warehouses: [Warehouse]) -> (List<Sh
   }
 
   (shelves, searched)
+}
+
+spec fn are_in_stock(shelves: [Shelf], searched: Int, state: State, sale_id: Str) -> Bool {
+  every shelf in shelves {
+    state.stocks.row((sale_id, shelf.warehouse, shelf.item)) is some(row)
+      and shelf.free == row.free()
+      and searched <= row.searched
+  }
 }
 
 // Only the first entry counts. If the others' rankings or addresses did, each extra account would

@@ -38,12 +38,21 @@ fn places(state: State, sale_id: Str) -> List<(Int, Text)> {
 fn save_line(job: jobs.Job<Text>) {
   sale_id = job.value
   rows = batches.work_out(state => places(state, sale_id))
-  batches.save(
-    rows,
-    (state, batch) => for (position, household_id) in batch {
-      state.places.put((sale_id, position), household_id)
-    },
-  )
+  batches.save(rows, (state, batch) => save_places(edit state, sale_id, batch))
+}
+
+fn save_places(edit state: State, sale_id: Str, rows: [(Int, Text)]) {
+  claim if (old state).is_fair() { state.is_fair() }
+
+  for (position, household_id) in rows {
+    invariant if (old state).is_fair() { state.is_fair() }
+
+    if state.places.get((sale_id, position)) is some(saved) {
+      if saved != household_id { panic("an earlier try drew the same line") }
+    } else {
+      state.places.insert((sale_id, position), household_id)
+    }
+  }
 }
 
 fn finish(edit state: State, edit tx: Tx, sale_id: Text, _done: ()) {

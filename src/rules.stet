@@ -62,6 +62,11 @@ pub State is saved_state.Stored {
       "an offer is answered once, in time, by its shopper",
       offers_are_sound(before, after, tx),
     )
+
+    // This is proved, but not checked, since that would search the whole line for each offer.
+    if not tx.skips_proof {
+      proved require if before.is_fair() { after.is_fair() }
+    }
   }
 }
 

@@ -1,5 +1,5 @@
 // The stored data. rules.stet has the rules that every change to it has to follow.
-part rules
+part rules, fairness
 
 import error
 import server/private_rows { Private }
