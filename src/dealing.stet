@@ -6,7 +6,7 @@ import server/saved_state { Tx }
 import ./access
 import ./offer { Shelf, Want }
 import ./state { State, adds_only_wanted_offers, database, keeps_counts, keeps_terms }
-import ./stock { Warehouse }
+import ./stock { Stock, StockKey, Warehouse }
 
 pub fn add_routes(edit router: http.Router<Text>) {
   router.background(() => jobs.when_due(database, s => s.sales.times(it => it.next_deal), step))
@@ -50,10 +50,13 @@ fn deal(edit state: State, sale_id: Str, now: Moment, batch_size: Size) {
 // Each stock remembers how far down the line it has been passed over. A household that couldn't use
 // it then never will, so a unit that comes back starts from there and not from the front.
 fn offer_free_stock(edit state: State, sale_id: Str, now: Moment, batch_size: Size) -> Bool {
+  proved require state.has_closed(sale_id)
   claim keeps_terms(old state, state), keeps_counts(old state, state)
   claim adds_only_wanted_offers(old state, state)
-  proved require state.has_closed(sale_id)
   claim if (old state).is_fair() { state.is_fair() }
+  claim before State.make_offer(saved, household_id, key, _) {
+    is_best_left(key, household_id, saved)
+  }
 
   warehouses = state.warehouses_of(sale_id)
   line_size = state.places.count_under(sale_id)
@@ -62,6 +65,7 @@ fn offer_free_stock(edit state: State, sale_id: Str, now: Moment, batch_size: Si
   expires_at = now + Duration.from_seconds(state.sale(sale_id).terms.offer_seconds)
 
   for position in start + 1..end + 1 {
+    invariant every each in warehouses { has_all_free_stock(shelves, state, sale_id, each.id) }
     invariant keeps_terms(old state, state), keeps_counts(old state, state)
     invariant adds_only_wanted_offers(old state, state)
     invariant if (old state).is_fair() {
@@ -95,24 +99,25 @@ fn offer_free_stock(edit state: State, sale_id: Str, now: Moment, batch_size: Si
   free_shelves(state, sale_id, warehouses).1 < line_size
 }
 
-// Nobody up to this position is waiting for a shelf that has stock left.
-spec fn can_deal_after(position: Int, shelves: [Shelf], state: State, sale_id: Str) -> Bool {
-  every shelf in shelves {
-    if shelf.free > 0 {
-      state.nobody_waits_for((sale_id, shelf.warehouse, shelf.item), position)
-    }
-  }
-}
-
 // The free stock, with preferred warehouses first, and how much of the line none of it can go to.
 fn free_shelves(state: State, sale_id: Str, warehouses: [Warehouse]) -> (List<Shelf>, Int) {
   claim are_in_stock(result.0, result.1, state, sale_id)
+  claim every each in warehouses { has_all_free_stock(result.0, state, sale_id, each.id) }
 
   var shelves = List<Shelf>(), searched = state.places.count_under(sale_id)
-  for warehouse in warehouses {
+  for done, warehouse in warehouses {
     invariant are_in_stock(shelves, searched, state, sale_id)
+    invariant every i in 0..done {
+      has_all_free_stock(shelves, state, sale_id, warehouses[i].id)
+    }
 
-    for ((_, _, item), row) in state.stocks.all().under((sale_id, warehouse.id)).to_list() {
+    rows = state.stocks.all().under((sale_id, warehouse.id)).to_list()
+    for at, ((_, _, item), row) in rows {
+      invariant every i in 0..done {
+        has_all_free_stock(shelves, state, sale_id, warehouses[i].id)
+      }
+
+      invariant every i in 0..at { has_shelf_for(rows[i].0, rows[i].1, shelves) }
       invariant are_in_stock(shelves, searched, state, sale_id)
 
       if row.free() == 0 { continue }
@@ -124,18 +129,13 @@ fn free_shelves(state: State, sale_id: Str, warehouses: [Warehouse]) -> (List<Sh
   (shelves, searched)
 }
 
-spec fn are_in_stock(shelves: [Shelf], searched: Int, state: State, sale_id: Str) -> Bool {
-  every shelf in shelves {
-    state.stocks.row((sale_id, shelf.warehouse, shelf.item)) is some(row)
-      and shelf.free == row.free()
-      and searched <= row.searched
-  }
-}
-
 // Only the first entry counts. If the others' rankings or addresses did, each extra account would
 // widen the household's chances.
 fn want_of(state: State, sale_id: Str, household_id: Str, warehouses: [Warehouse]) -> Want {
   proved require state.warehouses.row(sale_id) is some(listed) and listed == warehouses
+  claim access.stored_entry(state, sale_id, household_id) is some(entry)
+    and result.ranking.size == entry.ranking.size
+    and every rank, item in entry.ranking { result.ranking[rank] == item }
   claim every warehouse: Text {
     every item: Text {
       (result.ranking.has(item) and result.warehouses.has(warehouse))
@@ -152,5 +152,53 @@ fn want_of(state: State, sale_id: Str, household_id: Str, warehouses: [Warehouse
     } else {
       none
     }),
+  }
+}
+
+// ## For the claims above
+
+// Nothing that the household ranked higher is free at a warehouse that delivers to it.
+spec fn is_best_left(key: StockKey, household_id: Str, state: State) -> Bool {
+  first = access.stored_entry(state, key.0, household_id) else return false
+  any rank in 0..first.ranking.size {
+    first.ranking[rank] == key.2 and every better in 0..rank {
+      every warehouse: Text {
+        other = (key.0, warehouse, first.ranking[better])
+        not (state.stocks.row(other) is some(row)
+          and row.free() > 0
+          and state.is_eligible(household_id, other))
+      }
+    }
+  }
+}
+
+// Nobody up to this position is waiting for a shelf that has stock left.
+spec fn can_deal_after(position: Int, shelves: [Shelf], state: State, sale_id: Str) -> Bool {
+  every shelf in shelves {
+    if shelf.free > 0 {
+      state.nobody_waits_for((sale_id, shelf.warehouse, shelf.item), position)
+    }
+  }
+}
+
+spec fn are_in_stock(shelves: [Shelf], searched: Int, state: State, sale_id: Str) -> Bool {
+  every shelf in shelves {
+    state.stocks.row((sale_id, shelf.warehouse, shelf.item)) is some(row)
+      and shelf.free == row.free()
+      and searched <= row.searched
+  }
+}
+
+spec fn has_all_free_stock(shelves: [Shelf], state: State, sale_id: Str, warehouse: Text) -> Bool {
+  every key: StockKey {
+    if key.0 == sale_id and key.1 == warehouse and state.stocks.row(key) is some(row) {
+      has_shelf_for(key, row, shelves)
+    }
+  }
+}
+
+spec fn has_shelf_for(key: StockKey, row: Stock, shelves: [Shelf]) -> Bool {
+  row.free() == 0 or any shelf in shelves {
+    shelf.warehouse == key.1 and shelf.item == key.2 and shelf.free >= row.free()
   }
 }
