@@ -6,14 +6,16 @@ import sha256
 pub fn commitment(seed: Str) -> Text { codec.hex(sha256.sha256(seed)) }
 
 // A ticket comes from a single id, so a household's size makes no difference to it.
-fn ticket(seed: Str, household_id: Str) -> Text {
+pub fn ticket(seed: Str, household_id: Str) -> Text {
   codec.hex(sha256.sha256("{seed}:{household_id}"))
 }
 
-// The lowest ticket is first in line.
 pub fn line_up(seed: Str, households: [Text]) -> List<Text> {
   // Each household gets exactly one position.
   claim is_permutation(result, households)
+
+  // The lowest ticket is first in line.
+  claim every at in 1..result.size { ticket(seed, result[at - 1]) <= ticket(seed, result[at]) }
 
   households.sorted_by(id => ticket(seed, id))
 }

@@ -58,6 +58,7 @@ pub State is saved_state.Stored {
     tx.guard_rule("an entry is in its payer's group", matches_are_sound(before, after))
     tx.guard_rule("an entry joins one household", households_are_sound(before, after))
     tx.guard_rule("a position goes to a household, for good", places_are_sound(before, after))
+    tx.guard_rule("the line has no gaps, and follows the seed", line_follows_seed(before, after))
     tx.guard_rule(
       "an offer is answered once, in time, by its shopper",
       offers_are_sound(before, after, tx),
@@ -180,6 +181,16 @@ fn places_are_sound(before: State, after: State) -> Bool {
       and before.is_in(sale_id, :drawing)
       and now is some(household_id)
       and before.memberships.get((sale_id, household_id)) == household_id
+  })
+}
+
+fn line_follows_seed(before: State, after: State) -> Bool {
+  after.places.all_changes(before.places, ((sale_id, position), _, now) => {
+    if position <= 1 { return position == 1 }
+    after.places.get((sale_id, position - 1)) is some(ahead)
+      and now is some(behind)
+      and before.sales.get(sale_id)?.revealed_seed() is some(seed)
+      and lottery.ticket(seed, ahead) <= lottery.ticket(seed, behind)
   })
 }
 

@@ -8,6 +8,7 @@ import server/store
 import ./access
 import ./entry { Entry }
 import ./household { Match, Review }
+import ./lottery
 import ./offer { Offer, Status }
 import ./sale { Phase, Sale }
 import ./stock { Stock, StockKey, Warehouse }

@@ -207,6 +207,19 @@ test "a position goes only to a household, and stays with it" {
   expect sale_in(:offering).places.has_conflict(("s", 3), "a")
 }
 
+test "the line starts at 1, has no gaps, and is in the seed's order" {
+  drawing = sale_in(:drawing)
+  seed = drawing.sale("s").revealed_seed() else panic("the draw has begun")
+  line = lottery.line_up(seed, ["a", "c"])
+  positions = (each(0..4), each(0..4))
+  if positions.0 == positions.1 { return }
+
+  expect (positions == (1, 2)) == drawing.allows(state => {
+    state.places.put(("s", positions.0), line[0])
+    state.places.put(("s", positions.1), line[1])
+  })
+}
+
 test "an offer needs a household and a unit of stock" {
   expect allows(:offering, state => state.make_offer("c", consoles, expiry))
   expect not allows(:offering, state => state.make_offer("b", consoles, expiry))
