@@ -19,6 +19,7 @@ import ./entries
 import ./freezing
 import ./offers
 import ./reviews
+import ./sale
 import ./sales
 import ./state { database }
 
@@ -28,6 +29,16 @@ claim never uses private_rows.read_as except [
   access.writer_for,
   access.closed_entry,
 ]
+
+// No route or job can get at the seed but through these. sales.stet proves that `view` hides it
+// until the draw, and the others only run from then on.
+claim never uses sale.Sale.revealed_seed except [
+  sales.view,
+  drawing.save_line,
+  state.line_follows_seed,
+]
+
+claim never uses sale.Sale.has_terms_and_seed_of except [state.terms_are_fixed]
 
 fn add_routes(edit router: http.Router<Text>) {
   accounts.add_routes(edit router)

@@ -81,6 +81,10 @@ data SaleView is Json {
 }
 
 fn view(state: State, sale_id: Str) -> SaleView {
+  claim if succeeds {
+    state.sales.row(sale_id) is some(saved) and result.seed_commitment == saved.seed_commitment()
+  }
+
   sale = error.found(state.sales.get(sale_id))
   SaleView {
     id: sale_id,
@@ -101,4 +105,35 @@ fn warehouse_view(state: State, sale_id: Str, warehouse: Warehouse) -> Warehouse
   }
 
   WarehouseView { id: warehouse.id, delivers_to: warehouse.delivers_to, stock }
+}
+
+// ## The proof that the seed is hidden
+
+type Outcome = shown(SaleView) | refused(error.Error)
+
+// What a caller gets, apart from the commitment.
+fn outcome_of(state: State, sale_id: Str) -> Outcome {
+  shown = view(state, sale_id) catch refusal { return :refused(refusal) }
+  :shown(SaleView { ..shown, seed_commitment: "" })
+}
+
+// Until a sale's draw, swapping its seed for any other changes no sale's view, and no refusal.
+// Nothing calls this.
+pub fn hidden_seed_changes_no_view(
+  edit state: State,
+  asked_id: Str,
+  sale_id: Str,
+  reseeded: Sale,
+) -> ProofOnly<Bool> fails nothing {
+  claim result
+
+  sale = state.sales.get(sale_id) else return proof_only(true)
+  is_hidden = sale.phase is :open | :grouping | :review | :freezing | :frozen
+  is_alike = reseeded.terms == sale.terms and reseeded.phase == sale.phase
+  if not is_hidden or not is_alike { return proof_only(true) }
+
+  before = outcome_of(state, asked_id)
+  state.sales.put(sale_id, reseeded)
+  after = outcome_of(state, asked_id)
+  proof_only(identical(before, after))
 }
