@@ -91,6 +91,26 @@ test "while a sale is open, not even staff can tell that Ann has entered" with s
   })
 }
 
+test "a reviewer can't tell what Ann ranked, or her payment reference" with scenarios {
+  set_time_limit(120s)
+  two_worlds.run(with_server, worlds => {
+    (olga, ann) = (log_in("olga"), sign_up("ann"))
+    sale = announce(olga, `[{"id":"hub","delivers_to":[""],"stock":{"console":1,"phone":1}}]`)
+    bo = enter(sale, "bo", Form { name: "Bo Rao", street: "9 Hill Road" })
+    form = Form { name: "Ann Rao", street: "9 Hill Road" }
+    _ = worlds.secretly_either(
+      owner: ann,
+      outsiders: [bo, olga, anonymous()],
+      () => ann.put("{sale}/entry", form.body()),
+      () => ann.put("{sale}/entry", Form { ..form, card: "other", ranking: ["phone"] }.body()),
+    )
+
+    close(sale)
+    expect olga.get("{sale}/reviews/{entry_id(sale, bo)}/entries").contains("Ann Rao")
+    for outsider in [bo, olga] { _ = outsider.delete("{sale}/entry") }
+  })
+}
+
 // A shopper with an open offer in one sale, a doubtful group in another, and an entry in a third
 // that's still open. The offer and the third sale outlast the next shopper's set-up.
 fn set_up_shopper(name: Str) -> Customer {
