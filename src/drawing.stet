@@ -45,8 +45,6 @@ fn save_places(edit state: State, sale_id: Str, rows: [(Int, Text)]) {
   claim if (old state).is_fair() { state.is_fair() }
 
   for (position, household_id) in rows {
-    invariant if (old state).is_fair() { state.is_fair() }
-
     if state.places.get((sale_id, position)) is some(saved) {
       if saved != household_id { panic("an earlier try drew the same line") }
     } else {

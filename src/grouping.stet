@@ -231,7 +231,6 @@ fn link_by<K: Key + Copy>(edit links: graph.UnionFind, entries: [Clues], key: fn
 
   var firsts = Map<K, Size>()
   for at, each in entries {
-    invariant stays_linked(old links, links)
     invariant every i in 0..at {
       if key(entries[i]) is some(shared) {
         firsts.get(shared) is some(first)

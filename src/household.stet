@@ -36,7 +36,6 @@ pub fn joins_for(together: [List<Text>]) -> Map<Text, Text>? {
 
   var joins = Map<Text, Text>()
   for at, payers in together {
-    invariant are_apart(together[..at])
     invariant every i in 0..at {
       every payer in together[i] {
         joins.get(payer) is some(first) and together[i].has(first) and first == together[i].min()

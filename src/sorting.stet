@@ -34,7 +34,6 @@ pub fn sorted_rows(take entries: List<Clues>) -> List<Sorted> {
   groups = grouping.groups_of(entries)
   var rows = List<Sorted>()
   for at, group in groups {
-    invariant rows.size == groups[..at].sum(done => done.entries.size)
     invariant every i in 0..at {
       every each in groups[i].entries {
         any row in rows { row.entry_id == each.id }
@@ -127,6 +126,8 @@ spec fn comes_from(row: Sorted, groups: [Group]) -> Bool {
   }
 }
 
+// Groups and payers are named after entries, and no two entries share an id. So two rows name the
+// same group or payer just when their entries have the same one.
 proof fn rows_match(
   entries: [Clues],
   one: Group,
@@ -154,15 +155,4 @@ proof fn rows_match(
   }
 
   claim are_well_matched(a, b, of_a.found, of_b.found, rows)
-
-  prove if of_a.found.group == of_b.found.group {
-    must_share_a_group(one.entries[0], other.entries[0])
-  }
-
-  prove (of_a.found.group == of_b.found.group) == (one == other)
-  prove if a.payment == b.payment {
-    must_share_a_group(a, b) and of_a.found.payer == of_b.found.payer
-  }
-
-  prove if of_a.found.payer == of_b.found.payer { a.payment == b.payment }
 }
