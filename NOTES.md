@@ -17,6 +17,7 @@ None.
 7. A household gets at most one offer, and so buys at most one item.
 8. With the same name, unit, house number and postcode, rewording the rest of my street never gets
    me a second position unless a reviewer decides so.
+9. I'm only offered an item that I ranked, from a warehouse that delivers to me.
 
 ## Other rules
 - The shop vouches for payment references, and charges and ships to exactly what the purchase says.

@@ -103,33 +103,62 @@ merged with no review:
 
 ## How sure it is
 
-**Proved**
-- Two entries are only confirmed as one household without a reviewer if they share a payment
-  reference, or share a building, a unit and a family name and each names a flat. Normalizing those,
-  telling whether an address names a flat, and finding the groups are only tested.
-- Lining up the roster gives each household in it exactly one position.
-- Every route and job keeps a stock's `held` and `sold` equal to its open offers and purchases, and
-  none changes a sale's units, warehouses, terms or seed.
-- The function that gives out the seed gives nothing before the phase `drawing`.
+**Proved of every route and job**
+- Each saved entry's household is the one that its saved group gives: the whole group if it's
+  confirmed, and otherwise what its reviewer decided. An undecided group gets no household.
+- Once grouping is over, a doubtful group's review is never removed. A decision is only saved by a
+  reviewer or an organizer, in their own name, who has no entry in that group.
+- An offer is for an item that the household's first entry ranked, from a warehouse that delivers to
+  its postcode. Putting a postcode in its standard form is only tested.
+- Nobody is offered stock that a household ahead of them ranked and could be sent, while that
+  household has had no offer. This is proved of a new store, and kept by every change. Nothing
+  checks it of rows that an earlier release saved.
+- A stock's `held` and `sold` equal its open offers and purchases, and a sale's units, warehouses,
+  terms and seed never change.
 - Only its shopper can change an entry, and only before closing.
-- Given the free stock and the warehouses that deliver to a household, it's offered its
-  highest-ranked item among them, and is passed over only if there's none. Working out those two
-  inputs is only tested.
 
-The proofs about stock, terms and entries cover the whole server. They leave out the script in slow/,
-which fills a store directly (`skip_proof`), and for which those rules are checked as it runs.
+These leave out the script in slow/, which fills a store directly (`skip_proof`). All but the rule
+about who's ahead are also checked on every change, including that script's.
+
+**Proved of the function that does the work**
+- Grouping puts each of a sale's entries in exactly one group, with every entry that it's linked to.
+  Two entries get the same payer just when they have the same payment reference, ignoring case.
+- Two entries are only confirmed as one household without a reviewer if they share a payment
+  reference, or share a building, a unit and a family name and each names a flat. A group with one
+  payment reference is always confirmed.
+- Both of those start from normalized addresses and names, and end at the rows that the job works
+  out. Each batch of rows is proved to be saved as it's given. Normalizing, telling whether an
+  address names a flat, and handing the batches over are only tested.
+- Under `separate`, two entries share a household just when they have one payer, or their payers are
+  in one of the reviewer's lists. Turning the request's ids into payers is only tested.
+- Lining up the roster gives each household in it exactly one position, in the order of the hashes.
+  The hash itself is only tested.
+- When dealing makes an offer, nothing that the household ranked higher is free at a warehouse that
+  delivers to it.
+- Before the phase `drawing`, a sale's reply or refusal is the same whatever its seed is, apart from
+  the commitment. The compiler checks that only that reply, the draw's job and a rule ask for the
+  seed. That doesn't cover timing, or a new way to read the seed that's added to src/sale.stet.
 
 **Checked at run time,** so that a request or a job that would break one saves nothing
 - `held` plus `sold` never exceeds a stock's units.
 - Phases go in order, freezing needs every group decided, and no group changes after it.
-- Every entry is in one household, and every household has one saved position and at most one offer.
+- Every entry is in one group and one household, which are its payer's too. No household takes in
+  two groups.
+- Every household has one saved position and at most one offer. The line has no gaps, and follows
+  the seed.
 - An offer is answered once, in time, by the shopper whose entry counts.
 - While a sale is open, an entry is only read for its own shopper.
 
 **Only tested**
-- Grouping, and passing offers down the line in order, against plain models on generated sales.
-- That a reworded street stays in its group, and that a block, a hall or a hostel isn't taken for a
-  flat, on generated addresses.
-- What a reviewer's decision merges, who may call each route, and that the line follows the seed.
+- That entries with no link stay apart, that a family in one flat needs no reviewer, and that a
+  household is named after its earliest entry.
+- That a reworded street keeps its house number, and that a block, a hall or a hostel isn't taken
+  for a flat, on generated addresses.
+- That all the stock which can be offered is, from the warehouse that's listed first, against a
+  plain model on generated sales.
+- That every route answers alike on servers with different seeds, while a sale is open, in review
+  or frozen.
+- That nobody else can tell that an open sale has an entry, that a reviewer learns no ranking or
+  payment reference, and who may call each route.
 - Races, crashes, power failures and a full disk, in simulation.
 - The built server on a small sale (test/), and on the largest (slow/).
