@@ -204,3 +204,21 @@ test "a family that names its flat needs no reviewer" with scenarios {
     expect sizes_once_frozen(sale) == [2]
   })
 }
+
+test "strangers who only give their building's address can have a position each" with scenarios {
+  street = each(
+    "Lotus Apartment 12 MG Road",
+    "Lotus Apt. No. 12, MG Road",
+    "Lotus Apartment A Wing 12 MG Road",
+    "12 Lotus Apartment J P Nagar",
+    "2nd Floor, #12, MG Road",
+    "Hostel 4, #12, Hill Road",
+  )
+
+  with_server(() => {
+    (sale, ids) = closed_sale(["Amit Sharma", "Neha Sharma"].map(name => Form { name, street }))
+    expect doubts(sale) == ["2 shared_building"]
+    decide(sale, ids[0], "separate")
+    expect sizes_once_frozen(sale) == [1, 1]
+  })
+}
