@@ -206,6 +206,70 @@ test "a unit that's only a label confirms a family" (label: Label) {
   expect doubts_about_sharmas(street, unit) == [none]
 }
 
+// Something in a street line that a whole building, or a part of it, has in common.
+type Shared = named(Area, Suffix) | labeled(Area, Label) | wing(Label) | floor | cross_road
+
+table Suffix | text: Str {
+  apartment  | "Apartment"
+  apt        | "Apt."
+  plural     | "Apartments"
+  tower      | "Tower Apartment"
+  initials   | "S.K. Apartment"
+  second     | "Apartment 2"
+}
+
+fn Shared.text(self) -> Text {
+  match self {
+    :named(area, suffix) => "{area.text()} {suffix.text}"
+    :labeled(area, label) => "{area.text()} {label.text()}"
+    :wing(label) => "{label.text()} Wing"
+    :floor => "2nd Floor"
+    :cross_road => "4th Cross Road"
+  }
+}
+
+type SharedParts = List<Shared> where it.size <= 2
+data Building { before: SharedParts, sign: Sign, road: Few, after: SharedParts, gaps: [Few; 6] }
+
+// A street line for house 12 that says nothing of a flat.
+fn Building.text(self) -> Text {
+  house = ["12", "No. 12", "#12", "House No 12"][@sign]
+  road = ["MG Road", "M G Road", "J P Nagar", "T. Nagar"][@road]
+  pieces = @before.map(it => it.text()) + [house, road] + @after.map(it => it.text())
+  var line = ""
+  for at, piece in pieces {
+    if at > 0 { line.add([" ", ", ", " - ", "\n"][@gaps[at]]) }
+    line.add(piece)
+  }
+
+  line
+}
+
+test "no way of writing a building's address merges strangers" (building: Building) {
+  expect doubts_about_sharmas(building.text(), each("", "Block A")) == [some(Doubt.shared_building)]
+}
+
+test "a flat confirms a family, however its building is written" (
+  building: Building,
+  label: Label,
+) {
+  (line, flat) = (building.text(), "{each("Flat", "Apt.")} {label.text()}")
+  (street, unit) = each((line, flat), ("{flat}, {line}", ""), ("{line}, {flat}", ""))
+  expect doubts_about_sharmas(street, unit) == [none]
+}
+
+test "a flat confirms a family with no comma, if it follows a street or a block" (label: Label) {
+  flat = "{each("Flat", "Apt.")} {label.text()}"
+  (street, unit) = each(
+    ("9 Hill Road {flat}", ""),
+    ("9, Hill Road {flat}", ""),
+    ("Block B2 {flat}, 9 Hill Road", ""),
+    ("9 Hill Road", "2nd Floor {flat}"),
+  )
+
+  expect doubts_about_sharmas(street, unit) == [none]
+}
+
 test "one entry that names no flat sends its group to a reviewer" {
   // These normalize to the same unit.
   (first, second) = each(("Hall Room 5", "Hall 5"), ("Hall 5", "Hall Room 5"))
