@@ -34,9 +34,9 @@ None.
   A decision can be replaced until the freeze.
 - A unit such as "N/A" or "0" counts as empty. The town is ignored.
 - A comma parts a word such as "apartment" from a label. A label that belongs to a wing, a block or
-  the like, as in "Lotus Apartment A Wing", isn't a flat's.
-- With no other unit, "#4B" in the street line names a flat if it follows a comma or a word such as
-  "Road", and comes last or before a comma. "Hostel #4" doesn't.
+  the like, as in "Apartment A Wing", isn't a flat's.
+- With no other unit, "#4B" in the street line names a flat if it follows a house number and a word
+  such as "Road", and comes last or before a comma. "Hostel #4" and "2nd Floor, #12" don't.
 - Entries with the same full name, postcode and `unit` field, and no house number, are linked even
   if one's street line seems to name another flat, as "Lotus Apartment A Wing" does.
 - A sale that's in review, or past it, keeps its groups when the rules for grouping change.

@@ -88,6 +88,12 @@ and "#" are passed over. A label is one letter, or one or more numbers with or w
 letters beside them: B, 12, 4B, A-101. So "Hall 5, Room 12" names a flat, and "Hall 5", "Block B2"
 and "P.G." don't.
 
+Such a word can also end a building's name, as in "Lotus Apartment 12 MG Road". So unless it comes
+first or after a comma, two things are asked: whether it follows a numbered street, a block or a
+floor, and whether its label comes last or before a comma. "Apartment" and "apt" need both, and the
+other words need one. "12 MG Road Apt 4B" names a flat, and "12 Broadway Apt 4B" is left to a
+reviewer.
+
 **What still escapes the link,** if the payment references differ too:
 - Another postcode, another family name, or another first name along with another unit.
 - Another first number in the street line, as in "4th Cross, 12 MG Road" or "4B, 12 MG Road".
@@ -98,8 +104,8 @@ and "P.G." don't.
 **What's wrongly taken for a flat,** so that strangers with one family name who both write it are
 merged with no review:
 - A bare label, such as "T2", even if it means a tower.
-- A word for a flat that's really part of a building's name, if a label follows with no comma, as in
-  "Lotus Apartment 12 MG Road".
+- A building or a district that's written just as a flat would be, as in "Shanti Flat 12, MG Road",
+  "Sector 5, MG Road, #12" or "9 Hill Road, Unit 4".
 
 ## How sure it is
 

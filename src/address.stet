@@ -18,19 +18,9 @@ pub data Address {
 
 // The town is left out, since the postcode says the same with fewer ways to spell it.
 pub fn normalize(street: Str, unit: Str, postcode: Str) -> Address {
-  var building = List<Word>(), labels = List<Text>()
-  var says_flat = unicode.nfkc(unit).split(',').any(part => has_flat_phrase(words(part)))
-  var has_bare_label = false
-  for part in unicode.nfkc(street).split(',') {
-    var rest = words(part)
-    if has_flat_phrase(rest) { says_flat = true }
-    while cut_unit(edit rest, has_number(building)) is some(cut) {
-      labels.push_unique(cut.label)
-      if cut.is_bare { has_bare_label = true }
-    }
-
-    building.append(rest)
-  }
+  line = split_line(street)
+  var labels = List<Text>()
+  for phrase in line.phrases { labels.push_unique(phrase.label) }
 
   unit_words = words(unit)
   var given_unit = unit_label(unit_words)
@@ -40,14 +30,14 @@ pub fn normalize(street: Str, unit: Str, postcode: Str) -> Address {
     labels.push_unique(given_unit)
   }
 
-  is_unit_label = if given_unit.is_empty() { has_bare_label } else { is_label(unit_words) }
+  is_unit_label = if given_unit.is_empty() { line.has(:bare_label) } else { is_label(unit_words) }
   area = postcode_key(postcode)
   Address {
-    location: Location { building: "{area}|{building_key(building)}", unit: labels.join(" ") },
+    location: Location { building: "{area}|{building_key(line.rest)}", unit: labels.join(" ") },
     postcode: area,
-    house_number: building.first_where(word => word.kind is :number)?.text,
+    house_number: line.rest.first_where(word => word.kind is :number)?.text,
     given_unit,
-    names_flat: says_flat or is_unit_label,
+    names_flat: line.has(:flat) or split_line(unit).has(:flat) or is_unit_label,
   }
 }
 
@@ -126,31 +116,61 @@ fn Word.can_be_label(self) -> Bool {
 
 // ## Units
 
-// `is_bare` is true if the phrase was a # that gives a label and nothing else.
-data UnitPhrase { label: Text, is_bare: Bool }
+// - `flat`: a word such as "flat" and its label.
+// - `bare_label`: a # that gives a label and nothing else, as in "12 MG Road #4B".
+// - `doubtful`: it looks like one of those, but may be part of the building's address.
+type Meaning = flat | bare_label | doubtful
 
-// Removes a phrase such as "Flat No. 4B" from one comma-separated part of a street line, and
-// returns it. A # only announces a unit after a house number, since "#12 MG Road" is a house.
-fn cut_unit(edit words: List<Word>, follows_number: Bool) -> UnitPhrase? {
-  for start in 0..words.size {
-    is_unit_sign = words[start].kind is :hash and (follows_number or has_number(words[..start]))
-    if not is_unit_sign and not words[start].announces_unit() { continue }
+// A phrase such as "Flat No. 4B", which has `size` words.
+data Phrase { label: Text, meaning: Meaning, size: Size }
 
-    var end = start + 1
-    while end < words.size and words[end].is_filler() { end += 1 }
-    if end == words.size or not words[end].can_be_label() { continue }  // as in "Flat Iron Road"
+// A line's phrases, and the words that are left without them.
+data Line { phrases: List<Phrase> = [], rest: List<Word> = [] }
 
-    end += 1
-    while end < words.size and words[end].is_joined { end += 1 }
-    if end == words.size - 1 and words[end].can_be_label() { end += 1 }  // as in "Apt 4 B"
+fn Line.has(self, meaning: Meaning) -> Bool { @phrases.any(phrase => phrase.meaning == meaning) }
 
-    label = unit_label(words[start..end])
-    is_bare = is_unit_sign and end == words.size and gives_bare_label(words, start)
-    words.remove_range(start, end)
-    return UnitPhrase { label, is_bare }
+fn split_line(text: Str) -> Line {
+  var line = Line {}
+  for between_commas in unicode.nfkc(text).split(',') {
+    part = words(between_commas)
+    var at = 0
+    while at < part.size {
+      if phrase_at(part, at, line.rest) is some(phrase) {
+        at += phrase.size
+        line.phrases.push(phrase)
+      } else {
+        line.rest.push(part[at])
+        at += 1
+      }
+    }
   }
 
-  none
+  line
+}
+
+// `part` has no commas, and `earlier` is the rest of the line so far. A # only announces a unit
+// after a number, since "#12 MG Road" is a house.
+fn phrase_at(part: [Word], start: Size, earlier: [Word]) -> Phrase? {
+  is_sign = part[start].kind is :hash and has_number(earlier)
+  if not is_sign and not part[start].announces_unit() { return none }
+
+  var end = start + 1
+  while end < part.size and part[end].is_filler() { end += 1 }
+  if end == part.size or not part[end].can_be_label() { return none }  // as in "Flat Iron Road"
+
+  end += 1
+  while end < part.size and part[end].is_joined { end += 1 }
+  if end == part.size - 1 and part[end].can_be_label() { end += 1 }  // as in "Apt 4 B"
+
+  is_last = end == part.size
+  meaning: Meaning = if is_sign {
+    is_bare = is_last and is_label(part[start..]) and ends_with_street(earlier)
+    if is_bare { :bare_label } else { :doubtful }
+  } else {
+    if is_flat_phrase(part, start, is_last, earlier) { :flat } else { :doubtful }
+  }
+
+  Phrase { label: unit_label(part[start..end]), meaning, size: end - start }
 }
 
 fn unit_label(words: [Word]) -> Text {
@@ -189,17 +209,28 @@ fn after_label(words: [Word]) -> [Word]? {
   if is_label(words[..end]) { words[end..] } else { none }
 }
 
-// Whether one comma-separated part of an address has a word such as "flat" just before a label.
-fn has_flat_phrase(words: [Word]) -> Bool {
-  for at, word in words {
-    if word.announces_unit() and after_label(words[at + 1..]) is some(rest) {
-      // In "Lotus Apartment A Wing", the apartment is the building and the label is the wing's.
-      can_be_building = word.text[..] is "apartment" | "apt"
-      if not (can_be_building and begins_with_unlabeled_area(rest)) { return true }
-    }
+// Whether the word for a flat at `start` really gives one. `is_last` is true if nothing but its
+// label follows it in the part.
+fn is_flat_phrase(part: [Word], start: Size, is_last: Bool, earlier: [Word]) -> Bool {
+  after = after_label(part[start + 1..]) else return false
+  can_be_building = part[start].text[..] is "apartment" | "apt"
+
+  // In "Apartment A Wing", the label is the wing's.
+  if start == 0 {
+    return not (can_be_building and begins_with_unlabeled_area(after))
   }
 
-  false
+  // After a name, as in "Lotus Apartment 12 MG Road", the word may end that name, and the label be
+  // the house number or the street's initial.
+  follows_place = ends_with_street(earlier) or ends_with_labeled_area(part[..start])
+  if can_be_building { follows_place and is_last } else { follows_place or is_last }
+}
+
+// As in "Block B2" and "2nd Floor".
+fn ends_with_labeled_area(words: [Word]) -> Bool {
+  at = words.find_last_where(word => not word.can_be_label() and not word.is_filler())
+    else return false
+  words[at].is_shared_area() and (words[at].text == "floor" or is_label(words[at + 1..]))
 }
 
 fn begins_with_unlabeled_area(words: [Word]) -> Bool {
@@ -211,10 +242,12 @@ fn Word.is_shared_area(self) -> Bool {
     | "dorm" | "hall"
 }
 
-// Whether the # at `at` gives a label and nothing else, as in "12 MG Road #4B". In "Hostel #4" it
-// numbers the hostel.
-fn gives_bare_label(words: [Word], at: Size) -> Bool {
-  (at == 0 or words[at - 1].ends_street()) and is_label(words[at..])
+// A house number and a street, as in "12 MG Road". After "4th Cross Road" or "Hostel 4", the house
+// number may be still to come.
+fn ends_with_street(words: [Word]) -> Bool {
+  words.last()?.ends_street() == true
+    and words.find_last_where(word => word.kind is :number) is some(at)
+    and after_label(words[at..]) is not none
 }
 
 fn Word.ends_street(self) -> Bool {
