@@ -222,3 +222,34 @@ test "strangers who only give their building's address can have a position each"
     expect sizes_once_frozen(sale) == [1, 1]
   })
 }
+
+test "a street line that only seems to name a flat gets no second position" with scenarios {
+  (name, street) = each(
+    ("Ann Rao", "Lotus Apartment 12 MG Road"),
+    ("Bo Rao", "12 MG Road, Lotus Apartment A Wing"),
+    ("Bo Rao", "12 Lotus Apartment M.G. Road"),
+    ("Bo Rao", "12 MG Road, Gate #2"),
+  )
+
+  with_server(() => {
+    (sale, _) = closed_sale([
+      Form { name: "Ann Rao", unit: "4B", street: "12 MG Road" },
+      Form { name, unit: "4B", street },
+    ])
+
+    expect doubts(sale) == ["2 several_addresses"]
+  })
+}
+
+test "namesakes in room 5 of hall 2 and room 2 of hall 5 aren't merged" with scenarios {
+  with_server(() => {
+    (sale, ids) = closed_sale([
+      Form { name: "Amit Sharma", street: "9 Hill Road, Room 5, Hall #2" },
+      Form { name: "Neha Sharma", street: "9 Hill Road, Hall #5, Room 2" },
+    ])
+
+    expect doubts(sale) == ["2 several_addresses"]
+    decide(sale, ids[0], "separate")
+    expect sizes_once_frozen(sale) == [1, 1]
+  })
+}
