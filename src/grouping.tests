@@ -258,6 +258,45 @@ test "a flat confirms a family, however its building is written" (
   expect doubts_about_sharmas(street, unit) == [none]
 }
 
+// The same, but with 12 as the line's first number.
+fn Building.with_house_first(self) -> Text {
+  before = @before.filter(it => not it.text().bytes.any(b => b.is_digit()))
+  Building { ..self, before }.text()
+}
+
+test "no way of writing its building gets a family a second group" (a: Building, b: Building) {
+  (line, other) = (a.with_house_first(), b.with_house_first())
+  (unit, other_street, other_unit): (Text, Text, Text) = each(
+    ("", other, ""),
+    ("4B", other, "4B"),
+    ("4B", "Flat 4B, {other}", ""),
+    ("4B", "{other}, Apt 4B", ""),
+  )
+
+  family = [to("Ann Rao", line, unit), to(each("Ann Rao", "Bo Rao"), other_street, other_unit)]
+  expect groups_for(family).size == 1
+}
+
+test "what may be a flat is linked with that flat, and isn't confirmed" (label: Label) {
+  mark = label.text()
+  street =
+    each("12 Broadway Apt {mark}", "Lotus Apartment {mark}, 12 Broadway", "12 Broadway #{mark}")
+
+  family = [to("Ann Rao", "12 Broadway", mark), to("Bo Rao", street)]
+  expect groups_for(family).map(group => group.doubt is not none) == [true]
+}
+
+test "a room and an area that swap labels aren't one home" (area: Area, a: Label, b: Label) {
+  (name, one, other) = (area.text(), a.text(), b.text())
+  if one.replace("-", "") == other.replace("-", "") { return }
+  sharmas = [
+    to("Amit Sharma", "9 Hill Road, Room {one}, {name} #{other}"),
+    to("Neha Sharma", "9 Hill Road, {name} #{one}, Room {other}"),
+  ]
+
+  expect groups_for(sharmas).all(group => group.entries.size == 1 or group.doubt is not none)
+}
+
 test "a flat confirms a family with no comma, if it follows a street or a block" (label: Label) {
   flat = "{each("Flat", "Apt.")} {label.text()}"
   (street, unit) = each(
