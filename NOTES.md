@@ -38,7 +38,7 @@ None.
 - With no other unit, "#4B" in the street line names a flat if it follows a house number and a word
   such as "Road", and comes last or before a comma. "Hostel #4" and "2nd Floor, #12" don't.
 - Entries with the same full name, postcode and `unit` field, and no house number, are linked even
-  if one's street line seems to name another flat, as "Lotus Apartment A Wing" does.
+  if one's street line names another flat.
 - A sale that's in review, or past it, keeps its groups when the rules for grouping change.
 - An entry that's replaced stays as early as it was. One that's withdrawn and made again doesn't.
 - An entry ranks 1 to 20 items. It's refused if no warehouse that lists one of them delivers to its

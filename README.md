@@ -77,6 +77,10 @@ counts as part of the unit. Two street lines with no number have the same house 
 entries have the same unit and it isn't empty. The family name is the name's last word, and a name
 with no words in it links nothing.
 
+A phrase that only may be a flat, as in "12 Broadway Apt 4B" or "Lotus Apartment 12 MG Road", makes
+two readings of a street line: one with all such phrases left in, and one with them all taken out.
+Either reading can link an entry, but only the first can confirm it.
+
 A link confirms nothing. A group of linked entries is **confirmed** as one household if it has a
 single payment reference, or is up to eight entries at one address under one family name, each of
 which names a flat. Any other waits for a reviewer: as `several_addresses` if it has more than one
@@ -97,7 +101,9 @@ reviewer.
 **What still escapes the link,** if the payment references differ too:
 - Another postcode, another family name, or another first name along with another unit.
 - Another first number in the street line, as in "4th Cross, 12 MG Road" or "4B, 12 MG Road".
-- A house number that's left out, spelled out, or read as a flat, as in "Lotus Apartment 12 MG Road".
+- A house number that's left out, spelled out, or run into a flat's, as in "Flat 4B/12 MG Road".
+- A street line that neither reading gets right, as in "Lotus Apartment 12 Broadway Apt 4B" under
+  another first name.
 - A reworded street with no number, if the unit is empty or is reworded too.
 - A reworded street under a name with no words, such as "?".
 

@@ -5,39 +5,44 @@ import unicode
 // `unit` is the flat, room or block within the building, and is empty if the shopper named none.
 pub data Location { building: Text, unit: Text }
 
-// `house_number` is the street line's first number, once any flat is taken out of it.
+// One way to read an address. `house_number` is the street line's first number, once any flat is
+// taken out of it.
+pub data Reading { location: Location, house_number: Text? }
+
+// The first reading takes only what's surely a flat out of the street line. If more of it may be
+// one, as in "12 Broadway Apt 4B" or "Lotus Apartment 12 MG Road", a second takes that out too.
+pub type Readings = List<Reading> where 1 <= it.size <= 2
+
 // `given_unit` is what the unit's own field says, without any flat from the street line.
 // `names_flat` is true if the address picks out one home, which "Block B2" and "Hall 5" don't.
-pub data Address {
-  location: Location,
-  postcode: Text,
-  house_number: Text?,
-  given_unit: Text,
-  names_flat: Bool,
-}
+pub data Address { readings: Readings, postcode: Text, given_unit: Text, names_flat: Bool }
+
+pub fn Address.location(self) -> read Location { @readings[0].location }
 
 // The town is left out, since the postcode says the same with fewer ways to spell it.
 pub fn normalize(street: Str, unit: Str, postcode: Str) -> Address {
-  line = split_line(street)
-  var labels = List<Text>()
-  for phrase in line.phrases { labels.push_unique(phrase.label) }
-
+  area = postcode_key(postcode)
   unit_words = words(unit)
   var given_unit = unit_label(unit_words)
-  if means_no_unit(given_unit) {
-    given_unit.clear()
-  } else if given_unit != labels.join(" ") {
-    labels.push_unique(given_unit)
+  if means_no_unit(given_unit) { given_unit.clear() }
+
+  line = split_line(street, doubtful: :keep)
+  var readings: List<Reading> = [line.reading(area, given_unit)]
+  if line.has(:doubtful) {
+    readings.push(split_line(street, doubtful: :take_out).reading(area, given_unit))
   }
 
   is_unit_label = if given_unit.is_empty() { line.has(:bare_label) } else { is_label(unit_words) }
-  area = postcode_key(postcode)
-  Address {
-    location: Location { building: "{area}|{building_key(line.rest)}", unit: labels.join(" ") },
-    postcode: area,
-    house_number: line.rest.first_where(word => word.kind is :number)?.text,
-    given_unit,
-    names_flat: line.has(:flat) or split_line(unit).has(:flat) or is_unit_label,
+  names_flat = line.has(:flat) or split_line(unit, doubtful: :keep).has(:flat) or is_unit_label
+  Address { readings, postcode: area, given_unit, names_flat }
+}
+
+fn Line.reading(self, area: Str, given_unit: Str) -> Reading {
+  var labels = copy @labels
+  if not given_unit.is_empty() and given_unit != labels.join(" ") { labels.push_unique(given_unit) }
+  Reading {
+    location: Location { building: "{area}|{building_key(@rest)}", unit: labels.join(" ") },
+    house_number: @rest.first_where(word => word.kind is :number)?.text,
   }
 }
 
@@ -124,24 +129,33 @@ type Meaning = flat | bare_label | doubtful
 // A phrase such as "Flat No. 4B", which has `size` words.
 data Phrase { label: Text, meaning: Meaning, size: Size }
 
-// A line's phrases, and the words that are left without them.
-data Line { phrases: List<Phrase> = [], rest: List<Word> = [] }
+// What a line's phrases mean, the labels of those that were taken out, and the words that are left.
+data Line { meanings: List<Meaning> = [], labels: List<Text> = [], rest: List<Word> = [] }
 
-fn Line.has(self, meaning: Meaning) -> Bool { @phrases.any(phrase => phrase.meaning == meaning) }
+fn Line.has(self, meaning: Meaning) -> Bool { @meanings.has(meaning) }
 
-fn split_line(text: Str) -> Line {
+type Doubtful = keep | take_out
+
+fn split_line(text: Str, doubtful: Doubtful) -> Line {
   var line = Line {}
   for between_commas in unicode.nfkc(text).split(',') {
     part = words(between_commas)
     var at = 0
     while at < part.size {
-      if phrase_at(part, at, line.rest) is some(phrase) {
-        at += phrase.size
-        line.phrases.push(phrase)
-      } else {
+      phrase = phrase_at(part, at, line.rest) else {
         line.rest.push(part[at])
         at += 1
+        continue
       }
+
+      line.meanings.push_unique(phrase.meaning)
+      if phrase.meaning is :doubtful and doubtful is :keep {
+        line.rest.extend(part[at..at + phrase.size])
+      } else {
+        line.labels.push_unique(phrase.label)
+      }
+
+      at += phrase.size
     }
   }
 

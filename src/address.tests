@@ -1,4 +1,4 @@
-fn at(street: Str, unit: Str = "") -> Location { normalize(street, unit, "560001").location }
+fn at(street: Str, unit: Str = "") -> Location { normalize(street, unit, "560001").location() }
 
 test "a building's usual spellings are the same building" {
   street = each(
@@ -18,7 +18,7 @@ test "a building's usual spellings are the same building" {
 test "different buildings stay different" {
   expect at(each("21 MG Road", "1/2 MG Road", "12A MG Road", "12 MG Lane")).building
     != at("12 MG Road").building
-  expect normalize("12 MG Road", "", "560002").location != at("12 MG Road")
+  expect normalize("12 MG Road", "", "560002").location() != at("12 MG Road")
   expect at("12 काली मार्ग") != at("12 कोली मार्ग")
 }
 
@@ -59,10 +59,10 @@ test "the house number is the first that isn't a flat's" {
     "Lotus Apartments, Room No. 7 12 MG Road #4",
   )
 
-  expect normalize(street, "9", "560001").house_number == "12"
+  expect normalize(street, "9", "560001").readings[0].house_number == "12"
 }
 
-expect normalize("Flat 4B, Lotus Apartments", "9", "560001").house_number is none
+expect normalize("Flat 4B, Lotus Apartments", "9", "560001").readings[0].house_number is none
 
 fn names_flat(street: Str, unit: Str) -> Bool { normalize(street, unit, "560001").names_flat }
 

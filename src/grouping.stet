@@ -2,12 +2,13 @@
 //
 // Entries are linked if they share a payment reference, an address, or a name within a building.
 // No rule knows every wording of a street, so they're also linked if they share a house number and
-// either a full name, or a family name and a unit.
+// either a full name, or a family name and a unit. If a street line can be read in two ways, either
+// may link it.
 //
 // A group is everything that's linked, directly or not. A link merges nobody: a group is only
 // confirmed as a household on firmer evidence, and any other goes to a reviewer.
 import graph
-import ./address { Address, Name }
+import ./address { Address, Name, Reading }
 import ./entry { Entry }
 
 // All that grouping knows of an entry, in normalized form.
@@ -34,8 +35,9 @@ pub type Doubt = shared_building | different_names | crowded_unit | several_addr
 
 const largest_family = 8
 
-pub type Group { pub readonly entries: List<Clues>, pub readonly doubt: Doubt? }
-  claim not @entries.is_empty()
+pub type Members = List<Clues> where not it.is_empty()
+
+pub type Group { pub readonly entries: Members, pub readonly doubt: Doubt? }
   // A shared building alone never merges two shoppers.
   claim if @doubt is none {
     every a in @entries {
@@ -45,17 +47,15 @@ pub type Group { pub readonly entries: List<Clues>, pub readonly doubt: Doubt? }
 
 pub spec fn share_more_than_a_building(a: Clues, b: Clues) -> Bool {
   a.payment == b.payment
-    or (a.address.location == b.address.location
-      and not a.address.location.unit.is_empty()
+    or (a.address.location() == b.address.location()
+      and not a.address.location().unit.is_empty()
       and a.address.names_flat
       and b.address.names_flat
       and a.name.family == b.name.family
       and not a.name.family.is_empty())
 }
 
-fn Group.new(take entries: List<Clues>) -> Group {
-  require not entries.is_empty()
-
+fn Group.new(take entries: Members) -> Group {
   // Entries that are all paid for by one card never wait for a reviewer.
   claim if every each in result.entries { each.payment == result.entries[0].payment } {
     result.doubt is none
@@ -68,11 +68,11 @@ fn Group.new(take entries: List<Clues>) -> Group {
 fn doubt_about(entries: [Clues]) -> Doubt? {
   first = entries[0]
   if entries.all(each => each.payment == first.payment) { return none }
-  if entries.any(each => each.address.location != first.address.location) {
+  if entries.any(each => each.address.location() != first.address.location()) {
     return :several_addresses
   }
 
-  if first.address.location.unit.is_empty() or not entries.all(each => each.address.names_flat) {
+  if first.address.location().unit.is_empty() or not entries.all(each => each.address.names_flat) {
     return :shared_building
   }
 
@@ -114,17 +114,22 @@ pub spec fn Group.payer_of(self, entry: Clues) -> Text? {
 
 // The links that README.md promises, written without the keys that `links_among` finds them by.
 pub spec fn must_share_a_group(a: Clues, b: Clues) -> Bool {
-  (here, there) = (a.address, b.address)
+  a.payment == b.payment or any here in a.address.readings {
+    any there in b.address.readings { are_alike(a, here, b, there) }
+  }
+}
+
+spec fn are_alike(a: Clues, here: Reading, b: Clues, there: Reading) -> Bool {
   same_name = a.name.full == b.name.full and not a.name.full.is_empty()
   same_family = a.name.family == b.name.family and not a.name.family.is_empty()
   same_unit = here.location.unit == there.location.unit
-  same_number = here.postcode == there.postcode and here.house_number == there.house_number
+  same_number = a.address.postcode == b.address.postcode and here.house_number == there.house_number
   same_house = same_number
     and (here.house_number is not none or (same_unit and not here.location.unit.is_empty()))
-  same_given_unit = here.given_unit == there.given_unit and not here.given_unit.is_empty()
+  same_given_unit =
+    a.address.given_unit == b.address.given_unit and not a.address.given_unit.is_empty()
 
-  a.payment == b.payment
-    or here.location == there.location
+  here.location == there.location
     or (same_name and here.location.building == there.location.building)
     or (same_house and (same_name or (same_family and same_unit)))
     or (same_name and same_number and same_given_unit)
@@ -183,22 +188,22 @@ fn links_among(entries: [Clues]) -> graph.UnionFind {
   }
 
   var links = graph.UnionFind()
-  link_by(edit links, entries, each => each.payment)
-  link_by(edit links, entries, each => each.address.location)
-  link_by(edit links, entries, each => named(each.name.full, each.address.location.building))
-  link_by(edit links, entries, each => {
-    named(each.name.full, try each.house(each.address.location.unit))
+  link_by(edit links, entries, (each, _) => each.payment)
+  link_by(edit links, entries, (_, reading) => reading.location)
+  link_by(edit links, entries, (each, reading) => named(each.name.full, reading.location.building))
+  link_by(edit links, entries, (each, reading) => {
+    named(each.name.full, try each.house(reading, reading.location.unit))
   })
 
-  link_by(edit links, entries, each => {
-    unit = each.address.location.unit
-    named(each.name.family, (try each.house(unit), unit))
+  link_by(edit links, entries, (each, reading) => {
+    unit = reading.location.unit
+    named(each.name.family, (try each.house(reading, unit), unit))
   })
 
-  // A street line can add to the unit, as "Lotus Apartment A Wing" does. Where the unit stands in
-  // for the house number, that mustn't part entries that gave the same name and unit.
-  link_by(edit links, entries, each => {
-    named(each.name.full, try each.house(each.address.given_unit))
+  // A flat in the street line adds to the unit. Where the unit stands in for the house number, that
+  // mustn't part entries that gave the same name and unit.
+  link_by(edit links, entries, (each, reading) => {
+    named(each.name.full, try each.house(reading, each.address.given_unit))
   })
 
   links
@@ -208,8 +213,8 @@ fn links_among(entries: [Clues]) -> graph.UnionFind {
 // the street line has none, a unit.
 type House = numbered(Text, Text) | unnumbered(Text, Text)
 
-fn Clues.house(self, unit: Str) -> House? {
-  if @address.house_number is some(number) { return :numbered(@address.postcode, number) }
+fn Clues.house(self, reading: Reading, unit: Str) -> House? {
+  if reading.house_number is some(number) { return :numbered(@address.postcode, number) }
   if unit.is_empty() { none } else { :unnumbered(@address.postcode, unit) }
 }
 
@@ -218,13 +223,21 @@ fn named<P>(name: Str, take place: P) -> (Text, P)? {
   if name.is_empty() { none } else { (name, place) }
 }
 
-// Links the entries that have the same key. One whose key is none is left alone.
-fn link_by<K: Key + Copy>(edit links: graph.UnionFind, entries: [Clues], key: fn(Clues) -> K?) {
+// Links the entries that have the same key under any readings. A key that's none links nothing.
+fn link_by<K: Key + Copy>(
+  edit links: graph.UnionFind,
+  entries: [Clues],
+  key: fn(Clues, Reading) -> K?,
+) {
   claim stays_linked(old links, links)
   claim every i, a in entries {
     every j, b in entries {
-      if key(a) is not none and key(a) == key(b) {
-        links.smallest_in_set(i) == links.smallest_in_set(j)
+      every here in a.address.readings {
+        every there in b.address.readings {
+          if key(a, here) is not none and key(a, here) == key(b, there) {
+            links.smallest_in_set(i) == links.smallest_in_set(j)
+          }
+        }
       }
     }
   }
@@ -232,14 +245,33 @@ fn link_by<K: Key + Copy>(edit links: graph.UnionFind, entries: [Clues], key: fn
   var firsts = Map<K, Size>()
   for at, each in entries {
     invariant every i in 0..at {
-      if key(entries[i]) is some(shared) {
-        firsts.get(shared) is some(first)
-          and links.smallest_in_set(first) == links.smallest_in_set(i)
+      every one in entries[i].address.readings {
+        has_joined(i, key(entries[i], one), firsts, links)
       }
     }
 
-    if key(each) is some(shared) { _ = links.union(firsts.get_or_insert(shared, at), at) }
+    for done, reading in each.address.readings {
+      invariant every i in 0..at {
+        every one in entries[i].address.readings {
+          has_joined(i, key(entries[i], one), firsts, links)
+        }
+      }
+
+      invariant every one in each.address.readings[..done] {
+        has_joined(at, key(each, one), firsts, links)
+      }
+
+      if key(each, reading) is some(shared) {
+        _ = links.union(firsts.get_or_insert(shared, at), at)
+      }
+    }
   }
+}
+
+// The entry is linked with the first that had its key.
+spec fn has_joined<K: Key>(at: Int, key: K?, firsts: Map<K, Size>, links: graph.UnionFind) -> Bool {
+  shared = key else return true
+  firsts.get(shared) is some(first) and links.smallest_in_set(first) == links.smallest_in_set(at)
 }
 
 spec fn stays_linked(before: graph.UnionFind, after: graph.UnionFind) -> Bool {

@@ -288,7 +288,10 @@ test "what may be a flat is linked with that flat, and isn't confirmed" (label: 
 
 test "a room and an area that swap labels aren't one home" (area: Area, a: Label, b: Label) {
   (name, one, other) = (area.text(), a.text(), b.text())
-  if one.replace("-", "") == other.replace("-", "") { return }
+
+  // Punctuation beside a letter means nothing, so "1B/2" and "1/B2" are one label.
+  if address.normalize("", one, "1") == address.normalize("", other, "1") { return }
+
   sharmas = [
     to("Amit Sharma", "9 Hill Road, Room {one}, {name} #{other}"),
     to("Neha Sharma", "9 Hill Road, {name} #{one}, Room {other}"),
