@@ -253,3 +253,19 @@ test "namesakes in room 5 of hall 2 and room 2 of hall 5 aren't merged" with sce
     expect sizes_once_frozen(sale) == [1, 1]
   })
 }
+
+test "a placeholder in the street line neither merges strangers nor parts a family" with scenarios {
+  street = "9 Hill Road, {each("Flat 0", "#0", "Room N A", "Room N/A")}"
+  with_server(() => {
+    (sale, ids) = closed_sale([
+      Form { name: "Amit Sharma", street },
+      Form { name: "Neha Sharma", street },
+      Form { name: "Ann Rao", street, unit: "4B" },
+      Form { name: "Bo Rao", street: "9 Hill Road", unit: "4B" },
+    ])
+
+    expect doubts(sale) == ["2 shared_building"]
+    decide(sale, ids[0], "separate")
+    expect sizes_once_frozen(sale) == [1, 1, 2]
+  })
+}
