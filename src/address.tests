@@ -130,3 +130,13 @@ expect postcode_key("sw1a 1-aa") == "SW1A1AA"
 expect name_of("Dr. Zoë  O'Neil") == Name { full: "oneil zoe", family: "oneil" }
 expect name_of("RAO, Asha").full == name_of("Asha Rao").full
 expect name_of("?!") == Name { full: "", family: "" }
+
+test "a placeholder for a flat changes nothing, wherever it's written" {
+  placeholder =
+    "{each("Flat", "Apt.", "Room No.", "Unit #")} {each("0", "00", "N/A", "n.a.", "N A")}"
+  (street, unit) = (each("12 MG Road", "12 MG Road, Hall #5", "12 MG Road #4"), each("", "4B"))
+  plain = normalize(street, unit, "560001")
+  expect normalize(each("{placeholder}, {street}", "{street}, {placeholder}"), unit, "560001")
+    == plain
+  if unit == "" { expect normalize(street, placeholder, "560001") == plain }
+}
