@@ -124,7 +124,8 @@ fn Word.can_be_label(self) -> Bool {
 // - `flat`: a word such as "flat" and its label.
 // - `bare_label`: a # that gives a label and nothing else, as in "12 MG Road #4B".
 // - `doubtful`: it looks like one of those, but may be part of the building's address.
-type Meaning = flat | bare_label | doubtful
+// - `placeholder`: it says that there's no flat, as "Room N/A" does.
+type Meaning = flat | bare_label | doubtful | placeholder
 
 // A phrase such as "Flat No. 4B", which has `size` words.
 data Phrase { label: Text, meaning: Meaning, size: Size }
@@ -151,7 +152,7 @@ fn split_line(text: Str, doubtful: Doubtful) -> Line {
       line.meanings.push_unique(phrase.meaning)
       if phrase.meaning is :doubtful and doubtful is :keep {
         line.rest.extend(part[at..at + phrase.size])
-      } else {
+      } else if phrase.meaning is not :placeholder {
         line.labels.push_unique(phrase.label)
       }
 
@@ -176,15 +177,18 @@ fn phrase_at(part: [Word], start: Size, earlier: [Word]) -> Phrase? {
   while end < part.size and part[end].is_joined { end += 1 }
   if end == part.size - 1 and part[end].can_be_label() { end += 1 }  // as in "Apt 4 B"
 
+  label = unit_label(part[start..end])
   is_last = end == part.size
-  meaning: Meaning = if is_sign {
+  meaning: Meaning = if means_no_unit(label) {
+    :placeholder
+  } else if is_sign {
     is_bare = is_last and is_label(part[start..]) and ends_with_street(earlier)
     if is_bare { :bare_label } else { :doubtful }
   } else {
     if is_flat_phrase(part, start, is_last, earlier) { :flat } else { :doubtful }
   }
 
-  Phrase { label: unit_label(part[start..end]), meaning, size: end - start }
+  Phrase { label, meaning, size: end - start }
 }
 
 fn unit_label(words: [Word]) -> Text {
