@@ -300,6 +300,23 @@ test "a room and an area that swap labels aren't one home" (area: Area, a: Label
   expect groups_for(sharmas).all(group => group.entries.size == 1 or group.doubt is not none)
 }
 
+test "a flat that's in both the unit and the street counts once" (area: Area, label: Label) {
+  flat = "{each("Flat", "Room No.")} {label.text()}"
+  unit = each(flat, "{area.text()} 5, {flat}", "{flat}, 2nd Floor", "{flat}, Room 1/2/3")
+  street = each("{flat}, 9 Hill Road", "9 Hill Road {flat}", "9 Hill Road #{label.text()}")
+  family = [to("Ann Rao", "9 Hill Road", unit), to("Bo Rao", street, unit)]
+  expect groups_for(family).map(group => group.doubt) == [none]
+}
+
+test "a flat isn't mistaken for a block or a floor that has its number" {
+  unit = each("Block 2, Floor 3", "Hall #2, Floor 3")
+  neighbors = [
+    to("Amit Sharma", "Flat 2, 9 Hill Road", unit),
+    to("Neha Sharma", "Flat 3, 9 Hill Road", unit),
+  ]
+  expect groups_for(neighbors).size == 2
+}
+
 test "a flat confirms a family with no comma, if it follows a street or a block" (label: Label) {
   flat = "{each("Flat", "Apt.")} {label.text()}"
   (street, unit) = each(
