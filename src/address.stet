@@ -27,19 +27,29 @@ pub fn normalize(street: Str, unit: Str, postcode: Str) -> Address {
   if means_no_unit(given_unit) { given_unit.clear() }
 
   line = split_line(street, doubtful: :keep)
-  var readings: List<Reading> = [line.reading(area, given_unit)]
+  unit_line = split_line(unit, doubtful: :keep)
+  var readings: List<Reading> = [line.reading(area, given_unit, unit_line.labels)]
   if line.has(:doubtful) {
-    readings.push(split_line(street, doubtful: :take_out).reading(area, given_unit))
+    readings.push(
+      split_line(street, doubtful: :take_out).reading(area, given_unit, unit_line.labels)
+    )
   }
 
   is_unit_label = if given_unit.is_empty() { line.has(:bare_label) } else { is_label(unit_words) }
-  names_flat = line.has(:flat) or split_line(unit, doubtful: :keep).has(:flat) or is_unit_label
+  names_flat = line.has(:flat) or unit_line.has(:flat) or is_unit_label
   Address { readings, postcode: area, given_unit, names_flat }
 }
 
-fn Line.reading(self, area: Str, given_unit: Str) -> Reading {
+// The unit is made of the street line's flats and the unit's own field, whose flats are
+// `given_flats`. What's in both counts once.
+fn Line.reading(self, area: Str, given_unit: Str, given_flats: [Text]) -> Reading {
   var labels = copy @labels
-  if not given_unit.is_empty() and given_unit != labels.join(" ") { labels.push_unique(given_unit) }
+  is_repeated = given_unit == labels.join(" ") or labels.has(given_unit)
+  if not given_unit.is_empty() and not is_repeated {
+    labels.retain(label => not given_flats.has(label))
+    labels.push(given_unit)
+  }
+
   Reading {
     location: Location { building: "{area}|{building_key(@rest)}", unit: labels.join(" ") },
     house_number: @rest.first_where(word => word.kind is :number)?.text,
