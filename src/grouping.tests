@@ -249,6 +249,13 @@ test "no way of writing a building's address merges strangers" (building: Buildi
   expect doubts_about_sharmas(building.text(), each("", "Block A")) == [some(Doubt.shared_building)]
 }
 
+test "a wing's label is never an apartment's" (label: Label) {
+  before = each("", "Lotus ", "12 Kings Court ", "Block 2 ")
+  wing = "{label.text()}{each(" ", "-")}{each("Wing", "Block")}"
+  expect doubts_about_sharmas("{before}Apartment {wing}, MG Road", "")
+    == [some(Doubt.shared_building)]
+}
+
 test "a flat confirms a family, however its building is written" (
   building: Building,
   label: Label,
