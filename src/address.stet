@@ -244,9 +244,8 @@ fn is_flat_phrase(part: [Word], start: Size, is_last: Bool, earlier: [Word]) -> 
   can_be_building = part[start].text[..] is "apartment" | "apt"
 
   // In "Apartment A Wing", the label is the wing's.
-  if start == 0 {
-    return not (can_be_building and begins_with_unlabeled_area(after))
-  }
+  if can_be_building and begins_with_unlabeled_area(after) { return false }
+  if start == 0 { return true }
 
   // After a name, as in "Lotus Apartment 12 MG Road", the word may end that name, and the label be
   // the house number or the street's initial.
