@@ -61,6 +61,14 @@ pub fn check_is_organizer(staff: http.Staff<Text>) {
 
 // Only staff decide a group, and nobody decides one that has their own entry in it.
 pub fn may_decide(state: State, tx: Tx, sale_id: Str, group_id: Str) -> Bool {
+  claim if result {
+    tx.role >= reviewer_role and every id: Text {
+      if state.entries.row((sale_id, id))?.owner == tx.user_id {
+        state.matches.row((sale_id, id))?.group != group_id
+      }
+    }
+  }
+
   if tx.role < reviewer_role { return false }
   own = writer_for(tx).entry_in(state, sale_id) else return true
   state.matches.get((sale_id, own.id))?.group != group_id

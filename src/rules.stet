@@ -107,10 +107,12 @@ fn State.is_ready_for(self, sale_id: Str, phase: Phase) -> Bool {
   }
 }
 
+// This doesn't call `takes_entries`, as the routes do, or a mistake there would be in the rule too.
 fn entries_are_sealed(before: State, after: State, tx: Tx) -> Bool {
   after.entries.all_changes(before.entries, ((sale_id, _), was, now) => {
     before.sales.get(sale_id) is some(sale)
-      and sale.takes_entries(tx.now)
+      and sale.phase is :open
+      and tx.now < sale.terms.closes_at
       and (was?.owner else tx.user_id) == tx.user_id
       and (now?.owner else tx.user_id) == tx.user_id
   })
