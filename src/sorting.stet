@@ -40,6 +40,7 @@ pub fn sorted_rows(take entries: List<Clues>) -> List<Sorted> {
       }
     }
 
+    // No row is made up. The prover finds this by itself, but the steps below rest on it.
     invariant every row in rows { comes_from(row, groups) }
 
     rows.append(rows_of(group))
