@@ -1,7 +1,24 @@
 # Notes
 
 ## Open questions
-None.
+1. **Should one full name, unit and postcode go to a reviewer, whatever the street says?** Today the
+   house number is the line's first number. So Ann Rao, unit 4B, gets one position for "12 MG Road"
+   and another, unreviewed, for each of "4th Cross, 12 MG Road", "Gate 7, 12 MG Road", "Twelve MG
+   Road" and so on without limit. She'd say that rule 8 is broken. Linking them would stop that for
+   anyone who gives a unit, and would send namesakes in flat 4B of two buildings to a reviewer.
+2. **Should a sale say what its postcodes look like?** Today "560001", "560001 IN" and "560001-1" are
+   three postcodes that one warehouse delivers to, so one name, street and unit gets three
+   positions. Spaces are dropped too, so a warehouse for "E11" is taken to deliver to "E1 1AA".
+3. **Should a family with several payment references always wait for a reviewer?** Today strangers
+   with one family name are merged if they both write something that reads as a flat but isn't: the
+   unit "T2", "2F", "X" or "3楼", the house number as the unit, or a district called "Unit 4". That
+   breaks rule 2, and no list of words can stop it. It also lets someone enter early, change that
+   entry to my flat and family name, and take my chance unreviewed. The cost would be more reviews.
+4. **Should one family name at one house number go to a reviewer, whatever the unit says?** Today
+   relatives get a position each by writing "Block A, Flat 4" and "Blk A, Flat 4". The alternative
+   sends all the Sharmas in a tower to a reviewer.
+5. **Should a recipient with no name in it, such as "?" or "Miss", be refused?** Today it's accepted
+   and links nothing, so each rewording of its street gets a position.
 
 ## What must always hold
 1. My household gets exactly one position in the draw, however many entries it made.

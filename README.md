@@ -62,7 +62,9 @@ api GET $sale/purchases "$olga"
 
 A list answers `{"items": […], "next": CURSOR}`, and takes `?from=CURSOR&limit=100`. A sale can have
 250,000 entries, and 20 warehouses with 50 items each. At that size, grouping, freezing and drawing
-each take seconds, and the server needs about 750 MB.
+each take seconds, and the server needs about 750 MB. Earlier sales stay in memory too. If every
+entry is filled with characters that expand when they're normalized, grouping takes about a minute
+and 4 GB. One IP address can sign up about 600 accounts an hour.
 
 ## How entries are grouped
 
