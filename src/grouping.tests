@@ -108,7 +108,7 @@ fn Wording.of_house_12(self) -> Text {
 
 fn Wording.with_no_number(self) -> Text {
   letters = @free_text.bytes.filter(b => b.is_letter() or b is ' ' | ',' | '.').utf8_lossy()
-  "{parts(@before)}{letters} Road".first_bytes(200)
+  "{parts(@before)}{letters}".first_bytes(195) + " Road"
 }
 
 test "no wording of a street with a house number gets a second group" (a: Wording, b: Wording) {
@@ -262,6 +262,7 @@ test "a flat confirms a family, however its building is written" (
 ) {
   (line, flat) = (building.text(), "{each("Flat", "Apt.")} {label.text()}")
   (street, unit) = each((line, flat), ("{flat}, {line}", ""), ("{line}, {flat}", ""))
+  if street.size > 200 { return }  // The server refuses such a line.
   expect doubts_about_sharmas(street, unit) == [none]
 }
 
