@@ -157,7 +157,7 @@ test "another unit, family, house number or postcode is another household" with 
   })
 }
 
-test "streets with no number are only linked by a unit" with scenarios {
+test "streets with no number are linked by a family's unit, or by a full name" with scenarios {
   with_server(() => {
     (sale, ids) = closed_sale([
       Form { name: "Ann Rao", unit: "4B", street: "Lotus Apartments" },
@@ -166,9 +166,74 @@ test "streets with no number are only linked by a unit" with scenarios {
       Form { name: "Raj Patil", street: "Market Road" },
     ])
 
-    expect doubts(sale) == ["2 several_addresses"]
+    expect doubts(sale) == ["2 several_addresses", "2 several_addresses"]
     decide(sale, ids[0], "one_household")
+    decide(sale, ids[2], "separate")
     expect sizes_once_frozen(sale) == [2, 1, 1]
+  })
+}
+
+test "a shopper who puts another number before her house's waits for a reviewer" with scenarios {
+  streets = [
+    "12 MG Road",
+    "4th Cross, 12 MG Road",
+    "Gate 7, 12 MG Road",
+    "Twelve MG Road",
+    "Plot 88, 12 MG Road",
+  ]
+
+  with_server(() => {
+    (sale, ids) = closed_sale(streets.map(street => Form { name: "Ann Rao", street, unit: "4B" }))
+    expect doubts(sale) == ["5 several_addresses"]
+    refusal = log_in("olga").post("{sale}/freeze", "")
+    expect refusal.status() == 409 and refusal.contains("undecided")
+
+    decide(sale, ids[0], "one_household")
+    expect sizes_once_frozen(sale) == [5]
+  })
+}
+
+test "namesakes in one postcode who give no unit wait for a reviewer" with scenarios {
+  with_server(() => {
+    (sale, ids) = closed_sale([
+      Form { name: "Ann Rao", street: "12 MG Road" },
+      Form { name: "Ann Rao", street: "4th Cross, 12 MG Road" },
+      Form { name: "Ann Rao", unit: "N/A", street: "Gate 7, 12 MG Road" },
+      Form { name: "Raj Patil", street: "Temple Lane" },
+      Form { name: "Raj Patil", street: "Market Road" },
+    ])
+
+    expect doubts(sale) == ["3 several_addresses", "2 several_addresses"]
+    decide(sale, ids[0], "one_household")
+    decide(sale, ids[3], "separate")
+    expect sizes_once_frozen(sale) == [3, 1, 1]
+  })
+}
+
+test "a name is linked by its unit, with or without the street line's flat" with scenarios {
+  with_server(() => {
+    (sale, _) = closed_sale([
+      Form { name: "Ann Rao", unit: "4B", street: "12 MG Road" },
+      Form { name: "Ann Rao", street: "Flat 4B, 4th Cross, 12 MG Road" },
+      Form { name: "Ann Rao", unit: "4B", street: "Room 1, Gate 7, 12 MG Road" },
+    ])
+
+    expect doubts(sale) == ["3 several_addresses"]
+  })
+}
+
+test "in another house, another unit, first name or postcode needs no reviewer" with scenarios {
+  with_server(() => {
+    (sale, _) = closed_sale([
+      Form { name: "Ann Rao", unit: "4B", street: "12 MG Road" },
+      Form { name: "Ann Rao", unit: "7", street: "90 Church Street" },
+      Form { name: "Ann Rao", street: "31 Hill Road" },
+      Form { name: "Bo Rao", unit: "4B", street: "14 MG Road" },
+      Form { name: "Ann Rao", unit: "4B", street: "12 MG Road", postcode: "560002" },
+    ])
+
+    expect doubts(sale) == []
+    expect sizes_once_frozen(sale) == [1, 1, 1, 1, 1]
   })
 }
 
