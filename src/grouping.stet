@@ -123,16 +123,26 @@ spec fn are_alike(a: Clues, here: Reading, b: Clues, there: Reading) -> Bool {
   same_name = a.name.full == b.name.full and not a.name.full.is_empty()
   same_family = a.name.family == b.name.family and not a.name.family.is_empty()
   same_unit = here.location.unit == there.location.unit
-  same_number = a.address.postcode == b.address.postcode and here.house_number == there.house_number
-  same_house = same_number
+  same_given_unit = a.address.given_unit == b.address.given_unit
+  same_postcode = a.address.postcode == b.address.postcode
+  same_house = same_postcode
+    and here.house_number == there.house_number
     and (here.house_number is not none or (same_unit and not here.location.unit.is_empty()))
-  same_given_unit =
-    a.address.given_unit == b.address.given_unit and not a.address.given_unit.is_empty()
 
   here.location == there.location
     or (same_name and here.location.building == there.location.building)
     or (same_house and (same_name or (same_family and same_unit)))
-    or (same_name and same_number and same_given_unit)
+    or (same_name and same_postcode and (same_unit or same_given_unit))
+}
+
+// Whatever else a shopper changes, her name, unit and postcode keep her entries in one group.
+pub proof fn no_street_parts_a_shopper(a_id: Str, a: Entry, b_id: Str, b: Entry) {
+  require not address.name_of(a.delivery.recipient).full.is_empty()
+  require a.delivery.recipient == b.delivery.recipient
+  require a.delivery.unit == b.delivery.unit
+  require a.delivery.postcode_key() == b.delivery.postcode_key()
+
+  claim must_share_a_group(clues_of(a_id, a), clues_of(b_id, b))
 }
 
 // The groups, and the entries in each, keep the order given.

@@ -121,6 +121,22 @@ test "no wording of a street with no number gets a unit a second group" (a: Word
   expect groups_for([a, b].map(it => to("Ann Rao", it.with_no_number(), unit))).size == 1
 }
 
+// Any line that the server accepts.
+fn any_street(before: Str, wording: Wording) -> Text {
+  "{before} {wording.of_house_12()}".first_bytes(195) + " Road"
+}
+
+test "no street line gets a name, unit and postcode a second group" (
+  a: (Text, Wording),
+  b: (Text, Wording),
+  drawn_unit: Text,
+) {
+  unit = each("", "4B", "Block B2", drawn_unit.first_bytes(60))
+  streets = [any_street(a.0, a.1), any_street(b.0, b.1), "Twelve MG Road", "Room 1, Gate 7"]
+  groups = groups_for(streets.map(street => to("Ann Rao", street, unit)))
+  expect groups.map(group => group.doubt) == [some(Doubt.several_addresses)]
+}
+
 // ## Naming a flat
 
 // One letter, or one or two numbers with or without single letters beside them.
@@ -375,15 +391,21 @@ fn Pick.clues(self, at: Int) -> Clues {
   clues_at(at, delivery, "{@bank}-{@card}")
 }
 
+fn Home.unit_field(self) -> Few {
+  if @is_flat_in_street { 0 } else { @flat }
+}
+
 fn Pick.has_card_of(self, other: Pick) -> Bool { @card == other.card and @bank == other.bank }
 
 fn are_linked(a: Pick, b: Pick) -> Bool {
   if a.has_card_of(b) { return true }
-  if a.home.postcode != b.home.postcode or a.home.house != b.home.house { return false }
+  if a.home.postcode != b.home.postcode { return false }
 
   same_unit = a.home.flat == b.home.flat
   same_name = a.person is not :nameless and a.person.full == b.person.full
   same_family = a.person is not :nameless and a.person.family == b.person.family
+  if same_name and (same_unit or a.home.unit_field() == b.home.unit_field()) { return true }
+  if a.home.house != b.home.house { return false }
   if a.home.street == b.home.street and (same_unit or same_name) { return true }
 
   same_house_number = a.home.house != 0 or (same_unit and a.home.flat != 0)
