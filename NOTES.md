@@ -1,23 +1,18 @@
 # Notes
 
 ## Open questions
-1. **Should one full name, unit and postcode go to a reviewer, whatever the street says?** Today the
-   house number is the line's first number. So Ann Rao, unit 4B, gets one position for "12 MG Road"
-   and another, unreviewed, for each of "4th Cross, 12 MG Road", "Gate 7, 12 MG Road", "Twelve MG
-   Road" and so on without limit. She'd say that rule 8 is broken. Linking them would stop that for
-   anyone who gives a unit, and would send namesakes in flat 4B of two buildings to a reviewer.
-2. **Should a sale say what its postcodes look like?** Today "560001", "560001 IN" and "560001-1" are
+1. **Should a sale say what its postcodes look like?** Today "560001", "560001 IN" and "560001-1" are
    three postcodes that one warehouse delivers to, so one name, street and unit gets three
    positions. Spaces are dropped too, so a warehouse for "E11" is taken to deliver to "E1 1AA".
-3. **Should a family with several payment references always wait for a reviewer?** Today strangers
+2. **Should a family with several payment references always wait for a reviewer?** Today strangers
    with one family name are merged if they both write something that reads as a flat but isn't: the
    unit "T2", "2F", "X" or "3楼", the house number as the unit, or a district called "Unit 4". That
    breaks rule 2, and no list of words can stop it. It also lets someone enter early, change that
    entry to my flat and family name, and take my chance unreviewed. The cost would be more reviews.
-4. **Should one family name at one house number go to a reviewer, whatever the unit says?** Today
+3. **Should one family name at one house number go to a reviewer, whatever the unit says?** Today
    relatives get a position each by writing "Block A, Flat 4" and "Blk A, Flat 4". The alternative
    sends all the Sharmas in a tower to a reviewer.
-5. **Should a recipient with no name in it, such as "?" or "Miss", be refused?** Today it's accepted
+4. **Should a recipient with no name in it, such as "?" or "Miss", be refused?** Today it's accepted
    and links nothing, so each rewording of its street gets a position.
 
 ## What must always hold
@@ -32,8 +27,8 @@
 6. Nobody behind me in the draw is offered something that I ranked and could be sent, while I've
    had no offer.
 7. A household gets at most one offer, and so buys at most one item.
-8. With the same name, unit, house number and postcode, rewording the rest of my street never gets
-   me a second position unless a reviewer decides so.
+8. With the same name, unit and postcode, nothing that I write in my street line gets me a second
+   position, unless a reviewer decides so.
 9. I'm only offered an item that I ranked, from a warehouse that delivers to me.
 
 ## Other rules
@@ -55,8 +50,6 @@
   the like, as in "Apartment A Wing", isn't a flat's.
 - With no other unit, "#4B" in the street line names a flat if it follows a house number and a word
   such as "Road", and comes last or before a comma. "Hostel #4" and "2nd Floor, #12" don't.
-- Entries with the same full name, postcode and `unit` field, and no house number, are linked even
-  if one's street line names another flat.
 - A sale that's in review, or past it, keeps its groups when the rules for grouping change.
 - An entry that's replaced stays as early as it was. One that's withdrawn and made again doesn't.
 - An entry ranks 1 to 20 items. It's refused if no warehouse that lists one of them delivers to its

@@ -70,14 +70,17 @@ and 4 GB. One IP address can sign up about 600 accounts an hour.
 
 Two entries are **linked** if they share a payment reference, an address, or a full name within a
 building. They're also linked, however the rest of the street is worded, if they have the same
-postcode, the same house number, and either:
-- the same full name, or
-- the same family name and the same unit, where two empty units are the same.
+postcode and any of these:
+- the same full name and unit
+- the same full name and house number
+- the same family name, house number and unit
 
 The house number is the first number in the street line, once any flat is taken out of it. That flat
-counts as part of the unit. Two street lines with no number have the same house number only if the
-entries have the same unit and it isn't empty. The family name is the name's last word, and a name
-with no words in it links nothing.
+counts as part of the unit, and for the first of those links it's also enough that the `unit` fields
+are the same. Two empty units are the same, so namesakes in one postcode who give none wait for a
+reviewer. Two street lines with no number have the same house number only if the entries have the
+same unit and it isn't empty. The family name is the name's last word, and a name with no words in
+it links nothing.
 
 A phrase that only may be a flat, as in "12 Broadway Apt 4B" or "Lotus Apartment 12 MG Road", makes
 two readings of a street line: one with all such phrases left in, and one with them all taken out.
@@ -102,11 +105,11 @@ reviewer.
 
 **What still escapes the link,** if the payment references differ too:
 - Another postcode, another family name, or another first name along with another unit.
-- Another first number in the street line, as in "4th Cross, 12 MG Road" or "4B, 12 MG Road".
-- A house number that's left out, spelled out, or run into a flat's, as in "Flat 4B/12 MG Road".
-- A street line that neither reading gets right, as in "Lotus Apartment 12 Broadway Apt 4B" under
-  another first name.
-- A reworded street with no number, if the unit is empty or is reworded too.
+- Another first name or another unit, along with a street line that hides its house number or flat:
+  - It has another number first, as in "4th Cross, 12 MG Road" or "4B, 12 MG Road".
+  - Its number is left out, spelled out, or run into a flat's, as in "Flat 4B/12 MG Road".
+  - Neither reading gets it right, as in "Lotus Apartment 12 Broadway Apt 4B".
+- A reworded street with no number, along with another unit, or with another first name and no unit.
 - A reworded street under a name with no words, such as "?".
 
 **What's wrongly taken for a flat,** so that strangers with one family name who both write it are
@@ -137,12 +140,15 @@ about who's ahead are also checked on every change, including that script's.
 **Proved of the function that does the work**
 - Grouping puts each of a sale's entries in exactly one group, with every entry that it's linked to.
   Two entries get the same payer just when they have the same payment reference, ignoring case.
+- Two entries that give the same name, unit and postcode are linked, whatever their street lines
+  say. The name has to have a word in it, and both have to spell the name and the unit alike. Other
+  spellings are only tested.
 - Two entries are only confirmed as one household without a reviewer if they share a payment
   reference, or share a building, a unit and a family name and each names a flat. A group with one
   payment reference is always confirmed.
-- Both of those start from normalized addresses and names, and end at the rows that the job works
-  out. Each batch of rows is proved to be saved as it's given. Normalizing, telling whether an
-  address names a flat, and handing the batches over are only tested.
+- Those about groups start from normalized addresses and names, and end at the rows that the job
+  works out. Each batch of rows is proved to be saved as it's given. Normalizing, telling whether
+  an address names a flat, and handing the batches over are only tested.
 - Under `separate`, two entries share a household just when they have one payer, or their payers are
   in one of the reviewer's lists. Turning the request's ids into payers is only tested.
 - Lining up the roster gives each household in it exactly one position, in the order of the hashes.

@@ -1,9 +1,9 @@
 // Finds the entries that appear to be one household.
 //
 // Entries are linked if they share a payment reference, an address, or a name within a building.
-// No rule knows every wording of a street, so they're also linked if they share a house number and
-// either a full name, or a family name and a unit. If a street line can be read in two ways, either
-// may link it.
+// No rule knows every wording of a street, so within a postcode they're also linked by a full name
+// and a unit, by a full name and a house number, or by a family name and both. If a street line can
+// be read in two ways, either may link it.
 //
 // A group is everything that's linked, directly or not. A link merges nobody: a group is only
 // confirmed as a household on firmer evidence, and any other goes to a reviewer.
@@ -201,19 +201,18 @@ fn links_among(entries: [Clues]) -> graph.UnionFind {
   link_by(edit links, entries, (each, _) => each.payment)
   link_by(edit links, entries, (_, reading) => reading.location)
   link_by(edit links, entries, (each, reading) => named(each.name.full, reading.location.building))
+  link_by(edit links, entries, (each, reading) => named(each.name.full, try each.house(reading)))
   link_by(edit links, entries, (each, reading) => {
-    named(each.name.full, try each.house(reading, reading.location.unit))
+    named(each.name.family, (try each.house(reading), reading.location.unit))
   })
 
   link_by(edit links, entries, (each, reading) => {
-    unit = reading.location.unit
-    named(each.name.family, (try each.house(reading, unit), unit))
+    named(each.name.full, (each.address.postcode, reading.location.unit))
   })
 
-  // A flat in the street line adds to the unit. Where the unit stands in for the house number, that
-  // mustn't part entries that gave the same name and unit.
-  link_by(edit links, entries, (each, reading) => {
-    named(each.name.full, try each.house(reading, each.address.given_unit))
+  // A flat in the street line adds to the unit, so this key leaves the street line out altogether.
+  link_by(edit links, entries, (each, _) => {
+    named(each.name.full, (each.address.postcode, each.address.given_unit))
   })
 
   links
@@ -223,8 +222,9 @@ fn links_among(entries: [Clues]) -> graph.UnionFind {
 // the street line has none, a unit.
 type House = numbered(Text, Text) | unnumbered(Text, Text)
 
-fn Clues.house(self, reading: Reading, unit: Str) -> House? {
+fn Clues.house(self, reading: Reading) -> House? {
   if reading.house_number is some(number) { return :numbered(@address.postcode, number) }
+  unit = reading.location.unit
   if unit.is_empty() { none } else { :unnumbered(@address.postcode, unit) }
 }
 
