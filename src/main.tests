@@ -1,8 +1,9 @@
 // Tests of the whole server: crashes, privacy, and generated requests.
 import tasks
+import time
 import server/access_test { Customer }
 import server/request_search
-import server/scenarios { anonymous, move_clock, wait }
+import server/scenarios { anonymous, as_user, checkpoint, move_clock, start, wait }
 import server/two_worlds
 import ./scenes {
   Form, announce, close, column, decision, enter, enter_hostel, entry_id, log_in, offer_of,
@@ -160,4 +161,31 @@ test "each route keeps shoppers apart" with scenarios {
 test "no sequence of requests breaks a rule" (seed: request_search.Seed) with scenarios {
   set_time_limit(5m)
   request_search.run(with_server, seed, set_up_shopper)
+}
+
+// The release before `postcode_length` and `no_name` saved this store. It has one open sale, which
+// "?" and Bo Li have entered. A scene can't check a password that a real server hashed, so its
+// users keep the tokens that they were given.
+const earlier_store = embed "../test/earlier_store/"
+
+test "entries that an earlier release accepted keep their chance" with scenarios {
+  closes_at = time.parse("2027-01-10T00:00:00Z") else panic("that's a time")
+  scenarios.run(main, autostart: false, files: earlier_store, () => {
+    move_clock(closes_at - 1h - Moment.from_ms(checkpoint().at))
+    start([])
+    sale = "/sales/0664a1bca17ca00d946a28376b00f3c0"
+    olga = as_user("olga").with_header("authorization", "Bearer [REDACTED]")
+    ann = as_user("ann").with_header("authorization", "Bearer [REDACTED]")
+    bo = as_user("bo").with_header("authorization", "Bearer [REDACTED]")
+
+    shown = anonymous().get(sale)
+    expect shown.text_at("phase") == "open" and not shown.contains("postcode_length")
+    expect ann.get("{sale}/entry").text_at("delivery.recipient") == "?"
+    expect ann.get("{sale}/entry").text_at("delivery.postcode") == "560001 IN"
+    expect bo.get("{sale}/entry").text_at("delivery.recipient") == "Bo Li"
+
+    line = run_draw(olga, sale, [ann, bo])
+    expect olga.get("{sale}/reviews").int_at("items.size") == 0
+    expect line.map(each => each.get("{sale}/entry").int_at("household.position")) == [1, 2]
+  })
 }
