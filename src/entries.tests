@@ -1,6 +1,8 @@
 import tasks
-import server/scenarios { move_clock }
-import ./scenes { Form, announce, log_in, sign_up, with_server }
+import server/scenarios { anonymous, move_clock }
+import ./scenes {
+  Form, announce, log_in, sign_up, south_only, terms_with_postcode_length, with_server,
+}
 
 const ann_form: Form = Form { name: "Ann Rao" }
 
@@ -26,7 +28,7 @@ test "a shopper can replace or withdraw an entry until the sale closes" with sce
 
 test "an entry that could never win is refused" with scenarios {
   with_server(() => {
-    sale = announce(log_in("olga"), `[{"id":"south","delivers_to":["56"],"stock":{"console":1}}]`)
+    sale = announce(log_in("olga"), south_only)
     ann = sign_up("ann")
     for (form, status) in [
       (Form { ..ann_form, postcode: "110001" }, 422),
@@ -40,6 +42,43 @@ test "an entry that could never win is refused" with scenarios {
 
     expect ann.put("{sale}/entry", ann_form.body().replace("card-of-Ann-Rao", "COD")).status()
       == 400
+  })
+}
+
+test "a postcode of another length than the sale's is refused" with scenarios {
+  with_server(() => {
+    announced = log_in("olga").post("/sales", terms_with_postcode_length("6"))
+    expect announced.status() == 201
+    path = "/sales/{announced.text_at("id")}/entry"
+    (ann, bo) = (sign_up("ann"), sign_up("bo"))
+    expect ann.put(path, Form { ..ann_form, postcode: "560-001" }.body()).status() == 201
+    expect ann.put(path, Form { ..ann_form, postcode: "560 001" }.body()).status() == 200
+
+    for (postcode, status, code) in [
+      ("560001 IN", 400, "bad_postcode"),
+      ("560001-1", 400, "bad_postcode"),
+      ("0560001", 400, "bad_postcode"),
+      ("56001", 400, "bad_postcode"),
+      ("56 001", 400, "bad_postcode"),
+      ("110001", 422, "undeliverable"),
+    ] {
+      for shopper in [ann, bo] {
+        refusal = shopper.put(path, Form { ..ann_form, postcode }.body())
+        expect refusal.status() == status and refusal.contains(code)
+      }
+    }
+
+    expect ann.get(path).text_at("delivery.postcode") == "560 001"
+    expect bo.get(path).status() == 404
+  })
+}
+
+test "a sale with no postcode length shows none, and takes any" with scenarios {
+  with_server(() => {
+    sale = announce(log_in("olga"), south_only)
+    expect not anonymous().get(sale).contains("postcode_length")
+    form = Form { ..ann_form, postcode: "560001 IN" }
+    expect sign_up("ann").put("{sale}/entry", form.body()).status() == 201
   })
 }
 

@@ -1,5 +1,5 @@
-import server/scenarios { anonymous }
-import ./scenes { announce, log_in, sale_terms, sign_up, with_server }
+import server/scenarios { anonymous, kill, start }
+import ./scenes { announce, log_in, sale_terms, sign_up, terms_with_postcode_length, with_server }
 
 test "only an organizer can announce a sale" with scenarios {
   with_server(() => {
@@ -38,6 +38,29 @@ test "a sale needs sensible warehouses" with scenarios {
       hub.replace("console", "a/b"),
     ] {
       expect olga.post("/sales", sale_terms("[{warehouses}]")).status() == 400
+    }
+
+    expect anonymous().get("/sales").int_at("items.size") == 0
+  })
+}
+
+test "a sale shows its postcode length, even after a restart" with scenarios {
+  length = each(1, 6, 12)
+  with_server(() => {
+    announced = log_in("olga").post("/sales", terms_with_postcode_length("{length}"))
+    expect announced.status() == 201 and announced.int_at("postcode_length") == length
+
+    kill()
+    start([])
+    expect anonymous().get("/sales/{announced.text_at("id")}").int_at("postcode_length") == length
+  })
+}
+
+test "a postcode length is a whole number from 1 to 12" with scenarios {
+  with_server(() => {
+    olga = log_in("olga")
+    for length in ["0", "13", "6.5", "-6", `"6"`, "null"] {
+      expect olga.post("/sales", terms_with_postcode_length(length)).status() == 400
     }
 
     expect anonymous().get("/sales").int_at("items.size") == 0

@@ -35,6 +35,13 @@ pub fn sale_terms(
     .finish()
 }
 
+pub const south_only = `[{"id":"south","delivers_to":["56"],"stock":{"console":1}}]`
+
+// `length` is any JSON.
+pub fn terms_with_postcode_length(length: Str, warehouses: Str = south_only) -> Text {
+  "{sale_terms(warehouses).trim_suffix("}")},\"postcode_length\":{length}}"
+}
+
 // Returns the new sale's path.
 pub fn announce(
   organizer: TestClient,
