@@ -1,7 +1,7 @@
 // Who may do what. An entry can only be read through these functions.
 import error
 import server/http
-import server/private_rows { Reader }
+import server/private_rows { Private, Reader }
 import server/saved_state { Tx }
 import server/verbs
 import ./entry { Entry }
@@ -29,6 +29,9 @@ pub fn writer_for(tx: Tx) -> Shopper {
 
   Shopper { reader: private_rows.read_as(tx.user_id) }
 }
+
+// Returns none if the entry is someone else's.
+pub fn Shopper.read(self, stored: Private<Entry>) -> read Entry? { stored.read(@reader) }
 
 pub data OwnEntry { id: Text, entry: Entry }
 

@@ -29,6 +29,12 @@ pub State is saved_state.Stored {
     )
     proved require kept_seal
 
+    kept_postcodes = tx.keeps_rule(
+      "an entry's postcode has the length that its sale gives",
+      postcodes_fit(before, after, tx),
+    )
+    proved require kept_postcodes
+
     kept_stock =
       tx.keeps_rule("stock counts every offer and purchase", stock_adds_up(before, after))
     proved require kept_stock
@@ -115,6 +121,17 @@ fn entries_are_sealed(before: State, after: State, tx: Tx) -> Bool {
       and tx.now < sale.terms.closes_at
       and (was?.owner else tx.user_id) == tx.user_id
       and (now?.owner else tx.user_id) == tx.user_id
+  })
+}
+
+// A sale's terms are fixed before it has any entries, so only the entries that change need a look.
+// This counts for itself, or a mistake in the route's count would be in the rule too.
+fn postcodes_fit(before: State, after: State, tx: Tx) -> Bool {
+  after.entries.all_changes(before.entries, ((sale_id, _), _, now) => {
+    stored = now else return true
+    length = after.sales.get(sale_id)?.terms.postcode_length else return true
+    access.writer_for(tx).read(stored) is some(entry)
+      and entry.delivery.postcode.bytes.count(b => b.is_letter() or b.is_digit()) == length
   })
 }
 

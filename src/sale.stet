@@ -5,11 +5,13 @@ import ./lottery
 
 pub type Title = Text where not it.is_blank() and it.size <= 200, "must have 1 to 200 bytes"
 pub type OfferSeconds = Int where 1 <= it <= 2_592_000  // up to 30 days
+pub type PostcodeLength = Int where 1 <= it <= 12
 
 pub data Terms {
   title: Title,
   closes_at: Moment,
-  offer_seconds: OfferSeconds,  // how long a household has to claim its offer
+  offer_seconds: OfferSeconds,              // how long a household has to claim its offer
+  postcode_length: PostcodeLength? = none,  // not counting spaces and hyphens
 }
 
 // A sale goes through these in order, and never goes back.

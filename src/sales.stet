@@ -5,7 +5,7 @@ import server/http { Anyone, Created, Reply, Request, Response }
 import server/verbs { Verbs }
 import ./access { Organizer }
 import ./paging { Listing, Wanted }
-import ./sale { OfferSeconds, Phase, Sale, Terms, Title }
+import ./sale { OfferSeconds, Phase, PostcodeLength, Sale, Terms, Title }
 import ./state { State, database }
 import ./stock { Area, Code, Stock, Units, Warehouse }
 
@@ -20,22 +20,26 @@ type Inventory = Map<Code, Units> where 1 <= it.size <= 50, "must have 1 to 50 i
 data NewWarehouse { id: Code, delivers_to: Areas, stock: Inventory }
 type NewWarehouses = List<NewWarehouse> where 1 <= it.size <= 20, "must have 1 to 20 warehouses"
 
-data NewSale is Json {
+data NewSale {
   title: Title,
   closes_at: Moment,
   offer_seconds: OfferSeconds,
+  postcode_length: PostcodeLength?,
   warehouses: NewWarehouses,
 }
 
+// A sale can't be edited, so a null that was meant to be a length mustn't pass for none.
+NewSale is Json { null_is_none = false }
+
 fn create(organizer: Organizer, request: Request, new: NewSale) -> Response {
-  NewSale { title, closes_at, offer_seconds, warehouses } = new
+  NewSale { title, closes_at, offer_seconds, postcode_length, warehouses } = new
   ids = Set.of(warehouses.map(warehouse => warehouse.id))
   error.check(ids.size == warehouses.size, "two warehouses have the same id", code: "repeated")
 
   database.write(request, organizer.caller, (state, tx) => {
     error.check(tx.now < closes_at, "closes_at has to be in the future", code: "already_closed")
     id = tx.new_id()
-    state.sales.insert(id, Sale(Terms { title, closes_at, offer_seconds }))
+    state.sales.insert(id, Sale(Terms { title, closes_at, offer_seconds, postcode_length }))
     state.warehouses.insert(id, warehouses.map(each => Warehouse {
       id: each.id,
       delivers_to: each.delivers_to,
@@ -74,6 +78,7 @@ data SaleView is Json {
   title: Text,
   closes_at: Moment,
   offer_seconds: Int,
+  postcode_length: Int?,
   phase: Phase,
   seed_commitment: Text,
   seed: Text?,
@@ -91,6 +96,7 @@ fn view(state: State, sale_id: Str) -> SaleView {
     title: sale.terms.title,
     closes_at: sale.terms.closes_at,
     offer_seconds: sale.terms.offer_seconds,
+    postcode_length: sale.terms.postcode_length,
     phase: sale.phase,
     seed_commitment: sale.seed_commitment(),
     seed: sale.revealed_seed(),

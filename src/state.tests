@@ -2,7 +2,7 @@
 // were weakened or removed.
 import ./entry { Delivery }
 import ./household { Decision, Verdict }
-import ./sale { Terms }
+import ./sale { PostcodeLength, Terms }
 
 const closing: Moment = Moment.epoch() + 1h
 const expiry: Moment = closing + 1h
@@ -10,8 +10,8 @@ const consoles: StockKey = ("s", "hub", "console")
 const far_consoles: StockKey = ("s", "far", "console")  // This warehouse delivers to no entry.
 const phones: StockKey = ("s", "hub", "phone")          // No entry ranks these.
 
-fn entry_of(owner: Str) -> Private<Entry> {
-  delivery = Delivery { recipient: "A", street: "B", town: "C", postcode: "1" }
+fn entry_of(owner: Str, postcode: Str = "1") -> Private<Entry> {
+  delivery = Delivery { recipient: "A", street: "B", town: "C", postcode }
   Private(owner, Entry { ranking: ["console"], delivery, payment: "one-card" })
 }
 
@@ -93,6 +93,21 @@ test "only its shopper changes an entry, before closing" {
   expect not allows(:open, state => state.entries.put(("s", "d"), entry_of("d")), "b", early)
   expect not allows(:open, state => state.entries.remove(("s", "a")), "a", closing)
   expect not allows(:review, state => state.entries.remove(("s", "a")), "a", early)
+}
+
+test "an entry's postcode has its sale's length, if the sale gives one" {
+  (postcode, has_two) =
+    each(("2", false), ("1-", false), ("1 A", true), ("12", true), ("123", false))
+  length: PostcodeLength? = each(none, some(2))
+  var open = sale_in(:open)
+  open.sales.put("s", Sale(Terms { ..open.sale("s").terms, postcode_length: length }))
+
+  id = each("a", "new")
+  expect open.allows(
+    state => state.entries.put(("s", id), entry_of(id, postcode)),
+    id,
+    Moment.epoch(),
+  ) == (has_two or length is none)
 }
 
 test "no group changes once frozen" {
