@@ -1,18 +1,15 @@
 # Notes
 
 ## Open questions
-1. **Should a sale say what its postcodes look like?** Today "560001", "560001 IN" and "560001-1" are
-   three postcodes that one warehouse delivers to, so one name, street and unit gets three
-   positions. Spaces are dropped too, so a warehouse for "E11" is taken to deliver to "E1 1AA".
-2. **Should a family with several payment references always wait for a reviewer?** Today strangers
+1. **Should a family with several payment references always wait for a reviewer?** Today strangers
    with one family name are merged if they both write something that reads as a flat but isn't: the
    unit "T2", "2F", "X" or "3楼", the house number as the unit, or a district called "Unit 4". That
    breaks rule 2, and no list of words can stop it. It also lets someone enter early, change that
    entry to my flat and family name, and take my chance unreviewed. The cost would be more reviews.
-3. **Should one family name at one house number go to a reviewer, whatever the unit says?** Today
+2. **Should one family name at one house number go to a reviewer, whatever the unit says?** Today
    relatives get a position each by writing "Block A, Flat 4" and "Blk A, Flat 4". The alternative
    sends all the Sharmas in a tower to a reviewer.
-4. **Should a recipient with no name in it, such as "?" or "Miss", be refused?** Today it's accepted
+3. **Should a recipient with no name in it, such as "?" or "Miss", be refused?** Today it's accepted
    and links nothing, so each rewording of its street gets a position.
 
 ## What must always hold
@@ -30,6 +27,7 @@
 8. With the same name, unit and postcode, nothing that I write in my street line gets me a second
    position, unless a reviewer decides so.
 9. I'm only offered an item that I ranked, from a warehouse that delivers to me.
+10. A sale that gives a postcode length never holds an entry whose postcode has another length.
 
 ## Other rules
 - The shop vouches for payment references, and charges and ships to exactly what the purchase says.
@@ -54,6 +52,9 @@
 - An entry that's replaced stays as early as it was. One that's withdrawn and made again doesn't.
 - An entry ranks 1 to 20 items. It's refused if no warehouse that lists one of them delivers to its
   postcode.
+- A postcode has at most 12 characters, and here its spaces and hyphens count. One that's longer, or
+  has other punctuation, gets the usual 400 for a bad field, and not `bad_postcode`.
+- A `postcode_length` of null is refused.
 - If several warehouses can send an item, the one that's listed first does.
 - A household whose offer was declined or lapsed gets no other, and one that holds an offer isn't
   moved up when a better item comes free.

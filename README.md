@@ -17,7 +17,7 @@ token() { curl -s "127.0.0.1:8080/$1" -d "name=$2&password=a+long+password" | jq
 olga=$(token login olga); ann=$(token join ann)
 
 sale=/sales/$(api POST /sales "$olga" '{"title": "Festival", "offer_seconds": 600,
-  "closes_at": '"$(jq -n 'now + 5 | todate')"',
+  "closes_at": '"$(jq -n 'now + 5 | todate')"', "postcode_length": 6,
   "warehouses": [{"id": "south", "delivers_to": ["56"], "stock": {"console": 2}}]}' | jq -r .id)
 
 api PUT $sale/entry "$ann" '{"ranking": ["console"], "payment": "fp_8Hq2LmZx",
@@ -65,6 +65,14 @@ A list answers `{"items": […], "next": CURSOR}`, and takes `?from=CURSOR&limit
 each take seconds, and the server needs about 750 MB. Earlier sales stay in memory too. If every
 entry is filled with characters that expand when they're normalized, grouping takes about a minute
 and 4 GB. One IP address can sign up about 600 accounts an hour.
+
+## Announcing a sale
+
+**Give `postcode_length`,** a whole number from 1 to 12, if all your postcodes have one length. An
+entry whose postcode has another, not counting spaces and hyphens, then gets 400 `bad_postcode`,
+which comes before 422 `undeliverable`. Without it, "560001", "560001 IN" and "560001-1" are three
+postcodes that one warehouse delivers to, so a shopper with several payment references gets a
+position for each, with no review. Like the other terms, it can't be added or changed later.
 
 ## How entries are grouped
 
@@ -133,6 +141,8 @@ merged with no review:
 - A stock's `held` and `sold` equal its open offers and purchases, and a sale's units, warehouses,
   terms and seed never change.
 - Only its shopper can change an entry, and only before closing.
+- A sale that gives a postcode length never saves an entry whose postcode has another length. That
+  it accepts the right length, and what it answers, are only tested.
 
 These leave out the script in slow/, which fills a store directly (`skip_proof`). All but the rule
 about who's ahead are also checked on every change, including that script's.
@@ -180,5 +190,6 @@ about who's ahead are also checked on every change, including that script's.
   or frozen.
 - That nobody else can tell that an open sale has an entry, that a reviewer learns no ranking or
   payment reference, and who may call each route.
+- That a store from an earlier release opens, and its entries keep their chance.
 - Races, crashes, power failures and a full disk, in simulation.
 - The built server on a small sale (test/), and on the largest (slow/).
