@@ -82,6 +82,29 @@ test "a sale with no postcode length shows none, and takes any" with scenarios {
   })
 }
 
+test "a recipient with no name is refused" with scenarios {
+  with_server(() => {
+    path = "{announce(log_in("olga"), south_only)}/entry"
+    (ann, bo) = (sign_up("ann"), sign_up("bo"))
+    expect ann.put(path, ann_form.body()).status() == 201
+    for name in ["?", "Miss", "Mr. & Mrs.", "##"] {
+      for shopper in [ann, bo] {
+        refusal = shopper.put(path, Form { name, card: "any" }.body())
+        expect refusal.status() == 400 and refusal.contains("no_name")
+      }
+    }
+
+    blank = bo.put(path, ann_form.body().replace(`"Ann Rao"`, `" "`))
+    expect blank.status() == 400 and not blank.contains("no_name")
+    expect ann.get(path).text_at("delivery.recipient") == "Ann Rao"
+    expect bo.get(path).status() == 404
+
+    for name in ["X", "李", "Dr. Rao"] {
+      expect ann.put(path, Form { name, card: "any" }.body()).status() == 200
+    }
+  })
+}
+
 test "an account that enters twice at once has one entry" with scenarios {
   with_server(() => {
     path = "{announce(log_in("olga"))}/entry"
