@@ -35,6 +35,10 @@ pub State is saved_state.Stored {
     )
     proved require kept_postcodes
 
+    kept_names =
+      tx.keeps_rule("an entry has a name to link it by", entries_are_named(before, after, tx))
+    proved require kept_names
+
     kept_stock =
       tx.keeps_rule("stock counts every offer and purchase", stock_adds_up(before, after))
     proved require kept_stock
@@ -132,6 +136,15 @@ fn postcodes_fit(before: State, after: State, tx: Tx) -> Bool {
     length = after.sales.get(sale_id)?.terms.postcode_length else return true
     access.writer_for(tx).read(stored) is some(entry)
       and entry.delivery.postcode.bytes.count(b => b.is_letter() or b.is_digit()) == length
+  })
+}
+
+// This is what `no_street_parts_a_shopper` needs. An earlier release's entries may not have it.
+fn entries_are_named(before: State, after: State, tx: Tx) -> Bool {
+  after.entries.all_changes(before.entries, (_, _, now) => {
+    stored = now else return true
+    access.writer_for(tx).read(stored) is some(entry)
+      and not address.name_of(entry.delivery.recipient).full.is_empty()
   })
 }
 

@@ -10,8 +10,8 @@ const consoles: StockKey = ("s", "hub", "console")
 const far_consoles: StockKey = ("s", "far", "console")  // This warehouse delivers to no entry.
 const phones: StockKey = ("s", "hub", "phone")          // No entry ranks these.
 
-fn entry_of(owner: Str, postcode: Str = "1") -> Private<Entry> {
-  delivery = Delivery { recipient: "A", street: "B", town: "C", postcode }
+fn entry_of(owner: Str, postcode: Str = "1", recipient: Str = "A") -> Private<Entry> {
+  delivery = Delivery { recipient, street: "B", town: "C", postcode }
   Private(owner, Entry { ranking: ["console"], delivery, payment: "one-card" })
 }
 
@@ -108,6 +108,18 @@ test "an entry's postcode has its sale's length, if the sale gives one" {
     id,
     Moment.epoch(),
   ) == (has_two or length is none)
+}
+
+test "an entry with no name can't be saved, but an earlier one can be mended or withdrawn" {
+  var open = sale_in(:open)
+  key: EntryKey = ("s", "a")
+  early = Moment.epoch()
+  nameless = entry_of("a", recipient: each("?", "Miss"))
+  expect not open.allows(state => state.entries.put(key, nameless), "a", early)
+
+  open.entries.put(key, nameless)
+  expect open.allows(state => state.entries.put(key, entry_of("a")), "a", early)
+  expect open.allows(state => state.entries.remove(key), "a", early)
 }
 
 test "no group changes once frozen" {
