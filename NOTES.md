@@ -9,8 +9,6 @@
 2. **Should one family name at one house number go to a reviewer, whatever the unit says?** Today
    relatives get a position each by writing "Block A, Flat 4" and "Blk A, Flat 4". The alternative
    sends all the Sharmas in a tower to a reviewer.
-3. **Should a recipient with no name in it, such as "?" or "Miss", be refused?** Today it's accepted
-   and links nothing, so each rewording of its street gets a position.
 
 ## What must always hold
 1. My household gets exactly one position in the draw, however many entries it made.
@@ -25,7 +23,8 @@
    had no offer.
 7. A household gets at most one offer, and so buys at most one item.
 8. With the same name, unit and postcode, nothing that I write in my street line gets me a second
-   position, unless a reviewer decides so.
+   position, unless a reviewer decides so. This leaves out entries with no name that an earlier
+   release saved, and sales that it had already grouped.
 9. I'm only offered an item that I ranked, from a warehouse that delivers to me.
 10. A sale that gives a postcode length never holds an entry whose postcode has another length.
 
@@ -54,6 +53,10 @@
   postcode.
 - A postcode has at most 12 characters, and here its spaces and hyphens count. One that's longer, or
   has other punctuation, gets the usual 400 for a bad field, and not `bad_postcode`.
+- The titles are Mr, Mrs, Ms, Miss, Dr, Shri, Smt, Jr and Sr. A number counts as a word of a name,
+  but "##" alone gets `no_name`.
+- A closed sale answers 409 `closed` before `no_name` or `bad_postcode`. Those two come in that
+  order, and before `unknown_item`.
 - A `postcode_length` of null is refused.
 - If several warehouses can send an item, the one that's listed first does.
 - A household whose offer was declined or lapsed gets no other, and one that holds an offer isn't

@@ -33,7 +33,9 @@ api GET $sale/purchases "$olga"
 ## How a sale goes
 
 1. **open.** Each account may make one sealed entry. `payment` is the payment provider's
-   fingerprint of a card or an account, and never a card number.
+   fingerprint of a card or an account, and never a card number. A recipient with no word left once
+   titles are dropped, such as "?" or "Miss", gets 400 `no_name`. A refused entry saves nothing, and
+   leaves the shopper's earlier one as it was.
 2. **grouping, review.** At `closes_at`, entries that appear to be one household are grouped, as
    described below. A doubtful group, such as a hostel, waits for a reviewer.
 3. **freezing, frozen.** Once every group is decided, the organizer freezes them, and the roster of
@@ -87,8 +89,7 @@ The house number is the first number in the street line, once any flat is taken 
 counts as part of the unit, and for the first of those links it's also enough that the `unit` fields
 are the same. Two empty units are the same, so namesakes in one postcode who give none wait for a
 reviewer. Two street lines with no number have the same house number only if the entries have the
-same unit and it isn't empty. The family name is the name's last word, and a name with no words in
-it links nothing.
+same unit and it isn't empty. The family name is the name's last word.
 
 A phrase that only may be a flat, as in "12 Broadway Apt 4B" or "Lotus Apartment 12 MG Road", makes
 two readings of a street line: one with all such phrases left in, and one with them all taken out.
@@ -118,7 +119,8 @@ reviewer.
   - Its number is left out, spelled out, or run into a flat's, as in "Flat 4B/12 MG Road".
   - Neither reading gets it right, as in "Lotus Apartment 12 Broadway Apt 4B".
 - A reworded street with no number, along with another unit, or with another first name and no unit.
-- A reworded street under a name with no words, such as "?".
+- A reworded street under a name with no words, such as "?". Only an earlier release could
+  save such an entry, and it keeps its chance.
 
 **What's wrongly taken for a flat,** so that strangers with one family name who both write it are
 merged with no review:
@@ -143,6 +145,8 @@ merged with no review:
 - Only its shopper can change an entry, and only before closing.
 - A sale that gives a postcode length never saves an entry whose postcode has another length. That
   it accepts the right length, and what it answers, are only tested.
+- No entry is saved with a name that comes out empty when it's normalized. Dropping its titles and
+  punctuation is only tested.
 
 These leave out the script in slow/, which fills a store directly (`skip_proof`). All but the rule
 about who's ahead are also checked on every change, including that script's.

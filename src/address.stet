@@ -70,6 +70,13 @@ pub fn name_of(recipient: Str) -> Name {
   Name { full: parts.sorted().join(" "), family: parts.last() else "" }
 }
 
+// Whether a word is left once the titles are dropped. A run of signs, such as "##", isn't one.
+pub fn has_name(recipient: Str) -> Bool {
+  claim if result { not name_of(recipient).full.is_empty() }
+
+  name_of(recipient).full.bytes.any(b => b is not '#' | ' ')
+}
+
 // ## Words
 
 // `hash` is the sign #, and `gap` is any other character that separates words.

@@ -131,6 +131,12 @@ expect name_of("Dr. Zoë  O'Neil") == Name { full: "oneil zoe", family: "oneil" 
 expect name_of("RAO, Asha").full == name_of("Asha Rao").full
 expect name_of("?!") == Name { full: "", family: "" }
 
+test "a recipient has a name just when it has a word that isn't a title" {
+  title = each("", "?", "MISS", "Mr. & Mrs.", "Ｄｒ", "Shri #", "## Jr.", "😀", "\u{3000}\u{200b}")
+  expect not has_name(title)
+  expect has_name("{title} {each("X", "李", "राव", "Missy", "7")}")
+}
+
 test "a placeholder for a flat changes nothing, wherever it's written" {
   placeholder =
     "{each("Flat", "Apt.", "Room No.", "Unit #")} {each("0", "00", "N/A", "n.a.", "N A")}"

@@ -5,6 +5,7 @@ import server/http { Request, Response, SignedIn }
 import server/private_rows { Private }
 import server/verbs { Verbs }
 import ./access
+import ./address
 import ./entry { Delivery, Entry, Payment, Postcode, Ranking }
 import ./sale { Terms }
 import ./state { State, database }
@@ -25,6 +26,7 @@ fn enter(caller: SignedIn<Text>, request: Request, sale_id: Str, new: NewEntry) 
   entry = Entry { ranking: new.ranking, delivery: new.delivery, payment: new.payment }
   database.write(request, caller, (state, tx) => {
     check_is_open(state, sale_id, tx.now)
+    check_has_name(entry.delivery.recipient)
     check_postcode(state.sale(sale_id).terms, entry.delivery.postcode)
     check_can_be_sent(state, sale_id, entry)
     earlier = access.writer_for(tx).entry_in(state, sale_id)
@@ -54,8 +56,17 @@ fn check_is_open(state: State, sale_id: Str, now: Moment) {
   }
 }
 
+// With no name, each rewording of a street would escape the links.
+fn check_has_name(recipient: Str) {
+  error.check(address.has_name(recipient), "the recipient needs a name", code: "no_name")
+}
+
 // A padded postcode would count as another one, and so would escape every link by address.
 fn check_postcode(terms: Terms, postcode: Postcode) {
+  claim succeeds
+    == (terms.postcode_length is none
+      or terms.postcode_length == postcode.bytes.count(b => b.is_letter() or b.is_digit()))
+
   length = terms.postcode_length else return
   error.check(
     postcode.bytes.count(b => b is not ' ' | '-') == length,
