@@ -2,7 +2,7 @@
 //
 // Signing up that many shoppers would take hours, so this writes their entries straight into the
 // store. Half are one hostel, a quarter are one person's accounts, an eighth are another's with a
-// new card and a new wording of her street each time, and the rest live alone.
+// new card and a new first number in her street each time, and the rest live alone.
 // Run it in an empty folder, with the built server's path in PROGRAM, a free port in PORT and that
 // port's address in URL. It takes about a minute.
 import error
@@ -28,6 +28,7 @@ fn add_sale(edit state: State) {
     title: "Big",
     closes_at: Clock.now() + 24h,
     offer_seconds: 5,
+    postcode_length: 6,
   }))
 
   // Every shopper's area is the last that's tried.
@@ -44,12 +45,12 @@ fn add_sale(edit state: State) {
 
 fn entry_for(n: Int) -> Entry {
   padding = "Long Name ".repeat(17)
-  (person, house) = if n % 8 == 3 { (3, 3) } else if n % 2 == 0 { (n, 0) } else { (n, n) }
+  (person, house) = if n % 8 == 3 { (3, n) } else if n % 2 == 0 { (n, 0) } else { (n, n) }
   Entry {
     ranking: List.filled_by(20, rank => Code("item{(n + rank) % 49}")),
     delivery: Delivery {
       recipient: "{padding} {person}",
-      street: "{house} {padding} Road {if person == 3 { n } else { 1 }}",
+      street: "{house} {padding} Road 1",
       town: padding,
       postcode: "412001",
     },
