@@ -1,19 +1,11 @@
 # Notes
 
-## Open questions
-1. **Should a family with several payment references always wait for a reviewer?** Today strangers
-   with one family name are merged if they both write something that reads as a flat but isn't: the
-   unit "T2", "2F", "X" or "3楼", the house number as the unit, or a district called "Unit 4". That
-   breaks rule 2, and no list of words can stop it. It also lets someone enter early, change that
-   entry to my flat and family name, and take my chance unreviewed. The cost would be more reviews.
-2. **Should one family name at one house number go to a reviewer, whatever the unit says?** Today
-   relatives get a position each by writing "Block A, Flat 4" and "Blk A, Flat 4". The alternative
-   sends all the Sharmas in a tower to a reviewer.
-
 ## What must always hold
 1. My household gets exactly one position in the draw, however many entries it made.
 2. The service never merges me with a stranger just because we live in the same building, or because
-   we named the same block, hall or hostel.
+   we named the same block, hall or hostel. This has a limit, since a family that names its flat
+   needs no reviewer: strangers with one family name are merged if both write something that reads
+   as a flat but isn't, such as "T2".
 3. A warehouse never promises more than it has: open offers plus purchases stay within its stock.
 4. Nobody but the operator can see the seed until the groups are frozen, and no group changes after
    that.
@@ -32,6 +24,10 @@
 - The shop vouches for payment references, and charges and ships to exactly what the purchase says.
   The service takes a reference and an address as given, and charges nothing. So someone who knows a
   shopper's reference, or their flat and family name, can enter first and be the entry that counts.
+- One family name at one house number isn't a link, so relatives who word their unit differently
+  stay apart.
+- A line such as "12 Broadway Apt 4B" confirms no family, and its group goes to a reviewer.
+- A warehouse's area is matched with spaces dropped, so "E11" also covers "E1 1AA".
 - A reviewer may merge shoppers in one building, with a written reason. The service never does.
 - Only a household's first entry counts, and only that account gets the offer.
 - The operator is trusted with the seed. No route shows it before the draw, but whoever can read the

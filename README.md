@@ -30,6 +30,11 @@ sleep 1; api POST $sale/offer/claim "$ann"
 api GET $sale/purchases "$olga"
 ```
 
+**Behind a proxy, set `STET_BEHIND_PROXY=http`,** or `https` if shoppers reach the proxy by HTTPS.
+One IP address can sign up about 600 accounts an hour, and without that setting all shoppers share
+the proxy's limit. With it, a shopper's address is the last one in `X-Forwarded-For`. So have the
+proxy add it there, and let nobody reach the server but through the proxy.
+
 ## How a sale goes
 
 1. **open.** Each account may make one sealed entry. `payment` is the payment provider's
@@ -66,7 +71,7 @@ A list answers `{"items": […], "next": CURSOR}`, and takes `?from=CURSOR&limit
 250,000 entries, and 20 warehouses with 50 items each. At that size, grouping, freezing and drawing
 each take seconds, and the server needs about 750 MB. Earlier sales stay in memory too. If every
 entry is filled with characters that expand when they're normalized, grouping takes about a minute
-and 4 GB. One IP address can sign up about 600 accounts an hour.
+and 4 GB.
 
 ## Announcing a sale
 
@@ -75,6 +80,10 @@ entry whose postcode has another, not counting spaces and hyphens, then gets 400
 which comes before 422 `undeliverable`. Without it, "560001", "560001 IN" and "560001-1" are three
 postcodes that one warehouse delivers to, so a shopper with several payment references gets a
 position for each, with no review. Like the other terms, it can't be added or changed later.
+
+**An area in `delivers_to` is matched with the postcode's spaces and hyphens dropped.** So a
+warehouse for "E11" also covers "E1 1AA", and may be asked to deliver there. Check that no area of
+yours begins a postcode that you don't serve.
 
 ## How entries are grouped
 
@@ -113,7 +122,8 @@ other words need one. "12 MG Road Apt 4B" names a flat, and "12 Broadway Apt 4B"
 reviewer.
 
 **What still escapes the link,** if the payment references differ too:
-- Another postcode, another family name, or another first name along with another unit.
+- Another postcode, another family name, or another first name along with another unit. Relatives
+  who write "Block A, Flat 4" and "Blk A, Flat 4" have different units.
 - Another first name or another unit, along with a street line that hides its house number or flat:
   - It has another number first, as in "4th Cross, 12 MG Road" or "4B, 12 MG Road".
   - Its number is left out, spelled out, or run into a flat's, as in "Flat 4B/12 MG Road".
@@ -124,7 +134,7 @@ reviewer.
 
 **What's wrongly taken for a flat,** so that strangers with one family name who both write it are
 merged with no review:
-- A bare label, such as "T2", even if it means a tower.
+- A bare label, such as "T2" or "2F", even if it means a tower or a floor.
 - A building or a district that's written just as a flat would be, as in "Shanti Flat 12, MG Road",
   "Sector 5, MG Road, #12" or "9 Hill Road, Unit 4".
 
@@ -154,15 +164,14 @@ about who's ahead are also checked on every change, including that script's.
 **Proved of the function that does the work**
 - Grouping puts each of a sale's entries in exactly one group, with every entry that it's linked to.
   Two entries get the same payer just when they have the same payment reference, ignoring case.
-- Two entries that give the same name, unit and postcode are linked, whatever their street lines
-  say. The name has to have a word in it, and both have to spell the name and the unit alike. Other
-  spellings are only tested.
 - Two entries are only confirmed as one household without a reviewer if they share a payment
   reference, or share a building, a unit and a family name and each names a flat. A group with one
   payment reference is always confirmed.
-- Those about groups start from normalized addresses and names, and end at the rows that the job
-  works out. Each batch of rows is proved to be saved as it's given. Normalizing, telling whether
-  an address names a flat, and handing the batches over are only tested.
+- Both of those start from normalized addresses and names, and end at the rows that the job works
+  out. Each batch of rows is proved to be saved as it's given. Normalizing, telling whether an
+  address names a flat, and handing the batches over are only tested.
+- Two entries that spell their name, unit and postcode alike are linked, whatever their street lines
+  say, if the name has a word in it. That other spellings come out the same is only tested.
 - Under `separate`, two entries share a household just when they have one payer, or their payers are
   in one of the reviewer's lists. Turning the request's ids into payers is only tested.
 - Lining up the roster gives each household in it exactly one position, in the order of the hashes.
