@@ -6,19 +6,24 @@
    we named the same block, hall or hostel. This has a limit, since a family that names its flat
    needs no reviewer: strangers with one family name are merged if both write something that reads
    as a flat but isn't, such as "T2".
-3. A warehouse never promises more than it has: open offers plus purchases stay within its stock.
+3. A warehouse never promises more than it has: open offers plus purchases that aren't canceled stay
+   within its stock.
 4. Nobody but the operator can see the seed until the groups are frozen, and no group changes after
    that.
 5. My entry is sealed. Until the sale closes only I can read or change it, and afterward nobody
    can change it.
 6. Nobody behind me in the draw is offered something that I ranked and could be sent, while I've
-   had no offer.
-7. A household gets at most one offer, and so buys at most one item.
+   had no offer. That goes for a unit that's freed or added later, too.
+7. A household gets at most one offer, even if its purchase is canceled, and so buys at most one
+   item.
 8. With the same name, unit and postcode, nothing that I write in my street line gets me a second
    position, unless a reviewer decides so. This leaves out entries with no name that an earlier
    release saved, and sales that it had already grouped.
 9. I'm only offered an item that I ranked, from a warehouse that delivers to me.
 10. A sale that gives a postcode length never holds an entry whose postcode has another length.
+11. A purchase is never both shipped and canceled, and gives back at most one unit, once, however
+    requests are repeated or race.
+12. A stock's units change only by an organizer's correction, or a cancellation without restocking.
 
 ## Other rules
 - The shop vouches for payment references, and charges and ships to exactly what the purchase says.
@@ -32,7 +37,8 @@
 - Only a household's first entry counts, and only that account gets the offer.
 - The operator is trusted with the seed. No route shows it before the draw, but whoever can read the
   data folder can see it.
-- Shoppers, or the shop's site, ask for their offer. The service notifies nobody.
+- The service notifies nobody. Shoppers ask for their offer, or the shop lists the open offers and
+  tells them.
 - Entries with the same payment reference, ignoring case, are one household. A reviewer can't split
   them, and can't decide a group that has their own entry in it.
 - A reviewer sees the addresses in doubtful groups only, and never payment references or rankings.
@@ -55,8 +61,18 @@
   order, and before `unknown_item`.
 - A `postcode_length` of null is refused.
 - If several warehouses can send an item, the one that's listed first does.
-- A household whose offer was declined or lapsed gets no other, and one that holds an offer isn't
-  moved up when a better item comes free.
+- A household whose offer was declined or lapsed gets no other, and nobody who has had an offer is
+  moved up when a better item comes free or is added.
 - An offer lasts from 1 second to 30 days, and its time runs even while the server is down.
-- Repeating a claim or a decline succeeds and changes nothing.
-- A sale can't be edited or canceled once it's announced, and accounts and closed entries are kept.
+- Repeating a claim or a decline succeeds and changes nothing, unless the purchase was canceled.
+- A `finished` sale goes back to `offering` whenever a unit is freed or added, even if it turns out
+  that nobody can be offered it. It then finishes again by itself.
+- An offer whose time has just run out counts as `held`, and is listed as open, until dealing has
+  marked it as lapsed.
+- A bad body or query gets its 400 before 404 or `wrong_phase`. So a cancellation that's repeated
+  still needs a `reason` and `restock`. An empty `?status=` gets 400.
+- A correction may name a warehouse with no items, if it names an item of another. The sale still
+  has to have that warehouse.
+- A shopper sees why their purchase was canceled, but not whether it was restocked.
+- Once a sale is announced, only its units can be edited, and it can't be canceled. Accounts and
+  closed entries are kept.
