@@ -189,3 +189,22 @@ test "entries that an earlier release accepted keep their chance" with scenarios
     expect line.map(each => each.get("{sale}/entry").int_at("household.position")) == [1, 2]
   })
 }
+
+// The release before purchases could be settled saved this store. It has a finished sale of one
+// console, which Ann bought. Di is next in line, ahead of two others.
+const finished_store = embed "../test/finished_store/"
+
+test "a purchase that an earlier release saved is still there" with scenarios {
+  saved_at = time.parse("2027-01-09T13:00:00Z") else panic("that's a time")
+  scenarios.run(main, autostart: false, files: finished_store, () => {
+    move_clock(saved_at - Moment.from_ms(checkpoint().at))
+    start([])
+    sale = "/sales/0664a22138ad5061b54547da1eee23e6"
+    olga = as_user("olga").with_header("authorization", "Bearer [REDACTED]")
+    ann = as_user("ann").with_header("authorization", "Bearer [REDACTED]")
+
+    expect olga.get(sale).text_at("phase") == "finished"
+    expect column(olga.get("{sale}/purchases"), "household") == [entry_id(sale, ann)]
+    expect offer_of(sale, ann) == "console from south, purchased"
+  })
+}
