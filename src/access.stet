@@ -62,6 +62,13 @@ pub fn check_is_organizer(staff: http.Staff<Text>) {
   if staff.role < organizer_role { fail error.forbidden() }
 }
 
+pub fn is_for_organizer(tx: Tx) -> Bool { tx.role >= organizer_role }
+
+// The rules see only a change's own role, and not the caller that its route let in.
+pub fn check_is_for_organizer(tx: Tx) {
+  if not is_for_organizer(tx) { fail error.forbidden() }
+}
+
 // Only staff decide a group, and nobody decides one that has their own entry in it.
 pub fn may_decide(state: State, tx: Tx, sale_id: Str, group_id: Str) -> Bool {
   claim if result {

@@ -18,6 +18,7 @@ import ./drawing
 import ./entries
 import ./freezing
 import ./offers
+import ./purchases
 import ./reviews
 import ./sale
 import ./sales
@@ -50,6 +51,7 @@ fn add_routes(edit router: http.Router<Text>) {
   drawing.add_routes(edit router)
   dealing.add_routes(edit router)
   offers.add_routes(edit router)
+  purchases.add_routes(edit router)
   router.health("/healthz", () => true)
 }
 

@@ -88,6 +88,7 @@ test "while a sale is open, not even staff can tell that Ann has entered" with s
     for outsider in [bo, olga] {
       for action in ["freeze", "draw"] { _ = outsider.post("{sale}/{action}", "") }
       _ = outsider.put("{sale}/reviews/{entry_id(sale, bo)}", decision("separate"))
+      _ = outsider.post("{sale}/purchases/{entry_id(sale, bo)}/ship", "")
     }
   })
 }
@@ -142,7 +143,7 @@ fn set_up_shopper(name: Str) -> Customer {
       "/sales/:sale_id/reviews/*",
       "POST /sales/:sale_id/freeze",
       "POST /sales/:sale_id/draw",
-      "/sales/:sale_id/purchases",
+      "/sales/:sale_id/purchases/*",
     ],
   }
 }

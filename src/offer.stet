@@ -2,7 +2,7 @@
 import json { Json }
 import ./stock { StockKey, Units }
 
-pub type Status = open | purchased | declined | lapsed
+pub type Status = open | purchased | declined | lapsed | shipped
 pub Status is Json
 
 // An offer is for one unit.
@@ -10,6 +10,8 @@ pub data Offer { stock: StockKey, expires_at: Moment, status: Status = :open }
 
 // The time is tested too, since an offer may be marked as lapsed a little late.
 pub fn Offer.can_be_answered(self, now: Moment) -> Bool { @status is :open and now < @expires_at }
+
+pub fn Offer.is_sold(self) -> Bool { @status is :purchased | :shipped }
 
 // One warehouse's free stock of one item.
 pub data Shelf { warehouse: Text, item: Text, free: Units }

@@ -1,19 +1,16 @@
-// The routes for a household's offer, and for the purchases that the shop has to fulfill.
+// The routes for a household's offer.
 import error
 import json { Json }
 import server/http { Request, Response, SignedIn }
 import server/verbs { Verbs }
-import ./access { Organizer }
-import ./entry { Delivery }
+import ./access
 import ./offer { Offer, Status }
-import ./paging { Listing, Wanted }
 import ./state { database }
 
 pub fn add_routes(edit router: http.Router<Text>) {
   router.read("GET /sales/:sale_id/offer", show)
   router.write("POST /sales/:sale_id/offer/claim", claim_offer)
   router.write("POST /sales/:sale_id/offer/decline", decline)
-  router.read("GET /sales/:sale_id/purchases", list_purchases)
 }
 
 data OfferView is Json { item: Text, warehouse: Text, expires_at: Moment, status: Status }
@@ -44,40 +41,14 @@ fn answer(caller: SignedIn<Text>, request: Request, sale_id: Str, status: Status
   database.write(request, caller, (state, tx) => {
     own = error.found(access.writer_for(tx).entry_in(state, sale_id))
     offer = error.found(state.offers.get((sale_id, own.id)))
-    if offer.status != status {
-      if not offer.can_be_answered(tx.now) {
-        fail error.conflict("this offer is no longer open", code: "offer_ended")
-      }
-
-      state.end_offer((sale_id, own.id), status)
-      state.deal_at(sale_id, tx.now)
+    is_repeat = if status is :purchased { offer.is_sold() } else { offer.status == status }
+    if is_repeat { return http.json_of(200, view(offer)) }
+    if not offer.can_be_answered(tx.now) {
+      fail error.conflict("this offer is no longer open", code: "offer_ended")
     }
 
+    state.end_offer((sale_id, own.id), status)
+    state.deal_at(sale_id, tx.now)
     http.json_of(200, view(Offer { ..offer, status }))
-  })
-}
-
-data Purchase is Json {
-  household: Text,
-  item: Text,
-  warehouse: Text,
-  delivery: Delivery,
-  payment: Text,
-}
-
-fn list_purchases(
-  _: Organizer,
-  request: Request,
-  sale_id: Str,
-  wanted: Wanted,
-) -> Listing<Purchase> {
-  database.read(request, state => {
-    state.check_has_reached(sale_id, :offering)
-    rows = state.offers.all_with_key(it => it.purchases, sale_id)
-    paging.listing(rows.page(wanted.from, wanted.limit, ((_, household), offer) => {
-      (_, warehouse, item) = offer.stock
-      first = access.closed_entry(state, sale_id, household)
-      Purchase { household, item, warehouse, delivery: first.delivery, payment: first.payment }
-    }))
   })
 }

@@ -43,6 +43,12 @@ pub State is saved_state.Stored {
       tx.keeps_rule("stock counts every offer and purchase", stock_adds_up(before, after))
     proved require kept_stock
 
+    kept_purchases = tx.keeps_rule(
+      "a purchase is settled once, by an organizer",
+      purchases_are_settled_once(before, after, tx),
+    )
+    proved require kept_purchases
+
     kept_groups = tx.keeps_rule(
       "an entry's household is the one that its group or its reviewer gives",
       households_follow_groups(before, after),
@@ -241,11 +247,20 @@ fn stock_adds_up(before: State, after: State) -> Bool {
     and after.offers.totals_match(
       before.offers,
       key: offer => offer.stock,
-      amount: offer => if offer.status is :purchased { 1 } else { 0 },
+      amount: offer => if offer.status is :purchased | :shipped { 1 } else { 0 },
       totals: after.stocks,
       totals_before: before.stocks,
       total: row => row.sold,
     )
+}
+
+// A purchase can only be settled, and nothing else can be. After that it never changes.
+fn purchases_are_settled_once(before: State, after: State, tx: Tx) -> Bool {
+  after.offers.all_changes(before.offers, (_, was, now) => match (was?.status, now?.status) {
+    (some(:purchased), some(:shipped)) => access.is_for_organizer(tx) and now?.stock == was?.stock
+    (some(:purchased | :shipped), _) | (_, some(:shipped)) => false
+    else => true
+  })
 }
 
 fn offers_are_wanted(before: State, after: State) -> Bool {
@@ -277,14 +292,15 @@ fn offers_are_sound(before: State, after: State, tx: Tx) -> Bool {
       and offer.stock.0 == key.0
       and before.is_in(key.0, :offering)
       and before.memberships.get(key) == key.1
-    (some(earlier), some(offer)) => earlier.status is :open
-      and offer.stock == earlier.stock
+    (some(earlier), some(offer)) => offer.stock == earlier.stock
       and offer.expires_at == earlier.expires_at
       and match offer.status {
-        :open => true
-        :lapsed => tx.now >= offer.expires_at
-        :purchased | :declined =>
-          tx.now < offer.expires_at and before.entries.get(key)?.owner == tx.user_id
+        :open => earlier.status is :open
+        :lapsed => earlier.status is :open and tx.now >= offer.expires_at
+        :purchased | :declined => earlier.status is :open
+          and tx.now < offer.expires_at
+          and before.entries.get(key)?.owner == tx.user_id
+        :shipped => earlier.status is :purchased
       }
     (_, none) => false
   })
@@ -309,14 +325,17 @@ pub spec fn keeps_counts(before: State, after: State) -> Bool {
     and every key: StockKey {
       held = (after.stocks.row(key)?.held else 0) - (before.stocks.row(key)?.held else 0)
       sold = (after.stocks.row(key)?.sold else 0) - (before.stocks.row(key)?.sold else 0)
-      after.offers.sum_change(before.offers, offer => units_in(offer, key, :open)) == held
-        and after.offers.sum_change(before.offers, offer => units_in(offer, key, :purchased))
-          == sold
+      after.offers.sum_change(before.offers, offer => held_by(offer, key)) == held
+        and after.offers.sum_change(before.offers, offer => sold_by(offer, key)) == sold
     }
 }
 
-spec fn units_in(offer: Offer, key: StockKey, status: Status) -> Int {
-  if offer.stock == key and offer.status == status { 1 } else { 0 }
+spec fn held_by(offer: Offer, key: StockKey) -> Int {
+  if offer.stock == key and offer.status is :open { 1 } else { 0 }
+}
+
+spec fn sold_by(offer: Offer, key: StockKey) -> Int {
+  if offer.stock == key and offer.status is :purchased | :shipped { 1 } else { 0 }
 }
 
 // The household's first entry ranks the stock's item, and its warehouse delivers to that entry.

@@ -136,3 +136,56 @@ pub fn offer_of(sale: Str, shopper: TestClient) -> Text {
   if reply.status() == 404 { return "none" }
   "{reply.text_at("item")} from {reply.text_at("warehouse")}, {reply.text_at("status")}"
 }
+
+// A sale that has been drawn, with its organizer and its shoppers in line.
+pub data Drawn { sale: Text, olga: TestClient, line: List<TestClient> }
+
+// One warehouse, which delivers to "56". `stock` is JSON.
+pub fn south_with(stock: Str) -> Text {
+  "[\{\"id\":\"south\",\"delivers_to\":[\"56\"],\"stock\":{stock}}]"
+}
+
+// Draws a sale from "south" for households that all have the same ranking.
+pub fn drawn_sale(
+  stock: Str,
+  names: List<Text> = ["ann", "bo", "cy", "di"],
+  ranking: List<Text> = ["console"],
+) -> Drawn {
+  olga = log_in("olga")
+  sale = announce(olga, south_with(stock))
+  line = run_draw(olga, sale, names.map(name => enter(sale, name, Form { name, ranking })))
+  Drawn { sale, olga, line }
+}
+
+// `action` is "claim" or "decline".
+pub fn Drawn.answer(self, at: Size, action: Str) -> Reply {
+  @line[at].post("{@sale}/offer/{action}", "")
+}
+
+pub fn Drawn.household(self, at: Size) -> Text { entry_id(@sale, @line[at]) }
+
+pub fn Drawn.ship(self, at: Size) -> Reply {
+  @olga.post("{@sale}/purchases/{@household(at)}/ship", "")
+}
+
+// Lets dealing catch up, and describes the sale and each stock of its first warehouse, as in
+// "offering, console 2/1/0" for 2 units, 1 held and 0 sold.
+pub fn Drawn.summary(self) -> Text {
+  wait(1s)
+  shown = @olga.get(@sale)
+  stock = json.try_decode<Map<Text, Counts>>(shown.json_at("warehouses.0.stock"))
+    else panic("that's a warehouse's stock")
+  counts = stock.map((item, row) => "{item} {row.units}/{row.held}/{row.sold}")
+  "{shown.text_at("phase")}, {counts.join(", ")}"
+}
+
+data Counts is Json { units: Int, held: Int, sold: Int }
+
+// Lets dealing catch up, and describes each household's offer, leaving out "from south".
+pub fn Drawn.offers(self) -> List<Text> {
+  wait(1s)
+  @line.map(each => offer_of(@sale, each).replace(" from south,", ""))
+}
+
+// A refusal's status and code, as in "409 settled".
+pub fn refusal(reply: Reply) -> Text { "{reply.status()} {reply.text_at("error")}" }

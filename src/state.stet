@@ -73,7 +73,7 @@ pub data OfferIndexes { expiry: store.Index<(Text, Moment)>, purchases: store.In
 pub OfferIndexes is store.Indexes<EntryKey, Offer> {
   fn add_keys(edit self, key: EntryKey, offer: Offer) {
     if offer.status is :open { @expiry.add((key.0, offer.expires_at)) }
-    if offer.status is :purchased { @purchases.add(key.0) }
+    if offer.is_sold() { @purchases.add(key.0) }
   }
 }
 
@@ -150,6 +150,10 @@ fn State.stock(self, key: StockKey) -> Stock {
   @stocks.get(key) else panic("stock is never removed")
 }
 
+pub fn State.offer(self, key: EntryKey) -> Offer {
+  @offers.get(key) else panic("an offer is never removed")
+}
+
 pub fn State.mark_searched(edit self, key: StockKey, position: Int) {
   row = @stock(key)
   @stocks.put(key, Stock { ..row, searched: max(row.searched, position) })
@@ -163,14 +167,20 @@ pub fn State.make_offer(edit self, household_id: Str, key: StockKey, expires_at:
 }
 
 pub fn State.end_offer(edit self, key: EntryKey, status: Status) {
-  require status is not :open
+  require status is :purchased | :declined | :lapsed
 
-  offer = @offers.get(key) else panic("an offer is never removed")
+  offer = @offer(key)
   if offer.status is not :open { panic("an offer ends only once") }
   row = @stock(offer.stock)
   sold = if status is :purchased { row.sold + 1 } else { row.sold }
   @stocks.put(offer.stock, Stock { ..row, held: row.held - 1, sold })
   @offers.put(key, Offer { ..offer, status })
+}
+
+pub fn State.ship(edit self, key: EntryKey) {
+  offer = @offer(key)
+  if offer.status is not :purchased { panic("a purchase is settled only once") }
+  @offers.put(key, Offer { ..offer, status: :shipped })
 }
 
 // When the sale's next open offer expires.

@@ -275,3 +275,39 @@ test "an offer is answered in time by its shopper, and lapses only afterward" {
   expect allows(:offering, state => state.end_offer(("s", "a"), :lapsed), now: expiry)
   expect not allows(:offering, state => state.end_offer(("s", "a"), :lapsed))
 }
+
+// Household a has bought its console.
+fn sale_with_purchase() -> State {
+  var state = sale_in(:offering)
+  state.end_offer(("s", "a"), :purchased)
+  state
+}
+
+// Gives a's offer any status, with the counts to match, as no route would.
+fn State.force_status(edit self, status: Status) {
+  offer = Offer { stock: consoles, expires_at: expiry, status }
+  @offers.put(("s", "a"), offer)
+  @stocks.put(consoles, Stock {
+    units: 2,
+    held: if status is :open { 1 } else { 0 },
+    sold: if offer.is_sold() { 1 } else { 0 },
+  })
+}
+
+test "only an organizer settles a purchase" {
+  role = each(access.shopper_role, access.reviewer_role, access.organizer_role)
+  expect sale_with_purchase().allows(state => state.ship(("s", "a")), "a", role: role)
+    == (role == access.organizer_role)
+}
+
+test "only a purchase is settled, and then it never changes" {
+  statuses: List<Status> = [:open, :declined, :lapsed, :purchased, :shipped]
+  (was, now) = (statuses[each(0..5)], statuses[each(0..5)])
+  var earlier = sale_in(:offering)
+  earlier.force_status(was)
+
+  is_answer = was is :open and now is :declined | :purchased
+  is_settling = was is :purchased and now is :shipped
+  expect earlier.allows(state => state.force_status(now), "a", role: access.organizer_role)
+    == (was == now or is_answer or is_settling)
+}
