@@ -3,11 +3,11 @@ import tasks
 import time
 import server/access_test { Customer }
 import server/request_search
-import server/scenarios { anonymous, as_user, checkpoint, move_clock, start, wait }
+import server/scenarios { TestClient, anonymous, as_user, checkpoint, move_clock, start, wait }
 import server/two_worlds
 import ./scenes {
-  Form, announce, close, column, decision, enter, enter_hostel, entry_id, log_in, offer_of,
-  run_draw, sign_up, wait_for_phase, with_server,
+  Drawn, Form, announce, cancellation, close, column, decision, enter, enter_hostel, entry_id,
+  log_in, offer_of, run_draw, sign_up, wait_for_phase, with_server,
 }
 import ./lottery
 
@@ -72,6 +72,12 @@ test "whatever fails, a unit is passed on once, and a purchase is kept" with sce
   })
 }
 
+// `two_worlds` can't find arguments for these routes by itself.
+fn try_to_manage(outsider: TestClient, sale: Str, household: Str) {
+  _ = outsider.post("{sale}/purchases/{household}/ship", "")
+  _ = outsider.post("{sale}/purchases/{household}/cancel", cancellation(true))
+}
+
 test "while a sale is open, not even staff can tell that Ann has entered" with scenarios {
   set_time_limit(120s)
   two_worlds.run(with_server, worlds => {
@@ -88,7 +94,7 @@ test "while a sale is open, not even staff can tell that Ann has entered" with s
     for outsider in [bo, olga] {
       for action in ["freeze", "draw"] { _ = outsider.post("{sale}/{action}", "") }
       _ = outsider.put("{sale}/reviews/{entry_id(sale, bo)}", decision("separate"))
-      _ = outsider.post("{sale}/purchases/{entry_id(sale, bo)}/ship", "")
+      try_to_manage(outsider, sale, entry_id(sale, bo))
     }
   })
 }
@@ -109,17 +115,22 @@ test "a reviewer can't tell what Ann ranked, or her payment reference" with scen
 
     close(sale)
     expect olga.get("{sale}/reviews/{entry_id(sale, bo)}/entries").contains("Ann Rao")
-    for outsider in [bo, olga] { _ = outsider.delete("{sale}/entry") }
+    for outsider in [bo, olga] {
+      try_to_manage(outsider, sale, entry_id(sale, bo))
+      _ = outsider.delete("{sale}/entry")
+    }
   })
 }
 
 // A shopper with an open offer in one sale, a doubtful group in another, and an entry in a third
-// that's still open. The offer and the third sale outlast the next shopper's set-up.
+// that's still open. The offer and the third sale outlast the next shopper's set-up. In three more
+// sales the shopper has a purchase: one shipped, one canceled and one still to be settled.
 fn set_up_shopper(name: Str) -> Customer {
   (olga, shopper, neighbor) = (log_in("olga"), sign_up(name), sign_up("{name}-next-door"))
   drawn = announce(olga, offer_seconds: 86_400)
   (doubted, open) = (announce(olga), announce(olga, closes_in: 24h))
-  for sale in [drawn, doubted, open] {
+  (shipped, canceled, bought) = (announce(olga), announce(olga), announce(olga))
+  for sale in [drawn, doubted, open, shipped, canceled, bought] {
     expect shopper.put("{sale}/entry", Form { name }.body()).status() == 201
   }
 
@@ -132,6 +143,17 @@ fn set_up_shopper(name: Str) -> Customer {
   partings: List<List<List<Text>>> = [[[own], [other]], [[own, other]]]
   for together in partings {
     expect olga.put("{doubted}/reviews/{own}", decision("separate", together)).status() == 200
+  }
+
+  for sale in [shipped, canceled, bought] {
+    scenes.freeze(olga, sale)
+    scenes.draw(olga, sale)
+    wait(1s)
+    expect shopper.post("{sale}/offer/claim", "").status() == 200
+  }
+
+  for (sale, action, body) in [(shipped, "ship", ""), (canceled, "cancel", cancellation(true))] {
+    expect olga.post("{sale}/purchases/{entry_id(sale, shopper)}/{action}", body).status() == 200
   }
 
   Customer {
@@ -195,7 +217,8 @@ test "entries that an earlier release accepted keep their chance" with scenarios
 // console, which Ann bought. Di is next in line, ahead of two others.
 const finished_store = embed "../test/finished_store/"
 
-test "a purchase that an earlier release saved is still there" with scenarios {
+test "a purchase that an earlier release saved can be canceled, and its unit passed on"
+    with scenarios {
   saved_at = time.parse("2027-01-09T13:00:00Z") else panic("that's a time")
   scenarios.run(main, autostart: false, files: finished_store, () => {
     move_clock(saved_at - Moment.from_ms(checkpoint().at))
@@ -203,9 +226,16 @@ test "a purchase that an earlier release saved is still there" with scenarios {
     sale = "/sales/0664a22138ad5061b54547da1eee23e6"
     olga = as_user("olga").with_header("authorization", "Bearer [REDACTED]")
     ann = as_user("ann").with_header("authorization", "Bearer [REDACTED]")
+    di = as_user("di").with_header("authorization", "Bearer [REDACTED]")
 
     expect olga.get(sale).text_at("phase") == "finished"
     expect column(olga.get("{sale}/purchases"), "household") == [entry_id(sale, ann)]
+    expect column(olga.get("{sale}/purchases"), "status") == ["purchased"]
     expect offer_of(sale, ann) == "console from south, purchased"
+
+    drawn = Drawn { sale, olga, line: [ann, di] }
+    expect drawn.cancel(0, restock: true).status() == 200
+    expect drawn.offers() == ["console canceled", "console open"]
+    expect drawn.summary() == "offering, console 1/1/0"
   })
 }

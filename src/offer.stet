@@ -1,9 +1,23 @@
 // What a household is offered.
 import json { Json }
+import ./household { Reason }
 import ./stock { StockKey, Units }
 
-pub type Status = open | purchased | declined | lapsed | shipped
-pub Status is Json
+// Without `restock`, the unit is written off.
+pub data Cancellation { reason: Reason, restock: Bool }
+pub Cancellation is Json
+
+// A purchase is settled by being shipped or canceled.
+pub type Status = open | purchased | declined | lapsed | shipped | canceled(Cancellation)
+
+pub table status_name(status: Status) -> Str {
+  :open        => "open"
+  :purchased   => "purchased"
+  :declined    => "declined"
+  :lapsed      => "lapsed"
+  :shipped     => "shipped"
+  :canceled(_) => "canceled"
+}
 
 // An offer is for one unit.
 pub data Offer { stock: StockKey, expires_at: Moment, status: Status = :open }
@@ -12,6 +26,10 @@ pub data Offer { stock: StockKey, expires_at: Moment, status: Status = :open }
 pub fn Offer.can_be_answered(self, now: Moment) -> Bool { @status is :open and now < @expires_at }
 
 pub fn Offer.is_sold(self) -> Bool { @status is :purchased | :shipped }
+
+pub fn Offer.cancellation(self) -> Cancellation? {
+  if @status is :canceled(made) { made } else { none }
+}
 
 // One warehouse's free stock of one item.
 pub data Shelf { warehouse: Text, item: Text, free: Units }

@@ -4,7 +4,7 @@ import json { Json }
 import server/http { Request, Response, SignedIn }
 import server/verbs { Verbs }
 import ./access
-import ./offer { Offer, Status }
+import ./offer { Offer, Status, status_name }
 import ./state { database }
 
 pub fn add_routes(edit router: http.Router<Text>) {
@@ -13,11 +13,23 @@ pub fn add_routes(edit router: http.Router<Text>) {
   router.write("POST /sales/:sale_id/offer/decline", decline)
 }
 
-data OfferView is Json { item: Text, warehouse: Text, expires_at: Moment, status: Status }
+data OfferView is Json {
+  item: Text,
+  warehouse: Text,
+  expires_at: Moment,
+  status: Text,
+  reason: Text?,
+}
 
 fn view(offer: Offer) -> OfferView {
   (_, warehouse, item) = offer.stock
-  OfferView { item, warehouse, expires_at: offer.expires_at, status: offer.status }
+  OfferView {
+    item,
+    warehouse,
+    expires_at: offer.expires_at,
+    status: status_name(offer.status),
+    reason: offer.cancellation()?.reason,
+  }
 }
 
 // An offer is saved under its household's first entry, so only that entry's shopper finds it.

@@ -5,13 +5,14 @@ import server/http { Request, Response }
 import server/verbs { Verbs }
 import ./access { Organizer }
 import ./entry { Delivery }
-import ./offer { Offer, Status }
+import ./offer { Cancellation, Offer, Status, status_name }
 import ./paging { Listing, Wanted }
 import ./state { EntryKey, State, database }
 
 pub fn add_routes(edit router: http.Router<Text>) {
   router.read("GET /sales/:sale_id/purchases", list)
   router.write("POST /sales/:sale_id/purchases/:household/ship", ship)
+  router.write("POST /sales/:sale_id/purchases/:household/cancel", cancel)
 }
 
 data Purchase is Json {
@@ -20,7 +21,9 @@ data Purchase is Json {
   warehouse: Text,
   delivery: Delivery,
   payment: Text,
-  status: Status,
+  status: Text,
+  reason: Text?,
+  restock: Bool?,
 }
 
 fn view(state: State, key: EntryKey, offer: Offer) -> Purchase {
@@ -33,7 +36,9 @@ fn view(state: State, key: EntryKey, offer: Offer) -> Purchase {
     warehouse,
     delivery: first.delivery,
     payment: first.payment,
-    status: offer.status,
+    status: status_name(offer.status),
+    reason: offer.cancellation()?.reason,
+    restock: offer.cancellation()?.restock,
   }
 }
 
@@ -45,17 +50,30 @@ fn list(_: Organizer, request: Request, sale_id: Str, wanted: Wanted) -> Listing
   })
 }
 
-// Shipping again changes nothing, so a client can always retry.
 fn ship(organizer: Organizer, request: Request, sale_id: Str, household: Str) -> Response {
+  settle(organizer, request, (sale_id, household), :shipped)
+}
+
+fn cancel(
+  organizer: Organizer,
+  request: Request,
+  sale_id: Str,
+  household: Str,
+  cancellation: Cancellation,
+) -> Response {
+  settle(organizer, request, (sale_id, household), :canceled(cancellation))
+}
+
+// Settling a purchase the same way again changes nothing, so a client can always retry.
+fn settle(organizer: Organizer, request: Request, key: EntryKey, status: Status) -> Response {
   database.write(request, organizer.caller, (state, tx) => {
     access.check_is_for_organizer(tx)
-    state.check_has_reached(sale_id, :offering)
-    key: EntryKey = (sale_id, household)
-    offer = error.found(state.offers.get(key))
-    match offer.status {
-      :open | :declined | :lapsed => fail error.not_found()
-      :purchased => state.ship(key)
-      :shipped => {}
+    state.check_has_reached(key.0, :offering)
+    match (error.found(state.offers.get(key)).status, status) {
+      (:open | :declined | :lapsed, _) => fail error.not_found()
+      (:purchased, _) => state.settle(key, status, tx.now)
+      (:shipped, :shipped) | (:canceled(_), :canceled(_)) => {}
+      else => fail error.conflict("this purchase was settled the other way", code: "settled")
     }
 
     http.json_of(200, view(state, key, state.offer(key)))

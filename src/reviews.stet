@@ -6,7 +6,7 @@ import server/verbs { Verbs }
 import ./access
 import ./entry { Delivery }
 import ./grouping { Doubt }
-import ./household { Decision, Review, Verdict }
+import ./household { Decision, Reason, Review, Verdict }
 import ./paging { Listing, Wanted }
 import ./state { State, database }
 
@@ -65,8 +65,6 @@ fn list_entries(
     }))
   })
 }
-
-type Reason = Text where not it.is_blank() and it.size <= 1_000, "must have 1 to 1,000 bytes"
 
 // `together` has lists of entries' ids, and each list is one household.
 data NewDecision is Json { verdict: Verdict, together: List<List<Text>> = [], reason: Reason }

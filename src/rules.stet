@@ -49,6 +49,12 @@ pub State is saved_state.Stored {
     )
     proved require kept_purchases
 
+    kept_units = tx.keeps_rule(
+      "a stock loses a unit just when one is written off",
+      units_are_accounted_for(before, after),
+    )
+    proved require kept_units
+
     kept_groups = tx.keeps_rule(
       "an entry's household is the one that its group or its reviewer gives",
       households_follow_groups(before, after),
@@ -94,7 +100,7 @@ fn terms_are_fixed(before: State, after: State) -> Bool {
   })
     and after.warehouses.all_old_rows(before.warehouses, _ => false)
     and after.stocks.all_changes(before.stocks, (key, was, now) => {
-      if was is none { not before.sales.has(key.0) } else { now?.units == was?.units }
+      if was is none { not before.sales.has(key.0) } else { now is not none }
     })
 }
 
@@ -102,6 +108,7 @@ fn phases_are_in_order(before: State, after: State) -> Bool {
   after.sales.all_changes(before.sales, (_, was, now) => match (was, now) {
     (none, some(sale)) => sale.phase is :open
     (some(earlier), some(sale)) => 0 <= Int(sale.phase) - Int(earlier.phase) <= 1
+      or (earlier.phase is :finished and sale.phase is :offering)
     (_, none) => false
   })
 }
@@ -257,10 +264,28 @@ fn stock_adds_up(before: State, after: State) -> Bool {
 // A purchase can only be settled, and nothing else can be. After that it never changes.
 fn purchases_are_settled_once(before: State, after: State, tx: Tx) -> Bool {
   after.offers.all_changes(before.offers, (_, was, now) => match (was?.status, now?.status) {
-    (some(:purchased), some(:shipped)) => access.is_for_organizer(tx) and now?.stock == was?.stock
-    (some(:purchased | :shipped), _) | (_, some(:shipped)) => false
+    (some(:purchased), some(:shipped | :canceled(_))) =>
+      access.is_for_organizer(tx) and now?.stock == was?.stock
+    (some(:purchased | :shipped | :canceled(_)), _) | (_, some(:shipped | :canceled(_))) => false
     else => true
   })
+}
+
+fn units_are_accounted_for(before: State, after: State) -> Bool {
+  if after.offers.all_changes(before.offers, (_, _, _) => false) {
+    return after.stocks.all_changes(before.stocks, (_, was, now) => {
+      was is none or now?.units == was?.units
+    })
+  }
+
+  after.offers.totals_match(
+    before.offers,
+    key: offer => offer.stock,
+    amount: offer => if offer.status is :canceled(made) and not made.restock { -1 } else { 0 },
+    totals: after.stocks,
+    totals_before: before.stocks,
+    total: row => row.units,
+  )
 }
 
 fn offers_are_wanted(before: State, after: State) -> Bool {
@@ -300,7 +325,7 @@ fn offers_are_sound(before: State, after: State, tx: Tx) -> Bool {
         :purchased | :declined => earlier.status is :open
           and tx.now < offer.expires_at
           and before.entries.get(key)?.owner == tx.user_id
-        :shipped => earlier.status is :purchased
+        :shipped | :canceled(_) => earlier.status is :purchased
       }
     (_, none) => false
   })

@@ -14,7 +14,7 @@ pub data Terms {
   postcode_length: PostcodeLength? = none,  // not counting spaces and hyphens
 }
 
-// A sale goes through these in order, and never goes back.
+// A sale goes through these in order. It only goes back from `finished`, to offer another unit.
 pub type Phase = open | grouping | review | freezing | frozen | drawing | offering | finished
 
 pub type Sale {

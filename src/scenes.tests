@@ -127,6 +127,10 @@ pub fn run_draw(organizer: TestClient, sale: Str, shoppers: [TestClient]) -> Lis
   freeze(organizer, sale)
   draw(organizer, sale)
   wait(1s)
+  in_line(sale, shoppers)
+}
+
+pub fn in_line(sale: Str, shoppers: [TestClient]) -> List<TestClient> {
   shoppers.sorted_by(each => each.get("{sale}/entry").int_at("household.position"))
 }
 
@@ -166,6 +170,14 @@ pub fn Drawn.household(self, at: Size) -> Text { entry_id(@sale, @line[at]) }
 
 pub fn Drawn.ship(self, at: Size) -> Reply {
   @olga.post("{@sale}/purchases/{@household(at)}/ship", "")
+}
+
+pub fn cancellation(restock: Bool, reason: Str = "Card declined") -> Text {
+  json.object().put("reason", reason).put("restock", restock).finish()
+}
+
+pub fn Drawn.cancel(self, at: Size, restock: Bool, reason: Str = "Card declined") -> Reply {
+  @olga.post("{@sale}/purchases/{@household(at)}/cancel", cancellation(restock, reason))
 }
 
 // Lets dealing catch up, and describes the sale and each stock of its first warehouse, as in

@@ -177,10 +177,25 @@ pub fn State.end_offer(edit self, key: EntryKey, status: Status) {
   @offers.put(key, Offer { ..offer, status })
 }
 
-pub fn State.ship(edit self, key: EntryKey) {
+pub fn State.settle(edit self, key: EntryKey, status: Status, now: Moment) {
+  require status is :shipped | :canceled(_)
+
   offer = @offer(key)
   if offer.status is not :purchased { panic("a purchase is settled only once") }
-  @offers.put(key, Offer { ..offer, status: :shipped })
+  @offers.put(key, Offer { ..offer, status })
+
+  :canceled(cancellation) = status else return
+  row = @stock(offer.stock)
+  units = if cancellation.restock { row.units } else { row.units - 1 }
+  @stocks.put(offer.stock, Stock { ..row, units, sold: row.sold - 1 })
+  if cancellation.restock { @pass_on_free_stock(key.0, now) }
+}
+
+// Call this when a unit is freed or added. Before the draw, the unit just waits for the first deal.
+fn State.pass_on_free_stock(edit self, sale_id: Str, now: Moment) {
+  if not @sale(sale_id).has_reached(:offering) { return }
+  @move_on(sale_id, :offering)
+  @deal_at(sale_id, now)
 }
 
 // When the sale's next open offer expires.

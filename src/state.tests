@@ -2,6 +2,7 @@
 // were weakened or removed.
 import ./entry { Delivery }
 import ./household { Decision, Verdict }
+import ./offer { Cancellation }
 import ./sale { PostcodeLength, Terms }
 
 const closing: Moment = Moment.epoch() + 1h
@@ -69,10 +70,14 @@ test "a sale's seed and stock can't be changed" {
   expect not allows(:open, state => state.stocks.put(("s", "hub", "pony"), Stock { units: 1 }))
 }
 
-test "a sale can't skip a phase or go back" {
+test "a sale can't skip a phase, or go back but to offer again" {
   expect allows(:frozen, state => state.move_on("s", :drawing))
   expect not allows(:review, state => state.move_on("s", :drawing))
   expect not allows(:frozen, state => state.move_on("s", :review))
+  expect not allows(:offering, state => state.move_on("s", :drawing))
+
+  phase = each(Phase.all)
+  expect allows(:finished, state => state.move_on("s", phase)) == (phase is :offering | :finished)
 }
 
 test "a phase can't end with its work undone" {
@@ -283,12 +288,14 @@ fn sale_with_purchase() -> State {
   state
 }
 
+fn canceled(restock: Bool) -> Status { :canceled(Cancellation { reason: "Unpaid", restock }) }
+
 // Gives a's offer any status, with the counts to match, as no route would.
 fn State.force_status(edit self, status: Status) {
   offer = Offer { stock: consoles, expires_at: expiry, status }
   @offers.put(("s", "a"), offer)
   @stocks.put(consoles, Stock {
-    units: 2,
+    units: if status == canceled(false) { 1 } else { 2 },
     held: if status is :open { 1 } else { 0 },
     sold: if offer.is_sold() { 1 } else { 0 },
   })
@@ -296,18 +303,38 @@ fn State.force_status(edit self, status: Status) {
 
 test "only an organizer settles a purchase" {
   role = each(access.shopper_role, access.reviewer_role, access.organizer_role)
-  expect sale_with_purchase().allows(state => state.ship(("s", "a")), "a", role: role)
+  status = each(Status.shipped, canceled(true), canceled(false))
+  expect sale_with_purchase()
+      .allows(state => state.settle(("s", "a"), status, closing), "a", role: role)
     == (role == access.organizer_role)
 }
 
 test "only a purchase is settled, and then it never changes" {
-  statuses: List<Status> = [:open, :declined, :lapsed, :purchased, :shipped]
-  (was, now) = (statuses[each(0..5)], statuses[each(0..5)])
+  statuses: List<Status> = [
+    :open,
+    :declined,
+    :lapsed,
+    :purchased,
+    :shipped,
+    canceled(true),
+    canceled(false),
+  ]
+  (was, now) = (statuses[each(0..7)], statuses[each(0..7)])
   var earlier = sale_in(:offering)
   earlier.force_status(was)
 
   is_answer = was is :open and now is :declined | :purchased
-  is_settling = was is :purchased and now is :shipped
+  is_settling = was is :purchased and now is :shipped | :canceled(_)
   expect earlier.allows(state => state.force_status(now), "a", role: access.organizer_role)
     == (was == now or is_answer or is_settling)
+}
+
+test "a cancellation frees its unit or writes it off, and nothing more" {
+  (restock, units, sold) = (each(true, false), each(1..4), each(0..2))
+  is_allowed = sale_with_purchase().allows(state => {
+    state.settle(("s", "a"), canceled(restock), closing)
+    state.stocks.put(consoles, Stock { units, sold })
+  }, role: access.organizer_role)
+
+  expect is_allowed == (sold == 0 and units == if restock { 2 } else { 1 })
 }
