@@ -42,10 +42,26 @@ fn view(state: State, key: EntryKey, offer: Offer) -> Purchase {
   }
 }
 
-fn list(_: Organizer, request: Request, sale_id: Str, wanted: Wanted) -> Listing<Purchase> {
+type PurchaseStatus = purchased | shipped | canceled
+
+data Filter { status: PurchaseStatus? }
+Filter is http.Query { null_is_none = false }
+
+fn list(
+  _: Organizer,
+  request: Request,
+  sale_id: Str,
+  filter: Filter,
+  wanted: Wanted,
+) -> Listing<Purchase> {
   database.read(request, state => {
     state.check_has_reached(sale_id, :offering)
-    rows = state.offers.all_with_key(it => it.purchases, sale_id)
+    rows = if filter.status is some(status) {
+      state.offers.all_with_key(it => it.purchase_status, (sale_id, status.name))
+    } else {
+      state.offers.all_with_key(it => it.purchases, sale_id)
+    }
+
     paging.listing(rows.page(wanted.from, wanted.limit, (key, offer) => view(state, key, offer)))
   })
 }

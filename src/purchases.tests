@@ -66,6 +66,11 @@ test "a canceled purchase's unit goes down the line, and the sale finishes again
     expect drawn.answer(3, "claim").status() == 200
     expect drawn.summary() == "finished, console 2/0/2"
     expect listed(drawn, "") == ["P1 shipped", "P4 purchased"]
+    expect listed(drawn, "?status=purchased") == ["P4 purchased"]
+    expect listed(drawn, "?status=shipped") == ["P1 shipped"]
+    expect listed(drawn, "?status=canceled") == ["P2 canceled"]
+    expect drawn.olga.get("{drawn.sale}/purchases?status=canceled").json_at("items.0")
+      == canceled.body
   })
 }
 
@@ -155,5 +160,24 @@ test "canceling needs a reason, and has to say whether to restock" with scenario
 
     expect drawn.offers() == ["console purchased"]
     expect drawn.cancel(0, true, "x".repeat(1_000)).status() == 200
+  })
+}
+
+test "purchases of one status come in pages, and no other status can be asked for" with scenarios {
+  with_server(() => {
+    drawn = drawn_sale(`{"console":4}`)
+    for at in 0..4 { expect drawn.answer(at, "claim").status() == 200 }
+    for at in 0..3 { expect drawn.ship(at).status() == 200 }
+
+    path = "{drawn.sale}/purchases?status="
+    first = drawn.olga.get("{path}shipped&limit=2")
+    second = drawn.olga.get("{path}shipped&limit=2&from={first.text_at("next")}")
+    expect first.int_at("items.size") == 2 and second.json_at("next") == "null"
+    expect column(first, "household") + column(second, "household")
+      == List.filled_by(3, at => drawn.household(at)).sorted()
+
+    for status in ["", "open", "declined", "lapsed", "cancelled", "Shipped", "shipped,canceled"] {
+      expect drawn.olga.get("{path}{status}").status() == 400
+    }
   })
 }

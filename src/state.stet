@@ -10,7 +10,7 @@ import ./address
 import ./entry { Entry }
 import ./household { Match, Review }
 import ./lottery
-import ./offer { Offer, Status }
+import ./offer { Offer, Status, status_name }
 import ./sale { Phase, Sale }
 import ./stock { Stock, StockKey, Warehouse }
 
@@ -67,13 +67,20 @@ pub PlaceIndexes is store.Indexes<(Text, Int), Text> {
   }
 }
 
-// Only open offers are in `expiry`.
-pub data OfferIndexes { expiry: store.Index<(Text, Moment)>, purchases: store.Index<Text> }
+// Only open offers are in `expiry`, and `purchases` leaves out the canceled ones.
+pub data OfferIndexes {
+  expiry: store.Index<(Text, Moment)>,
+  purchases: store.Index<Text>,
+  purchase_status: store.Index<(Text, Text)>,
+}
 
 pub OfferIndexes is store.Indexes<EntryKey, Offer> {
   fn add_keys(edit self, key: EntryKey, offer: Offer) {
     if offer.status is :open { @expiry.add((key.0, offer.expires_at)) }
     if offer.is_sold() { @purchases.add(key.0) }
+    if offer.status is :purchased | :shipped | :canceled(_) {
+      @purchase_status.add((key.0, status_name(offer.status)))
+    }
   }
 }
 
