@@ -1,5 +1,5 @@
 // Goes down the line, and offers the free stock to the households that it can be sent to. A unit
-// whose offer is declined or lapses is free again, and so is one that's canceled and restocked.
+// whose offer is declined or lapses is free again, and so is one that's restocked or added.
 import server/http
 import server/jobs
 import server/saved_state { Tx }

@@ -41,6 +41,9 @@ claim never uses sale.Sale.revealed_seed except [
 
 claim never uses sale.Sale.has_terms_and_seed_of except [state.terms_are_fixed]
 
+// The rules let any organizer's change correct stock, and this keeps that to the one route.
+claim never uses state.State.correct_units except [sales.correct_stock]
+
 fn add_routes(edit router: http.Router<Text>) {
   accounts.add_routes(edit router)
   sales.add_routes(edit router)

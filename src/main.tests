@@ -76,6 +76,7 @@ test "whatever fails, a unit is passed on once, and a purchase is kept" with sce
 fn try_to_manage(outsider: TestClient, sale: Str, household: Str) {
   _ = outsider.post("{sale}/purchases/{household}/ship", "")
   _ = outsider.post("{sale}/purchases/{household}/cancel", cancellation(true))
+  _ = outsider.post("{sale}/stock", `{"hub":{"console":0}}`)
 }
 
 test "while a sale is open, not even staff can tell that Ann has entered" with scenarios {
@@ -122,12 +123,17 @@ test "a reviewer can't tell what Ann ranked, or her payment reference" with scen
   })
 }
 
+const two_warehouses = """
+  [\{"id":"hub","delivers_to":[""],"stock":\{"console":1,"tv":1}},
+   \{"id":"far","delivers_to":["11"],"stock":\{"console":0,"tv":0}}]
+  """
+
 // A shopper with an open offer in one sale, a doubtful group in another, and an entry in a third
 // that's still open. The offer and the third sale outlast the next shopper's set-up. In three more
 // sales the shopper has a purchase: one shipped, one canceled and one still to be settled.
 fn set_up_shopper(name: Str) -> Customer {
   (olga, shopper, neighbor) = (log_in("olga"), sign_up(name), sign_up("{name}-next-door"))
-  drawn = announce(olga, offer_seconds: 86_400)
+  drawn = announce(olga, two_warehouses, offer_seconds: 86_400)
   (doubted, open) = (announce(olga), announce(olga, closes_in: 24h))
   (shipped, canceled, bought) = (announce(olga), announce(olga), announce(olga))
   for sale in [drawn, doubted, open, shipped, canceled, bought] {
@@ -156,6 +162,8 @@ fn set_up_shopper(name: Str) -> Customer {
     expect olga.post("{sale}/purchases/{entry_id(sale, shopper)}/{action}", body).status() == 200
   }
 
+  totals = `{"hub":{"console":2,"tv":0},"far":{"console":1,"tv":1}}`
+  expect olga.post("{drawn}/stock", totals).status() == 200
   Customer {
     people: [shopper],
     staff: [olga],
@@ -166,6 +174,7 @@ fn set_up_shopper(name: Str) -> Customer {
       "POST /sales/:sale_id/freeze",
       "POST /sales/:sale_id/draw",
       "/sales/:sale_id/purchases/*",
+      "POST /sales/:sale_id/stock",
     ],
   }
 }

@@ -50,8 +50,8 @@ pub State is saved_state.Stored {
     proved require kept_purchases
 
     kept_units = tx.keeps_rule(
-      "a stock loses a unit just when one is written off",
-      units_are_accounted_for(before, after),
+      "units change only by an organizer's correction, or a write-off",
+      units_are_accounted_for(before, after, tx),
     )
     proved require kept_units
 
@@ -271,10 +271,12 @@ fn purchases_are_settled_once(before: State, after: State, tx: Tx) -> Bool {
   })
 }
 
-fn units_are_accounted_for(before: State, after: State) -> Bool {
+// A correction is an organizer's change that touches no offer. So one that settles a purchase can't
+// pass for it, and has to take off exactly the units that it writes off.
+fn units_are_accounted_for(before: State, after: State, tx: Tx) -> Bool {
   if after.offers.all_changes(before.offers, (_, _, _) => false) {
     return after.stocks.all_changes(before.stocks, (_, was, now) => {
-      was is none or now?.units == was?.units
+      was is none or now?.units == was?.units or access.is_for_organizer(tx)
     })
   }
 

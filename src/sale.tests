@@ -41,6 +41,7 @@ fn run_until_draw() -> (Text, List<Text>) {
 
     said.note("replace", shoppers[6].put("{sale}/entry", Form { name: "Gus" }.body()))
     said.try_routes(callers, except: ["DELETE /sales/:sale_id/entry"])
+    said.note("correct", olga.post("{sale}/stock", `{"hub":{"console":2}}`))
 
     close(sale)
     said.try_routes(callers, except: [])

@@ -1,4 +1,4 @@
-// The routes that announce a sale, and show it to anyone.
+// The routes that announce a sale, correct its stock, and show it to anyone.
 import error
 import json { Json }
 import server/http { Anyone, Created, Reply, Request, Response }
@@ -10,7 +10,11 @@ import ./state { State, database }
 import ./stock { Area, Code, Stock, Units, Warehouse }
 
 pub fn add_routes(edit router: http.Router<Text>) {
-  router.with(http.Options { max_body: 1 << 20 }, group => group.write("POST /sales", create))
+  router.with(http.Options { max_body: 1 << 20 }, group => {
+    group.write("POST /sales", create)
+    group.write("POST /sales/:sale_id/stock", correct_stock)
+  })
+
   router.read("GET /sales", list)
   router.read("GET /sales/:sale_id", show)
 }
@@ -53,6 +57,39 @@ fn create(organizer: Organizer, request: Request, new: NewSale) -> Response {
 
     Created(view(state, id)).respond()
   })
+}
+
+// New totals, by warehouse and item. A name that isn't a Code is just one that the sale hasn't got.
+type Totals = Map<Text, Map<Text, Units>>
+
+fn correct_stock(organizer: Organizer, request: Request, sale_id: Str, totals: Totals) -> Response {
+  error.check(totals.any((_, items) => not items.is_empty()), "a correction has to name an item")
+
+  database.write(request, organizer.caller, (state, tx) => {
+    access.check_is_for_organizer(tx)
+    check_are_listed(state, sale_id, totals)
+    for warehouse, items in totals {
+      for item, units in items {
+        state.correct_units((sale_id, warehouse, item), units, tx.now)
+      }
+    }
+
+    http.json_of(200, view(state, sale_id))
+  })
+}
+
+fn check_are_listed(state: State, sale_id: Str, totals: Totals) {
+  warehouses = error.found(state.warehouses.get(sale_id))
+  are_listed = totals.all((warehouse, items) => {
+    warehouses.any(each => each.id == warehouse)
+      and items.all((item, _) => state.stocks.has((sale_id, warehouse, item)))
+  })
+
+  error.check(
+    are_listed,
+    "the sale has no such warehouse, or no such item there",
+    code: "unknown_item",
+  )
 }
 
 data Summary is Json { id: Text, title: Text, closes_at: Moment, phase: Phase }

@@ -180,6 +180,8 @@ pub fn Drawn.cancel(self, at: Size, restock: Bool, reason: Str = "Card declined"
   @olga.post("{@sale}/purchases/{@household(at)}/cancel", cancellation(restock, reason))
 }
 
+pub fn Drawn.correct(self, totals: Str) -> Reply { @olga.post("{@sale}/stock", totals) }
+
 // Lets dealing catch up, and describes the sale and each stock of its first warehouse, as in
 // "offering, console 2/1/0" for 2 units, 1 held and 0 sold.
 pub fn Drawn.summary(self) -> Text {

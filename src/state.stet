@@ -12,7 +12,7 @@ import ./household { Match, Review }
 import ./lottery
 import ./offer { Offer, Status, status_name }
 import ./sale { Phase, Sale }
-import ./stock { Stock, StockKey, Warehouse }
+import ./stock { Stock, StockKey, Units, Warehouse }
 
 pub type EntryKey = (Text, Text)  // a sale and an entry, whose ids are in order of time
 
@@ -196,6 +196,16 @@ pub fn State.settle(edit self, key: EntryKey, status: Status, now: Moment) {
   units = if cancellation.restock { row.units } else { row.units - 1 }
   @stocks.put(offer.stock, Stock { ..row, units, sold: row.sold - 1 })
   if cancellation.restock { @pass_on_free_stock(key.0, now) }
+}
+
+pub fn State.correct_units(edit self, key: StockKey, units: Units, now: Moment) {
+  row = @stock(key)
+  if units < row.held + row.sold {
+    fail error.conflict("more than that is already held or sold", code: "promised")
+  }
+
+  @stocks.put(key, Stock { ..row, units })
+  if units > row.units { @pass_on_free_stock(key.0, now) }
 }
 
 // Call this when a unit is freed or added. Before the draw, the unit just waits for the first deal.

@@ -64,10 +64,21 @@ fn State.allows(
   tx.broken_rule is none
 }
 
-test "a sale's seed and stock can't be changed" {
+test "a sale's seed and items can't be changed" {
   expect not allows(:open, state => state.sales.put("s", Sale(state.sale("s").terms)))
-  expect not allows(:open, state => state.stocks.put(consoles, Stock { units: 3 }))
   expect not allows(:open, state => state.stocks.put(("s", "hub", "pony"), Stock { units: 1 }))
+}
+
+test "only an organizer corrects a stock's units, and nobody adds or removes a stock" {
+  role = each(access.shopper_role, access.reviewer_role, access.organizer_role)
+  open = sale_in(:open)
+  expect open.allows(state => state.stocks.put(consoles, Stock { units: 3 }), role: role)
+    == (role == access.organizer_role)
+  expect not open.allows(state => state.stocks.remove(consoles), role: role)
+  expect not open.allows(
+    state => state.stocks.put(("s", "hub", "pony"), Stock { units: 1 }),
+    role: role,
+  )
 }
 
 test "a sale can't skip a phase, or go back but to offer again" {
