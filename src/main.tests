@@ -173,6 +173,7 @@ fn set_up_shopper(name: Str) -> Customer {
       "/sales/:sale_id/reviews/*",
       "POST /sales/:sale_id/freeze",
       "POST /sales/:sale_id/draw",
+      "GET /sales/:sale_id/offers",
       "/sales/:sale_id/purchases/*",
       "POST /sales/:sale_id/stock",
     ],

@@ -1,16 +1,18 @@
-// The routes for a household's offer.
+// The routes for a household's offer, and for the open offers that the shop has to tell people of.
 import error
 import json { Json }
 import server/http { Request, Response, SignedIn }
 import server/verbs { Verbs }
-import ./access
+import ./access { Organizer }
 import ./offer { Offer, Status, status_name }
+import ./paging { Listing, Wanted }
 import ./state { database }
 
 pub fn add_routes(edit router: http.Router<Text>) {
   router.read("GET /sales/:sale_id/offer", show)
   router.write("POST /sales/:sale_id/offer/claim", claim_offer)
   router.write("POST /sales/:sale_id/offer/decline", decline)
+  router.read("GET /sales/:sale_id/offers", list_open)
 }
 
 data OfferView is Json {
@@ -62,5 +64,38 @@ fn answer(caller: SignedIn<Text>, request: Request, sale_id: Str, status: Status
     state.end_offer((sale_id, own.id), status)
     state.deal_at(sale_id, tx.now)
     http.json_of(200, view(Offer { ..offer, status }))
+  })
+}
+
+// `account` is the sign-in name of the shopper who can answer it.
+data OpenOffer is Json {
+  household: Text,
+  position: Int,
+  item: Text,
+  warehouse: Text,
+  expires_at: Moment,
+  account: Text,
+}
+
+// The offer that expires soonest comes first.
+fn list_open(_: Organizer, request: Request, sale_id: Str, wanted: Wanted) -> Listing<OpenOffer> {
+  accounts = database.members()
+  database.read(request, state => {
+    state.check_has_reached(sale_id, :offering)
+    rows = state.offers.all_by(it => it.expiry).under(sale_id)
+    paging.listing(rows.page(wanted.from, wanted.limit, ((_, household), offer) => {
+      (_, warehouse, item) = offer.stock
+      position = state.position_of(sale_id, household) else panic("offers go down the line")
+      first = state.entries.get((sale_id, household)) else panic("a closed sale keeps its entries")
+      shopper = accounts.get(first.owner) else panic("an account is never removed")
+      OpenOffer {
+        household,
+        position,
+        item,
+        warehouse,
+        expires_at: offer.expires_at,
+        account: shopper.name,
+      }
+    }))
   })
 }

@@ -1,6 +1,9 @@
 import tasks
 import server/scenarios { TestClient, anonymous, move_clock, wait }
-import ./scenes { Form, announce, enter, log_in, offer_of, run_draw, with_server }
+import ./scenes {
+  Drawn, Form, announce, cancellation, close, drawn_sale, enter, entry_id, freeze, log_in, offer_of,
+  refusal, run_draw, sign_up, with_server,
+}
 
 test "each household in turn gets its best item, from a warehouse that delivers" with scenarios {
   with_server(() => {
@@ -137,5 +140,95 @@ test "only the organizer sees the purchases, with where to send and what to char
 
     expect olga.put("/reviewers/ann", "").status() == 204
     expect line.all(shopper => shopper.get(path).status() == 403)
+  })
+}
+
+// The positions in the list of open offers, read one to a page. Each offer has to be what its
+// account sees on signing in.
+fn open_positions(drawn: Drawn) -> List<Int> {
+  wait(1s)
+  var positions = List<Int>(), from = ""
+  loop {
+    page = drawn.olga.get("{drawn.sale}/offers?limit=1&from={from}")
+    if page.int_at("items.size") == 0 { return positions }
+    positions.push(page.int_at("items.0.position"))
+
+    shopper = log_in(page.text_at("items.0.account"))
+    (entry, own) = (shopper.get("{drawn.sale}/entry"), shopper.get("{drawn.sale}/offer"))
+    expect page.text_at("items.0.household") == entry.text_at("id")
+    expect page.int_at("items.0.position") == entry.int_at("household.position")
+    for field in ["item", "warehouse", "expires_at"] {
+      expect page.text_at("items.0.{field}") == own.text_at(field)
+    }
+
+    if page.json_at("next") == "null" { return positions }
+    from = page.text_at("next")
+  }
+}
+
+test "the list of offers has those that are open, and follows a canceled unit" with scenarios {
+  with_server(() => {
+    drawn = drawn_sale(`{"console":2}`)
+    expect open_positions(drawn).sorted() == [1, 2]
+    for at in 0..2 { expect drawn.answer(at, "claim").status() == 200 }
+    expect open_positions(drawn) == []
+
+    expect drawn.ship(0).status() == 200 and drawn.cancel(1, restock: true).status() == 200
+    expect open_positions(drawn) == [3]
+    expect drawn.answer(2, "decline").status() == 200
+    expect open_positions(drawn) == [4]
+    wait(10m)
+    expect open_positions(drawn) == []
+  })
+}
+
+test "offers are listed by expiry and then by household, each with its first account"
+    with scenarios {
+  with_server(() => {
+    olga = log_in("olga")
+    sale = announce(olga, `[{"id":"hub","delivers_to":[""],"stock":{"console":2}}]`)
+    shoppers = ["ann", "bo", "cy", "di", "ed"].map(name => enter(sale, name, Form { name }))
+    for name in ["ann", "bo"] { _ = enter(sale, "{name}2", Form { name }) }
+    drawn = Drawn { sale, olga, line: run_draw(olga, sale, shoppers) }
+    expect drawn.correct(`{"hub":{"console":5}}`).status() == 200
+
+    positions: List<Int> = [1, 2, 3, 4, 5]
+    expect open_positions(drawn) == positions.sorted_by(n => (n > 2, drawn.household(n - 1)))
+  })
+}
+
+test "only the organizer lists offers and settles purchases, once the sale is offering"
+    with scenarios {
+  with_server(() => {
+    (olga, rita) = (log_in("olga"), sign_up("rita"))
+    expect olga.put("/reviewers/rita", "").status() == 204
+    sale = announce(olga)
+    ann = enter(sale, "ann", Form { name: "Ann" })
+    purchase = "purchases/{entry_id(sale, ann)}"
+    requests: List<(Text, Text, Text)> = [
+      ("GET", "offers", ""),
+      ("POST", "{purchase}/ship", ""),
+      ("POST", "{purchase}/cancel", cancellation(true)),
+      ("POST", "stock", `{"hub":{"console":3}}`),
+    ]
+
+    for phase in ["open", "review", "frozen"] {
+      if phase == "review" { close(sale) }
+      if phase == "frozen" { freeze(olga, sale) }
+      for (method, path, body) in requests[..3] {
+        expect refusal(olga.call(method, "{sale}/{path}", body)) == "409 wrong_phase"
+      }
+    }
+
+    scenes.draw(olga, sale)
+    wait(1s)
+    expect ann.post("{sale}/offer/claim", "").status() == 200
+    for (method, path, body) in requests {
+      expect [ann, rita, anonymous()].map(each => each.call(method, "{sale}/{path}", body).status())
+        == [403, 403, 401]
+      expect olga.call(method, "/sales/unknown/{path}", body).status() == 404
+    }
+
+    expect offer_of(sale, ann) == "console from hub, purchased"
   })
 }
