@@ -1,7 +1,8 @@
 // These deal generated sales on a plain State, in small batches, and compare with a plain model.
+import error
 import server/private_rows { Private }
 import ./entry { Delivery, Entry }
-import ./offer { Status }
+import ./offer { Cancellation, Status }
 import ./sale { Sale, Terms }
 import ./stock { Code, Stock }
 
@@ -13,8 +14,20 @@ data Household { region: Region, first: Item, others: List<Item> }
 data Depot { serves_north: Bool, serves_south: Bool, units: [Few; 3] }
 data Setup { line: List<Household>, depots: [Depot; 2], batch: Few }
 
-// An answer is for the nth open offer.
-type Event = buy(Few) | decline(Few) | pass_half_a_window
+// An answer is for the nth open offer, and a settlement for the nth purchase that has had none.
+type Event =
+  | buy(Few)
+  | decline(Few)
+  | ship(Few)
+  | cancel(Few, Bool)
+  | correct(Correction)
+  | pass_half_a_window
+
+data Correction { is_second_depot: Bool, item: Item, units: Few }
+
+fn Correction.depot(self) -> Size {
+  if @is_second_depot { 1 } else { 0 }
+}
 
 fn Household.ranking(self) -> List<Item> {
   var ranking: List<Item> = [@first]
@@ -83,11 +96,18 @@ fn is_due(state: State, now: Moment) -> Bool {
   state.sale("s").next_deal is some(due) and due <= now + 1ms
 }
 
-// Does what the routes and the clock would. Returns the index of the household that answered.
+// Does what the routes and the clock would. Returns the index of the household whose offer changed.
 fn Event.happen(self, edit state: State, edit now: Moment, line_size: Size) -> (Int, Status)? {
   (nth, status) = match self {
     :buy(n) => (n, Status.purchased)
     :decline(n) => (n, Status.declined)
+    :ship(n) => (n, Status.shipped)
+    :cancel(n, restock) => (n, Status.canceled(Cancellation { reason: "Unpaid", restock }))
+    :correct(new) => {
+      key: StockKey = ("s", "{new.depot()}", new.item.name)
+      state.correct_units(key, new.units, now) catch error.Error { status: 409, .. } {}
+      return none
+    }
     :pass_half_a_window => {
       now += 30s
       return none
@@ -95,12 +115,27 @@ fn Event.happen(self, edit state: State, edit now: Moment, line_size: Size) -> (
   }
 
   all = List.filled_by(line_size, at => at)
+  if status is :shipped | :canceled(_) {
+    at = try all.filter(each => state.offers.get(("s", "{each}"))?.status == :purchased).get(nth)
+    state.settle(("s", "{at}"), status, now)
+    return (at, status)
+  }
+
   at = try all
     .filter(each => state.offers.get(("s", "{each}"))?.can_be_answered(now) == true)
     .get(nth)
   state.end_offer(("s", "{at}"), status)
   state.deal_at("s", now)
   (at, status)
+}
+
+fn taken_in(given: [Given?], depot: Int, item: Item) -> Int {
+  given.count(each => {
+    each is some(g)
+      and g.depot == depot
+      and g.item == item
+      and g.status is :open | :purchased | :shipped
+  })
 }
 
 // The model keeps no counts and no place in the line, and starts from the front every time.
@@ -114,10 +149,7 @@ fn Setup.settle(self, edit given: List<Given?>, now: Moment) {
   for at, household in @line {
     for item in household.ranking() {
       for depot in 0..2 {
-        taken = given.count(each => {
-          each is some(g) and g.depot == depot and g.item == item and g.status is :open | :purchased
-        })
-
+        taken = taken_in(given, depot, item)
         can_send =
           @depots[depot].serves(household.region) and taken < @depots[depot].units[Int(item)]
         if can_send and given[at] is none {
@@ -133,21 +165,36 @@ test "offers match a model that searches the whole line each time" (
   events: List<Event>,
 ) {
   var state = setup.state(), now = Moment.epoch(), model = List<Given?>()
+  var stocked = copy setup
   model.grow_to(setup.line.size, none)
   for at in 0..=events.size {
     while is_due(state, now) { deal(edit state, "s", now, setup.batch + 1) }
-    setup.settle(edit model, now)
+    stocked.settle(edit model, now)
     expect given_in(state, model.size) == model
     expect state.is_in("s", :finished) == model.all(each => each?.status != :open)
+    for depot in 0..2 {
+      for item in Item.all {
+        expect state.stocks.get(("s", "{depot}", item.name))?.units
+          == stocked.depots[depot].units[Int(item)]
+      }
+    }
 
     event = events.get(at) else break
     if event.happen(edit state, edit now, model.size) is some((who, status)) {
-      if edit model[who] is some(given) { given.status = status }
+      edit given = model[who] else panic("the household had an offer")
+      given.status = status
+      if status is :canceled(made) and not made.restock {
+        stocked.depots[given.depot].units[Int(given.item)] -= 1
+      }
+    }
+
+    if event is :correct(new) and new.units >= taken_in(model, new.depot(), new.item) {
+      stocked.depots[new.depot()].units[Int(new.item)] = new.units
     }
   }
 }
 
-// Here answers and expiries land between the batches of one search.
+// Here answers, cancellations, corrections and expiries land between the batches of one search.
 test "nobody is offered what someone ahead of them still waits for" (
   setup: Setup,
   events: List<Event>,

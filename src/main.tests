@@ -72,6 +72,34 @@ test "whatever fails, a unit is passed on once, and a purchase is kept" with sce
   })
 }
 
+test "whatever fails, a canceled unit and an added one are each offered once" with scenarios {
+  set_time_limit(120s)
+  with_server(() => {
+    drawn = scenes.drawn_sale(`{"console":1}`)
+    expect drawn.answer(0, "claim").status() == 200
+    wait_for_phase(drawn.sale, "finished")
+    cancel_path = "{drawn.sale}/purchases/{drawn.household(0)}/cancel"
+    totals = `{"south":{"console":2}}`
+    (canceled, corrected) = simulate(() => {
+      replies = (drawn.olga.post(cancel_path, cancellation(true)), drawn.correct(totals))
+      wait(1s)
+      replies
+    })
+
+    // The organizer repeats only what got no answer, so a repeat can't wake a forgotten deal.
+    if canceled.end is not :status(200) {
+      expect scenarios.becomes_true(2m, () => drawn.cancel(0, restock: true).status() == 200)
+    }
+
+    if corrected.end is not :status(200) {
+      expect scenarios.becomes_true(2m, () => drawn.correct(totals).status() == 200)
+    }
+
+    expect scenarios.becomes_true(2m, () => drawn.summary() == "offering, console 2/2/0")
+    expect drawn.offers() == ["console canceled", "console open", "console open", "none"]
+  })
+}
+
 // `two_worlds` can't find arguments for these routes by itself.
 fn try_to_manage(outsider: TestClient, sale: Str, household: Str) {
   _ = outsider.post("{sale}/purchases/{household}/ship", "")

@@ -1,7 +1,8 @@
+import tasks
 import server/scenarios { kill, move_clock, start, wait }
 import ./scenes {
-  Drawn, Form, announce, column, drawn_sale, enter, in_line, log_in, offer_of, refusal, run_draw,
-  with_server,
+  Drawn, Form, announce, cancellation, column, drawn_sale, enter, in_line, log_in, offer_of,
+  refusal, run_draw, with_server,
 }
 
 test "a shipped purchase stays sold, however often it's shipped or claimed" with scenarios {
@@ -178,6 +179,61 @@ test "purchases of one status come in pages, and no other status can be asked fo
 
     for status in ["", "open", "declined", "lapsed", "cancelled", "Shipped", "shipped,canceled"] {
       expect drawn.olga.get("{path}{status}").status() == 400
+    }
+  })
+}
+
+test "of a shipment and two cancellations at the same time, exactly one counts" with scenarios {
+  with_server(() => {
+    drawn = drawn_sale(`{"console":1}`, names: ["ann", "bo", "cy"])
+    expect drawn.answer(0, "claim").status() == 200
+    purchase = "{drawn.sale}/purchases/{drawn.household(0)}"
+    (shipped, restocked, written_off) = simulate(
+      only: [],
+      () => tasks.all(
+        () => drawn.olga.post("{purchase}/ship", ""),
+        () => drawn.olga.post("{purchase}/cancel", cancellation(true)),
+        () => drawn.olga.post("{purchase}/cancel", cancellation(false)),
+      ),
+    )
+
+    expect restocked.body == written_off.body
+    if shipped.status() == 200 {
+      expect refusal(restocked) == "409 settled"
+      expect drawn.summary() == "finished, console 1/0/1"
+      expect drawn.offers() == ["console shipped", "none", "none"]
+    } else if restocked.json_at("restock") == "true" {
+      expect refusal(shipped) == "409 settled"
+      expect drawn.summary() == "offering, console 1/1/0"
+      expect drawn.offers() == ["console canceled", "console open", "none"]
+    } else {
+      expect refusal(shipped) == "409 settled"
+      expect drawn.summary() == "finished, console 0/0/0"
+      expect drawn.offers() == ["console canceled", "none", "none"]
+    }
+  })
+}
+
+test "a correction that races a cancellation never takes away an offered unit" with scenarios {
+  with_server(() => {
+    drawn = drawn_sale(`{"console":1}`, names: ["ann", "bo"])
+    expect drawn.answer(0, "claim").status() == 200
+    (canceled, corrected) = simulate(
+      only: [],
+      () => tasks.all(
+        () => drawn.cancel(0, restock: true),
+        () => drawn.correct(`{"south":{"console":0}}`),
+      ),
+    )
+
+    expect canceled.status() == 200
+    if corrected.status() == 200 {
+      expect drawn.summary() == "finished, console 0/0/0"
+      expect drawn.offers() == ["console canceled", "none"]
+    } else {
+      expect refusal(corrected) == "409 promised"
+      expect drawn.summary() == "offering, console 1/1/0"
+      expect drawn.offers() == ["console canceled", "console open"]
     }
   })
 }

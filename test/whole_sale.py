@@ -89,6 +89,15 @@ try:
     wait_for(sale, lambda shown: shown["phase"] == "finished")
     assert [each["household"] for each in call("GET", f"{sale}/purchases", olga)["items"]] == [line[1]]
 
+    call("POST", f"{sale}/purchases/{line[1]}/cancel", olga, {"reason": "Card declined", "restock": True})
+    wait_for(sale, lambda shown: console(shown)["held"] == 1)
+    [offer] = call("GET", f"{sale}/offers", olga)["items"]
+    assert offer["position"] == 3 and tokens[offer["account"]] == token_of[line[2]]
+    call("POST", f"{sale}/offer/claim", token_of[line[2]])
+    assert call("POST", f"{sale}/purchases/{line[2]}/ship", olga)["status"] == "shipped"
+    call("POST", f"{sale}/stock", olga, {"hub": {"console": 2}})
+    assert console(wait_for(sale, lambda shown: shown["phase"] == "finished")) == {"units": 2, "held": 0, "sold": 1}
+
     server.terminate()
     assert server.wait(20) == 0, "the server didn't stop cleanly"
 finally:
