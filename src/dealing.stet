@@ -6,7 +6,7 @@ import server/saved_state { Tx }
 import ./access
 import ./offer { Shelf, Want }
 import ./state { State, adds_only_wanted_offers, database, keeps_counts, keeps_terms }
-import ./stock { Stock, StockKey, Warehouse }
+import ./stock { Coverage, Stock, StockKey, Warehouse }
 
 pub fn add_routes(edit router: http.Router<Text>) {
   router.background(() => jobs.when_due(database, s => s.sales.times(it => it.next_deal), step))
@@ -61,11 +61,16 @@ fn offer_free_stock(edit state: State, sale_id: Str, now: Moment, batch_size: Si
   warehouses = state.warehouses_of(sale_id)
   line_size = state.places.count_under(sale_id)
   var (shelves, start) = free_shelves(state, sale_id, warehouses)
+  if start >= line_size { return false }
+
+  // A unit may have to go down the whole line, so each household has to take little work.
+  (index, coverages) = (offer.index_of(shelves), warehouses.map(each => each.coverage()))
   end = min(start + batch_size, line_size)
   expires_at = now + Duration.from_seconds(state.sale(sale_id).terms.offer_seconds)
 
   for position in start + 1..end + 1 {
     invariant every each in warehouses { has_all_free_stock(shelves, state, sale_id, each.id) }
+    invariant offer.has_every_shelf(index, shelves)
     invariant keeps_terms(old state, state), keeps_counts(old state, state)
     invariant adds_only_wanted_offers(old state, state)
     invariant if (old state).is_fair() {
@@ -75,8 +80,8 @@ fn offer_free_stock(edit state: State, sale_id: Str, now: Moment, batch_size: Si
     household_id = state.places.get((sale_id, position)) else panic("the line has no gaps")
     if state.offers.has((sale_id, household_id)) { continue }
 
-    want = want_of(state, sale_id, household_id, warehouses)
-    at = offer.best_shelf(want, shelves) else continue
+    want = want_of(state, sale_id, household_id, coverages)
+    at = offer.best_shelf(want, shelves, index) else continue
     edit shelf = shelves[at]
     key = (sale_id, shelf.warehouse, shelf.item)
     state.make_offer(household_id, key, expires_at)
@@ -131,8 +136,10 @@ fn free_shelves(state: State, sale_id: Str, warehouses: [Warehouse]) -> (List<Sh
 
 // Only the first entry counts. If the others' rankings or addresses did, each extra account would
 // widen the household's chances.
-fn want_of(state: State, sale_id: Str, household_id: Str, warehouses: [Warehouse]) -> Want {
-  proved require state.warehouses.row(sale_id) is some(listed) and listed == warehouses
+fn want_of(state: State, sale_id: Str, household_id: Str, coverages: [Coverage]) -> Want {
+  proved require state.warehouses.row(sale_id) is some(listed)
+    and listed.size == coverages.size
+    and every at, each in coverages { each.is_of(listed[at]) }
   claim access.stored_entry(state, sale_id, household_id) is some(entry)
     and result.ranking.size == entry.ranking.size
     and every rank, item in entry.ranking { result.ranking[rank] == item }
@@ -147,8 +154,8 @@ fn want_of(state: State, sale_id: Str, household_id: Str, warehouses: [Warehouse
   postcode = first.delivery.postcode_key()
   Want {
     ranking: first.ranking.map(item => copy item[..]),
-    warehouses: warehouses.filter_map(each => if each.reaches(postcode) {
-      copy each.id[..]
+    warehouses: coverages.filter_map(each => if each.covers(postcode) {
+      copy each.warehouse
     } else {
       none
     }),

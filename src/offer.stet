@@ -41,8 +41,30 @@ spec fn can_send(shelf: Shelf, want: Want) -> Bool {
   shelf.free > 0 and want.warehouses.has(shelf.warehouse)
 }
 
+// Where each item is in a list of shelves, in order.
+pub type ShelfIndex = Map<Text, List<Size>>
+
+pub fn index_of(shelves: [Shelf]) -> ShelfIndex {
+  claim has_every_shelf(result, shelves)
+
+  var index = ShelfIndex()
+  for at, shelf in shelves {
+    invariant has_every_shelf(index, shelves[..at])
+
+    index.get_or_insert(shelf.item, []).push(at)
+  }
+
+  index
+}
+
+pub spec fn has_every_shelf(index: ShelfIndex, shelves: [Shelf]) -> Bool {
+  every at, shelf in shelves { index.get(shelf.item) is some(listed) and listed.has(at) }
+}
+
 // Finds the highest-ranked item that can be sent, on the first shelf that can send it.
-pub fn best_shelf(want: Want, shelves: [Shelf]) -> Size? {
+pub fn best_shelf(want: Want, shelves: [Shelf], index: ShelfIndex) -> Size? {
+  proved require has_every_shelf(index, shelves)
+
   // Nobody is offered something that's gone, can't reach them, or is worse than they could have.
   claim if result is some(at) {
     at < shelves.size and can_send(shelves[at], want) and any rank in 0..want.ranking.size {
@@ -62,8 +84,10 @@ pub fn best_shelf(want: Want, shelves: [Shelf]) -> Size? {
   }
 
   for item in want.ranking {
-    found = shelves.find_where(shelf => {
-      shelf.free > 0 and shelf.item == item and want.warehouses.has(shelf.warehouse)
+    listed = index.get(item) else continue
+    found = listed.first_where(at => {
+      shelf = shelves[at]
+      shelf.free > 0 and want.warehouses.has(shelf.warehouse) and shelf.item == item
     })
 
     if found is not none { return found }

@@ -24,6 +24,30 @@ pub fn Warehouse.reaches(self, postcode: Str) -> Bool {
   @delivers_to.any(area => postcode.starts_with(area))
 }
 
+// A warehouse's areas in a set, for when there are many postcodes to test.
+pub data Coverage { warehouse: Text, areas: Set<List<u8>> }
+
+pub fn Warehouse.coverage(self) -> Coverage {
+  claim result.is_of(self)
+
+  Coverage { warehouse: @id, areas: Set.of(@delivers_to.map(area => copy area.bytes)) }
+}
+
+pub spec fn Coverage.is_of(self, warehouse: Warehouse) -> Bool {
+  @warehouse == warehouse.id
+    and every postcode: Text { @covers(postcode) == warehouse.reaches(postcode) }
+}
+
+pub fn Coverage.covers(self, postcode: Str) -> Bool {
+  claim result == any size in 0..=postcode.size { @areas.has(postcode.bytes[..size]) }
+
+  for size in 0..postcode.size + 1 {
+    if @areas.has(postcode.bytes[..size]) { return true }
+  }
+
+  false
+}
+
 pub type Units = Int where 0 <= it <= 1_000_000
 
 pub type StockKey = (Text, Text, Text)  // a sale, a warehouse and an item
