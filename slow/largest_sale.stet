@@ -11,6 +11,7 @@ import json { Json }
 import settings
 import tasks
 import web
+import server/members
 import server/private_rows { Private }
 import server/rules
 import server/saved_state
@@ -58,20 +59,21 @@ fn entry_for(n: Int) -> Entry {
   }
 }
 
-fn fill_store() {
+pub fn fill_store(count: Size, make_sale: fn(edit State), make_entry: fn(Int) -> Entry) {
   opened = database.open_in("data")
   operator = opened.operator()
   with saved_state.Store = take opened {
     database.change(rules.no_caller(), (state, tx) => {
       tx.skip_proof()  // This is only a fixture. The rules still check it.
-      add_sale(edit state)
+      make_sale(edit state)
     })
 
-    _ = tasks.map_index(max_entries, max_tasks: 500, n => {
+    _ = tasks.map_index(count, max_tasks: 500, n => {
       database.change(rules.no_caller(), (state, tx) => {
         tx.skip_proof()
-        tx.act_for(operator, "shopper{n}")
-        state.entries.insert(("big", tx.new_id()), Private(tx.user_id, entry_for(n)))
+        shopper = members.add_account(edit tx, "shopper{n}", members.no_password(), database)
+        tx.act_for(operator, shopper.id)
+        state.entries.insert(("big", tx.new_id()), Private(tx.user_id, make_entry(n)))
       })
     })
 
@@ -80,14 +82,14 @@ fn fill_store() {
 }
 
 // The entry period has to outlast the filling on any machine, so it's ended early.
-fn close_sale() {
+pub fn close_sale() {
   with saved_state.Store = database.open_in("data") {
     database.change(rules.no_caller(), (state, tx) => closing.close(edit state, edit tx, "big"))
     database.close()
   }
 }
 
-fn start() -> exec.Child {
+pub fn start() -> exec.Child {
   program = settings.program("PROGRAM") else panic("PROGRAM isn't set")
   organizer: List<exec.EnvVar> = [
     exec.EnvVar { name: "ORGANIZER_NAME", value: "olga" },
@@ -112,11 +114,11 @@ data Item is Json { id: Text, entries: Int = 1 }
 data Page is Json { items: List<Item>, next: Text? }
 data NewEntry is Json { ranking: List<Code>, delivery: Delivery, payment: Text }
 
-fn stop(take server: exec.Child) {
+pub fn stop(take server: exec.Child) {
   if exec.stop(server, :term, 30s) is not :exited(0) { panic("the server didn't stop cleanly") }
 }
 
-fn log_in() -> web.Client {
+pub fn log_in() -> web.Client {
   url = settings.url("URL") else panic("URL isn't set")
   var api = web.Client { site: web.site(url) }
   login = json.object().put("name", "olga").put("password", password).finish()
@@ -135,7 +137,7 @@ fn all_items(get_page: fn(Str) -> Page fails error.Error) -> List<Item> {
   items
 }
 
-fn wait_for_phase(api: web.Client, phase: Literal) {
+pub fn wait_for_phase(api: web.Client, phase: Literal) {
   began = Clock.monotonic()
   while api.get_json<Shown>("/sales/big").phase != phase {
     if Clock.monotonic() - began > 5m { panic("the sale is stuck") }
@@ -159,9 +161,13 @@ fn announce_largest_sale(api: web.Client) {
   _ = api.post("/sales", :json(terms.put("warehouses", warehouses).finish()))
 }
 
+pub fn body_of(entry: Entry) -> Text {
+  Entry { ranking, delivery, payment } = entry
+  json.encode(NewEntry { ranking, delivery, payment })
+}
+
 fn check_sale_is_full(api: web.Client) {
-  Entry { ranking, delivery, payment } = entry_for(0)
-  body = json.encode(NewEntry { ranking, delivery, payment })
+  body = body_of(entry_for(0))
   sent = api.send("/sales/big/entry", web.Request { method: "PUT", body: :json(body) })
   if sent.status() != some(409) { panic("a full sale didn't refuse an entry") }
 }
@@ -192,7 +198,7 @@ fn decide(api: web.Client, group_id: Str, verdict: Str, together: List<List<Text
 }
 
 fn main() {
-  fill_store()
+  fill_store(max_entries, add_sale, entry_for)
   while_open = start()
   api = log_in()
   announce_largest_sale(api)
