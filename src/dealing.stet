@@ -5,7 +5,9 @@ import server/jobs
 import server/saved_state { Tx }
 import ./access
 import ./offer { Shelf, Want }
-import ./state { State, adds_only_wanted_offers, database, keeps_counts, keeps_terms }
+import ./state {
+  State, adds_only_wanted_offers, database, keeps_counts, keeps_purchases, keeps_terms,
+}
 import ./stock { Coverage, Stock, StockKey, Warehouse }
 
 pub fn add_routes(edit router: http.Router<Text>) {
@@ -19,7 +21,7 @@ fn step(edit state: State, edit tx: Tx, sale_id: Str) {
 // Does a batch of the sale's work, and says when to go on.
 fn deal(edit state: State, sale_id: Str, now: Moment, batch_size: Size) {
   claim keeps_terms(old state, state), keeps_counts(old state, state)
-  claim adds_only_wanted_offers(old state, state)
+  claim adds_only_wanted_offers(old state, state), keeps_purchases(old state, state)
   claim if (old state).is_fair() { state.is_fair() }
 
   if not state.is_in(sale_id, :offering) { panic("a sale is only dealt while it's offering") }
@@ -31,7 +33,7 @@ fn deal(edit state: State, sale_id: Str, now: Moment, batch_size: Size) {
     .keys()
   for key in expired {
     invariant keeps_terms(old state, state), keeps_counts(old state, state)
-    invariant adds_only_wanted_offers(old state, state)
+    invariant adds_only_wanted_offers(old state, state), keeps_purchases(old state, state)
     invariant if (old state).is_fair() { state.is_fair() }
 
     state.end_offer(key, :lapsed)
@@ -52,7 +54,7 @@ fn deal(edit state: State, sale_id: Str, now: Moment, batch_size: Size) {
 fn offer_free_stock(edit state: State, sale_id: Str, now: Moment, batch_size: Size) -> Bool {
   proved require state.has_closed(sale_id)
   claim keeps_terms(old state, state), keeps_counts(old state, state)
-  claim adds_only_wanted_offers(old state, state)
+  claim adds_only_wanted_offers(old state, state), keeps_purchases(old state, state)
   claim if (old state).is_fair() { state.is_fair() }
   claim before State.make_offer(saved, household_id, key, _) {
     is_best_left(key, household_id, saved)
@@ -72,7 +74,7 @@ fn offer_free_stock(edit state: State, sale_id: Str, now: Moment, batch_size: Si
     invariant every each in warehouses { has_all_free_stock(shelves, state, sale_id, each.id) }
     invariant offer.has_every_shelf(index, shelves)
     invariant keeps_terms(old state, state), keeps_counts(old state, state)
-    invariant adds_only_wanted_offers(old state, state)
+    invariant adds_only_wanted_offers(old state, state), keeps_purchases(old state, state)
     invariant if (old state).is_fair() {
       state.is_fair() and can_deal_after(position - 1, shelves, state, sale_id)
     }
@@ -91,7 +93,7 @@ fn offer_free_stock(edit state: State, sale_id: Str, now: Moment, batch_size: Si
 
   for shelf in shelves {
     invariant keeps_terms(old state, state), keeps_counts(old state, state)
-    invariant adds_only_wanted_offers(old state, state)
+    invariant adds_only_wanted_offers(old state, state), keeps_purchases(old state, state)
     invariant if (old state).is_fair() {
       state.is_fair() and can_deal_after(end, shelves, state, sale_id)
     }

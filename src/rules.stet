@@ -263,6 +263,8 @@ fn stock_adds_up(before: State, after: State) -> Bool {
 
 // A purchase can only be settled, and nothing else can be. After that it never changes.
 fn purchases_are_settled_once(before: State, after: State, tx: Tx) -> Bool {
+  claim if keeps_purchases(before, after) { result }
+
   after.offers.all_changes(before.offers, (_, was, now) => match (was?.status, now?.status) {
     (some(:purchased), some(:shipped | :canceled(_))) =>
       access.is_for_organizer(tx) and now?.stock == was?.stock
@@ -363,6 +365,15 @@ spec fn held_by(offer: Offer, key: StockKey) -> Int {
 
 spec fn sold_by(offer: Offer, key: StockKey) -> Int {
   if offer.stock == key and offer.status is :purchased | :shipped { 1 } else { 0 }
+}
+
+// Only offers that were open, or are new, have changed, and each is now open or has lapsed.
+pub spec fn keeps_purchases(before: State, after: State) -> Bool {
+  every key: EntryKey {
+    (was, now) = (before.offers.row(key), after.offers.row(key))
+    identical(was, now)
+      or (was?.status is none | some(:open) and now?.status is some(:open | :lapsed))
+  }
 }
 
 // The household's first entry ranks the stock's item, and its warehouse delivers to that entry.

@@ -41,6 +41,7 @@ fn create(organizer: Organizer, request: Request, new: NewSale) -> Response {
   error.check(ids.size == warehouses.size, "two warehouses have the same id", code: "repeated")
 
   database.write(request, organizer.caller, (state, tx) => {
+    access.check_is_for_organizer(tx)
     error.check(tx.now < closes_at, "closes_at has to be in the future", code: "already_closed")
     id = tx.new_id()
     state.sales.insert(id, Sale(Terms { title, closes_at, offer_seconds, postcode_length }))
