@@ -5,6 +5,7 @@
 // is empty, dealing has to go through the whole line. Run it as largest_sale.stet says.
 import error
 import json { Json }
+import tasks
 import web
 import ../src/entries { max_entries }
 import ../src/entry { Delivery, Entry }
@@ -62,21 +63,20 @@ data Own is Json { id: Text }
 data Listed is Json { household: Text }
 data Page is Json { items: List<Listed>, next: Text? }
 
-fn count_offers(api: web.Client) -> Int {
-  var count = 0, cursor: Text? = ""
-  while cursor is some(from) {
-    page = api.get_json<Page>("/sales/big/offers?limit=1000&from={from}")
-    count += page.items.size
-    cursor = page.next
-  }
-
-  count
-}
-
+// Reads the list as it grows. New offers expire last, so only the last page has to be read again.
 fn wait_for_offers(api: web.Client, count: Int) {
   began = Clock.monotonic()
-  while count_offers(api) < count {
+  var from = "", earlier = 0
+  loop {
     if Clock.monotonic() - began > 5m { panic("the sale is stuck") }
+    page = api.get_json<Page>("/sales/big/offers?limit=1000&from={from}")
+    if earlier + page.items.size == count { return }
+    if page.next is some(next) {
+      from = next
+      earlier += page.items.size
+    } else {
+      _ = tasks.sleep(50ms)
+    }
   }
 }
 

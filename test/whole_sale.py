@@ -98,6 +98,17 @@ try:
     call("POST", f"{sale}/stock", olga, {"hub": {"console": 2}})
     assert console(wait_for(sale, lambda shown: shown["phase"] == "finished")) == {"units": 2, "held": 0, "sold": 1}
 
+    # The largest correction names every item of the largest sale.
+    totals = {f"{w:040}": {f"{i:040}": 1_000_000 for i in range(50)} for w in range(20)}
+    wide = call("POST", "/sales", olga, {
+        "title": "Wide",
+        "closes_at": (datetime.now(timezone.utc) + timedelta(days=1)).isoformat(),
+        "offer_seconds": 600,
+        "warehouses": [{"id": w, "delivers_to": [""], "stock": dict.fromkeys(totals[w], 0)} for w in totals],
+    })
+    corrected = call("POST", f"/sales/{wide['id']}/stock", olga, totals)["warehouses"]
+    assert {w["id"]: {item: row["units"] for item, row in w["stock"].items()} for w in corrected} == totals
+
     server.terminate()
     assert server.wait(20) == 0, "the server didn't stop cleanly"
 finally:
