@@ -27,7 +27,8 @@ api PUT $sale/entry "$ann" '{"ranking": ["console"], "payment": "fp_8Hq2LmZx",
 sleep 7; api POST $sale/freeze "$olga"
 sleep 1; api POST $sale/draw "$olga"
 sleep 1; api POST $sale/offer/claim "$ann"
-api GET $sale/purchases "$olga"
+household=$(api GET $sale/purchases "$olga" | jq -r '.items[0].household')
+api POST $sale/purchases/$household/ship "$olga"
 ```
 
 **Behind a proxy, set `STET_BEHIND_PROXY=http`,** or `https` if shoppers reach the proxy by HTTPS.
@@ -51,7 +52,8 @@ proxy add it there, and let nobody reach the server but through the proxy.
    order of the SHA-256 of `SEED:HOUSEHOLD_ID`.
 5. **offering, finished.** Each household in turn is offered one unit of its highest-ranked item
    that a warehouse can deliver. If it declines, or doesn't claim within `offer_seconds`, the unit
-   goes to the first eligible household that has had no offer.
+   goes to the first eligible household that has had no offer. So does a unit that's restocked or
+   added later, for which a `finished` sale goes back to `offering`.
 
 | Who | Route | |
 |-|-|-|
@@ -65,13 +67,16 @@ proxy add it there, and let nobody reach the server but through the proxy.
 | Organizer | `POST /sales` | `delivers_to` has the starts of postcodes, and `""` is everywhere |
 | | `PUT`, `DELETE /reviewers/:name` | Appoints or dismisses a reviewer |
 | | `POST /sales/:id/freeze`, `POST /sales/:id/draw` | These answer 202, and the phase shows when they're done |
-| | `GET /sales/:id/purchases` | What to send, where, and which reference to charge |
+| | `POST /sales/:id/stock` | New totals of `units`, such as `{"south": {"console": 5}}` |
+| | `GET /sales/:id/offers` | The open offers, soonest to expire first, each with the `account` to tell |
+| | `GET /sales/:id/purchases` | What to send, where, and which reference to charge. It leaves out canceled ones, and `?status=` lists just the `purchased`, `shipped` or `canceled` |
+| | `POST …/purchases/:household/ship`, `POST …/purchases/:household/cancel` | Settles a purchase. Canceling needs a `reason` and `restock` |
 
 A list answers `{"items": […], "next": CURSOR}`, and takes `?from=CURSOR&limit=100`. A sale can have
 250,000 entries, and 20 warehouses with 50 items each. At that size, grouping, freezing and drawing
-each take seconds, and the server needs about 750 MB. Earlier sales stay in memory too. If every
-entry is filled with characters that expand when they're normalized, grouping takes about a minute
-and 4 GB.
+each take seconds, a unit goes down the whole line in 5 to 10 seconds, and the server needs about
+800 MB. Earlier sales stay in memory too. If every entry is filled with characters that expand when
+they're normalized, grouping takes about a minute and 4 GB.
 
 ## Announcing a sale
 
@@ -84,6 +89,18 @@ position for each, with no review. Like the other terms, it can't be added or ch
 **An area in `delivers_to` is matched with the postcode's spaces and hyphens dropped.** So a
 warehouse for "E11" also covers "E1 1AA", and may be asked to deliver there. Check that no area of
 yours begins a postcode that you don't serve.
+
+## Settling purchases and correcting stock
+
+A purchase is `purchased` until it's `shipped` or `canceled`, and either is final. Repeating one
+changes nothing, and trying the other gets 409 `settled`. With `"restock": true`, a canceled unit is
+offered down the line. With `false`, as for a broken one, the stock's `units` falls by one. **The
+shopper sees the `reason`,** and their household gets no other offer.
+
+Stock can be corrected in any phase, and all of a request takes effect or none does. It gets 400
+`unknown_item` unless the warehouse lists the item, so **announce an item that may come later with 0
+units.** Shoppers can rank it meanwhile. A total counts the units that are `held` or `sold`, even
+once they're shipped, and one below those gets 409 `promised`.
 
 ## How entries are grouped
 
@@ -148,18 +165,23 @@ merged with no review:
 - An offer is for an item that the household's first entry ranked, from a warehouse that delivers to
   its postcode. Putting a postcode in its standard form is only tested.
 - Nobody is offered stock that a household ahead of them ranked and could be sent, while that
-  household has had no offer. This is proved of a new store, and kept by every change. Nothing
-  checks it of rows that an earlier release saved.
-- A stock's `held` and `sold` equal its open offers and purchases, and a sale's units, warehouses,
-  terms and seed never change.
+  household has had no offer. That includes units that are restocked or added. This is proved of a
+  new store, and kept by every change. Nothing checks it of rows that an earlier release saved.
+- A stock's `held` equals its open offers, and `sold` its purchases that aren't canceled. A sale's
+  warehouses, items, terms and seed never change.
+- Only an organizer ships or cancels a purchase, and after that it never changes. So it's never
+  both, and gives back at most one unit, once.
+- A stock's units fall by one for each purchase that's canceled without restocking. Otherwise they
+  change only in an organizer's change that touches no offer, which is what a correction is. That a
+  correction saves the totals that were sent is only tested.
 - Only its shopper can change an entry, and only before closing.
 - A sale that gives a postcode length never saves an entry whose postcode has another length. That
   it accepts the right length, and what it answers, are only tested.
 - No entry is saved with a name that comes out empty when it's normalized. Dropping its titles and
   punctuation is only tested.
 
-These leave out the script in slow/, which fills a store directly (`skip_proof`). All but the rule
-about who's ahead are also checked on every change, including that script's.
+These leave out the scripts in slow/, which fill a store directly (`skip_proof`). All but the rule
+about who's ahead are also checked on every change, including those scripts'.
 
 **Proved of the function that does the work**
 - Grouping puts each of a sale's entries in exactly one group, with every entry that it's linked to.
@@ -184,7 +206,8 @@ about who's ahead are also checked on every change, including that script's.
 
 **Checked at run time,** so that a request or a job that would break one saves nothing
 - `held` plus `sold` never exceeds a stock's units.
-- Phases go in order, freezing needs every group decided, and no group changes after it.
+- Phases go in order, except that `finished` may go back to `offering`. Freezing needs every group
+  decided, and no group changes after it.
 - Every entry is in one group and one household, which are its payer's too. No household takes in
   two groups.
 - Every household has one saved position and at most one offer. The line has no gaps, and follows
@@ -198,11 +221,14 @@ about who's ahead are also checked on every change, including that script's.
 - That a reworded street keeps its house number, and that a block, a hall or a hostel isn't taken
   for a flat, on generated addresses.
 - That all the stock which can be offered is, from the warehouse that's listed first, against a
-  plain model on generated sales.
+  plain model on generated sales with cancellations and corrections. So is the fact that a sale
+  reopens and finishes when it should.
+- What the lists of offers and purchases show, and how settling and correcting are answered.
 - That every route answers alike on servers with different seeds, while a sale is open, in review
   or frozen.
 - That nobody else can tell that an open sale has an entry, that a reviewer learns no ranking or
   payment reference, and who may call each route.
-- That a store from an earlier release opens, and its entries keep their chance.
+- That a store from an earlier release opens, its entries keep their chance, and its purchases can
+  be canceled.
 - Races, crashes, power failures and a full disk, in simulation.
 - The built server on a small sale (test/), and on the largest (slow/).
