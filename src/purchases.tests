@@ -218,10 +218,11 @@ test "a correction that races a cancellation never takes away an offered unit" w
   with_server(() => {
     drawn = drawn_sale(`{"console":1}`, names: ["ann", "bo"])
     expect drawn.answer(0, "claim").status() == 200
+    purchase = "{drawn.sale}/purchases/{drawn.household(0)}"
     (canceled, corrected) = simulate(
       only: [],
       () => tasks.all(
-        () => drawn.cancel(0, restock: true),
+        () => drawn.olga.post("{purchase}/cancel", cancellation(true)),
         () => drawn.correct(`{"south":{"console":0}}`),
       ),
     )
