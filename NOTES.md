@@ -1,5 +1,12 @@
 # Notes
 
+## Open questions
+1. **May the shop correct an address to one that the offer's warehouse doesn't deliver to?** The
+   ticket for corrected addresses lists no refusal for that, and says that the offer keeps its
+   warehouse. That would break rule 9, so today it gets 422 `undeliverable`, even if the offer is
+   already claimed or another warehouse delivers there. A winner who moves that far has to give an
+   address in the warehouse's area, or go without.
+
 ## What must always hold
 1. My household gets exactly one position in the draw, however many entries it made.
 2. The service never merges me with a stranger just because we live in the same building, or because
@@ -19,11 +26,17 @@
 8. With the same name, unit and postcode, nothing that I write in my street line gets me a second
    position, unless a reviewer decides so. This leaves out entries with no name that an earlier
    release saved, and sales that it had already grouped.
-9. I'm only offered an item that I ranked, from a warehouse that delivers to me.
-10. A sale that gives a postcode length never holds an entry whose postcode has another length.
+9. I'm only offered an item that I ranked, from a warehouse that delivers to me. That still holds
+   once my address is corrected.
+10. A sale that gives a postcode length never holds an entry, or a corrected address, whose postcode
+    has another length.
 11. A purchase is never both shipped and canceled, and gives back at most one unit, once, however
     requests are repeated or race.
 12. A stock's units change only by an organizer's correction, or a cancellation without restocking.
+13. Only an organizer changes where my purchase goes, and nobody does once it's shipped or canceled,
+    however requests race.
+14. My corrected address is shown only to me and the organizer, and is never used for another
+    household's purchase.
 
 ## Other rules
 - The shop vouches for payment references, and charges and ships to exactly what the purchase says.
@@ -34,7 +47,8 @@
 - A line such as "12 Broadway Apt 4B" confirms no family, and its group goes to a reviewer.
 - A warehouse's area is matched with spaces dropped, so "E11" also covers "E1 1AA".
 - A reviewer may merge shoppers in one building, with a written reason. The service never does.
-- Only a household's first entry counts, and only that account gets the offer.
+- Only a household's first entry counts, and only that account gets the offer, or sees its
+  corrected address.
 - The operator is trusted with the seed. No route shows it before the draw, but whoever can read the
   data folder can see it.
 - The service notifies nobody. Shoppers ask for their offer, or the shop lists the open offers and
@@ -71,8 +85,11 @@
   marked it as lapsed.
 - A bad body or query gets its 400 before 404 or `wrong_phase`. So a cancellation that's repeated
   still needs a `reason` and `restock`. An empty `?status=` gets 400.
-- A correction may name a warehouse with no items, if it names an item of another. The sale still
-  has to have that warehouse.
+- A correction of stock may name a warehouse with no items, if it names an item of another. The sale
+  still has to have that warehouse.
+- A corrected address gets `no_name`, `bad_postcode` and `undeliverable` in that order, after every
+  other refusal. Only the latest one is kept.
+- An offer that's declined or lapses goes on showing its corrected address to its shopper.
 - A shopper sees why their purchase was canceled, but not whether it was restocked.
 - Once a sale is announced, only its units can be edited, and it can't be canceled. Accounts and
   closed entries are kept.
