@@ -277,3 +277,23 @@ test "a purchase that an earlier release saved can be canceled, and its unit pas
     expect drawn.summary() == "offering, console 1/1/0"
   })
 }
+
+// The release before addresses could be corrected saved this store. It has a sale of two consoles,
+// in which Bo has claimed and Di's offer is open.
+const offering_store = embed "../test/offering_store/"
+
+test "offers that an earlier release saved keep the addresses that were entered" with scenarios {
+  saved_at = time.parse("2027-01-09T13:17:00Z") else panic("that's a time")
+  scenarios.run(main, autostart: false, files: offering_store, () => {
+    move_clock(saved_at - Moment.from_ms(checkpoint().at))
+    start([])
+    sale = "/sales/0664a2e2766750bc8b463d09bbec54be"
+    olga = as_user("olga").with_header("authorization", "Bearer [REDACTED]")
+    bo = as_user("bo").with_header("authorization", "Bearer [REDACTED]")
+    di = as_user("di").with_header("authorization", "Bearer [REDACTED]")
+
+    drawn = Drawn { sale, olga, line: [bo, di] }
+    expect drawn.offers() == ["console purchased", "console open"]
+    expect column(olga.get("{sale}/purchases"), "delivery.street") == ["1 bo Road"]
+  })
+}

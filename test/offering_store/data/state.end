@@ -1,0 +1,2 @@
+
+350114611 15740 27 2 5766
