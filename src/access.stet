@@ -1,11 +1,11 @@
-// Who may do what. An entry can only be read through these functions.
+// Who may do what. An entry or a corrected address can only be read through these functions.
 import error
 import server/http
 import server/private_rows { Private, Reader }
 import server/saved_state { Tx }
 import server/verbs
-import ./entry { Entry }
-import ./state { State }
+import ./entry { Delivery, Entry }
+import ./state { EntryKey, State }
 
 // Each role may also do whatever a lower one may.
 pub const shopper_role = 0
@@ -56,6 +56,12 @@ pub fn closed_entry(state: State, sale_id: Str, entry_id: Str) -> Entry {
 pub spec fn stored_entry(state: State, sale_id: Str, entry_id: Str) -> Entry? {
   stored = try state.entries.row((sale_id, entry_id))
   stored.read(private_rows.read_as(stored.owner))
+}
+
+// Returns none if the household's address hasn't been corrected.
+pub fn corrected_delivery(_: Organizer, state: State, key: EntryKey) -> Delivery? {
+  stored = try state.deliveries.get(key)
+  stored.read(private_rows.read_as(stored.owner)) else panic("a row's owner can read it")
 }
 
 pub fn check_is_organizer(staff: http.Staff<Text>) {

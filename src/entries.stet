@@ -11,6 +11,7 @@ import ./sale { Terms }
 import ./state { State, database }
 
 pub fn add_routes(edit router: http.Router<Text>) {
+  // allow(mass-assignment): the shopper gives every field of their address
   router.write("PUT /sales/:sale_id/entry", enter)
   router.read("GET /sales/:sale_id/entry", show)
   router.write("DELETE /sales/:sale_id/entry", withdraw)
@@ -57,12 +58,12 @@ fn check_is_open(state: State, sale_id: Str, now: Moment) {
 }
 
 // With no name, each rewording of a street would escape the links.
-fn check_has_name(recipient: Str) {
+pub fn check_has_name(recipient: Str) {
   error.check(address.has_name(recipient), "the recipient needs a name", code: "no_name")
 }
 
 // A padded postcode would count as another one, and so would escape every link by address.
-fn check_postcode(terms: Terms, postcode: Postcode) {
+pub fn check_postcode(terms: Terms, postcode: Postcode) {
   claim succeeds
     == (terms.postcode_length is none
       or terms.postcode_length == postcode.bytes.count(b => b.is_letter() or b.is_digit()))

@@ -14,6 +14,7 @@ import ./access
 import ./accounts
 import ./closing
 import ./dealing
+import ./deliveries
 import ./drawing
 import ./entries
 import ./freezing
@@ -24,11 +25,13 @@ import ./sale
 import ./sales
 import ./state { database }
 
-// These are the only ways to read an entry, and each has a claim about when it allows that.
+// These are the only ways to read an entry or a corrected address. Each has a claim about when it
+// allows that, or takes an `Organizer`.
 claim never uses private_rows.read_as except [
   access.shopper_for,
   access.writer_for,
   access.closed_entry,
+  access.corrected_delivery,
 ]
 
 // No route or job can get at the seed but through these. sales.stet proves that `view` hides it
@@ -54,6 +57,7 @@ fn add_routes(edit router: http.Router<Text>) {
   drawing.add_routes(edit router)
   dealing.add_routes(edit router)
   offers.add_routes(edit router)
+  deliveries.add_routes(edit router)
   purchases.add_routes(edit router)
   router.health("/healthz", () => true)
 }

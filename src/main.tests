@@ -6,8 +6,8 @@ import server/request_search
 import server/scenarios { TestClient, anonymous, as_user, checkpoint, move_clock, start, wait }
 import server/two_worlds
 import ./scenes {
-  Drawn, Form, announce, cancellation, close, column, decision, enter, enter_hostel, entry_id,
-  log_in, offer_of, run_draw, sign_up, wait_for_phase, with_server,
+  Drawn, Form, announce, cancellation, church_street, close, column, decision, enter, enter_hostel,
+  entry_id, hill_road, log_in, offer_of, run_draw, sign_up, wait_for_phase, with_server,
 }
 import ./lottery
 
@@ -104,6 +104,7 @@ test "whatever fails, a canceled unit and an added one are each offered once" wi
 fn try_to_manage(outsider: TestClient, sale: Str, household: Str) {
   _ = outsider.post("{sale}/purchases/{household}/ship", "")
   _ = outsider.post("{sale}/purchases/{household}/cancel", cancellation(true))
+  _ = outsider.put("{sale}/offers/{household}/delivery", hill_road)
   _ = outsider.post("{sale}/stock", `{"hub":{"console":0}}`)
 }
 
@@ -186,6 +187,10 @@ fn set_up_shopper(name: Str) -> Customer {
     expect shopper.post("{sale}/offer/claim", "").status() == 200
   }
 
+  for (sale, delivery) in [(drawn, church_street), (shipped, hill_road)] {
+    expect olga.put("{sale}/offers/{entry_id(sale, shopper)}/delivery", delivery).status() == 200
+  }
+
   for (sale, action, body) in [(shipped, "ship", ""), (canceled, "cancel", cancellation(true))] {
     expect olga.post("{sale}/purchases/{entry_id(sale, shopper)}/{action}", body).status() == 200
   }
@@ -202,6 +207,7 @@ fn set_up_shopper(name: Str) -> Customer {
       "POST /sales/:sale_id/freeze",
       "POST /sales/:sale_id/draw",
       "GET /sales/:sale_id/offers",
+      "PUT /sales/:sale_id/offers/:household/delivery",
       "/sales/:sale_id/purchases/*",
       "POST /sales/:sale_id/stock",
     ],

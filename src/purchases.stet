@@ -26,7 +26,7 @@ data Purchase is Json {
   restock: Bool?,
 }
 
-fn view(state: State, key: EntryKey, offer: Offer) -> Purchase {
+fn view(organizer: Organizer, state: State, key: EntryKey, offer: Offer) -> Purchase {
   (sale_id, household) = key
   (_, warehouse, item) = offer.stock
   first = access.closed_entry(state, sale_id, household)
@@ -34,7 +34,7 @@ fn view(state: State, key: EntryKey, offer: Offer) -> Purchase {
     household,
     item,
     warehouse,
-    delivery: first.delivery,
+    delivery: access.corrected_delivery(organizer, state, key) else first.delivery,
     payment: first.payment,
     status: status_name(offer.status),
     reason: offer.cancellation()?.reason,
@@ -48,7 +48,7 @@ data Filter { status: PurchaseStatus? }
 Filter is http.Query { null_is_none = false }
 
 fn list(
-  _: Organizer,
+  organizer: Organizer,
   request: Request,
   sale_id: Str,
   filter: Filter,
@@ -62,7 +62,9 @@ fn list(
       state.offers.all_with_key(it => it.purchases, sale_id)
     }
 
-    paging.listing(rows.page(wanted.from, wanted.limit, (key, offer) => view(state, key, offer)))
+    paging.listing(rows.page(wanted.from, wanted.limit, (key, offer) => {
+      view(organizer, state, key, offer)
+    }))
   })
 }
 
@@ -92,6 +94,6 @@ fn settle(organizer: Organizer, request: Request, key: EntryKey, status: Status)
       else => fail error.conflict("this purchase was settled the other way", code: "settled")
     }
 
-    http.json_of(200, view(state, key, state.offer(key)))
+    http.json_of(200, view(organizer, state, key, state.offer(key)))
   })
 }

@@ -18,6 +18,7 @@ pub State is saved_state.Stored {
       memberships: _,
       places: _,
       offers: _,
+      deliveries: _,
     } = after
 
     kept_terms = tx.keeps_rule("a sale's terms and seed are fixed", terms_are_fixed(before, after))

@@ -7,7 +7,7 @@ import server/saved_state { Tx }
 import server/store
 import ./access
 import ./address
-import ./entry { Entry }
+import ./entry { Delivery, Entry }
 import ./household { Match, Review }
 import ./lottery
 import ./offer { Offer, Status, status_name }
@@ -98,6 +98,8 @@ pub type State {
   pub places: store.Table<(Text, Int), Text, store.InMemory, PlaceIndexes> = store.Table(),
   // by household, so that none has two
   pub offers: store.Table<EntryKey, Offer, store.InMemory, OfferIndexes> = store.Table(),
+  // by household, for those whose address the shop has corrected
+  pub deliveries: store.Table<EntryKey, Private<Delivery>> = store.Table(),
 }
 
 pub State is store.Tables
@@ -196,6 +198,12 @@ pub fn State.settle(edit self, key: EntryKey, status: Status, now: Moment) {
   units = if cancellation.restock { row.units } else { row.units - 1 }
   @stocks.put(offer.stock, Stock { ..row, units, sold: row.sold - 1 })
   if cancellation.restock { @pass_on_free_stock(key.0, now) }
+}
+
+// The address belongs to the shopper whose entry counts, and not to the organizer who gave it.
+pub fn State.correct_delivery(edit self, key: EntryKey, delivery: Delivery) {
+  first = @entries.get(key) else panic("a closed sale keeps its entries")
+  @deliveries.put(key, Private(first.owner, delivery))
 }
 
 pub fn State.correct_units(edit self, key: StockKey, units: Units, now: Moment) {

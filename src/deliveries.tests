@@ -1,0 +1,198 @@
+import server/scenarios { anonymous, kill, move_clock, start, wait }
+import ./scenes {
+  Drawn, Form, announce, church_street, close, column, enter, freeze, hill_road, log_in, refusal,
+  run_draw, sign_up, south_with, terms_with_postcode_length, with_server,
+}
+
+// An open sale of two consoles, which four households in 560001 have entered.
+fn entered_sale() -> Drawn {
+  olga = log_in("olga")
+  announced = olga.post("/sales", terms_with_postcode_length("6", south_with(`{"console":2}`)))
+  sale = "/sales/{announced.text_at("id")}"
+  Drawn {
+    sale,
+    olga,
+    line: ["ann", "bo", "cy", "di"].map(name => enter(sale, name, Form { name })),
+  }
+}
+
+// That sale once it's drawn, and the first `claims` households have claimed.
+fn sale_with_claims(claims: Size) -> Drawn {
+  Drawn { sale, olga, line } = entered_sale()
+  drawn = Drawn { sale, olga, line: run_draw(olga, sale, line) }
+  for at in 0..claims { expect drawn.answer(at, "claim").status() == 200 }
+  drawn
+}
+
+// A field of a household's purchase in a list, as JSON.
+fn Drawn.listed(self, at: Size, query: Str = "", field: Str = "delivery") -> Text {
+  list = @olga.get("{@sale}/purchases{query}")
+  row = column(list, "household").find(@household(at)) else panic("the purchase is listed")
+  list.json_at("items.{row}.{field}")
+}
+
+test "a corrected address is used for that purchase, and nothing else changes" with scenarios {
+  with_server(() => {
+    drawn = sale_with_claims(2)
+    expect drawn.summary() == "finished, console 2/0/2"
+    (entry, payment) = (drawn.line[0].get("{drawn.sale}/entry"), drawn.listed(0, field: "payment"))
+
+    reply = drawn.redirect(0, church_street)
+    expect reply.status() == 200
+    expect reply.body == "\{\"household\":\"{drawn.household(0)}\",\"delivery\":{church_street}}"
+    for query in ["", "?status=purchased"] {
+      expect drawn.listed(0, query) == church_street and drawn.listed(1, query) == drawn.entered(1)
+    }
+
+    expect drawn.listed(0, field: "payment") == payment
+    expect drawn.line[0].get("{drawn.sale}/entry").body == entry.body
+    expect drawn.summary() == "finished, console 2/0/2"
+  })
+}
+
+test "the latest address outlasts a restart, and is final once it's shipped" with scenarios {
+  with_server(() => {
+    drawn = sale_with_claims(1)
+    without_unit = hill_road.replace(`"unit":"",`, "")
+    expect drawn.redirect(0, church_street).status() == 200
+    for _ in 0..2 { expect drawn.redirect(0, without_unit).status() == 200 }
+
+    kill()
+    start([])
+    expect drawn.listed(0) == hill_road
+    expect drawn.ship(0).json_at("delivery") == hill_road
+    for body in [church_street, hill_road] {
+      expect refusal(drawn.redirect(0, body)) == "409 settled"
+    }
+
+    expect drawn.listed(0, "?status=shipped") == hill_road
+  })
+}
+
+test "a canceled purchase keeps its address, and its unit goes on without it" with scenarios {
+  with_server(() => {
+    drawn = sale_with_claims(1)
+    expect drawn.redirect(0, church_street).status() == 200
+    expect drawn.cancel(0, restock: true).json_at("delivery") == church_street
+    wait(1s)
+    expect drawn.answer(2, "claim").status() == 200
+    expect drawn.listed(2) == drawn.entered(2)
+    expect refusal(drawn.redirect(0, hill_road)) == "409 settled"
+    expect drawn.listed(0, "?status=canceled") == church_street
+  })
+}
+
+// This has no name, a short postcode and no warehouse, so other refusals have to come first.
+const unusable = `{"recipient":"Miss","street":"1 Ring Road","town":"Delhi","postcode":"11001"}`
+
+test "only a household with an open offer or a purchase can be corrected" with scenarios {
+  with_server(() => {
+    entered = entered_sale()
+    Drawn { sale, olga, line } = entered
+    for phase in ["open", "review", "frozen"] {
+      if phase == "review" { close(sale) }
+      if phase == "frozen" { freeze(olga, sale) }
+      for body in [church_street, unusable] {
+        expect refusal(entered.redirect(0, body)) == "409 wrong_phase"
+      }
+    }
+
+    expect entered.redirect(0, "\{}").status() == 400
+    scenes.draw(olga, sale)
+    wait(1s)
+    drawn = Drawn { sale, olga, line: scenes.in_line(sale, line) }
+    expect drawn.answer(0, "claim").status() == 200 and drawn.ship(0).status() == 200
+    expect drawn.answer(1, "decline").status() == 200
+    for body in [church_street, unusable] {
+      expect refusal(drawn.redirect(0, body)) == "409 settled"
+      expect refusal(drawn.redirect(1, body)) == "409 offer_ended"
+      expect drawn.redirect(3, body).status() == 404
+      expect olga.put("{sale}/offers/unknown/delivery", body).status() == 404
+      expect olga.put("/sales/unknown/offers/{drawn.household(0)}/delivery", body).status() == 404
+    }
+
+    for at in 0..4 { expect drawn.redirect(at, "\{}").status() == 400 }
+  })
+}
+
+test "an offer whose time has run out can't be corrected" with scenarios {
+  with_server(() => {
+    olga = log_in("olga")
+    sale = announce(olga, offer_seconds: 1)
+    line = run_draw(olga, sale, [enter(sale, "ann", Form { name: "Ann" })])
+    move_clock(2s)
+    expect refusal(Drawn { sale, olga, line }.redirect(0, church_street)) == "409 offer_ended"
+  })
+}
+
+test "an offer ends at its deadline, even if dealing hasn't marked it as lapsed" {
+  deadline = Moment.epoch() + 1h
+  open = Offer { stock: ("s", "hub", "console"), expires_at: deadline }
+  check_can_be_redirected(open, deadline - 1ms)
+  expect check_can_be_redirected(open, deadline) fails error.Error { status: 409, .. }
+  check_can_be_redirected(Offer { ..open, status: :purchased }, deadline + 1_000h)
+}
+
+test "a bad address, or anyone but the organizer, is refused and saves nothing" with scenarios {
+  with_server(() => {
+    drawn = sale_with_claims(1)
+    expect drawn.redirect(0, church_street).status() == 200
+    for street in ["", `"street":" ",`, "\"street\":\"{"x".repeat(201)}\","] {
+      expect drawn.redirect(0, hill_road.replace(`"street":"31 Hill Road",`, street)).status()
+        == 400
+    }
+
+    for (body, expected) in [
+      (hill_road.replace("Ann Rao", "Miss"), "400 no_name"),
+      (hill_road.replace("560001", "56001"), "400 bad_postcode"),
+      (copy unusable[..], "400 no_name"),
+      (unusable.replace("Miss", "Ann Rao"), "400 bad_postcode"),
+    ] {
+      expect refusal(drawn.redirect(0, body)) == expected
+    }
+
+    rita = sign_up("rita")
+    expect drawn.olga.put("/reviewers/rita", "").status() == 204
+    path = drawn.delivery_path(0)
+    expect [drawn.line[0], rita, anonymous()].map(each => each.put(path, hill_road).status())
+      == [403, 403, 401]
+    expect drawn.listed(0) == church_street
+  })
+}
+
+test "the offer's own warehouse has to deliver to the new address" with scenarios {
+  with_server(() => {
+    olga = log_in("olga")
+    sale = announce(olga, """
+      [\{"id":"north","delivers_to":["11"],"stock":\{"console":5}},
+       \{"id":"south","delivers_to":["56","60"],"stock":\{"console":1}}]
+      """)
+
+    line = run_draw(olga, sale, [enter(sale, "ann", Form { name: "Ann" })])
+    drawn = Drawn { sale, olga, line }
+    for has_claimed in [false, true] {
+      if has_claimed { expect drawn.answer(0, "claim").status() == 200 }
+      for postcode in ["110001", "999999"] {
+        expect refusal(drawn.redirect(0, hill_road.replace("560001", postcode)))
+          == "422 undeliverable"
+      }
+    }
+
+    expect drawn.listed(0) == drawn.entered(0)
+    expect drawn.redirect(0, hill_road.replace("560001", "6-00 001")).status() == 200
+  })
+}
+
+test "a correction to another household's address merges nobody" with scenarios {
+  with_server(() => {
+    drawn = sale_with_claims(2)
+    lists = ["households", "draw", "reviews"]
+    before = lists.map(list => drawn.olga.get("{drawn.sale}/{list}").body)
+    expect drawn.redirect(0, drawn.entered(1)).status() == 200
+    expect drawn.offers() == ["console purchased", "console purchased", "none", "none"]
+    expect lists.map(list => drawn.olga.get("{drawn.sale}/{list}").body) == before
+    for at in 0..2 {
+      expect drawn.listed(at, "?status=purchased") == drawn.entered(1)
+    }
+  })
+}
