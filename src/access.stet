@@ -42,6 +42,12 @@ pub fn Shopper.entry_in(self, state: State, sale_id: Str) -> OwnEntry? {
   OwnEntry { id, entry: stored.read(@reader) else panic("the index has each entry's owner") }
 }
 
+// Where the shopper's purchase goes: their corrected address, or else the one that they entered.
+pub fn Shopper.delivery_in(self, state: State, sale_id: Str, own: OwnEntry) -> Delivery {
+  stored = state.deliveries.get((sale_id, own.id)) else return own.entry.delivery
+  stored.read(@reader) else panic("a corrected address belongs to its entry's shopper")
+}
+
 // For grouping, the draw and staff, once the entry period is over.
 pub fn closed_entry(state: State, sale_id: Str, entry_id: Str) -> Entry {
   claim state.sales.row(sale_id) is some(sale) and sale.phase is not :open

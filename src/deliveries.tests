@@ -45,8 +45,54 @@ test "a corrected address is used for that purchase, and nothing else changes" w
     }
 
     expect drawn.listed(0, field: "payment") == payment
+    expect drawn.offered_to(0) == church_street and drawn.offered_to(1) == drawn.entered(1)
     expect drawn.line[0].get("{drawn.sale}/entry").body == entry.body
     expect drawn.summary() == "finished, console 2/0/2"
+  })
+}
+
+test "an open offer shows its corrected address, and keeps its deadline" with scenarios {
+  with_server(() => {
+    drawn = sale_with_claims(0)
+    before = drawn.line[0].get("{drawn.sale}/offer")
+    expect before.text_at("status") == "open" and before.json_at("delivery") == drawn.entered(0)
+
+    wait(5m)
+    expect drawn.redirect(0, church_street).status() == 200
+    expect drawn.line[0].get("{drawn.sale}/offer").body
+      == before.body.replace(drawn.entered(0), church_street)
+    for _ in 0..2 {
+      expect drawn.answer(0, "claim").json_at("delivery") == church_street
+    }
+
+    expect drawn.listed(0) == church_street
+  })
+}
+
+test "an offer that ends keeps its address, and the next household gets its own" with scenarios {
+  with_server(() => {
+    drawn = sale_with_claims(0)
+    for at in 0..2 { expect drawn.redirect(at, church_street).status() == 200 }
+    wait(5m)
+    expect drawn.answer(0, "decline").json_at("delivery") == church_street
+    wait(5m)
+    expect drawn.offers() == ["console declined", "console lapsed", "console open", "console open"]
+    expect List.filled_by(4, at => drawn.offered_to(at))
+      == [church_street, church_street, drawn.entered(2), drawn.entered(3)]
+  })
+}
+
+test "a correction in one sale leaves the shopper's address in another" with scenarios {
+  with_server(() => {
+    (olga, ann) = (log_in("olga"), sign_up("ann"))
+    sales = List.filled_by(2, _ => Drawn { sale: announce(olga), olga, line: [ann] })
+    for drawn in sales {
+      expect ann.put("{drawn.sale}/entry", Form { name: "Ann" }.body()).status() == 201
+    }
+
+    for drawn in sales { _ = run_draw(olga, drawn.sale, []) }
+    expect sales[1].redirect(0, church_street).status() == 200
+    expect sales.map(drawn => drawn.offered_to(0)) == [sales[0].entered(0), church_street]
   })
 }
 

@@ -288,7 +288,7 @@ test "a purchase that an earlier release saved can be canceled, and its unit pas
 // in which Bo has claimed and Di's offer is open.
 const offering_store = embed "../test/offering_store/"
 
-test "offers that an earlier release saved keep the addresses that were entered" with scenarios {
+test "offers that an earlier release saved can have their addresses corrected" with scenarios {
   saved_at = time.parse("2027-01-09T13:17:00Z") else panic("that's a time")
   scenarios.run(main, autostart: false, files: offering_store, () => {
     move_clock(saved_at - Moment.from_ms(checkpoint().at))
@@ -301,5 +301,11 @@ test "offers that an earlier release saved keep the addresses that were entered"
     drawn = Drawn { sale, olga, line: [bo, di] }
     expect drawn.offers() == ["console purchased", "console open"]
     expect column(olga.get("{sale}/purchases"), "delivery.street") == ["1 bo Road"]
+    expect drawn.line.map(each => each.get("{sale}/offer").text_at("delivery.street"))
+      == ["1 bo Road", "1 di Road"]
+
+    for at, delivery in [church_street, hill_road] {
+      expect drawn.redirect(at, delivery).status() == 200 and drawn.offered_to(at) == delivery
+    }
   })
 }

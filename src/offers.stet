@@ -4,6 +4,7 @@ import json { Json }
 import server/http { Request, Response, SignedIn }
 import server/verbs { Verbs }
 import ./access { Organizer }
+import ./entry { Delivery }
 import ./offer { Offer, Status, status_name }
 import ./paging { Listing, Wanted }
 import ./state { database }
@@ -18,16 +19,18 @@ pub fn add_routes(edit router: http.Router<Text>) {
 data OfferView is Json {
   item: Text,
   warehouse: Text,
+  delivery: Delivery,
   expires_at: Moment,
   status: Text,
   reason: Text?,
 }
 
-fn view(offer: Offer) -> OfferView {
+fn view(offer: Offer, take delivery: Delivery) -> OfferView {
   (_, warehouse, item) = offer.stock
   OfferView {
     item,
     warehouse,
+    delivery,
     expires_at: offer.expires_at,
     status: status_name(offer.status),
     reason: offer.cancellation()?.reason,
@@ -37,8 +40,9 @@ fn view(offer: Offer) -> OfferView {
 // An offer is saved under its household's first entry, so only that entry's shopper finds it.
 fn show(caller: SignedIn<Text>, request: Request, sale_id: Str) -> OfferView {
   database.read(request, state => {
-    own = error.found(access.shopper_for(caller).entry_in(state, sale_id))
-    view(error.found(state.offers.get((sale_id, own.id))))
+    shopper = access.shopper_for(caller)
+    own = error.found(shopper.entry_in(state, sale_id))
+    view(error.found(state.offers.get((sale_id, own.id))), shopper.delivery_in(state, sale_id, own))
   })
 }
 
@@ -53,17 +57,19 @@ fn decline(caller: SignedIn<Text>, request: Request, sale_id: Str) -> Response {
 // Giving the same answer again changes nothing, so a client can always retry.
 fn answer(caller: SignedIn<Text>, request: Request, sale_id: Str, status: Status) -> Response {
   database.write(request, caller, (state, tx) => {
-    own = error.found(access.writer_for(tx).entry_in(state, sale_id))
+    shopper = access.writer_for(tx)
+    own = error.found(shopper.entry_in(state, sale_id))
     offer = error.found(state.offers.get((sale_id, own.id)))
+    delivery = shopper.delivery_in(state, sale_id, own)
     is_repeat = if status is :purchased { offer.is_sold() } else { offer.status == status }
-    if is_repeat { return http.json_of(200, view(offer)) }
+    if is_repeat { return http.json_of(200, view(offer, delivery)) }
     if not offer.can_be_answered(tx.now) {
       fail error.conflict("this offer is no longer open", code: "offer_ended")
     }
 
     state.end_offer((sale_id, own.id), status)
     state.deal_at(sale_id, tx.now)
-    http.json_of(200, view(Offer { ..offer, status }))
+    http.json_of(200, view(Offer { ..offer, status }, delivery))
   })
 }
 

@@ -199,6 +199,11 @@ pub fn Drawn.redirect(self, at: Size, delivery: Str) -> Reply {
 // The address that a household's entry shows, as JSON.
 pub fn Drawn.entered(self, at: Size) -> Text { @line[at].get("{@sale}/entry").json_at("delivery") }
 
+// The address that its offer shows.
+pub fn Drawn.offered_to(self, at: Size) -> Text {
+  @line[at].get("{@sale}/offer").json_at("delivery")
+}
+
 // Lets dealing catch up, and describes the sale and each stock of its first warehouse, as in
 // "offering, console 2/1/0" for 2 units, 1 held and 0 sold.
 pub fn Drawn.summary(self) -> Text {
