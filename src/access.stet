@@ -70,6 +70,14 @@ pub fn corrected_delivery(_: Organizer, state: State, key: EntryKey) -> Delivery
   stored.read(private_rows.read_as(stored.owner)) else panic("a row's owner can read it")
 }
 
+// For the rules. Returns none unless the change is an organizer's.
+pub fn delivery_seen_by(tx: Tx, stored: Private<Delivery>) -> read Delivery? {
+  claim (result is not none) == (tx.role >= organizer_role)
+
+  if not is_for_organizer(tx) { return none }
+  stored.read(private_rows.read_as(stored.owner))
+}
+
 pub fn check_is_organizer(staff: http.Staff<Text>) {
   if staff.role < organizer_role { fail error.forbidden() }
 }

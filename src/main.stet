@@ -32,6 +32,7 @@ claim never uses private_rows.read_as except [
   access.writer_for,
   access.closed_entry,
   access.corrected_delivery,
+  access.delivery_seen_by,
 ]
 
 // No route or job can get at the seed but through these. sales.stet proves that `view` hides it

@@ -74,6 +74,18 @@ pub State is saved_state.Stored {
     )
     proved require kept_wants
 
+    kept_addresses = tx.keeps_rule(
+      "only an organizer corrects an address, while its offer is open or purchased",
+      addresses_are_corrected_in_time(before, after, tx),
+    )
+    proved require kept_addresses
+
+    kept_deliveries = tx.keeps_rule(
+      "a corrected address is its shopper's, and can be delivered to",
+      corrected_addresses_fit(before, after, tx),
+    )
+    proved require kept_deliveries
+
     // These are checked on every change, but not proved. Most rest on what a job read earlier.
     tx.guard_rule("a sale goes through its phases in order", phases_are_in_order(before, after))
     tx.guard_rule("a phase ends only when its work is complete", phases_are_complete(before, after))
@@ -314,6 +326,38 @@ fn is_wanted(state: State, household_id: Str, key: StockKey) -> Bool {
   })
 
   first.ranking.any(ranked => ranked == item) and is_delivered == true
+}
+
+// Entries are sealed by then, so this is the only way to change where a purchase goes. Removing a
+// correction would be another. This doesn't call `can_be_answered`, as the route does.
+fn addresses_are_corrected_in_time(before: State, after: State, tx: Tx) -> Bool {
+  after.deliveries.all_changes(before.deliveries, (key, _, now) => {
+    access.is_for_organizer(tx)
+      and now is not none
+      and before.offers.get(key) is some(offer)
+      and (offer.status is :purchased or (offer.status is :open and tx.now < offer.expires_at))
+  })
+}
+
+// A correction has to pass what an entry would, at the warehouse that its offer already has.
+fn corrected_addresses_fit(before: State, after: State, tx: Tx) -> Bool {
+  after.deliveries.all_changes(before.deliveries, (key, _, now) => {
+    stored = now else return true
+    delivery = access.delivery_seen_by(tx, stored) else return false
+    offer = after.offers.get(key) else return false
+    length = after.sales.get(key.0)?.terms.postcode_length
+    after.entries.get(key)?.owner == stored.owner
+      and not address.name_of(delivery.recipient).full.is_empty()
+      and (length is none
+        or length == delivery.postcode.bytes.count(b => b.is_letter() or b.is_digit()))
+      and after.delivers(offer.stock, delivery.postcode_key())
+  })
+}
+
+fn State.delivers(self, key: StockKey, postcode: Str) -> Bool {
+  @warehouses.read(key.0, warehouses => {
+    warehouses.any(each => each.id == key.1 and each.reaches(postcode))
+  }) == true
 }
 
 fn offers_are_sound(before: State, after: State, tx: Tx) -> Bool {

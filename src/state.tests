@@ -1,6 +1,5 @@
 // These break each rule on purpose. The routes never do, so nothing else would notice if a rule
 // were weakened or removed.
-import ./entry { Delivery }
 import ./household { Decision, Verdict }
 import ./offer { Cancellation }
 import ./sale { PostcodeLength, Terms }
@@ -348,4 +347,57 @@ test "a cancellation frees its unit or writes it off, and nothing more" {
   }, role: access.organizer_role)
 
   expect is_allowed == (sold == 0 and units == if restock { 2 } else { 1 })
+}
+
+fn new_address(postcode: Str = "1", recipient: Str = "A") -> Delivery {
+  Delivery { recipient, street: "New", town: "C", postcode }
+}
+
+test "only an organizer corrects an address, until its offer ends or is settled" {
+  role = each(access.shopper_role, access.reviewer_role, access.organizer_role)
+  status =
+    each(Status.open, :declined, :lapsed, :purchased, :shipped, canceled(true), canceled(false))
+  (now, key): (Moment, EntryKey) = (each(expiry - 1ms, expiry), ("s", "a"))
+  var earlier = sale_in(:offering)
+  earlier.force_status(status)
+  if each(false, true) {
+    earlier.correct_delivery(key, new_address("2"))
+    expect not earlier.allows(state => state.deliveries.remove(key), "a", now, role)
+  }
+
+  is_live = status is :purchased or (status is :open and now < expiry)
+  expect earlier.allows(state => state.correct_delivery(key, new_address()), "a", now, role)
+    == (role == access.organizer_role and is_live)
+}
+
+test "a corrected address belongs to the shopper who has the offer" {
+  (id, owner) = (each("a", "b", "c"), each("a", "b", "c", "olga"))
+  expect sale_with_purchase().allows(
+    state => state.deliveries.put(("s", id), Private(owner, new_address())),
+    "olga",
+    role: access.organizer_role,
+  ) == (id == "a" and owner == "a")
+}
+
+test "a corrected address has a name, and a postcode that fits its sale and its warehouse" {
+  var bought = sale_with_purchase()
+  bought.sales.put("s", Sale(Terms { ..bought.sale("s").terms, postcode_length: 2 }))
+  bought.warehouses.put("s", [
+    Warehouse { id: "far", delivers_to: ["2"] },
+    Warehouse { id: "hub", delivers_to: ["1"] },
+  ])
+
+  (delivery, is_allowed) = each(
+    (new_address("1 A"), true),
+    (new_address("1 A", recipient: "Miss"), false),
+    (new_address("1-"), false),
+    (new_address("123"), false),
+    (new_address("2 A"), false),
+    (new_address("3 A"), false),
+  )
+
+  expect is_allowed == bought.allows(
+    state => state.correct_delivery(("s", "a"), delivery),
+    role: access.organizer_role,
+  )
 }
