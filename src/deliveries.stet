@@ -24,6 +24,10 @@ fn correct(
   household: Str,
   delivery: Delivery,
 ) -> Response {
+  claim before State.correct_delivery(_, key, saved) {
+    key.0 == sale_id and key.1 == household and saved == delivery
+  }
+
   database.write(request, organizer.caller, (state, tx) => {
     access.check_is_for_organizer(tx)
     state.check_has_reached(sale_id, :offering)

@@ -27,6 +27,12 @@ data Purchase is Json {
 }
 
 fn view(organizer: Organizer, state: State, key: EntryKey, offer: Offer) -> Purchase {
+  // A purchase goes to its own household's address, and never to another's.
+  claim result.household == key.1
+  claim result.delivery
+    == (access.stored_correction(state, key)
+      else access.stored_entry(state, key.0, key.1)?.delivery)
+
   (sale_id, household) = key
   (_, warehouse, item) = offer.stock
   first = access.closed_entry(state, sale_id, household)
