@@ -1,3 +1,4 @@
+import tasks
 import server/scenarios { anonymous, kill, move_clock, start, wait }
 import ./scenes {
   Drawn, Form, announce, church_street, close, column, enter, freeze, hill_road, log_in, refusal,
@@ -239,6 +240,56 @@ test "a correction to another household's address merges nobody" with scenarios 
     expect lists.map(list => drawn.olga.get("{drawn.sale}/{list}").body) == before
     for at in 0..2 {
       expect drawn.listed(at, "?status=purchased") == drawn.entered(1)
+    }
+  })
+}
+
+test "a purchase keeps the address that it was settled with, whatever races" with scenarios {
+  with_server(() => {
+    drawn = sale_with_claims(1)
+    (action, body, status) =
+      each(("ship", "", "shipped"), ("cancel", scenes.cancellation(true), "canceled"))
+    (path, purchase) = (drawn.delivery_path(0), "{drawn.sale}/purchases/{drawn.household(0)}")
+    (first, settled, second) = simulate(
+      only: [],
+      () => tasks.all(
+        () => drawn.olga.put(path, church_street),
+        () => drawn.olga.post("{purchase}/{action}", body),
+        () => drawn.olga.put(path, hill_road),
+      ),
+    )
+
+    var accepted = List<Text>()
+    for (reply, delivery) in [(first, church_street), (second, hill_road)] {
+      if reply.status() == 200 {
+        accepted.push(delivery)
+      } else {
+        expect refusal(reply) == "409 settled"
+      }
+    }
+
+    used = settled.json_at("delivery")
+    expect if accepted.is_empty() { used == drawn.entered(0) } else { accepted.has(used) }
+    expect drawn.listed(0, "?status={status}") == used and drawn.offered_to(0) == used
+  })
+}
+
+test "a correction that races the shopper's answer loses neither" with scenarios {
+  with_server(() => {
+    drawn = sale_with_claims(0)
+    (path, action) = (drawn.delivery_path(0), each("claim", "decline"))
+    (corrected, answered) = simulate(
+      only: [],
+      () => tasks.all(() => drawn.olga.put(path, church_street), () => drawn.answer(0, action)),
+    )
+
+    expect answered.status() == 200
+    if action == "claim" {
+      expect corrected.status() == 200 and drawn.listed(0) == church_street
+    } else if corrected.status() == 200 {
+      expect answered.json_at("delivery") == church_street
+    } else {
+      expect refusal(corrected) == "409 offer_ended" and drawn.offered_to(0) == drawn.entered(0)
     }
   })
 }

@@ -100,6 +100,22 @@ test "whatever fails, a canceled unit and an added one are each offered once" wi
   })
 }
 
+test "whatever fails, a purchase is shipped to the address that was last accepted" with scenarios {
+  set_time_limit(120s)
+  with_server(() => {
+    drawn = scenes.drawn_sale(`{"console":1}`, names: ["ann"])
+    expect drawn.answer(0, "claim").status() == 200
+    (path, purchase) = (drawn.delivery_path(0), "{drawn.sale}/purchases/{drawn.household(0)}")
+    (corrected, shipped) =
+      simulate(() => (drawn.olga.put(path, church_street), drawn.olga.post("{purchase}/ship", "")))
+
+    expect scenarios.becomes_true(2m, () => drawn.ship(0).status() == 200)
+    used = drawn.offered_to(0)
+    expect used == church_street or (used == drawn.entered(0) and corrected.end is not :status(200))
+    if shipped.end is :status(200) { expect shipped.json_at("delivery") == used }
+  })
+}
+
 // `two_worlds` can't find arguments for these routes by itself.
 fn try_to_manage(outsider: TestClient, sale: Str, household: Str) {
   _ = outsider.post("{sale}/purchases/{household}/ship", "")
@@ -147,6 +163,42 @@ test "a reviewer can't tell what Ann ranked, or her payment reference" with scen
     expect olga.get("{sale}/reviews/{entry_id(sale, bo)}/entries").contains("Ann Rao")
     for outsider in [bo, olga] {
       try_to_manage(outsider, sale, entry_id(sale, bo))
+      _ = outsider.delete("{sale}/entry")
+    }
+  })
+}
+
+test "no reviewer, housemate or other winner can tell that Ann's address was corrected"
+    with scenarios {
+  set_time_limit(5m)
+  two_worlds.run(with_server, worlds => {
+    (olga, rita) = (log_in("olga"), sign_up("rita"))
+    expect olga.put("/reviewers/rita", "").status() == 204
+    sale = announce(olga, scenes.south_with(`{"console":3}`))
+    [ann, housemate, bo] = [("ann", "a"), ("al", "a"), ("bo", "b")].map(((name, card)) => {
+      enter(sale, name, Form { name, street: "9 Hill Road", card })
+    }) else panic("three have entered")
+
+    close(sale)
+    household = entry_id(sale, ann)
+    expect rita.put("{sale}/reviews/{household}", decision("separate")).status() == 200
+    scenes.freeze(olga, sale)
+    scenes.draw(olga, sale)
+    wait(1s)
+    expect ann.post("{sale}/offer/claim", "").status() == 200
+
+    outsiders = [rita, housemate, bo, anonymous()]
+    _ = worlds.secretly(
+      owner: ann,
+      outsiders: outsiders,
+      () => olga.put("{sale}/offers/{household}/delivery", church_street),
+    )
+
+    expect rita.get("{sale}/reviews/{household}/entries").contains("9 Hill Road")
+    expect bo.post("{sale}/offer/claim", "").status() == 200
+    for outsider in outsiders {
+      try_to_manage(outsider, sale, household)
+      _ = outsider.post("{sale}/offer/decline", "")
       _ = outsider.delete("{sale}/entry")
     }
   })
