@@ -80,6 +80,25 @@ fn wait_for_offers(api: web.Client, count: Int) {
   }
 }
 
+// Gives the first page of open offers the longest address.
+fn correct_addresses(api: web.Client) {
+  line = "Long Name ".repeat(20)
+  body = json.encode(Delivery {
+    recipient: line,
+    street: line,
+    unit: line[..60],
+    town: line,
+    postcode: "000501999999",
+  })
+
+  for offer in api.get_json<Page>("/sales/big/offers?limit=1000").items {
+    _ = api.request("/sales/big/offers/{offer.household}/delivery", web.Request {
+      method: "PUT",
+      body: :json(body),
+    })
+  }
+}
+
 fn main() {
   fill_store(max_entries - 1, add_sale, entry_for)
   while_open = start()
@@ -120,5 +139,6 @@ fn main() {
     wait_for_offers(api, max_entries - 1)
   })
 
+  timed("1,000 corrected addresses", () => correct_addresses(api))
   stop(server)
 }

@@ -93,8 +93,16 @@ try:
     wait_for(sale, lambda shown: console(shown)["held"] == 1)
     [offer] = call("GET", f"{sale}/offers", olga)["items"]
     assert offer["position"] == 3 and tokens[offer["account"]] == token_of[line[2]]
-    call("POST", f"{sale}/offer/claim", token_of[line[2]])
-    assert call("POST", f"{sale}/purchases/{line[2]}/ship", olga)["status"] == "shipped"
+
+    # The largest address fills every field with a character that JSON has to escape.
+    longest = "A" + "\x01" * 199
+    moved = {"recipient": longest, "street": longest, "unit": longest[:60], "town": longest, "postcode": "4" * 12}
+    corrected = call("PUT", f"{sale}/offers/{line[2]}/delivery", olga, moved)
+    assert corrected == {"household": line[2], "delivery": moved}
+    assert call("POST", f"{sale}/offer/claim", token_of[line[2]])["delivery"] == moved
+    shipped = call("POST", f"{sale}/purchases/{line[2]}/ship", olga)
+    assert shipped["status"] == "shipped" and shipped["delivery"] == moved
+
     call("POST", f"{sale}/stock", olga, {"hub": {"console": 2}})
     assert console(wait_for(sale, lambda shown: shown["phase"] == "finished")) == {"units": 2, "held": 0, "sold": 1}
 
