@@ -61,7 +61,7 @@ proxy add it there, and let nobody reach the server but through the proxy.
 | | `GET /sales`, `GET /sales/:id` | Phase, stock, commitment, and later the seed |
 | | `GET /sales/:id/households`, `GET /sales/:id/draw` | The roster and the line |
 | Shopper | `PUT`, `GET`, `DELETE /sales/:id/entry` | Their entry, and later its household and position |
-| | `GET /sales/:id/offer`, `POST …/offer/claim`, `POST …/offer/decline` | Their offer |
+| | `GET /sales/:id/offer`, `POST …/offer/claim`, `POST …/offer/decline` | Their offer, with the `delivery` address that it goes to |
 | Reviewer | `GET /sales/:id/reviews`, `GET …/reviews/:group/entries` | Doubtful groups, undecided first |
 | | `PUT /sales/:id/reviews/:group` | A `reason`, and a `verdict` of `one_household` or `separate`. With `separate`, `"together": [[ID, ID]]` makes each list of entries one household |
 | Organizer | `POST /sales` | `delivers_to` has the starts of postcodes, and `""` is everywhere |
@@ -69,6 +69,7 @@ proxy add it there, and let nobody reach the server but through the proxy.
 | | `POST /sales/:id/freeze`, `POST /sales/:id/draw` | These answer 202, and the phase shows when they're done |
 | | `POST /sales/:id/stock` | New totals of `units`, such as `{"south": {"console": 5}}` |
 | | `GET /sales/:id/offers` | The open offers, soonest to expire first, each with the `account` to tell |
+| | `PUT …/offers/:household/delivery` | Corrects a winner's address. The body is like an entry's `delivery` |
 | | `GET /sales/:id/purchases` | What to send, where, and which reference to charge. It leaves out canceled ones, and `?status=` lists just the `purchased`, `shipped` or `canceled` |
 | | `POST …/purchases/:household/ship`, `POST …/purchases/:household/cancel` | Settles a purchase. Canceling needs a `reason` and `restock` |
 
@@ -101,6 +102,28 @@ Stock can be corrected in any phase, and all of a request takes effect or none d
 `unknown_item` unless the warehouse lists the item, so **announce an item that may come later with 0
 units.** Shoppers can rank it meanwhile. A total counts the units that are `held` or `sold`, even
 once they're shipped, and one below those gets 409 `promised`.
+
+## Correcting a winner's address
+
+While a household's offer is open or `purchased`, the organizer can give it a whole new address, and
+the latest one counts. The offer and the purchase show it as their `delivery`, and keep it once the
+purchase is shipped or canceled. The entry still shows what was entered, and that's all that a
+reviewer sees. The offer keeps its item, warehouse, status and deadline.
+
+**The groups and the line stay as they are, even if another household has the new address.** The
+service doesn't look for that, so it's for the shop to judge whether two winners are really one
+household.
+
+A refusal saves nothing. After the 400 for a bad body, they come in this order:
+
+| Answer | When |
+|-|-|
+| 409 `wrong_phase` | The sale hasn't reached `offering` |
+| 404 | The household has had no offer |
+| 409 `offer_ended` | The offer was declined, or its time ran out unclaimed |
+| 409 `settled` | The purchase is shipped or canceled, even if the address is the same |
+| 400 `no_name`, `bad_postcode` | An entry would get that |
+| 422 `undeliverable` | The offer's own warehouse doesn't deliver to the new postcode |
 
 ## How entries are grouped
 
@@ -175,6 +198,10 @@ merged with no review:
   change only in an organizer's change that touches no offer, which is what a correction is. That a
   correction saves the totals that were sent is only tested.
 - Only its shopper can change an entry, and only before closing.
+- Only an organizer corrects an address, and only while its offer is purchased, or open and in time.
+  A correction is never removed, so it's final once the purchase is shipped or canceled.
+- A corrected address is saved as private to the shopper whose entry counts. It has a name and the
+  sale's postcode length, as an entry does, and its offer's warehouse delivers there.
 - A sale that gives a postcode length never saves an entry whose postcode has another length. That
   it accepts the right length, and what it answers, are only tested.
 - No entry is saved with a name that comes out empty when it's normalized. Dropping its titles and
@@ -200,6 +227,10 @@ about who's ahead are also checked on every change, including those scripts'.
   The hash itself is only tested.
 - When dealing makes an offer, nothing that the household ranked higher is free at a warehouse that
   delivers to it.
+- The route that corrects an address saves only the one that was sent, and only for the household in
+  its path. A purchase shows its own household's corrected address, or else the one that it entered.
+- The compiler checks that a corrected address is only read for its own shopper or for an organizer.
+  That no reply then passes it on to anyone else is only tested.
 - Before the phase `drawing`, a sale's reply or refusal is the same whatever its seed is, apart from
   the commitment. The compiler checks that only that reply, the draw's job and a rule ask for the
   seed. That doesn't cover timing, or a new way to read the seed that's added to src/sale.stet.
@@ -223,12 +254,13 @@ about who's ahead are also checked on every change, including those scripts'.
 - That all the stock which can be offered is, from the warehouse that's listed first, against a
   plain model on generated sales with cancellations and corrections. So is the fact that a sale
   reopens and finishes when it should.
-- What the lists of offers and purchases show, and how settling and correcting are answered.
+- What a shopper's offer and the lists of offers and purchases show, and how settling and correcting
+  are answered. So is the fact that a good address is accepted, and leaves the offer as it was.
 - That every route answers alike on servers with different seeds, while a sale is open, in review
   or frozen.
 - That nobody else can tell that an open sale has an entry, that a reviewer learns no ranking or
   payment reference, and who may call each route.
 - That a store from an earlier release opens, its entries keep their chance, and its purchases can
-  be canceled.
+  be canceled and their addresses corrected.
 - Races, crashes, power failures and a full disk, in simulation.
 - The built server on a small sale (test/), and on the largest (slow/).
