@@ -181,59 +181,63 @@ merged with no review:
 ## How sure it is
 
 **Proved of every route and job**
-- Each saved entry's household is the one that its saved group gives: the whole group if it's
-  confirmed, and otherwise what its reviewer decided. An undecided group gets no household.
-- Once grouping is over, a doubtful group's review is never removed. A decision is only saved by a
-  reviewer or an organizer, in their own name, who has no entry in that group.
+- An entry goes into the household that its group gives: the whole group if it's confirmed, and
+  otherwise what its reviewer decided. An undecided group gets no household.
+- Once grouping is over, a doubtful group's review is never removed. Only a reviewer or an organizer
+  decides it, in their own name, and never from an account with an entry in that group. Nothing
+  stops one who entered from another account.
 - An offer is for an item that the household's first entry ranked, from a warehouse that delivers to
-  its postcode. Putting a postcode in its standard form is only tested.
+  its postcode.
 - Nobody is offered stock that a household ahead of them ranked and could be sent, while that
-  household has had no offer. That includes units that are restocked or added. This is proved of a
-  new store, and kept by every change. Nothing checks it of rows that an earlier release saved.
-- A stock's `held` equals its open offers, and `sold` its purchases that aren't canceled. A sale's
-  warehouses, items, terms and seed never change.
+  household has had no offer. That includes units that are restocked or added. Nothing checks this
+  of rows that an earlier release saved.
+- A stock's `held` equals its open offers, and `sold` its purchases that aren't canceled.
+- A sale's warehouses, items, terms and seed never change.
 - Only an organizer ships or cancels a purchase, and after that it never changes. So it's never
   both, and gives back at most one unit, once.
-- A stock's units fall by one for each purchase that's canceled without restocking. Otherwise they
-  change only in an organizer's change that touches no offer, which is what a correction is. That a
-  correction saves the totals that were sent is only tested.
+- A stock's units fall by one for each purchase that's canceled without restocking. Otherwise only
+  an organizer changes them, and no offer changes along with them.
 - Only its shopper can change an entry, and only before closing.
 - Only an organizer corrects an address, and only while its offer is purchased, or open and in time.
-  A correction is never removed, so it's final once the purchase is shipped or canceled.
-- A corrected address is saved as private to the shopper whose entry counts. It has a name and the
-  sale's postcode length, as an entry does, and its offer's warehouse delivers there.
-- A sale that gives a postcode length never saves an entry whose postcode has another length. That
-  it accepts the right length, and what it answers, are only tested.
-- No entry is saved with a name that comes out empty when it's normalized. Dropping its titles and
-  punctuation is only tested.
+  A corrected address is never removed, so it's final once the purchase is shipped or canceled.
+- A corrected address is saved as private to the shopper whose entry counts, and its offer's
+  warehouse delivers there.
+- No entry or corrected address is saved without a name, or with a postcode of the wrong length if
+  the sale gives one.
 
-These leave out the scripts in slow/, which fill a store directly (`skip_proof`). All but the rule
-about who's ahead are also checked on every change, including those scripts'.
+All but the rule about who's ahead are also checked on every change. The scripts in slow/ fill a
+store directly (`skip_proof`), so they get those checks but not the proofs.
 
 **Proved of the function that does the work**
 - Grouping puts each of a sale's entries in exactly one group, with every entry that it's linked to.
-  Two entries get the same payer just when they have the same payment reference, ignoring case.
+  Two entries have the same payer just when they have the same payment reference, ignoring case.
 - Two entries are only confirmed as one household without a reviewer if they share a payment
-  reference, or share a building, a unit and a family name and each names a flat. A group with one
-  payment reference is always confirmed.
-- Both of those start from normalized addresses and names, and end at the rows that the job works
-  out. Each batch of rows is proved to be saved as it's given. Normalizing, telling whether an
-  address names a flat, and handing the batches over are only tested.
+  reference, or if each names a flat and their building, unit and family name come out the same.
 - Two entries that spell their name, unit and postcode alike are linked, whatever their street lines
-  say, if the name has a word in it. That other spellings come out the same is only tested.
+  say, if the name has a word in it.
+- Each batch of grouping's results is saved as it's given. That the job hands over the right batches
+  is only tested.
 - Under `separate`, two entries share a household just when they have one payer, or their payers are
-  in one of the reviewer's lists. Turning the request's ids into payers is only tested.
-- Lining up the roster gives each household in it exactly one position, in the order of the hashes.
-  The hash itself is only tested.
-- When dealing makes an offer, nothing that the household ranked higher is free at a warehouse that
+  in one of the reviewer's lists.
+- The draw gives each household in the roster exactly one position, in the order of the hashes.
+- When a household is made an offer, nothing that it ranked higher is free at a warehouse that
   delivers to it.
 - The route that corrects an address saves only the one that was sent, and only for the household in
   its path. A purchase shows its own household's corrected address, or else the one that it entered.
-- The compiler checks that a corrected address is only read for its own shopper or for an organizer.
-  That no reply then passes it on to anyone else is only tested.
+- A corrected address is only read for its own shopper or for an organizer. That no reply then
+  passes it on to anyone else is only tested.
 - Before the phase `drawing`, a sale's reply or refusal is the same whatever its seed is, apart from
-  the commitment. The compiler checks that only that reply, the draw's job and a rule ask for the
-  seed. That doesn't cover timing, or a new way to read the seed that's added to src/sale.stet.
+  the commitment. Only that reply, the draw and the check on its order ask for the seed. This
+  doesn't cover timing, or a new way to read the seed that's added to src/sale.stet.
+
+**What those proofs take on trust.** None of this is proved:
+- **Reading an address, a name or a postcode:** putting it in its standard form, and telling whether
+  it names a flat. So it isn't proved that strangers are never merged, or that another spelling is
+  linked. Some different flats do come out the same today, as REVIEWS.md shows.
+- That an entry, a reviewer's decision, a cancellation or a stock's new totals are saved as they
+  were sent.
+- Signing in, and who is made a reviewer or an organizer.
+- The hashes, that the seed can't be guessed, and that its commitment doesn't give it away.
 
 **Checked at run time,** so that a request or a job that would break one saves nothing
 - `held` plus `sold` never exceeds a stock's units.
@@ -247,15 +251,18 @@ about who's ahead are also checked on every change, including those scripts'.
 - While a sale is open, an entry is only read for its own shopper.
 
 **Only tested**
-- That entries with no link stay apart, that a family in one flat needs no reviewer, and that a
-  household is named after its earliest entry.
+- That entries with no link stay apart, that a family in one flat needs no reviewer unless it has
+  over eight entries, and that a household is named after its earliest entry.
+- That a group with one payment reference never waits for a reviewer. This is proved where a group
+  is judged, but not of what grouping goes on to save.
 - That a reworded street keeps its house number, and that a block, a hall or a hostel isn't taken
   for a flat, on generated addresses.
 - That all the stock which can be offered is, from the warehouse that's listed first, against a
   plain model on generated sales with cancellations and corrections. So is the fact that a sale
   reopens and finishes when it should.
 - What a shopper's offer and the lists of offers and purchases show, and how settling and correcting
-  are answered. So is the fact that a good address is accepted, and leaves the offer as it was.
+  are answered. So is the fact that a good entry or address is accepted, and that correcting an
+  address leaves the offer as it was.
 - That every route answers alike on servers with different seeds, while a sale is open, in review
   or frozen.
 - That nobody else can tell that an open sale has an entry, that a reviewer learns no ranking or
