@@ -1,11 +1,7 @@
 # Notes
 
 ## Open questions
-1. **May the shop correct an address to one that the offer's warehouse doesn't deliver to?** The
-   ticket for corrected addresses lists no refusal for that, and says that the offer keeps its
-   warehouse. That would break rule 9, so today it gets 422 `undeliverable`, even if the offer is
-   already claimed or another warehouse delivers there. A winner who moves that far has to give an
-   address in the warehouse's area, or go without.
+None.
 
 ## What must always hold
 1. My household gets exactly one position in the draw, however many entries it made.
@@ -89,6 +85,8 @@
   still has to have that warehouse.
 - A corrected address gets `no_name`, `bad_postcode` and `undeliverable` in that order, after every
   other refusal. Only the latest one is kept.
+- A winner can't be moved out of their own warehouse's area, whether the offer is open or claimed,
+  and even if another warehouse delivers there.
 - An offer that's declined or lapses goes on showing its corrected address to its shopper.
 - A shopper sees why their purchase was canceled, but not whether it was restocked.
 - Once a sale is announced, only its units can be edited, and it can't be canceled. Accounts and
