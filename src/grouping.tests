@@ -360,6 +360,64 @@ test "one entry that names no flat sends its group to a reviewer" {
   expect groups_for(sharmas).map(group => group.doubt) == [some(Doubt.shared_building)]
 }
 
+// ## Telling homes apart
+
+// A street line and a unit.
+type Place = (Text, Text)
+
+// Whether two entries are "merged" or "apart" with no review, or else why they wait for one.
+fn outcome(a: Delivery, b: Delivery) -> Text {
+  [group] = groups_for([a, b]) else return "apart"
+  group.doubt?.name else "merged"
+}
+
+fn sharmas_at(amits: Place, nehas: Place) -> Text {
+  outcome(to("Amit Sharma", amits.0, amits.1), to("Neha Sharma", nehas.0, nehas.1))
+}
+
+test "homes that are written with the same letters and numbers aren't merged" {
+  (one, other): (Place, Place) = each(
+    (("12 MG Road", "Block 2A, Flat 1"), ("12 MG Road", "Block 2, Flat A1")),
+    (("12 MG Road", "Flat 2, Room 1"), ("12 MG Road", "Room 2, Flat 1")),
+    (("12 MG Road, Block 2A, Flat 1", ""), ("12 MG Road, Block 2, Flat A1", "")),
+    (("12 MG Road, Flat 2, Room 1", ""), ("12 MG Road, Room 2, Flat 1", "")),
+    (("12A/3 MG Road", "Flat 4"), ("12/3A MG Road", "Flat 4")),
+  )
+
+  expect sharmas_at(one, other) != "merged"
+  expect outcome(to("Ann Rao", one.0, one.1), to("Ann Rao", other.0, other.1))
+    == "several_addresses"
+}
+
+test "a flat's usual spellings are merged" {
+  (one, other) = each(
+    ("4B", "Flat 4-b"),
+    ("Flat 4B", "Apt 4 B"),
+    ("Room 4B", "Flat 04B"),
+    ("Flat -1", "Flat 1"),
+    ("Flat 1.01", "Flat 1.1"),
+    ("Flat 2, Room 1", "Flat 2 Rm 1"),
+    ("Block 2A, Flat 1", "Block 2-A, Apt 1"),
+    ("Flat 101 B Wing", "Flat 101, B Wing"),
+    ("Flat 4 B Block A", "Flat 4B, Block A"),
+  )
+
+  expect sharmas_at(("12 MG Road", one), ("12 MG Road", other)) == "merged"
+}
+
+test "a house's usual spellings are merged" {
+  (one, other) = each(
+    ("12A/3 MG Road", "12A/3 M.G. Rd"),
+    ("12A MG Road", "12 A M G Road"),
+    ("12 T Nagar", "No. 12, T. Nagar"),
+    ("12 East Main Street", "12 E Main St"),
+    ("12/3 MG Road", "MG Road 12 / 3"),
+    ("12 Lotus Apartments, M G Road", "Lotus Apartments, 12 M G Road"),
+  )
+
+  expect sharmas_at((one, "Flat 4"), (other, "4")) == "merged"
+}
+
 // ## A plain model
 
 table Person | written: Str | full: Str | family: Str {
