@@ -389,6 +389,81 @@ test "homes that are written with the same letters and numbers aren't merged" {
     == "several_addresses"
 }
 
+// Each field is a label. `room` is inside `flat`, and is empty if the flat isn't divided.
+data Door { house: Text, block: Text, flat: Text, room: Text }
+
+// These have few signs, so that many doors differ only in which label each sign belongs to.
+fn all_doors() -> List<Door> {
+  numbered: List<Text> = ["1", "1A", "A1", "1/1", "1A/1", "1/A1", "1/1A"]
+  labels = numbered + ["A"]
+  var doors = List<Door>()
+  for house in numbered {
+    for block in labels {
+      for flat in labels {
+        for room in ["", "1", "A", "1A", "A1"] { doors.push(Door { house, block, flat, room }) }
+      }
+    }
+  }
+
+  doors
+}
+
+fn Door.places(self, flat_word: Str, room_word: Str) -> List<Place> {
+  (road, flat) = ("{@house} MG Road", "{flat_word} {@flat}")
+  room: Text = if @room.is_empty() { "" } else { "{room_word} {@room}" }
+  [
+    (road, "Block {@block}, {flat}, {room}"),
+    (road, "Block {@block} {room} {flat}"),
+    (road, "{flat} {room} Block {@block}"),
+    (road, "{room}, {flat}, {@block} Block"),
+    ("{flat}, {road}", "{room}, {@block} Block"),
+    ("{flat}, {road}, Block {@block}", room),
+    ("{room}, {road}, Block {@block}", flat),
+    ("Block {@block}, {road}, {flat}, {room}", ""),
+    ("{@block} Block, {road}, {room}, {flat}", ""),
+  ]
+}
+
+test "nobody is merged with someone who wrote another house, block, flat or room" {
+  (flat_word, room_word) = each(("Flat", "Room"), ("Suite", "Unit"), ("Apartment", "Flat"))
+
+  // It's proved that entries with different locations aren't merged, which leaves few pairs to try.
+  var by_location = Map<address.Location, List<(Door, Place)>>()
+  for door in all_doors() {
+    if door.room == door.flat and room_word != "Room" { continue }  // That's one flat, said twice.
+
+    for place in door.places(flat_word, room_word) {
+      location = copy address.normalize(place.0, place.1, "560001").location()
+      for (other_door, other) in by_location.get_or_insert(location, []) {
+        if other_door != door and sharmas_at(place, other) == "merged" {
+          panic("{place} is merged with {other}")
+        }
+      }
+
+      by_location.get_or_insert(location, []).push((door, place))
+    }
+  }
+}
+
+// A label as people also write it: "4B" as "04-b" or "4 B".
+fn Number.respelled(self, between: Str) -> Text {
+  plain = Number { ..self, has_hyphens: true }.text()
+  plain.replace("{@value}", "0{@value}").replace("-", between).lower_ascii()
+}
+
+test "the spaces, hyphens and words in a home's address don't keep its family from being merged" (
+  house: Number,
+  block: Number,
+  flat: Number,
+) {
+  (between, comma) = (each("", "-", " "), each(",", ""))
+  road = "{house.respelled(between)}{comma} M.G. Rd"
+  unit = "Block {block.respelled(between)}{comma} {each("Flat No.", "Room", "Unit")} "
+    + flat.respelled(between)
+  usual = ("{house.text()} MG Road", "Block {block.text()}, Flat {flat.text()}")
+  expect sharmas_at(usual, (road, unit)) == "merged"
+}
+
 test "a flat's usual spellings are merged" {
   (one, other) = each(
     ("4B", "Flat 4-b"),
