@@ -33,6 +33,8 @@ None.
     however requests race.
 14. My corrected address is shown only to me and the organizer, and is never used for another
     household's purchase.
+15. Within the limits that README.md gives, the service never merges me with someone who wrote
+    another house, block, flat or room, unless we share a payment reference or a reviewer decides so.
 
 ## Other rules
 - The shop vouches for payment references, and charges and ships to exactly what the purchase says.
@@ -54,7 +56,7 @@ None.
 - A reviewer sees the addresses in doubtful groups only, and never payment references or rankings.
   A decision can be replaced until the freeze.
 - A unit such as "N/A" or "0" counts as empty, and "Flat 0" in the street line counts as nothing.
-  A flat that's in both the unit and the street line counts once. The town is ignored.
+  A flat that's in both the unit and the street line counts once.
 - A comma parts a word such as "apartment" from a label. A label that belongs to a wing, a block or
   the like, as in "Apartment A Wing", isn't a flat's.
 - With no other unit, "#4B" in the street line names a flat if it follows a house number and a word

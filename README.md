@@ -149,6 +149,11 @@ single payment reference, or is up to eight entries at one address under one fam
 which names a flat. Any other waits for a reviewer: as `several_addresses` if it has more than one
 address, and otherwise as `shared_building` if an entry names no flat.
 
+A link goes by an address's letters and numbers alone. To be confirmed, entries also have to agree
+on which label each belongs to, and on which label is the flat's and which the room's. So a family
+name at "Block 2A, Flat 1" and "Block 2, Flat A1" waits as `several_addresses`, as it does at
+"Flat 2, Room 1" and "Room 2, Flat 1", or at "12A/3 MG Road" and "12/3A MG Road".
+
 An entry **names a flat** only if its unit is a label and nothing else, or its address has one of
 the words flat, apartment, apt, unit, suite, ste, room or rm just before a label. "No.", "Number"
 and "#" are passed over. A label is one letter, or one or more numbers with or without single
@@ -177,6 +182,16 @@ merged with no review:
 - A bare label, such as "T2" or "2F", even if it means a tower or a floor.
 - A building or a district that's written just as a flat would be, as in "Shanti Flat 12, MG Road",
   "Sector 5, MG Road, #12" or "9 Hill Road, Unit 4".
+
+**What counts as one home, though it may be two,** with the same result:
+- Labels that differ only in case, accents, leading zeros or the kind of punctuation. "Flat -1" is
+  "Flat 1", "Flat 1.01" is "Flat 1.1", and "Flat 1-2" is "Flat 1/2".
+- Labels where a space leaves it open what belongs together. "12 A Main Road" is merged with either
+  "12A Main Road" or "12, A Main Road", though those two aren't merged with each other.
+- One label under different words for a flat, if the address has no other: "Room 4B" is "Flat 4B".
+- Streets that differ only in where the house number comes, in an abbreviation such as "St", or in
+  the spaces and punctuation between letters: "Block A, B Road 12" is "12 Block AB Road".
+- One address in two towns that share a postcode.
 
 ## How sure it is
 
@@ -212,7 +227,8 @@ store directly (`skip_proof`), so they get those checks but not the proofs.
 - Grouping puts each of a sale's entries in exactly one group, with every entry that it's linked to.
   Two entries have the same payer just when they have the same payment reference, ignoring case.
 - Two entries are only confirmed as one household without a reviewer if they share a payment
-  reference, or if each names a flat and their building, unit and family name come out the same.
+  reference, or if each names a flat, their building, unit and family name come out the same, and
+  their labels are found to agree.
 - Two entries that spell their name, unit and postcode alike are linked, whatever their street lines
   say, if the name has a word in it.
 - Each batch of grouping's results is saved as it's given. That the job hands over the right batches
@@ -231,9 +247,9 @@ store directly (`skip_proof`), so they get those checks but not the proofs.
   doesn't cover timing, or a new way to read the seed that's added to src/sale.stet.
 
 **What those proofs take on trust.** None of this is proved:
-- **Reading an address, a name or a postcode:** putting it in its standard form, and telling whether
-  it names a flat. So it isn't proved that strangers are never merged, or that another spelling is
-  linked. Some different flats do come out the same today, as REVIEWS.md shows.
+- **Reading an address, a name or a postcode:** putting it in its standard form, telling whether
+  it names a flat, and comparing its labels with another's. So it isn't proved that strangers are
+  never merged, or that another spelling is linked.
 - That an entry, a reviewer's decision, a cancellation or a stock's new totals are saved as they
   were sent.
 - Signing in, and who is made a reviewer or an organizer.
@@ -257,6 +273,8 @@ store directly (`skip_proof`), so they get those checks but not the proofs.
   is judged, but not of what grouping goes on to save.
 - That a reworded street keeps its house number, and that a block, a hall or a hostel isn't taken
   for a flat, on generated addresses.
+- That different houses, blocks, flats and rooms aren't merged, on some 2,000 similar homes that are
+  each written in nine ways, and that one home's usual spellings are.
 - That all the stock which can be offered is, from the warehouse that's listed first, against a
   plain model on generated sales with cancellations and corrections. So is the fact that a sale
   reopens and finishes when it should.

@@ -15,7 +15,13 @@ pub type Readings = List<Reading> where 1 <= it.size <= 2
 
 // `given_unit` is what the unit's own field says, without any flat from the street line.
 // `names_flat` is true if the address picks out one home, which "Block B2" and "Hall 5" don't.
-pub data Address { readings: Readings, postcode: Text, given_unit: Text, names_flat: Bool }
+pub data Address {
+  readings: Readings,
+  postcode: Text,
+  given_unit: Text,
+  names_flat: Bool,
+  layout: Layout,
+}
 
 pub fn Address.location(self) -> read Location { @readings[0].location }
 
@@ -28,22 +34,23 @@ pub fn normalize(street: Str, unit: Str, postcode: Str) -> Address {
 
   line = split_line(street, doubtful: :keep)
   unit_line = split_line(unit, doubtful: :keep)
-  var readings: List<Reading> = [line.reading(area, given_unit, unit_line.labels)]
+  var readings: List<Reading> = [line.reading(area, given_unit, unit_line.labels())]
   if line.has(:doubtful) {
     readings.push(
-      split_line(street, doubtful: :take_out).reading(area, given_unit, unit_line.labels)
+      split_line(street, doubtful: :take_out).reading(area, given_unit, unit_line.labels())
     )
   }
 
   is_unit_label = if given_unit.is_empty() { line.has(:bare_label) } else { is_label(unit_words) }
   names_flat = line.has(:flat) or unit_line.has(:flat) or is_unit_label
-  Address { readings, postcode: area, given_unit, names_flat }
+  home = line.home_words(if given_unit.is_empty() { [] } else { unit_words }, unit_line.phrases)
+  Address { readings, postcode: area, given_unit, names_flat, layout: Layout(line.rest, home) }
 }
 
 // The unit is made of the street line's flats and the unit's own field, whose flats are
 // `given_flats`. What's in both counts once.
 fn Line.reading(self, area: Str, given_unit: Str, given_flats: [Text]) -> Reading {
-  var labels = copy @labels
+  var labels = @labels()
   is_repeated = given_unit == labels.join(" ") or labels.has(given_unit)
   if not given_unit.is_empty() and not is_repeated {
     labels.retain(label => not given_flats.has(label))
@@ -82,9 +89,20 @@ pub fn has_name(recipient: Str) -> Bool {
 // `hash` is the sign #, and `gap` is any other character that separates words.
 type Kind = letters | number | hash | gap
 
-// `is_joined` is true if there's no space before it, as for the B of "4B" or "4-B".
-// `is_attached` is true if there's no punctuation either, as for the B of "4B".
-data Word { text: Text, kind: Kind, is_joined: Bool, is_attached: Bool }
+// What comes just before a word, from the narrowest to the widest: "4B", "4-B", "4/B", "4 B" and
+// "4, B". A line's first word counts as following a comma.
+type Spacing = nothing | hyphen | sign | space | comma
+
+data Word { text: Text, kind: Kind, spacing: Spacing }
+
+fn Word.is_attached(self) -> Bool { @spacing is :nothing }
+fn Word.is_joined(self) -> Bool { @spacing is :nothing | :hyphen | :sign }
+
+fn spacing_of(c: Char) -> Spacing {
+  if c == ',' { return :comma }
+  if c.is_space() { return :space }
+  if unicode.category(c) is :dash_punctuation { :hyphen } else { :sign }
+}
 
 fn kind_of(c: Char) -> Kind {
   if unicode.digit_value(c) is not none { return :number }
@@ -97,14 +115,13 @@ fn kind_of(c: Char) -> Kind {
 
 // Splits a text into runs of letters or of digits, with no case, accents or leading zeros.
 fn words(text: Str) -> List<Word> {
-  var found = List<Word>(), previous = Kind.gap, is_joined = false
+  var found = List<Word>(), previous = Kind.gap, spacing = Spacing.comma
   for c in text_search.fold(unicode.nfkc(text)).chars {
     if unicode.is_default_ignorable(c) or c is '\'' | '’' { continue }
     kind = kind_of(c)
     if kind is not :gap {
-      if kind != previous {
-        found.push(Word { text: "", kind, is_joined, is_attached: previous is not :gap })
-      }
+      if kind != previous { found.push(Word { text: "", kind, spacing }) }
+      spacing = :nothing
 
       edit word = found[found.size - 1]
       if unicode.digit_value(c) is some(digit) {
@@ -113,10 +130,11 @@ fn words(text: Str) -> List<Word> {
       } else {
         word.text.push_char(c)
       }
+    } else if spacing is not :comma {
+      spacing = spacing_of(c)
     }
 
     previous = kind
-    is_joined = not c.is_space()
   }
 
   found
@@ -128,9 +146,17 @@ fn Word.is_filler(self) -> Bool {
   @kind is :hash or @text[..] is "no" | "num" | "number" | "the"
 }
 
-fn Word.announces_unit(self) -> Bool {
-  @text[..] is "flat" | "apartment" | "apt" | "unit" | "suite" | "ste" | "room" | "rm"
+table flat_word(word: Str) -> Str? {
+  "flat"               => "flat"
+  "apartment" or "apt" => "apt"
+  "unit"               => "unit"
+  "suite" or "ste"     => "suite"
+  "room" or "rm"       => "room"
+  else                 => none
 }
+
+fn Word.announces_unit(self) -> Bool { flat_word(@text) is not none }
+fn Word.is_room(self) -> Bool { flat_word(@text) == "room" }
 
 fn Word.can_be_label(self) -> Bool {
   @kind is :number or (@kind is :letters and @text.char_count() == 1)
@@ -144,13 +170,19 @@ fn Word.can_be_label(self) -> Bool {
 // - `placeholder`: it says that there's no flat, as "Room N/A" does.
 type Meaning = flat | bare_label | doubtful | placeholder
 
-// A phrase such as "Flat No. 4B", which has `size` words.
-data Phrase { label: Text, meaning: Meaning, size: Size }
+// A phrase such as "Flat No. 4B".
+data Phrase { label: Text, words: List<Word> }
 
-// What a line's phrases mean, the labels of those that were taken out, and the words that are left.
-data Line { meanings: List<Meaning> = [], labels: List<Text> = [], rest: List<Word> = [] }
+// What a line's phrases mean, those that were taken out, and the words that are left.
+data Line { meanings: List<Meaning> = [], phrases: List<Phrase> = [], rest: List<Word> = [] }
 
 fn Line.has(self, meaning: Meaning) -> Bool { @meanings.has(meaning) }
+
+fn Line.labels(self) -> List<Text> {
+  var labels = List<Text>()
+  for phrase in @phrases { labels.push_unique(phrase.label) }
+  labels
+}
 
 type Doubtful = keep | take_out
 
@@ -160,20 +192,19 @@ fn split_line(text: Str, doubtful: Doubtful) -> Line {
     part = words(between_commas)
     var at = 0
     while at < part.size {
-      phrase = phrase_at(part, at, line.rest) else {
+      (phrase, meaning) = phrase_at(part, at, line.rest) else {
         line.rest.push(part[at])
         at += 1
         continue
       }
 
-      line.meanings.push_unique(phrase.meaning)
-      if phrase.meaning is :doubtful and doubtful is :keep {
-        line.rest.extend(part[at..at + phrase.size])
-      } else if phrase.meaning is not :placeholder {
-        line.labels.push_unique(phrase.label)
+      at += phrase.words.size
+      line.meanings.push_unique(meaning)
+      if meaning is :doubtful and doubtful is :keep {
+        line.rest.extend(phrase.words)
+      } else if meaning is not :placeholder and not line.phrases.any(it => it.repeats(phrase)) {
+        line.phrases.push(phrase)
       }
-
-      at += phrase.size
     }
   }
 
@@ -182,7 +213,7 @@ fn split_line(text: Str, doubtful: Doubtful) -> Line {
 
 // `part` has no commas, and `earlier` is the rest of the line so far. A # only announces a unit
 // after a number, since "#12 MG Road" is a house.
-fn phrase_at(part: [Word], start: Size, earlier: [Word]) -> Phrase? {
+fn phrase_at(part: [Word], start: Size, earlier: [Word]) -> (Phrase, Meaning)? {
   is_sign = part[start].kind is :hash and has_number(earlier)
   if not is_sign and not part[start].announces_unit() { return none }
 
@@ -191,7 +222,7 @@ fn phrase_at(part: [Word], start: Size, earlier: [Word]) -> Phrase? {
   if end == part.size or not part[end].can_be_label() { return none }  // as in "Flat Iron Road"
 
   end += 1
-  while end < part.size and part[end].is_joined { end += 1 }
+  while end < part.size and part[end].is_joined() { end += 1 }
   if end == part.size - 1 and part[end].can_be_label() { end += 1 }  // as in "Apt 4 B"
 
   label = unit_label(part[start..end])
@@ -205,7 +236,14 @@ fn phrase_at(part: [Word], start: Size, earlier: [Word]) -> Phrase? {
     if is_flat_phrase(part, start, is_last, earlier) { :flat } else { :doubtful }
   }
 
-  Phrase { label, meaning, size: end - start }
+  (Phrase { label, words: copy part[start..end] }, meaning)
+}
+
+// "Apt 4" and "#4" repeat "Flat 4", but "Room 4" may be a room in it.
+fn Phrase.repeats(self, other: Phrase) -> Bool {
+  if @label != other.label { return false }
+  (one, two) = (@words[0], other.words[0])
+  not one.announces_unit() or not two.announces_unit() or one.is_room() == two.is_room()
 }
 
 fn unit_label(words: [Word]) -> Text {
@@ -239,8 +277,8 @@ fn is_label(phrase: [Word]) -> Bool {
 fn after_label(words: [Word]) -> [Word]? {
   first = try words.find_where(word => not word.is_filler())
   var end = first + 1
-  while words.get(end) is some(next) and next.is_joined and next.can_be_label() { end += 1 }
-  if words.get(end) is some(next) and next.is_attached and not next.is_filler() { return none }
+  while words.get(end) is some(next) and next.is_joined() and next.can_be_label() { end += 1 }
+  if words.get(end) is some(next) and next.is_attached() and not next.is_filler() { return none }
   if is_label(words[..end]) { words[end..] } else { none }
 }
 
@@ -324,4 +362,126 @@ fn building_key(words: [Word]) -> Text {
   }
 
   numbers + letters
+}
+
+// ## Layouts
+//
+// A location drops all that it can, so that it links as many spellings as it can. Several homes can
+// have one location, as "Block 2A, Flat 1" and "Block 2, Flat A1" do. A layout keeps the rest.
+
+// How two words belong together. In "12A/3 MG", 12 and A are `joined`, A and 3 are `divided`, and 3
+// and MG are `parted`. A space, as in "12 A Main Road", often leaves it `unclear`.
+type Tie = joined | divided | parted | unclear
+
+// - `unit`: the unit's words, with those that say what its labels are, as in "flat 2 room 1".
+// - `ties`: the ties before and after each number, in the street line and then in the unit.
+// - `offsets`: how far into the street's letters each of its numbers comes. It's none for a house
+//   number that can come anywhere, as in "MG Road 12".
+pub type Layout { unit: Text, ties: List<Tie>, offsets: List<Int?> }
+
+fn Layout.new(street: [Word], home: [Word]) -> Layout {
+  Layout {
+    unit: unit_text(home),
+    ties: ties_in(street) + ties_in(home),
+    offsets: offsets_in(street),
+  }
+}
+
+// Whether two addresses with one location can be one home. This isn't transitive: "12 A Main Road"
+// agrees with both "12A Main Road" and "12, A Main Road".
+pub fn Layout.agrees_with(self, other: Layout) -> Bool {
+  @unit == other.unit
+    and match_up(@ties, other.ties, (a, b) => a == b or a is :unclear or b is :unclear)
+    and match_up(@offsets, other.offsets, (a, b) => a == b or a is none or b is none)
+}
+
+fn match_up<T>(these: [T], those: [T], fit: fn(T, T) -> Bool) -> Bool {
+  if these.size != those.size { return false }
+  for at, each in these {
+    if not fit(each, those[at]) { return false }
+  }
+
+  true
+}
+
+// The street line's flats and then the unit's own field, whose flats are `given_flats`. What's in
+// both counts once, and a bare label is written as a flat.
+fn Line.home_words(self, given: [Word], given_flats: [Phrase]) -> List<Word> {
+  var phrases = copy @phrases
+  whole = Phrase { label: unit_label(given), words: copy given }
+  if not given.is_empty() and not phrases.any(it => it.repeats(whole)) {
+    phrases.retain(phrase => not given_flats.any(it => it.repeats(phrase)))
+    phrases.push(whole)
+  }
+
+  flat = Word { text: "flat", kind: :letters, spacing: :comma }
+  phrases.flat_map(it => if is_label(it.words) { [flat] + it.words } else { it.words })
+}
+
+// A word for a flat only matters beside another, so "Room 4" is "Flat 4", and "Apt 2, Room 1" is
+// "Flat 2, Room 1".
+fn unit_text(home: [Word]) -> Text {
+  parts = home.filter(word => not word.is_filler())
+  var kept = List<Word>()
+  for at, word in parts {
+    if not word.announces_unit() or parts.get(at + 1)?.can_be_label() == true { kept.push(word) }
+  }
+
+  (flats, rooms) = (kept.count(it => it.announces_unit()), kept.count(it => it.is_room()))
+  texts: List<Text> = kept.map(word => {
+    kind = flat_word(word.text) else return word.text
+    if flats == 1 or (flats - rooms == 1 and not word.is_room()) { "flat" } else { kind }
+  })
+
+  texts.join(" ")
+}
+
+fn ties_in(words: [Word]) -> List<Tie> {
+  var ties = List<Tie>()
+  for at, word in words {
+    if word.kind is :number {
+      ties.extend([tie_before(words, at), tie_before(words, at + 1)])
+    }
+  }
+
+  ties
+}
+
+// The tie between the word at `at` and the one before it. One of the two is a number.
+fn tie_before(words: [Word], at: Int) -> Tie {
+  left = words.get(at - 1) else return :parted
+  right = words.get(at) else return :parted
+  if right.spacing is :comma or not left.can_be_label() or not right.can_be_label() {
+    return :parted
+  }
+
+  // What's between two numbers goes with the nearer, as the A does in "12A/3" and in "12/A3".
+  (before, after) = (left.spacing, words.get(at + 1)?.spacing else :comma)
+  is_number = [at - 2, at - 1, at, at + 1].map(i => words.get(i)?.kind == Kind.number)
+  if (is_number[0] and is_number[2] and Int(before) < Int(right.spacing))
+      or (is_number[1] and is_number[3] and Int(after) < Int(right.spacing)) {
+    return if right.is_joined() { :divided } else { :parted }
+  }
+
+  // A letter that's beside nothing else goes with the number, as in "Apt 4 B".
+  is_alone =
+    (left.kind is :letters and before is :comma) or (right.kind is :letters and after is :comma)
+  if right.is_joined() or is_alone { :joined } else { :unclear }
+}
+
+fn offsets_in(street: [Word]) -> List<Int?> {
+  var offsets = List<Int?>(), offset = 0, first: Int? = none
+  for at, word in street {
+    if word.kind is :number {
+      if first is none { first = offset }
+      has_letter = (street.get(at - 1)?.kind == Kind.letters
+          and tie_before(street, at) is not :parted)
+        or (street.get(at + 1)?.kind == Kind.letters and tie_before(street, at + 1) is not :parted)
+      offsets.push(if first == offset and not has_letter { none } else { offset })
+    } else if not word.is_filler() {
+      offset += abbreviation(word.text).size
+    }
+  }
+
+  offsets
 }

@@ -30,7 +30,7 @@ pub fn clues_of(id: Str, entry: Entry) -> Clues {
 // - `shared_building`: an entry names no flat, so it may be a family's house or a hostel.
 // - `different_names`: one unit has several family names, so it may be a dormitory.
 // - `crowded_unit`: one unit has more entries than a family would make.
-// - `several_addresses`: a name or a payment reference links one address with another.
+// - `several_addresses`: a name, a payment reference or a likeness links one address with another.
 pub type Doubt = shared_building | different_names | crowded_unit | several_addresses
 
 const largest_family = 8
@@ -48,6 +48,7 @@ pub type Group { pub readonly entries: Members, pub readonly doubt: Doubt? }
 pub spec fn share_more_than_a_building(a: Clues, b: Clues) -> Bool {
   a.payment == b.payment
     or (a.address.location() == b.address.location()
+      and a.address.layout.agrees_with(b.address.layout)
       and not a.address.location().unit.is_empty()
       and a.address.names_flat
       and b.address.names_flat
@@ -80,7 +81,14 @@ fn doubt_about(entries: [Clues]) -> Doubt? {
     return :different_names
   }
 
-  if entries.size > largest_family { :crowded_unit } else { none }
+  if entries.size > largest_family { return :crowded_unit }
+
+  // This tries every pair, so it has to come after the test of the group's size.
+  if not entries.all(a => entries.all(b => a.address.layout.agrees_with(b.address.layout))) {
+    return :several_addresses
+  }
+
+  none
 }
 
 // A group is named after its first entry.

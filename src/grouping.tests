@@ -435,9 +435,8 @@ test "nobody is merged with someone who wrote another house, block, flat or room
     for place in door.places(flat_word, room_word) {
       location = copy address.normalize(place.0, place.1, "560001").location()
       for (other_door, other) in by_location.get_or_insert(location, []) {
-        if other_door != door and sharmas_at(place, other) == "merged" {
-          panic("{place} is merged with {other}")
-        }
+        if other_door == door { continue }
+        expect (place, other, sharmas_at(place, other)) != (place, other, "merged")
       }
 
       by_location.get_or_insert(location, []).push((door, place))
