@@ -492,6 +492,36 @@ test "a house's usual spellings are merged" {
   expect sharmas_at((one, "Flat 4"), (other, "4")) == "merged"
 }
 
+// ## Names with something added
+
+fn in_suite(one: Str, other: Str) -> Text {
+  outcome(to(one, "12 MG Road", "Suite 200"), to(other, "12 MG Road", "Suite 200"))
+}
+
+test "colleagues and roommates aren't taken for a family" {
+  (ann, bo) = each(
+    ("Ann Rao, Acme Ltd", "Bo Shah, Acme Ltd"),
+    ("Ann Rao (Acme)", "Bo Shah (Acme)"),
+    ("Ann Rao c/o Warden", "Bo Shah c/o Warden"),
+    ("Ann Rao", "Bo Shah C/O Rao"),
+  )
+
+  expect in_suite(ann, bo) == "different_names"
+}
+
+expect in_suite("Ann Rao", "Dr. Bo Rao") == "merged"
+expect in_suite("Wang Wei", "Li Wei") == "merged"  // README.md gives this limit.
+
+test "a firm's name changes only a group that its address would confirm" {
+  ann = to("Ann Rao, Acme Ltd", "12 MG Road", "Suite 200")
+  bo = to("Bo Shah, Acme Ltd", "12 MG Road", "Suite 200")
+  expect groups_of([clues_at(0, ann, "x"), clues_at(1, bo, "x")]).map(it => it.doubt) == [none]
+  expect outcome(ann, Delivery { ..bo, unit: "Suite 300" }) == "apart"
+  expect outcome(ann, Delivery { ..bo, street: "12 Gandhi Road" }) == "several_addresses"
+  expect outcome(Delivery { ..ann, unit: "" }, Delivery { ..bo, unit: "" }) == "shared_building"
+  expect groups_for(List.filled(9, ann)).map(it => it.doubt) == [some(Doubt.crowded_unit)]
+}
+
 // ## A plain model
 
 table Person | written: Str | full: Str | family: Str {
