@@ -512,6 +512,26 @@ test "colleagues and roommates aren't taken for a family" {
 expect in_suite("Ann Rao", "Dr. Bo Rao") == "merged"
 expect in_suite("Wang Wei", "Li Wei") == "merged"  // README.md gives this limit.
 
+test "one name with anything added sends a whole family to a reviewer" (
+  before: Text,
+  after: Text,
+  ahead: Few,
+  behind: Few,
+) {
+  sign = each(",", "(", ")", "c/o", "C/O", "c/O", "，", "（", "℅")
+  added = "{before.first_bytes(80)} {sign} {after.first_bytes(80)} Rao"
+  names = List.filled(ahead + 1, copy "Ann Rao") + List.filled(behind, copy "Bo Rao")
+  var family = names.map(name => to(name, "12 MG Road", "Suite 200"))
+  family.insert(each(0, ahead + 1), to(added, "12 MG Road", "Suite 200"))
+  expect groups_for(family).map(group => group.doubt) == [some(Doubt.different_names)]
+}
+
+test "no other punctuation keeps a family from being merged" (drawn: Text) {
+  plain = drawn.bytes.filter(b => b.is_letter() or b is ' ' | '.' | '-' | '\'' | '&' | '[' | ';')
+  name = "{plain.utf8_lossy().first_bytes(80)} {each("", "Co", "S/O", "C.O.")} Rao"
+  expect in_suite("Ann Rao", name) == "merged"
+}
+
 test "a firm's name changes only a group that its address would confirm" {
   ann = to("Ann Rao, Acme Ltd", "12 MG Road", "Suite 200")
   bo = to("Bo Shah, Acme Ltd", "12 MG Road", "Suite 200")
