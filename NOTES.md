@@ -57,6 +57,7 @@ None.
   A decision can be replaced until the freeze.
 - A unit such as "N/A" or "0" counts as empty, and "Flat 0" in the street line counts as nothing.
   A flat that's in both the unit and the street line counts once.
+- Another form of a comma, a round bracket or "c/o" in a name counts as one, as "，" and "℅" do.
 - A comma parts a word such as "apartment" from a label. A label that belongs to a wing, a block or
   the like, as in "Apartment A Wing", isn't a flat's.
 - With no other unit, "#4B" in the street line names a flat if it follows a house number and a word

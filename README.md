@@ -149,6 +149,10 @@ single payment reference, or is up to eight entries at one address under one fam
 which names a flat. Any other waits for a reviewer: as `several_addresses` if it has more than one
 address, and otherwise as `shared_building` if an entry names no flat.
 
+A group that its address would confirm waits as `different_names` instead if any recipient has a
+comma, a round bracket, or "c/o" in either case, as "Ann Rao, Acme Ltd" does. **Other names that end
+alike still count as one family,** such as "Wang Wei" and "Li Wei".
+
 A link goes by an address's letters and numbers alone. To be confirmed, entries also have to agree
 on which label each belongs to, and on which label is the flat's and which the room's. So a family
 name at "Block 2A, Flat 1" and "Block 2, Flat A1" waits as `several_addresses`, as it does at
@@ -227,8 +231,8 @@ store directly (`skip_proof`), so they get those checks but not the proofs.
 - Grouping puts each of a sale's entries in exactly one group, with every entry that it's linked to.
   Two entries have the same payer just when they have the same payment reference, ignoring case.
 - Two entries are only confirmed as one household without a reviewer if they share a payment
-  reference, or if each names a flat, their building, unit and family name come out the same, and
-  their labels are found to agree.
+  reference, or if each names a flat, their building, unit and family name come out the same,
+  their labels are found to agree, and neither name is found to have a comma, a bracket or "c/o".
 - Two entries that spell their name, unit and postcode alike are linked, whatever their street lines
   say, if the name has a word in it.
 - Each batch of grouping's results is saved as it's given. That the job hands over the right batches

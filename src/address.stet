@@ -77,6 +77,13 @@ pub fn name_of(recipient: Str) -> Name {
   Name { full: parts.sorted().join(" "), family: parts.last() else "" }
 }
 
+// Whether more than a name may be written, as in "Ann Rao, Acme Ltd" or "Bo Shah c/o Warden". The
+// last word then needn't be a family name.
+pub fn has_addition(recipient: Str) -> Bool {
+  text = unicode.nfkc(recipient).lower_ascii()
+  text.bytes.any(b => b is ',' | '(' | ')') or text.contains("c/o")
+}
+
 // Whether a word is left once the titles are dropped. A run of signs, such as "##", isn't one.
 pub fn has_name(recipient: Str) -> Bool {
   claim if result { not name_of(recipient).full.is_empty() }

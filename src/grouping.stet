@@ -12,7 +12,7 @@ import ./address { Address, Name, Reading }
 import ./entry { Entry }
 
 // All that grouping knows of an entry, in normalized form.
-pub data Clues { id: Text, payment: Text, address: Address, name: Name }
+pub data Clues { id: Text, payment: Text, address: Address, name: Name, has_addition: Bool }
 
 pub fn clues_of(id: Str, entry: Entry) -> Clues {
   claim result.id == id and result.payment == entry.payment.lower_ascii()
@@ -23,12 +23,13 @@ pub fn clues_of(id: Str, entry: Entry) -> Clues {
     payment: entry.payment.lower_ascii(),
     address: address.normalize(delivery.street, delivery.unit, delivery.postcode),
     name: address.name_of(delivery.recipient),
+    has_addition: address.has_addition(delivery.recipient),
   }
 }
 
 // Why a group needs a reviewer. Each kind has more than one payment reference.
 // - `shared_building`: an entry names no flat, so it may be a family's house or a hostel.
-// - `different_names`: one unit has several family names, so it may be a dormitory.
+// - `different_names`: one unit may have several family names, as a dormitory or an office does.
 // - `crowded_unit`: one unit has more entries than a family would make.
 // - `several_addresses`: a name, a payment reference or a likeness links one address with another.
 pub type Doubt = shared_building | different_names | crowded_unit | several_addresses
@@ -53,7 +54,9 @@ pub spec fn share_more_than_a_building(a: Clues, b: Clues) -> Bool {
       and a.address.names_flat
       and b.address.names_flat
       and a.name.family == b.name.family
-      and not a.name.family.is_empty())
+      and not a.name.family.is_empty()
+      and not a.has_addition
+      and not b.has_addition)
 }
 
 fn Group.new(take entries: Members) -> Group {
@@ -88,7 +91,7 @@ fn doubt_about(entries: [Clues]) -> Doubt? {
     return :several_addresses
   }
 
-  none
+  if entries.any(each => each.has_addition) { :different_names } else { none }
 }
 
 // A group is named after its first entry.
