@@ -492,6 +492,27 @@ test "a house's usual spellings are merged" {
   expect sharmas_at((one, "Flat 4"), (other, "4")) == "merged"
 }
 
+// ## Repeating a flat
+
+test "a family is one group if one of them repeats the flat in the street line" {
+  (unit, street) = each(
+    ("4B, Block A", "Flat 4B, 12 MG Road"),
+    ("Block A, 4B", "Flat 4B, 12 MG Road"),
+    ("101, A Wing", "Flat 101, 12 MG Road"),
+    ("4B, 2nd Floor", "12 MG Road, Flat 4B"),
+  )
+
+  expect sharmas_at(("12 MG Road", unit), (street, unit)) != "apart"
+}
+
+expect sharmas_at(("12 MG Road", "Flat 4B, Block A"), ("Flat 4B, 12 MG Road", "Flat 4B, Block A"))
+  == "merged"
+
+test "neighbors who give only their block as their unit stay apart" {
+  (unit, one, other) = each(("Block A", "4B", "5C"), ("Block 4", "4", "5"))
+  expect sharmas_at(("Flat {one}, 12 MG Road", unit), ("Flat {other}, 12 MG Road", unit)) == "apart"
+}
+
 // ## Names with something added
 
 fn in_suite(one: Str, other: Str) -> Text {
