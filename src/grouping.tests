@@ -508,6 +508,69 @@ test "a family is one group if one of them repeats the flat in the street line" 
 expect sharmas_at(("12 MG Road", "Flat 4B, Block A"), ("Flat 4B, 12 MG Road", "Flat 4B, Block A"))
   == "merged"
 
+// Ways to write a unit whose flat is FLAT.
+const units_with_a_flat: List<Text> = [
+  "FLAT",
+  "Room FLAT",
+  "Door No. FLAT",
+  "FLAT, Block C",
+  "FLAT Block C",
+  "#FLAT, Block C",
+  "Block C, FLAT",
+  "Block C FLAT",
+  "Block 1/FLAT",
+  "FLAT C Wing",
+  "C Wing FLAT",
+  "FLAT 12th Floor",
+  "2nd Floor FLAT",
+  "Lotus Tower FLAT",
+  "Lotus Apt FLAT Block C",
+  "Flat FLAT Hostel",
+  "FLAT, Room 1",
+]
+
+// Ways to add it to the street line LINE.
+const streets_with_a_flat: List<Text> = [
+  "Flat FLAT, LINE",
+  "Flat FLAT LINE",
+  "Flat No. FLAT - LINE",
+  "LINE, Flat FLAT",
+  "LINE Flat FLAT",
+  "LINE, Apt FLAT",
+  "LINE #FLAT",
+]
+
+test "repeating the unit's flat in any street line never parts a family" (
+  building: Building,
+  label: Label,
+  number: Number,
+) {
+  flat = each(label.text(), number.respelled(" "), "GF{number.value}")
+  line = "{each("", "Room 1, ")}{building.text()}"
+  (unit, street) = (each(units_with_a_flat).replace("FLAT", flat), each(streets_with_a_flat))
+  repeated = street.replace("FLAT", flat).replace("LINE", line)
+  if repeated.size > 200 { return }  // The server refuses such a line.
+  expect (line, repeated, unit, sharmas_at((line, unit), (repeated, unit)))
+    != (line, repeated, unit, "apart")
+}
+
+test "nor does running the flat into the house number" (label: Label) {
+  unit = each(units_with_a_flat).replace("FLAT", label.text())
+  street = "Flat {label.text()}{each("/", "-")}12 MG Road"
+  expect sharmas_at(("12 MG Road", unit), (street, unit)) != "apart"
+}
+
+test "no block's label links neighbors in different flats" (area: Area) {
+  labels: List<Text> = ["4", "A", "4A", "4/1", "4/2", "A-1", "A 2"]
+  (block, one, other) = (each("4", "A", "4A"), each(labels), each(labels))
+  if one == other { return }
+
+  unit = each("{area.text()} {block}", "{block} {area.text()}", "Tower 4, A Wing")
+  street = each("Flat FLAT, 12 MG Road", "12 MG Road, Flat FLAT")
+  expect sharmas_at((street.replace("FLAT", one), unit), (street.replace("FLAT", other), unit))
+    == "apart"
+}
+
 test "neighbors who give only their block as their unit stay apart" {
   (unit, one, other) = each(("Block A", "4B", "5C"), ("Block 4", "4", "5"))
   expect sharmas_at(("Flat {one}, 12 MG Road", unit), ("Flat {other}, 12 MG Road", unit)) == "apart"
