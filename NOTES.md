@@ -35,6 +35,8 @@ None.
     household's purchase.
 15. Within the limits that README.md gives, the service never merges me with someone who wrote
     another house, block, flat or room, unless we share a payment reference or a reviewer decides so.
+16. Repeating my unit's flat in my street line, as "Flat" and its label, never gets my family a
+    second position, unless a reviewer decides so.
 
 ## Other rules
 - The shop vouches for payment references, and charges and ships to exactly what the purchase says.
@@ -56,7 +58,9 @@ None.
 - A reviewer sees the addresses in doubtful groups only, and never payment references or rankings.
   A decision can be replaced until the freeze.
 - A unit such as "N/A" or "0" counts as empty, and "Flat 0" in the street line counts as nothing.
-  A flat that's in both the unit and the street line counts once.
+- A flat that's in both the unit and the street line counts once. If it only may be the same flat,
+  as with "4B, Block A" and "Flat 4B", or "Room 4" and "Flat 4", relatives who leave it out of
+  their street line are linked with those who don't, and wait as `several_addresses`.
 - Another form of a comma, a round bracket or "c/o" in a name counts as one, as "，" and "℅" do.
 - A comma parts a word such as "apartment" from a label. A label that belongs to a wing, a block or
   the like, as in "Apartment A Wing", isn't a flat's.

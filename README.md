@@ -142,7 +142,9 @@ same unit and it isn't empty. The family name is the name's last word.
 
 A phrase that only may be a flat, as in "12 Broadway Apt 4B" or "Lotus Apartment 12 MG Road", makes
 two readings of a street line: one with all such phrases left in, and one with them all taken out.
-Either reading can link an entry, but only the first can confirm it.
+If the street line has a flat whose label is also in the unit, as "Flat 4B" is in "4B, Block A", one
+more reading drops that flat. A block's own label, as in "Block 4" or "A Wing", doesn't count. Any
+reading can link an entry, but only the first can confirm it.
 
 A link confirms nothing. A group of linked entries is **confirmed** as one household if it has a
 single payment reference, or is up to eight entries at one address under one family name, each of
@@ -175,8 +177,9 @@ reviewer.
   who write "Block A, Flat 4" and "Blk A, Flat 4" have different units.
 - Another first name or another unit, along with a street line that hides its house number or flat:
   - It has another number first, as in "4th Cross, 12 MG Road" or "4B, 12 MG Road".
-  - Its number is left out, spelled out, or run into a flat's, as in "Flat 4B/12 MG Road".
-  - Neither reading gets it right, as in "Lotus Apartment 12 Broadway Apt 4B".
+  - Its number is left out, spelled out, or run into a flat that isn't in the unit, as in
+    "Flat 4B/12 MG Road".
+  - No reading gets it right, as in "Lotus Apartment 12 Broadway Apt 4B".
 - A reworded street with no number, along with another unit, or with another first name and no unit.
 - A reworded street under a name with no words, such as "?". Only an earlier release could
   save such an entry, and it keeps its chance.
@@ -279,6 +282,8 @@ store directly (`skip_proof`), so they get those checks but not the proofs.
   for a flat, on generated addresses.
 - That different houses, blocks, flats and rooms aren't merged, on some 2,000 similar homes that are
   each written in nine ways, and that one home's usual spellings are.
+- That repeating the unit's flat in the street line doesn't part a family, and that a block's label
+  doesn't link neighbors, on generated addresses.
 - That all the stock which can be offered is, from the warehouse that's listed first, against a
   plain model on generated sales with cancellations and corrections. So is the fact that a sale
   reopens and finishes when it should.

@@ -11,7 +11,9 @@ pub data Reading { location: Location, house_number: Text? }
 
 // The first reading takes only what's surely a flat out of the street line. If more of it may be
 // one, as in "12 Broadway Apt 4B" or "Lotus Apartment 12 MG Road", a second takes that out too.
-pub type Readings = List<Reading> where 1 <= it.size <= 2
+// If the unit may have one of its flats already, as "4B, Block A" has "Flat 4B", a last one drops
+// it.
+pub type Readings = List<Reading> where 1 <= it.size <= 3
 
 // `given_unit` is what the unit's own field says, without any flat from the street line.
 // `names_flat` is true if the address picks out one home, which "Block B2" and "Hall 5" don't.
@@ -32,12 +34,20 @@ pub fn normalize(street: Str, unit: Str, postcode: Str) -> Address {
   var given_unit = unit_label(unit_words)
   if means_no_unit(given_unit) { given_unit.clear() }
 
-  line = split_line(street, doubtful: :keep)
-  unit_line = split_line(unit, doubtful: :keep)
-  var readings: List<Reading> = [line.reading(area, given_unit, unit_line.labels())]
+  (street_parts, unit_parts) = (parts_of(street), parts_of(unit))
+  line = split_line(street_parts, doubtful: :keep)
+  unit_line = split_line(unit_parts, doubtful: :keep)
+  given_flats = unit_line.labels()
+  var readings: List<Reading> = [line.reading(area, given_unit, given_flats)]
   if line.has(:doubtful) {
     readings.push(
-      split_line(street, doubtful: :take_out).reading(area, given_unit, unit_line.labels())
+      split_line(street_parts, doubtful: :take_out).reading(area, given_unit, given_flats)
+    )
+  }
+
+  if without_repeats(street_parts, unit_parts) is some(rest) {
+    readings.push_unique(
+      split_line(rest, doubtful: :take_out).reading(area, given_unit, given_flats)
     )
   }
 
@@ -147,6 +157,11 @@ fn words(text: Str) -> List<Word> {
   found
 }
 
+// A line's words, split at its commas.
+type Parts = List<List<Word>>
+
+fn parts_of(text: Str) -> Parts { unicode.nfkc(text).split(',').map(part => words(part)) }
+
 fn has_number(words: [Word]) -> Bool { words.any(word => word.kind is :number) }
 
 fn Word.is_filler(self) -> Bool {
@@ -193,10 +208,9 @@ fn Line.labels(self) -> List<Text> {
 
 type Doubtful = keep | take_out
 
-fn split_line(text: Str, doubtful: Doubtful) -> Line {
+fn split_line(parts: Parts, doubtful: Doubtful) -> Line {
   var line = Line {}
-  for between_commas in unicode.nfkc(text).split(',') {
-    part = words(between_commas)
+  for part in parts {
     var at = 0
     while at < part.size {
       (phrase, meaning) = phrase_at(part, at, line.rest) else {
@@ -218,15 +232,18 @@ fn split_line(text: Str, doubtful: Doubtful) -> Line {
   line
 }
 
-// `part` has no commas, and `earlier` is the rest of the line so far. A # only announces a unit
-// after a number, since "#12 MG Road" is a house.
-fn phrase_at(part: [Word], start: Size, earlier: [Word]) -> (Phrase, Meaning)? {
+// If a unit is announced at `start`, returns where its label would begin. `part` has no commas, and
+// `earlier` is the rest of the line so far. A # only announces a unit after a number, since
+// "#12 MG Road" is a house.
+fn label_start(part: [Word], start: Size, earlier: [Word]) -> Int? {
   is_sign = part[start].kind is :hash and has_number(earlier)
   if not is_sign and not part[start].announces_unit() { return none }
+  start + 1 + (try part[start + 1..].find_where(word => not word.is_filler()))
+}
 
-  var end = start + 1
-  while end < part.size and part[end].is_filler() { end += 1 }
-  if end == part.size or not part[end].can_be_label() { return none }  // as in "Flat Iron Road"
+fn phrase_at(part: [Word], start: Size, earlier: [Word]) -> (Phrase, Meaning)? {
+  var end = try label_start(part, start, earlier)
+  if not part[end].can_be_label() { return none }  // as in "Flat Iron Road"
 
   end += 1
   while end < part.size and part[end].is_joined() { end += 1 }
@@ -236,7 +253,7 @@ fn phrase_at(part: [Word], start: Size, earlier: [Word]) -> (Phrase, Meaning)? {
   is_last = end == part.size
   meaning: Meaning = if means_no_unit(label) {
     :placeholder
-  } else if is_sign {
+  } else if part[start].kind is :hash {
     is_bare = is_last and is_label(part[start..]) and ends_with_street(earlier)
     if is_bare { :bare_label } else { :doubtful }
   } else {
@@ -263,6 +280,81 @@ fn unit_label(words: [Word]) -> Text {
 // People type these into a field that doesn't apply to them.
 fn means_no_unit(label: Str) -> Bool {
   label is "" | "0" | "na" | "n a" | "nil" | "none" | "null" | "not applicable"
+}
+
+// ## Repeated flats
+//
+// Nothing need mark the flat in a unit such as "A Wing 101", so this looks there for the label that
+// the street line gives. A wrong guess only adds a link.
+
+// Returns the street line without the flats that may be the unit's, or none if it has no such flat.
+fn without_repeats(street: Parts, unit: Parts) -> Parts? {
+  var rest = Parts(), earlier = List<Word>(), has_repeat = false
+  for part in street {
+    var at = 0
+    begins = earlier.size
+    while at < part.size {
+      if repeat_end(part, at, earlier, unit) is some(end) {
+        at = end
+        has_repeat = true
+      } else {
+        earlier.push(part[at])
+        at += 1
+      }
+    }
+
+    rest.push(copy earlier[begins..])
+  }
+
+  if has_repeat { rest } else { none }
+}
+
+// If a flat is announced at `start`, returns the end of its longest label that the unit has too.
+fn repeat_end(part: [Word], start: Size, earlier: [Word], unit: Parts) -> Int? {
+  first = try label_start(part, start, earlier)
+  var longest: Int? = none
+  for given in unit {
+    for at in 0..given.size {
+      for size in 1..=min(part.size - first, given.size - at) {
+        word = part[first + size - 1]
+        if word.text != given[at + size - 1].text or word.announces_unit() { break }
+        if size > 1 and not word.can_be_label() and not word.is_attached() { break }
+
+        end = first + size
+        if end > (longest else first)
+            and can_end_label(part[end..], earlier)
+            and can_be_flat(given, at, at + size) {
+          longest = end
+        }
+      }
+    }
+  }
+
+  longest
+}
+
+// "Flat A" isn't all of "Flat A-101", but in "Flat 4B/12 MG Road" the house number may follow.
+fn can_end_label(after: [Word], earlier: [Word]) -> Bool {
+  next = after.first() else return true
+  if next.is_attached() { return false }
+  may_go_on = next.can_be_label() and (next.is_joined() or after.size == 1)
+  not may_go_on or (next.kind is :number and not has_number(earlier))
+}
+
+// Whether these words of a unit's part can be its flat, which the 4 of "4B", "Block 4" or "4 Floor"
+// can't.
+fn can_be_flat(part: [Word], start: Int, end: Int) -> Bool {
+  if part[start].is_attached() and part[start - 1].can_be_label() { return false }
+  if part.get(end)?.is_attached() == true { return false }
+
+  // as in "Block A-101"
+  if part[start + 1..end].any(word => not word.is_attached()) { return true }
+  if part[..start].any(word => word.announces_unit()) { return true }
+  not is_lone_area(part[..start]) and not is_lone_area(part[end..])
+}
+
+fn is_lone_area(words: [Word]) -> Bool {
+  words.count(word => not word.is_filler()) == 1 and words.any(word => word.is_shared_area())
 }
 
 // ## Flats

@@ -3,7 +3,7 @@
 // Entries are linked if they share a payment reference, an address, or a name within a building.
 // No rule knows every wording of a street, so within a postcode they're also linked by a full name
 // and a unit, by a full name and a house number, or by a family name and both. If a street line can
-// be read in two ways, either may link it.
+// be read in several ways, any of them may link it.
 //
 // A group is everything that's linked, directly or not. A link merges nobody: a group is only
 // confirmed as a household on firmer evidence, and any other goes to a reviewer.
