@@ -265,6 +265,31 @@ test "no way of writing a building's address merges strangers" (building: Buildi
   expect doubts_about_sharmas(building.text(), each("", "Block A")) == [some(Doubt.shared_building)]
 }
 
+test "a wing isn't taken for a flat" {
+  (street, unit) = each(
+    ("12 MG Road", "Flat B Wing"),
+    ("12 MG Road", "Room - B Block"),
+    ("12 MG Road", "Unit A Wing"),
+    ("12 MG Road", "Flat A Block"),
+    ("12 MG Road", "Flat 2 Floor"),
+    ("12 MG Road Flat B Wing", ""),
+  )
+
+  expect doubts_about_sharmas(street, unit) == [some(Doubt.shared_building)]
+}
+
+test "a flat beside a wing still confirms a family" {
+  unit = each(
+    "Flat 101, B Wing",
+    "Flat 101 B Wing",
+    "B Wing Flat 101",
+    "Flat 4 Block A",
+    "Flat 4B 2nd Floor",
+  )
+
+  expect doubts_about_sharmas("12 MG Road", unit) == [none]
+}
+
 test "a wing's label is never an apartment's" (label: Label) {
   before = each("", "Lotus ", "12 Kings Court ", "Block 2 ")
   wing = "{label.text()}{each(" ", "-")}{each("Wing", "Block")}"
