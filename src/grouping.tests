@@ -297,6 +297,40 @@ test "a wing's label is never an apartment's" (label: Label) {
     == [some(Doubt.shared_building)]
 }
 
+test "a shared area's label is never a flat's, whatever word comes before it" (label: Label) {
+  word = each("Flat", "Apartment", "Apt.", "Unit", "Suite", "Ste", "Room -", "Rm No.")
+  area =
+    each("Wing", "Block", "Blk", "Tower", "Floor", "Building", "Bldg", "Hostel", "Dorm", "Hall")
+  text = "{word} {label.text()}{each(" ", "-")}{area}"
+  (street, unit): Place = each(
+    ("12 MG Road", text),
+    ("12 MG Road", "Block C {text}"),
+    ("12 MG Road", "{text} 2nd Floor"),
+    ("12 MG Road", "{text} C Wing"),
+    ("12 MG Road {text}", ""),
+    ("{text}, 12 MG Road", ""),
+    ("{text} 12 MG Road", ""),
+    ("{text} No. 12, T Nagar, Sector 5", ""),
+  )
+
+  expect doubts_about_sharmas(street, unit) == [some(Doubt.shared_building)]
+}
+
+test "a flat confirms a family if the area after it has its own label" (flat: Label, own: Label) {
+  text = "{each("Flat", "Room")} {flat.text()} {each("Block", "Wing")} {own.text()}"
+  (street, unit): Place = each(
+    ("12 MG Road", text),
+    ("12 MG Road", "{text} Floor 3"),
+    ("12 MG Road", "{text}, Lotus Apartments"),
+    ("12 MG Road {text}", ""),
+    ("{text} 12 MG Road", ""),
+    ("{text}, No. 12 MG Road", ""),
+  )
+
+  if unit.size > 60 { return }  // The server refuses such a unit.
+  expect doubts_about_sharmas(street, unit) == [none]
+}
+
 test "a flat confirms a family, however its building is written" (
   building: Building,
   label: Label,
