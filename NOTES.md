@@ -62,8 +62,7 @@ None.
   as with "4B, Block A" and "Flat 4B", or "Room 4" and "Flat 4", relatives who leave it out of
   their street line are linked with those who don't, and wait as `several_addresses`.
 - Another form of a comma, a round bracket or "c/o" in a name counts as one, as "，" and "℅" do.
-- A comma parts a word such as "apartment" from a label. A label that belongs to a wing, a block or
-  the like, as in "Apartment A Wing", isn't a flat's.
+- A comma parts a word such as "apartment" from a label.
 - With no other unit, "#4B" in the street line names a flat if it follows a house number and a word
   such as "Road", and comes last or before a comma. "Hostel #4" and "2nd Floor, #12" don't.
 - A sale that's in review, or past it, keeps its groups when the rules for grouping change.

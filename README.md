@@ -166,6 +166,11 @@ and "#" are passed over. A label is one letter, or one or more numbers with or w
 letters beside them: B, 12, 4B, A-101. So "Hall 5, Room 12" names a flat, and "Hall 5", "Block B2"
 and "P.G." don't.
 
+After any of those words, a label isn't a flat's if it belongs to a wing, block, blk, tower, floor,
+building, bldg, hostel, dorm or hall, in the unit or in the street line. It does if that word comes
+next, with no comma, and has no label of its own. So "Flat B Wing", "Flat 2 Floor", "Room 12 Hostel"
+and "Flat B Wing 12 MG Road" name no flat, and "Flat 101 B Wing" and "Flat 4 Block A" do.
+
 Such a word can also end a building's name, as in "Lotus Apartment 12 MG Road". So unless it comes
 first or after a comma, two things are asked: whether it follows a numbered street, a block or a
 floor, and whether its label comes last or before a comma. "Apartment" and "apt" need both, and the
@@ -189,6 +194,7 @@ merged with no review:
 - A bare label, such as "T2" or "2F", even if it means a tower or a floor.
 - A building or a district that's written just as a flat would be, as in "Shanti Flat 12, MG Road",
   "Sector 5, MG Road, #12" or "9 Hill Road, Unit 4".
+- A wing's label, if what follows reads as the wing's own, as the T does in "Flat B Wing T Nagar".
 
 **What counts as one home, though it may be two,** with the same result:
 - Labels that differ only in case, accents, leading zeros or the kind of punctuation. "Flat -1" is

@@ -52,7 +52,11 @@ pub fn normalize(street: Str, unit: Str, postcode: Str) -> Address {
   }
 
   is_unit_label = if given_unit.is_empty() { line.has(:bare_label) } else { is_label(unit_words) }
-  names_flat = line.has(:flat) or unit_line.has(:flat) or is_unit_label
+  names_flat = is_unit_label
+    or unit_line.has(:flat)
+    or unit_line.has(:flat_before_area)
+    or line.has(:flat)
+    or (line.has(:flat_before_area) and not first_number_may_be_house(line.rest))
   home = line.home_words(if given_unit.is_empty() { [] } else { unit_words }, unit_line.phrases)
   Address { readings, postcode: area, given_unit, names_flat, layout: Layout(line.rest, home) }
 }
@@ -187,10 +191,12 @@ fn Word.can_be_label(self) -> Bool {
 // ## Units
 
 // - `flat`: a word such as "flat" and its label.
+// - `flat_before_area`: the same, but only if the line's first number is the label of the area
+//   after it, as in "Flat B Wing 12". In "Flat B Wing 12 MG Road" that's the house number.
 // - `bare_label`: a # that gives a label and nothing else, as in "12 MG Road #4B".
 // - `doubtful`: it looks like one of those, but may be part of the building's address.
 // - `placeholder`: it says that there's no flat, as "Room N/A" does.
-type Meaning = flat | bare_label | doubtful | placeholder
+type Meaning = flat | flat_before_area | bare_label | doubtful | placeholder
 
 // A phrase such as "Flat No. 4B".
 data Phrase { label: Text, words: List<Word> }
@@ -257,7 +263,7 @@ fn phrase_at(part: [Word], start: Size, earlier: [Word]) -> (Phrase, Meaning)? {
     is_bare = is_last and is_label(part[start..]) and ends_with_street(earlier)
     if is_bare { :bare_label } else { :doubtful }
   } else {
-    if is_flat_phrase(part, start, is_last, earlier) { :flat } else { :doubtful }
+    meaning_of_flat_word(part, start, is_last, earlier)
   }
 
   (Phrase { label, words: copy part[start..end] }, meaning)
@@ -383,18 +389,21 @@ fn after_label(words: [Word]) -> [Word]? {
 
 // Whether the word for a flat at `start` really gives one. `is_last` is true if nothing but its
 // label follows it in the part.
-fn is_flat_phrase(part: [Word], start: Size, is_last: Bool, earlier: [Word]) -> Bool {
-  after = after_label(part[start + 1..]) else return false
-  can_be_building = part[start].text[..] is "apartment" | "apt"
+fn meaning_of_flat_word(part: [Word], start: Size, is_last: Bool, earlier: [Word]) -> Meaning {
+  after = after_label(part[start + 1..]) else return :doubtful
 
-  // In "Apartment A Wing", the label is the wing's.
-  if can_be_building and begins_with_unlabeled_area(after) { return false }
-  if start == 0 { return true }
+  // In "Flat A Wing", the label is the wing's.
+  if begins_with_unlabeled_area(after) { return :doubtful }
+  is_before_area = begins_with_numbered_area(after) and not has_number(earlier)
+  flat: Meaning = if is_before_area { :flat_before_area } else { :flat }
+  if start == 0 { return flat }
 
   // After a name, as in "Lotus Apartment 12 MG Road", the word may end that name, and the label be
   // the house number or the street's initial.
+  can_be_building = flat_word(part[start].text) == "apt"
   follows_place = ends_with_street(earlier) or ends_with_labeled_area(part[..start])
-  if can_be_building { follows_place and is_last } else { follows_place or is_last }
+  is_sure = if can_be_building { follows_place and is_last } else { follows_place or is_last }
+  if is_sure { flat } else { :doubtful }
 }
 
 // As in "Block B2" and "2nd Floor".
@@ -404,8 +413,26 @@ fn ends_with_labeled_area(words: [Word]) -> Bool {
   words[at].is_shared_area() and (words[at].text == "floor" or is_label(words[at + 1..]))
 }
 
+// In "Block B Wing", the label is the wing's, so the block has none.
 fn begins_with_unlabeled_area(words: [Word]) -> Bool {
-  words.first() is some(first) and first.is_shared_area() and after_label(words[1..]) is none
+  if words.first()?.is_shared_area() != true { return false }
+  begins_with_unlabeled_area(after_label(words[1..]) else return true)
+}
+
+// As in "Wing 12", "Wing No. 12" and "Block B Wing 12".
+fn begins_with_numbered_area(words: [Word]) -> Bool {
+  if words.first()?.is_shared_area() != true { return false }
+  at = words.find_where(word => word.kind is :number) else return false
+  words[..at].last_where(word => not word.is_filler())?.is_shared_area() == true
+}
+
+// It may be in "Wing 12 MG Road", but not in "Wing 2, 12 MG Road" or "Wing 2 Floor 3".
+fn first_number_may_be_house(street: [Word]) -> Bool {
+  parts = street.filter(word => not word.is_filler())
+  at = parts.find_where(word => word.kind is :number) else return false
+  after = after_label(parts[at..]) else return false
+  next = after.first() else return false
+  not next.is_shared_area() and (next.kind is not :number or after_label(after) is none)
 }
 
 fn Word.is_shared_area(self) -> Bool {

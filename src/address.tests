@@ -78,7 +78,7 @@ test "a flat or a room is one home" {
     "Flat4B",
     "Flat 4,Block B",
     "Room 12/Hall 5",
-    "Room 12 Hostel",
+    "Room 12, Hostel",
     "Apartment B Block 2",
   )
   expect names_flat("12 MG Road", unit)
@@ -110,6 +110,7 @@ test "a word for a flat needs a label of its own" {
     "Apartment 2nd Floor",
     "Lotus Apartment M.G. Road",
     "Lotus Apartment A Wing",
+    "Room 12 Hostel",
     "Lotus Apt. B-Block 2nd Floor",
   )
 
