@@ -1,0 +1,65 @@
+import json
+import server/scenarios { TestClient, anonymous, as_user }
+import ./scenes { announce, close, refusal, with_server }
+
+data Account { id: Text, client: TestClient }
+
+// `path` is "/join" or "/login".
+fn account(path: Str, name: Str, password: Str = "a long password") -> Account {
+  reply = anonymous().post(path, json.object().put("name", name).put("password", password).finish())
+  Account { id: reply.text_at("id"), client: as_user(reply.text_at("id")).with_login(reply) }
+}
+
+// Returns the path of a sale's reviews, which only staff may list.
+fn reviews_of_a_sale(organizer: TestClient) -> Text {
+  sale = announce(organizer)
+  close(sale)
+  "{sale}/reviews"
+}
+
+test "an account that's named with an email address is appointed by its id" with scenarios {
+  with_server(() => {
+    olga = scenes.log_in("olga")
+    reviews = reviews_of_a_sale(olga)
+    rita = account("/join", "rita@shop.example")
+    impostor = account("/join", rita.id)
+    expect account("/login", "rita@shop.example").id == rita.id
+
+    for name in ["rita@shop.example", "rita%40shop.example", "nobody@shop.example"] {
+      for reply in [olga.put("/reviewers/{name}", ""), olga.delete("/reviewers/{name}")] {
+        expect refusal(reply) == "400 use_id" and reply.contains("joining or logging in")
+      }
+
+      expect rita.client.get(reviews).status() == 403
+    }
+
+    expect olga.put("/reviewers/{rita.id}", "").status() == 204
+    expect rita.client.get(reviews).status() == 200
+    expect impostor.client.get(reviews).status() == 403
+
+    expect olga.delete("/reviewers/{rita.id}").status() == 204
+    expect rita.client.get(reviews).status() == 403
+  })
+}
+
+test "only an organizer appoints, by a name or an id, and they stay the organizer" with scenarios {
+  with_server(() => {
+    olga = account("/login", "olga", "olga password")
+    (sam, ann) = (account("/join", "sam"), account("/join", "ann"))
+    expect olga.client.put("/reviewers/sam", "").status() == 204
+    expect olga.client.put("/reviewers/nobody", "").status() == 404
+
+    for own in ["/reviewers/olga", "/reviewers/{olga.id}"] {
+      expect olga.client.put(own, "").status() == 403 and olga.client.delete(own).status() == 403
+    }
+
+    for caller in [sam.client, ann.client] {
+      for path in [ann.id, sam.id, "ann@shop.example"].map(it => "/reviewers/{it}") {
+        expect caller.put(path, "").status() == 403 and caller.delete(path).status() == 403
+      }
+    }
+
+    reviews = reviews_of_a_sale(olga.client)
+    expect [sam, ann].map(it => it.client.get(reviews).status()) == [200, 403]
+  })
+}
