@@ -4,10 +4,15 @@ import ./scenes { announce, close, refusal, with_server }
 
 data Account { id: Text, client: TestClient }
 
-// `path` is "/join" or "/login".
-fn account(path: Str, name: Str, password: Str = "a long password") -> Account {
+// `path` is "/join" or "/login". Returns none if the name isn't allowed.
+fn try_account(path: Str, name: Str, password: Str = "a long password") -> Account? {
   reply = anonymous().post(path, json.object().put("name", name).put("password", password).finish())
+  if reply.status() == 400 { return none }
   Account { id: reply.text_at("id"), client: as_user(reply.text_at("id")).with_login(reply) }
+}
+
+fn account(path: Str, name: Str, password: Str = "a long password") -> Account {
+  try_account(path, name, password) else panic("that name is allowed")
 }
 
 // Returns the path of a sale's reviews, which only staff may list.
@@ -61,5 +66,40 @@ test "only an organizer appoints, by a name or an id, and they stay the organize
 
     reviews = reviews_of_a_sale(olga.client)
     expect [sam, ann].map(it => it.client.get(reviews).status()) == [200, 403]
+  })
+}
+
+table Piece | text: Str {
+  word      | "Rita"
+  accented  | "é"
+  at        | "@"
+  domain    | "@shop.example"
+  slash     | "/"
+  percent   | "%40"
+  plus      | "+"
+}
+
+type Pieces = List<Piece> where 1 <= it.size <= 3
+
+test "anyone who can join can be appointed and dismissed, but never by an address" (pieces: Pieces)
+    with scenarios {
+  with_server(() => {
+    olga = scenes.log_in("olga")
+    reviews = reviews_of_a_sale(olga)
+    name = pieces.map(piece => piece.text).join("")
+    by_name = "/reviewers/{name.percent_encode()}"
+    is_address = pieces[1..].any(piece => piece is :at | :domain)
+    if is_address { expect refusal(olga.put(by_name, "")) == "400 use_id" }
+
+    joined = try_account("/join", name) else return
+    if is_address { expect refusal(olga.put(by_name, "")) == "400 use_id" }
+    expect joined.client.get(reviews).status() == 403
+
+    by_id = "/reviewers/{joined.id}"
+    paths: List<Text> = if is_address { [by_id] } else { [by_id, by_name] }
+    for path in paths {
+      expect olga.put(path, "").status() == 204 and joined.client.get(reviews).status() == 200
+      expect olga.delete(path).status() == 204 and joined.client.get(reviews).status() == 403
+    }
   })
 }
