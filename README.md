@@ -57,7 +57,7 @@ proxy add it there, and let nobody reach the server but through the proxy.
 
 | Who | Route | |
 |-|-|-|
-| Anyone | `POST /join`, `POST /login` | `name` and `password`, for a bearer token. `POST /logout` ends it |
+| Anyone | `POST /join`, `POST /login` | `name` and `password`, for the account's `id` and a bearer token. `POST /logout` ends the token |
 | | `GET /sales`, `GET /sales/:id` | Phase, stock, commitment, and later the seed |
 | | `GET /sales/:id/households`, `GET /sales/:id/draw` | The roster and the line |
 | Shopper | `PUT`, `GET`, `DELETE /sales/:id/entry` | Their entry, and later its household and position |
@@ -65,7 +65,7 @@ proxy add it there, and let nobody reach the server but through the proxy.
 | Reviewer | `GET /sales/:id/reviews`, `GET …/reviews/:group/entries` | Doubtful groups, undecided first |
 | | `PUT /sales/:id/reviews/:group` | A `reason`, and a `verdict` of `one_household` or `separate`. With `separate`, `"together": [[ID, ID]]` makes each list of entries one household |
 | Organizer | `POST /sales` | `delivers_to` has the starts of postcodes, and `""` is everywhere |
-| | `PUT`, `DELETE /reviewers/:name` | Appoints or dismisses a reviewer |
+| | `PUT`, `DELETE /reviewers/:name` | Appoints or dismisses a reviewer, by their account's name or `id` |
 | | `POST /sales/:id/freeze`, `POST /sales/:id/draw` | These answer 202, and the phase shows when they're done |
 | | `POST /sales/:id/stock` | New totals of `units`, such as `{"south": {"console": 5}}` |
 | | `GET /sales/:id/offers` | The open offers, soonest to expire first, each with the `account` to tell |
@@ -78,6 +78,13 @@ A list answers `{"items": […], "next": CURSOR}`, and takes `?from=CURSOR&limit
 each take seconds, a unit goes down the whole line in 5 to 10 seconds, and the server needs about
 800 MB. Earlier sales stay in memory too. If every entry is filled with characters that expand when
 they're normalized, grouping takes about a minute and 4 GB.
+
+## Appointing a reviewer
+
+Anyone can sign up under any email address, so an address appoints nobody. A name with an @ after
+its first character gets 400 `use_id`, whether or not there's such an account. **Ask the person for
+the `id` that they got on joining or logging in,** and give that in place of the name. If one
+account's name is another's id, the id wins.
 
 ## Announcing a sale
 
@@ -300,6 +307,7 @@ store directly (`skip_proof`), so they get those checks but not the proofs.
   or frozen.
 - That nobody else can tell that an open sale has an entry, that a reviewer learns no ranking or
   payment reference, and who may call each route.
+- That a reviewer is appointed or dismissed by their id, and never by an address, on generated names.
 - That a store from an earlier release opens, its entries keep their chance, and its purchases can
   be canceled and their addresses corrected.
 - Races, crashes, power failures and a full disk, in simulation.

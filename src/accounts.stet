@@ -1,6 +1,6 @@
 // Signing up, logging in, and appointing reviewers.
 import error
-import server/http { Anyone, NoLimit, Request, Response, SignedIn, Staff }
+import server/http { Anyone, NoLimit, Request, Response, SignedIn, Staff, WithSlashes }
 import server/members
 import server/verbs { Verbs }
 import ./access
@@ -8,8 +8,8 @@ import ./state { database }
 
 pub fn add_routes(edit router: http.Router<Text>) {
   router.write("POST /logout", log_out)
-  router.write("PUT /reviewers/:name", appoint)
-  router.write("DELETE /reviewers/:name", dismiss)
+  router.write("PUT /reviewers/:name*", appoint)
+  router.write("DELETE /reviewers/:name*", dismiss)
 
   // These hash a password, so they get a longer time limit.
   router.with(members.slow, group => {
@@ -31,18 +31,25 @@ fn log_out(caller: SignedIn<Text>, request: Request) -> Response {
   members.log_out(request, caller, database)
 }
 
-fn appoint(staff: Staff<Text>, request: Request, name: Str) -> Response {
-  set_role(staff, request, name, access.reviewer_role)
+fn appoint(staff: Staff<Text>, request: Request, name: WithSlashes) -> Response {
+  set_role(staff, request, name.text, access.reviewer_role)
 }
 
-fn dismiss(staff: Staff<Text>, request: Request, name: Str) -> Response {
-  set_role(staff, request, name, access.shopper_role)
+fn dismiss(staff: Staff<Text>, request: Request, name: WithSlashes) -> Response {
+  set_role(staff, request, name.text, access.shopper_role)
 }
 
-fn set_role(staff: Staff<Text>, request: Request, name: Str, role: Int) -> Response {
+fn set_role(staff: Staff<Text>, request: Request, id_or_name: Str, role: Int) -> Response {
   access.check_is_organizer(staff)
+  error.check(
+    (id_or_name.find_last('@') else 0) == 0,
+    "anyone can sign up under an address, so give the id that they got on joining or logging in",
+    code: "use_id",
+  )
+
   database.write(request, staff, (_, tx) => {
-    member = error.found(tx.members.by_name(name))
+    // The id comes first, since anyone can take another account's id as their name.
+    member = error.found(tx.members.get(id_or_name) else tx.members.by_name(id_or_name))
     members.set_role(edit tx, member.id, role, members.as_staff(staff), database)
     http.empty(204)
   })
