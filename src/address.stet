@@ -40,15 +40,13 @@ pub fn normalize(street: Str, unit: Str, postcode: Str) -> Address {
   given_flats = unit_line.labels()
   var readings: List<Reading> = [line.reading(area, given_unit, given_flats)]
   if line.has(:doubtful) {
-    readings.push(
-      split_line(street_parts, doubtful: :take_out).reading(area, given_unit, given_flats)
-    )
+    other = split_line(street_parts, doubtful: :take_out)
+    readings.push(other.reading(area, given_unit, given_flats))
   }
 
   if without_repeats(street_parts, unit_parts) is some(rest) {
-    readings.push_unique(
-      split_line(rest, doubtful: :take_out).reading(area, given_unit, given_flats)
-    )
+    other = split_line(rest, doubtful: :take_out)
+    readings.push_unique(other.reading(area, given_unit, given_flats))
   }
 
   is_unit_label = if given_unit.is_empty() { line.has(:bare_label) } else { is_label(unit_words) }
@@ -57,6 +55,7 @@ pub fn normalize(street: Str, unit: Str, postcode: Str) -> Address {
     or unit_line.has(:flat_before_area)
     or line.has(:flat)
     or (line.has(:flat_before_area) and not first_number_may_be_house(line.rest))
+
   home = line.home_words(if given_unit.is_empty() { [] } else { unit_words }, unit_line.phrases)
   Address { readings, postcode: area, given_unit, names_flat, layout: Layout(line.rest, home) }
 }
@@ -183,6 +182,7 @@ table flat_word(word: Str) -> Str? {
 
 fn Word.announces_unit(self) -> Bool { flat_word(@text) is not none }
 fn Word.is_room(self) -> Bool { flat_word(@text) == "room" }
+fn Word.can_end_building(self) -> Bool { flat_word(@text) == "apt" }
 
 fn Word.can_be_label(self) -> Bool {
   @kind is :number or (@kind is :letters and @text.char_count() == 1)
@@ -400,7 +400,7 @@ fn meaning_of_flat_word(part: [Word], start: Size, is_last: Bool, earlier: [Word
 
   // After a name, as in "Lotus Apartment 12 MG Road", the word may end that name, and the label be
   // the house number or the street's initial.
-  can_be_building = flat_word(part[start].text) == "apt"
+  can_be_building = part[start].can_end_building()
   follows_place = ends_with_street(earlier) or ends_with_labeled_area(part[..start])
   is_sure = if can_be_building { follows_place and is_last } else { follows_place or is_last }
   if is_sure { flat } else { :doubtful }
@@ -415,8 +415,9 @@ fn ends_with_labeled_area(words: [Word]) -> Bool {
 
 // In "Block B Wing", the label is the wing's, so the block has none.
 fn begins_with_unlabeled_area(words: [Word]) -> Bool {
-  if words.first()?.is_shared_area() != true { return false }
-  begins_with_unlabeled_area(after_label(words[1..]) else return true)
+  var rest = words
+  while rest.first()?.is_shared_area() == true { rest = after_label(rest[1..]) else return true }
+  false
 }
 
 // As in "Wing 12", "Wing No. 12" and "Block B Wing 12".
@@ -550,7 +551,8 @@ fn unit_text(home: [Word]) -> Text {
   parts = home.filter(word => not word.is_filler())
   var kept = List<Word>()
   for at, word in parts {
-    if not word.announces_unit() or parts.get(at + 1)?.can_be_label() == true { kept.push(word) }
+    // With no label, "Apartment" only ends the building's name.
+    if not word.can_end_building() or parts.get(at + 1)?.can_be_label() == true { kept.push(word) }
   }
 
   (flats, rooms) = (kept.count(it => it.announces_unit()), kept.count(it => it.is_room()))
@@ -600,9 +602,10 @@ fn offsets_in(street: [Word]) -> List<Int?> {
   for at, word in street {
     if word.kind is :number {
       if first is none { first = offset }
-      has_letter = (street.get(at - 1)?.kind == Kind.letters
-          and tie_before(street, at) is not :parted)
-        or (street.get(at + 1)?.kind == Kind.letters and tie_before(street, at + 1) is not :parted)
+      has_letter = [at - 1, at + 1].any(next => {
+        street.get(next)?.kind == Kind.letters and tie_before(street, max(at, next)) is not :parted
+      })
+
       offsets.push(if first == offset and not has_letter { none } else { offset })
     } else if not word.is_filler() {
       offset += abbreviation(word.text).size

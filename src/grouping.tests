@@ -441,6 +441,8 @@ test "homes that are written with the same letters and numbers aren't merged" {
     (("12 MG Road, Block 2A, Flat 1", ""), ("12 MG Road, Block 2, Flat A1", "")),
     (("12 MG Road, Flat 2, Room 1", ""), ("12 MG Road, Room 2, Flat 1", "")),
     (("12A/3 MG Road", "Flat 4"), ("12/3A MG Road", "Flat 4")),
+    (("12 MG Road", "Flat GF1, Room 2"), ("12 MG Road", "Room GF1, Flat 2")),
+    (("12 MG Road", "2 Flat, Room 1"), ("12 MG Road", "2 Room, Flat 1")),
   )
 
   expect sharmas_at(one, other) != "merged"
@@ -533,6 +535,7 @@ test "a flat's usual spellings are merged" {
     ("Block 2A, Flat 1", "Block 2-A, Apt 1"),
     ("Flat 101 B Wing", "Flat 101, B Wing"),
     ("Flat 4 B Block A", "Flat 4B, Block A"),
+    ("Lotus Apartment, Flat 4", "Lotus, Apt 4"),
   )
 
   expect sharmas_at(("12 MG Road", one), ("12 MG Road", other)) == "merged"
