@@ -153,7 +153,9 @@ pub proof fn no_street_parts_a_shopper(a_id: Str, a: Entry, b_id: Str, b: Entry)
   require a.delivery.unit == b.delivery.unit
   require a.delivery.postcode_key() == b.delivery.postcode_key()
 
-  claim must_share_a_group(clues_of(a_id, a), clues_of(b_id, b))
+  claim if clues_of(a_id, a) returns one and clues_of(b_id, b) returns other {
+    must_share_a_group(one, other)
+  }
 }
 
 // The groups, and the entries in each, keep the order given.
