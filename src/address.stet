@@ -323,7 +323,10 @@ fn repeat_end(part: [Word], start: Size, earlier: [Word], unit: Parts) -> Int? {
     for at in 0..given.size {
       for size in 1..=min(part.size - first, given.size - at) {
         word = part[first + size - 1]
-        if word.text != given[at + size - 1].text or word.announces_unit() { break }
+        if word.text != given[at + size - 1].text { break }
+
+        // Stopping at the next flat keeps a line such as "#1#1#1" from being reread for each.
+        if word.announces_unit() or word.kind is :hash { break }
         if size > 1 and not word.can_be_label() and not word.is_attached() { break }
 
         end = first + size
