@@ -77,7 +77,7 @@ A list answers `{"items": […], "next": CURSOR}`, and takes `?from=CURSOR&limit
 250,000 entries, and 20 warehouses with 50 items each. At that size, grouping, freezing and drawing
 each take seconds, a unit goes down the whole line in 5 to 10 seconds, and the server needs about
 800 MB. Earlier sales stay in memory too. If every entry is filled with characters that expand when
-they're normalized, grouping takes about a minute and 4 GB.
+they're normalized, or with labels, grouping can take about a minute and 4 GB.
 
 ## Appointing a reviewer
 

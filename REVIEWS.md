@@ -1,5 +1,8 @@
 # Reviews
 
+Each review describes the commit that it names. Bugs 1 to 4 have since been fixed, and a name with
+a comma, a bracket or "c/o" now goes to a reviewer.
+
 ## 2027-01-09, of c6fb873
 
 I found two bugs, both in how addresses are compared, and none in offers, stock or corrections.
