@@ -34,7 +34,8 @@ None.
 14. My corrected address is shown only to me and the organizer, and is never used for another
     household's purchase.
 15. Within the limits that README.md gives, the service never merges me with someone who wrote
-    another house, block, flat or room, unless we share a payment reference or a reviewer decides so.
+    another house, block, flat or room, unless we share a payment reference or a reviewer decides
+    so.
 16. Repeating my unit's flat in my street line, as "Flat" and its label, never gets my family a
     second position, unless a reviewer decides so.
 

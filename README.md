@@ -174,7 +174,7 @@ letters beside them: B, 12, 4B, A-101. So "Hall 5, Room 12" names a flat, and "H
 and "P.G." don't.
 
 After any of those words, a label isn't a flat's if it belongs to a wing, block, blk, tower, floor,
-building, bldg, hostel, dorm or hall, in the unit or in the street line. It does if that word comes
+building, bldg, hostel, dorm or hall, in the unit or in the street line. It belongs to one that comes
 next, with no comma, and has no label of its own. So "Flat B Wing", "Flat 2 Floor", "Room 12 Hostel"
 and "Flat B Wing 12 MG Road" name no flat, and "Flat 101 B Wing" and "Flat 4 Block A" do.
 
@@ -307,7 +307,8 @@ store directly (`skip_proof`), so they get those checks but not the proofs.
   or frozen.
 - That nobody else can tell that an open sale has an entry, that a reviewer learns no ranking or
   payment reference, and who may call each route.
-- That a reviewer is appointed or dismissed by their id, and never by an address, on generated names.
+- That a reviewer is appointed or dismissed by their id, and never by an address, on generated
+  names.
 - That a store from an earlier release opens, its entries keep their chance, and its purchases can
   be canceled and their addresses corrected.
 - Races, crashes, power failures and a full disk, in simulation.
