@@ -247,6 +247,9 @@ fn set_up_shopper(name: Str) -> Customer {
     expect olga.post("{sale}/purchases/{entry_id(sale, shopper)}/{action}", body).status() == 200
   }
 
+  expect olga.put("/reviewers/{name}-next-door", "").status() == 204
+  expect olga.delete("/reviewers/{name}-next-door").status() == 204
+
   totals = `{"hub":{"console":2,"tv":0},"far":{"console":1,"tv":1}}`
   expect olga.post("{drawn}/stock", totals).status() == 200
   Customer {
