@@ -5,53 +5,43 @@ None.
 
 ## What must always hold
 1. My household gets exactly one position in the draw, however many entries it made.
-2. The service never merges me with a stranger just because we live in the same building, or because
-   we named the same block, hall or hostel. This has a limit, since a family that names its flat
-   needs no reviewer: strangers with one family name are merged if both write something that reads
-   as a flat but isn't, such as "T2".
-3. A warehouse never promises more than it has: open offers plus purchases that aren't canceled stay
-   within its stock.
-4. Nobody but the operator can see the seed until the groups are frozen, and no group changes after
-   that.
-5. My entry is sealed. Until the sale closes only I can read or change it, and afterward nobody
+2. Unless we share a payment reference or a reviewer decides so, I'm never merged with someone who
+   only lives in the same building, block, hall or hostel, or who wrote another house, block, flat
+   or room. README.md gives the limits, under "Limits of grouping". For one, strangers with one
+   family name are merged if both write something that reads as a flat but isn't, such as "T2".
+3. Unless a reviewer decides so, my street line brings no second position:
+   - With the same name, unit and postcode, nothing that I write there gets me one. This leaves out
+     entries with no name that an earlier release saved, and sales that it had already grouped.
+   - Repeating my unit's flat there, as "Flat" and its label, never gets my family one, but for the
+     two cases that README.md gives under "Limits of grouping".
+4. My entry is sealed. Until the sale closes only I can read or change it, and afterward nobody
    can change it.
-6. Nobody behind me in the draw is offered something that I ranked and could be sent, while I've
-   had no offer. That goes for a unit that's freed or added later, too.
-7. A household gets at most one offer, even if its purchase is canceled, and so buys at most one
-   item.
-8. With the same name, unit and postcode, nothing that I write in my street line gets me a second
-   position, unless a reviewer decides so. This leaves out entries with no name that an earlier
-   release saved, and sales that it had already grouped.
-9. I'm only offered an item that I ranked, from a warehouse that delivers to me. That still holds
+5. A sale that gives a postcode length never holds an entry, or a corrected address, whose postcode
+   has another length.
+6. Nobody can see the seed until the groups are frozen, and no group changes after that. The
+   operator is trusted with it, since whoever can read the data folder can see it.
+7. I'm only offered an item that I ranked, from a warehouse that delivers to me. That still holds
    once my address is corrected.
-10. A sale that gives a postcode length never holds an entry, or a corrected address, whose postcode
-    has another length.
+8. Nobody behind me in the draw is offered something that I ranked and could be sent, while I've
+   had no offer. That goes for a unit that's freed or added later, too.
+9. A household gets at most one offer, and so buys at most one item. It gets no other if that one is
+   declined or lapses, if its purchase is canceled, or if a better item comes free or is added.
+10. A warehouse never promises more than it has: open offers plus purchases that aren't canceled
+    stay within its stock. Those units change only by an organizer's correction, or a cancellation
+    without restocking.
 11. A purchase is never both shipped and canceled, and gives back at most one unit, once, however
     requests are repeated or race.
-12. A stock's units change only by an organizer's correction, or a cancellation without restocking.
-13. Only an organizer changes where my purchase goes, and nobody does once it's shipped or canceled,
+12. Only an organizer changes where my purchase goes, and nobody does once it's shipped or canceled,
     however requests race.
-14. My corrected address is shown only to me and the organizer, and is never used for another
+13. My corrected address is shown only to me and the organizer, and is never used for another
     household's purchase.
-15. Within the limits that README.md gives, the service never merges me with someone who wrote
-    another house, block, flat or room, unless we share a payment reference or a reviewer decides
-    so.
-16. Repeating my unit's flat in my street line, as "Flat" and its label, never gets my family a
-    second position, unless a reviewer decides so.
 
 ## Other rules
 - The shop vouches for payment references, and charges and ships to exactly what the purchase says.
   The service takes a reference and an address as given, and charges nothing. So someone who knows a
   shopper's reference, or their flat and family name, can enter first and be the entry that counts.
-- One family name at one house number isn't a link, so relatives who word their unit differently
-  stay apart.
-- A line such as "12 Broadway Apt 4B" confirms no family, and its group goes to a reviewer.
-- A warehouse's area is matched with spaces dropped, so "E11" also covers "E1 1AA".
-- A reviewer may merge shoppers in one building, with a written reason. The service never does.
 - Only a household's first entry counts, and only that account gets the offer, or sees its
   corrected address.
-- The operator is trusted with the seed. No route shows it before the draw, but whoever can read the
-  data folder can see it.
 - The service notifies nobody. Shoppers ask for their offer, or the shop lists the open offers and
   tells them.
 - Entries with the same payment reference, ignoring case, are one household. A reviewer can't split
@@ -78,8 +68,6 @@ None.
   order, and before `unknown_item`.
 - A `postcode_length` of null is refused.
 - If several warehouses can send an item, the one that's listed first does.
-- A household whose offer was declined or lapsed gets no other, and nobody who has had an offer is
-  moved up when a better item comes free or is added.
 - An offer lasts from 1 second to 30 days, and its time runs even while the server is down.
 - Repeating a claim or a decline succeeds and changes nothing, unless the purchase was canceled.
 - A `finished` sale goes back to `offering` whenever a unit is freed or added, even if it turns out

@@ -184,6 +184,8 @@ floor, and whether its label comes last or before a comma. "Apartment" and "apt"
 other words need one. "12 MG Road Apt 4B" names a flat, and "12 Broadway Apt 4B" is left to a
 reviewer.
 
+## Limits of grouping
+
 **What still escapes the link,** if the payment references differ too:
 - Another postcode, another family name, or another first name along with another unit. Relatives
   who write "Block A, Flat 4" and "Blk A, Flat 4" have different units.
@@ -195,6 +197,11 @@ reviewer.
 - A reworded street with no number, along with another unit, or with another first name and no unit.
 - A reworded street under a name with no words, such as "?". Only an earlier release could
   save such an entry, and it keeps its chance.
+- Two ways for one relative to repeat the flat in the street line:
+  - The flat is run into the house number, and another number comes first, as in
+    "Sector 5, Flat 4B/12 MG Road" with the unit "4B, Block A".
+  - The unit's label reads as a shared area's, as with "Flat 12" in the street line and the unit
+    "Hostel 12".
 
 **What's wrongly taken for a flat,** so that strangers with one family name who both write it are
 merged with no review:
