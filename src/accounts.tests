@@ -1,5 +1,5 @@
 import json
-import server/scenarios { TestClient, anonymous, as_user }
+import server/scenarios { TestClient, anonymous, as_user, start }
 import ./scenes { announce, close, refusal, with_server }
 
 data Account { id: Text, client: TestClient }
@@ -13,6 +13,27 @@ fn try_account(path: Str, name: Str, password: Str = "a long password") -> Accou
 
 fn account(path: Str, name: Str, password: Str = "a long password") -> Account {
   try_account(path, name, password) else panic("that name is allowed")
+}
+
+test "logging out ends that token, and no other" with scenarios {
+  with_server(() => {
+    sale = announce(scenes.log_in("olga"))
+    first = scenes.enter(sale, "eve", scenes.Form { name: "Eve" })
+    second = scenes.log_in("eve")
+    expect first.post("/logout", "").status() == 204
+    expect [first, second].map(eve => eve.get("{sale}/entry").status()) == [401, 200]
+  })
+}
+
+test "a new ORGANIZER_PASSWORD is ignored" with scenarios {
+  with_server(() => {
+    olga = scenes.log_in("olga")
+    start(["ORGANIZER_NAME=olga", "ORGANIZER_PASSWORD=another password"])
+    expect anonymous().post("/login", "name=olga&password=another+password", :form).status() == 401
+    for organizer in [olga, scenes.log_in("olga")] {
+      expect organizer.post("/sales", scenes.sale_terms()).status() == 201
+    }
+  })
 }
 
 // Returns the path of a sale's reviews, which only staff may list.

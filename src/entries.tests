@@ -1,7 +1,8 @@
 import tasks
 import server/scenarios { anonymous, move_clock }
 import ./scenes {
-  Form, announce, log_in, sign_up, south_only, terms_with_postcode_length, with_server,
+  Form, announce, close, entry_id, freeze, log_in, sign_up, south_only, terms_with_postcode_length,
+  with_server,
 }
 
 const ann_form: Form = Form { name: "Ann Rao" }
@@ -23,6 +24,29 @@ test "a shopper can replace or withdraw an entry until the sale closes" with sce
     expect ann.put(path, ann_form.body()).status() == 409
     expect ann.delete(path).status() == 409
     expect sign_up("cy").put(path, ann_form.body()).status() == 409
+  })
+}
+
+test "an entry that's replaced stays as early as it was, and one that's made again doesn't"
+    with scenarios {
+  withdraws = each(false, true)
+  with_server(() => {
+    olga = log_in("olga")
+    sale = announce(olga)
+    at_home = Form { ..ann_form, street: "12 MG Road", unit: "Flat 4" }
+    ann = scenes.enter(sale, "ann", at_home)
+    bo = scenes.enter(sale, "bo", Form { ..at_home, name: "Bo Rao" })
+    if withdraws { expect ann.delete("{sale}/entry").status() == 204 }
+    expect ann.put("{sale}/entry", Form { ..at_home, card: "new" }.body()).status()
+      == if withdraws { 201 } else { 200 }
+
+    close(sale)
+    freeze(olga, sale)
+    for (shopper, counts) in [(ann, not withdraws), (bo, withdraws)] {
+      shown = shopper.get("{sale}/entry")
+      expect shown.text_at("household.id") == entry_id(sale, if withdraws { bo } else { ann })
+      expect shown.json_at("household.this_entry_counts") == "{counts}"
+    }
   })
 }
 
@@ -102,6 +126,26 @@ test "a recipient with no name is refused" with scenarios {
     for name in ["X", "李", "Dr. Rao"] {
       expect ann.put(path, Form { name, card: "any" }.body()).status() == 200
     }
+  })
+}
+
+test "an entry with several faults is refused for the first of them" with scenarios {
+  with_server(() => {
+    announced = log_in("olga").post("/sales", terms_with_postcode_length("6"))
+    sale = "/sales/{announced.text_at("id")}"
+    ann = sign_up("ann")
+    worst = Form { name: "Miss", postcode: "11001", ranking: ["pony"] }
+    for (form, expected) in [
+      (worst, "400 no_name"),
+      (Form { ..worst, name: "Ann Rao" }, "400 bad_postcode"),
+      (Form { ..worst, name: "Ann Rao", postcode: "110001" }, "400 unknown_item"),
+      (Form { name: "Ann Rao", postcode: "110001" }, "422 undeliverable"),
+    ] {
+      expect scenes.refusal(ann.put("{sale}/entry", form.body())) == expected
+    }
+
+    close(sale)
+    expect scenes.refusal(ann.put("{sale}/entry", worst.body())) == "409 closed"
   })
 }
 

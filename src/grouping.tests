@@ -278,6 +278,12 @@ test "a wing isn't taken for a flat" {
   expect doubts_about_sharmas(street, unit) == [some(Doubt.shared_building)]
 }
 
+// README.md gives these limits.
+test "a label with two letters names no flat, and a flat's size names one" {
+  expect doubts_about_sharmas("12 MG Road", "Flat GF1") == [some(Doubt.shared_building)]
+  expect doubts_about_sharmas("12 MG Road", "Flat 2 BHK") == [none]
+}
+
 test "a flat beside a wing still confirms a family" {
   unit = each(
     "Flat 101, B Wing",
@@ -620,6 +626,21 @@ test "nor does running the flat into the house number" (label: Label) {
   unit = each(units_with_a_flat).replace("FLAT", label.text())
   street = "Flat {label.text()}{each("/", "-")}12 MG Road"
   expect sharmas_at(("12 MG Road", unit), (street, unit)) != "apart"
+}
+
+test "a flat that has the number of the unit's room sends a family to a reviewer" {
+  expect sharmas_at(("12 MG Road", "Room 4"), ("Flat 4, 12 MG Road", "Room 4"))
+    == "several_addresses"
+}
+
+// README.md gives these limits.
+test "a repeated flat escapes behind another number, or if it reads as a hostel's label" {
+  (line, repeated, unit) = each(
+    ("Sector 5, 12 MG Road", "Sector 5, Flat 4B/12 MG Road", "4B, Block A"),
+    ("12 MG Road", "Flat 12, 12 MG Road", "Hostel 12"),
+  )
+
+  expect sharmas_at((line, unit), (repeated, unit)) == "apart"
 }
 
 test "no block's label links neighbors in different flats" (area: Area) {

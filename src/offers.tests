@@ -1,5 +1,5 @@
 import tasks
-import server/scenarios { TestClient, anonymous, move_clock, wait }
+import server/scenarios { TestClient, anonymous, kill, move_clock, start, wait }
 import ./scenes {
   Drawn, Form, announce, cancellation, close, drawn_sale, enter, entry_id, freeze, log_in, offer_of,
   refusal, run_draw, sign_up, with_server,
@@ -76,6 +76,20 @@ test "an offer that's declined or unclaimed passes to the next household" with s
     shown = anonymous().get(sale)
     expect shown.json_at("warehouses.0.stock.console") == `{"units":1,"held":0,"sold":1}`
     expect shown.text_at("phase") == "finished"
+  })
+}
+
+test "an offer's time runs while the server is down, and the next one's starts afterward"
+    with scenarios {
+  with_server(() => {
+    drawn = drawn_sale(`{"console":1}`, names: ["ann", "bo", "cy"])
+    expect drawn.offers() == ["console open", "none", "none"]
+
+    kill()
+    move_clock(30m)  // An offer lasts for 10 minutes.
+    start([])
+    expect drawn.offers() == ["console lapsed", "console open", "none"]
+    expect refusal(drawn.answer(0, "claim")) == "409 offer_ended"
   })
 }
 

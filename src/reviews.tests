@@ -1,4 +1,4 @@
-import server/scenarios { TestClient }
+import server/scenarios { TestClient, anonymous }
 import ./scenes {
   Form, announce, close, column, decision, enter, enter_hostel, entry_id, log_in, sign_up,
   with_server,
@@ -35,6 +35,32 @@ test "a reviewer can merge a hostel, split it, or merge part of it" with scenari
     expect olga.put(group, decision("separate", [[a, outsider]])).status() == 400
     expect olga.put(group, decision("one_household", [[a, b]])).status() == 400
     expect households(olga, group) == [a, b, b, b]
+  })
+}
+
+test "undecided groups are listed first, and a decided one shows who decided and why"
+    with scenarios {
+  with_server(() => {
+    olga = log_in("olga")
+    sale = announce(olga)
+    [ann, _, cy, _] = [
+      ("ann", "Ann Rao", "9 Hill Road"),
+      ("bo", "Bo Li", "9 Hill Road"),
+      ("cy", "Cy Das", "31 Lake Road"),
+      ("di", "Di Shah", "31 Lake Road"),
+    ].map(((account, name, street)) => entry_id(sale, enter(sale, account, Form { name, street })))
+      else panic("four entered")
+
+    close(sale)
+    expect column(olga.get("{sale}/reviews"), "id") == [ann, cy]
+    expect olga.put("{sale}/reviews/{ann}", `{"verdict":"separate","reason":"A hostel"}`).status()
+      == 200
+
+    listed = olga.get("{sale}/reviews")
+    expect column(listed, "id") == [cy, ann] and not listed.json_at("items.0").contains("decision")
+    olgas_id = anonymous().post("/login", "name=olga&password=olga+password", :form).text_at("id")
+    expect listed.json_at("items.1.decision")
+      == `{"verdict":"separate","reason":"A hostel","reviewer_id":"ID"}`.replace("ID", olgas_id)
   })
 }
 

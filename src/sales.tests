@@ -1,6 +1,6 @@
 import server/scenarios { anonymous, kill, start }
 import ./scenes {
-  Drawn, Form, announce, close, draw, drawn_sale, enter, freeze, in_line, log_in, refusal,
+  Drawn, Form, announce, close, column, draw, drawn_sale, enter, freeze, in_line, log_in, refusal,
   sale_terms, sign_up, south_with, terms_with_postcode_length, with_server,
 }
 
@@ -25,6 +25,20 @@ test "anyone can see a sale and its stock" with scenarios {
       == `{"units":1,"held":0,"sold":0}`
     expect "/sales/{anonymous().get("/sales").text_at("items.0.id")}" == sale
     expect anonymous().get("/sales/unknown").status() == 404
+  })
+}
+
+test "sales are listed newest first, in pages of 1 to 1,000" with scenarios {
+  with_server(() => {
+    olga = log_in("olga")
+    ids = List.filled_by(3, _ => announce(olga).replace("/sales/", ""))
+    first = anonymous().get("/sales?limit=2")
+    expect column(first, "id") == [ids[2], ids[1]]
+    second = anonymous().get("/sales?limit=2&from={first.text_at("next")}")
+    expect column(second, "id") == [ids[0]] and second.json_at("next") == "null"
+
+    expect [0, 1, 1_000, 1_001].map(limit => anonymous().get("/sales?limit={limit}").status())
+      == [400, 200, 200, 400]
   })
 }
 
