@@ -1,6 +1,7 @@
-// Reduces an address or a name to a form in which its usual spellings compare equal.
-import text_search
-import unicode
+// Reduces an address to a form in which its usual spellings compare equal.
+import ./address/words {
+  Kind, Parts, Word, abbreviation, flat_word, has_number, parts_of, words_of,
+}
 
 // `unit` is the flat, room or block within the building, and is empty if the shopper named none.
 pub data Location { building: Text, unit: Text }
@@ -30,7 +31,7 @@ pub fn Address.location(self) -> read Location { @readings[0].location }
 // The town is left out, since the postcode says the same with fewer ways to spell it.
 pub fn normalize(street: Str, unit: Str, postcode: Str) -> Address {
   area = postcode_key(postcode)
-  unit_words = words(unit)
+  unit_words = words_of(unit)
   var given_unit = unit_label(unit_words)
   if means_no_unit(given_unit) { given_unit.clear() }
 
@@ -78,114 +79,6 @@ fn Line.reading(self, area: Str, given_unit: Str, given_flats: [Text]) -> Readin
 
 pub fn postcode_key(postcode: Str) -> Text {
   postcode.upper_ascii().replace(" ", "").replace("-", "")
-}
-
-// `full` has the name's words in sorted order, and `family` is its last word.
-pub data Name { full: Text, family: Text }
-
-const titles: List<Text> = ["mr", "mrs", "ms", "miss", "dr", "shri", "smt", "jr", "sr", "#"]
-
-pub fn name_of(recipient: Str) -> Name {
-  parts = words(recipient).map(word => word.text).filter(text => not titles.has(text))
-  Name { full: parts.sorted().join(" "), family: parts.last() else "" }
-}
-
-// Whether more than a name may be written, as in "Ann Rao, Acme Ltd" or "Bo Shah c/o Warden". The
-// last word then needn't be a family name.
-pub fn has_addition(recipient: Str) -> Bool {
-  text = unicode.nfkc(recipient).lower_ascii()
-  text.bytes.any(b => b is ',' | '(' | ')') or text.contains("c/o")
-}
-
-// Whether a word is left once the titles are dropped. A run of signs, such as "##", isn't one.
-pub fn has_name(recipient: Str) -> Bool {
-  claim if result { not name_of(recipient).full.is_empty() }
-
-  name_of(recipient).full.bytes.any(b => b is not '#' | ' ')
-}
-
-// ## Words
-
-// `hash` is the sign #, and `gap` is any other character that separates words.
-type Kind = letters | number | hash | gap
-
-// What comes just before a word, from the narrowest to the widest: "4B", "4-B", "4/B", "4 B" and
-// "4, B". A line's first word counts as following a comma.
-type Spacing = nothing | hyphen | sign | space | comma
-
-data Word { text: Text, kind: Kind, spacing: Spacing }
-
-fn Word.is_attached(self) -> Bool { @spacing is :nothing }
-fn Word.is_joined(self) -> Bool { @spacing is :nothing | :hyphen | :sign }
-
-fn spacing_of(c: Char) -> Spacing {
-  if c == ',' { return :comma }
-  if c.is_space() { return :space }
-  if unicode.category(c) is :dash_punctuation { :hyphen } else { :sign }
-}
-
-fn kind_of(c: Char) -> Kind {
-  if unicode.digit_value(c) is not none { return :number }
-  if c == '#' { return :hash }
-
-  // Indian scripts write their vowels as marks.
-  is_mark = unicode.category(c) is :nonspacing_mark | :spacing_mark
-  if unicode.is_letter(c) or is_mark { :letters } else { :gap }
-}
-
-// Splits a text into runs of letters or of digits, with no case, accents or leading zeros.
-fn words(text: Str) -> List<Word> {
-  var found = List<Word>(), previous = Kind.gap, spacing = Spacing.comma
-  for c in text_search.fold(unicode.nfkc(text)).chars {
-    if unicode.is_default_ignorable(c) or c is '\'' | '’' { continue }
-    kind = kind_of(c)
-    if kind is not :gap {
-      if kind != previous { found.push(Word { text: "", kind, spacing }) }
-      spacing = :nothing
-
-      edit word = found[found.size - 1]
-      if unicode.digit_value(c) is some(digit) {
-        if word.text == "0" { word.text.clear() }
-        word.text.add_int(digit)
-      } else {
-        word.text.push_char(c)
-      }
-    } else if spacing is not :comma {
-      spacing = spacing_of(c)
-    }
-
-    previous = kind
-  }
-
-  found
-}
-
-// A line's words, split at its commas.
-type Parts = List<List<Word>>
-
-fn parts_of(text: Str) -> Parts { unicode.nfkc(text).split(',').map(part => words(part)) }
-
-fn has_number(words: [Word]) -> Bool { words.any(word => word.kind is :number) }
-
-fn Word.is_filler(self) -> Bool {
-  @kind is :hash or @text[..] is "no" | "num" | "number" | "the"
-}
-
-table flat_word(word: Str) -> Str? {
-  "flat"               => "flat"
-  "apartment" or "apt" => "apt"
-  "unit"               => "unit"
-  "suite" or "ste"     => "suite"
-  "room" or "rm"       => "room"
-  else                 => none
-}
-
-fn Word.announces_unit(self) -> Bool { flat_word(@text) is not none }
-fn Word.is_room(self) -> Bool { flat_word(@text) == "room" }
-fn Word.can_end_building(self) -> Bool { flat_word(@text) == "apt" }
-
-fn Word.can_be_label(self) -> Bool {
-  @kind is :number or (@kind is :letters and @text.char_count() == 1)
 }
 
 // ## Units
@@ -439,11 +332,6 @@ fn first_number_may_be_house(street: [Word]) -> Bool {
   not next.is_shared_area() and (next.kind is not :number or after_label(after) is none)
 }
 
-fn Word.is_shared_area(self) -> Bool {
-  @text[..] is "block" | "blk" | "tower" | "wing" | "floor" | "building" | "bldg" | "hostel"
-    | "dorm" | "hall"
-}
-
 // A house number and a street, as in "12 MG Road". After "4th Cross Road" or "Hostel 4", the house
 // number may be still to come.
 fn ends_with_street(words: [Word]) -> Bool {
@@ -452,32 +340,7 @@ fn ends_with_street(words: [Word]) -> Bool {
     and after_label(words[at..]) is not none
 }
 
-fn Word.ends_street(self) -> Bool {
-  abbreviation(@text) is "st" | "rd" | "ave" | "ln" | "dr" | "blvd" | "pl" | "sq" | "ct"
-}
-
 // ## Buildings
-
-table abbreviation(word: Str) -> Str {
-  "street" or "str" or "saint" => "st"
-  "road"                       => "rd"
-  "avenue" or "av"             => "ave"
-  "lane"                       => "ln"
-  "drive"                      => "dr"
-  "boulevard"                  => "blvd"
-  "place"                      => "pl"
-  "square"                     => "sq"
-  "court"                      => "ct"
-  "building"                   => "bldg"
-  "block"                      => "blk"
-  "sector"                     => "sec"
-  "apartments"                 => "apts"
-  "north"                      => "n"
-  "south"                      => "s"
-  "east"                       => "e"
-  "west"                       => "w"
-  else                         => word
-}
 
 // The numbers come first, so "Elm St 12" is "12 Elm St". The letters run together, so "M.G. Road"
 // is "MG Road".

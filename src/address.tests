@@ -128,15 +128,6 @@ test "case and outer spaces never matter" (street: Text, unit: Text) {
 }
 
 expect postcode_key("sw1a 1-aa") == "SW1A1AA"
-expect name_of("Dr. Zoë  O'Neil") == Name { full: "oneil zoe", family: "oneil" }
-expect name_of("RAO, Asha").full == name_of("Asha Rao").full
-expect name_of("?!") == Name { full: "", family: "" }
-
-test "a recipient has a name just when it has a word that isn't a title" {
-  title = each("", "?", "MISS", "Mr. & Mrs.", "Ｄｒ", "Shri #", "## Jr.", "😀", "\u{3000}\u{200b}")
-  expect not has_name(title)
-  expect has_name("{title} {each("X", "李", "राव", "Missy", "7")}")
-}
 
 test "a placeholder for a flat changes nothing, wherever it's written" {
   placeholder =

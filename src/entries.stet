@@ -5,7 +5,7 @@ import server/http { Request, Response, SignedIn }
 import server/private_rows { Private }
 import server/verbs { Verbs }
 import ./access
-import ./address
+import ./address/names
 import ./entry { Delivery, Entry, Payment, Postcode, Ranking }
 import ./sale { Terms }
 import ./state { State, database }
@@ -59,7 +59,7 @@ fn check_is_open(state: State, sale_id: Str, now: Moment) {
 
 // With no name, each rewording of a street would escape the links.
 pub fn check_has_name(recipient: Str) {
-  error.check(address.has_name(recipient), "the recipient needs a name", code: "no_name")
+  error.check(names.has_name(recipient), "the recipient needs a name", code: "no_name")
 }
 
 // A padded postcode would count as another one, and so would escape every link by address.

@@ -8,7 +8,8 @@
 // A group is everything that's linked, directly or not. A link merges nobody: a group is only
 // confirmed as a household on firmer evidence, and any other goes to a reviewer.
 import graph
-import ./address { Address, Name, Reading }
+import ./address { Address, Reading }
+import ./address/names { Name }
 import ./entry { Entry }
 
 // All that grouping knows of an entry, in normalized form.
@@ -22,8 +23,8 @@ pub fn clues_of(id: Str, entry: Entry) -> Clues {
     id,
     payment: entry.payment.lower_ascii(),
     address: address.normalize(delivery.street, delivery.unit, delivery.postcode),
-    name: address.name_of(delivery.recipient),
-    has_addition: address.has_addition(delivery.recipient),
+    name: names.name_of(delivery.recipient),
+    has_addition: names.has_addition(delivery.recipient),
   }
 }
 
@@ -148,7 +149,7 @@ spec fn are_alike(a: Clues, here: Reading, b: Clues, there: Reading) -> Bool {
 
 // Whatever else a shopper changes, her name, unit and postcode keep her entries in one group.
 pub proof fn no_street_parts_a_shopper(a_id: Str, a: Entry, b_id: Str, b: Entry) {
-  require not address.name_of(a.delivery.recipient).full.is_empty()
+  require not names.name_of(a.delivery.recipient).full.is_empty()
   require a.delivery.recipient == b.delivery.recipient
   require a.delivery.unit == b.delivery.unit
   require a.delivery.postcode_key() == b.delivery.postcode_key()

@@ -170,7 +170,7 @@ fn entries_are_named(before: State, after: State, tx: Tx) -> Bool {
   after.entries.all_changes(before.entries, (_, _, now) => {
     stored = now else return true
     access.writer_for(tx).read(stored) is some(entry)
-      and not address.name_of(entry.delivery.recipient).full.is_empty()
+      and not names.name_of(entry.delivery.recipient).full.is_empty()
   })
 }
 
@@ -347,7 +347,7 @@ fn corrected_addresses_fit(before: State, after: State, tx: Tx) -> Bool {
     offer = after.offers.get(key) else return false
     length = after.sales.get(key.0)?.terms.postcode_length
     after.entries.get(key)?.owner == stored.owner
-      and not address.name_of(delivery.recipient).full.is_empty()
+      and not names.name_of(delivery.recipient).full.is_empty()
       and (length is none
         or length == delivery.postcode.bytes.count(b => b.is_letter() or b.is_digit()))
       and after.delivers(offer.stock, delivery.postcode_key())

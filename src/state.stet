@@ -6,7 +6,7 @@ import server/private_rows { Private }
 import server/saved_state { Tx }
 import server/store
 import ./access
-import ./address
+import ./address/names
 import ./entry { Delivery, Entry }
 import ./household { Match, Review }
 import ./lottery
