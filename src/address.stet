@@ -1,4 +1,6 @@
 // Reduces an address to a form in which its usual spellings compare equal.
+import ./address/flats { Line, Phrase, first_number_may_be_house, split_line }
+import ./address/labels { is_label, label_start, means_no_unit, unit_label }
 import ./address/words {
   Kind, Parts, Word, abbreviation, flat_word, has_number, parts_of, words_of,
 }
@@ -39,15 +41,15 @@ pub fn normalize(street: Str, unit: Str, postcode: Str) -> Address {
   line = split_line(street_parts, doubtful: :keep)
   unit_line = split_line(unit_parts, doubtful: :keep)
   given_flats = unit_line.labels()
-  var readings: List<Reading> = [line.reading(area, given_unit, given_flats)]
+  var readings: List<Reading> = [reading_of(line, area, given_unit, given_flats)]
   if line.has(:doubtful) {
     other = split_line(street_parts, doubtful: :take_out)
-    readings.push(other.reading(area, given_unit, given_flats))
+    readings.push(reading_of(other, area, given_unit, given_flats))
   }
 
   if without_repeats(street_parts, unit_parts) is some(rest) {
     other = split_line(rest, doubtful: :take_out)
-    readings.push_unique(other.reading(area, given_unit, given_flats))
+    readings.push_unique(reading_of(other, area, given_unit, given_flats))
   }
 
   is_unit_label = if given_unit.is_empty() { line.has(:bare_label) } else { is_label(unit_words) }
@@ -57,14 +59,14 @@ pub fn normalize(street: Str, unit: Str, postcode: Str) -> Address {
     or line.has(:flat)
     or (line.has(:flat_before_area) and not first_number_may_be_house(line.rest))
 
-  home = line.home_words(if given_unit.is_empty() { [] } else { unit_words }, unit_line.phrases)
+  home = home_words(line, if given_unit.is_empty() { [] } else { unit_words }, unit_line.phrases)
   Address { readings, postcode: area, given_unit, names_flat, layout: Layout(line.rest, home) }
 }
 
 // The unit is made of the street line's flats and the unit's own field, whose flats are
 // `given_flats`. What's in both counts once.
-fn Line.reading(self, area: Str, given_unit: Str, given_flats: [Text]) -> Reading {
-  var labels = @labels()
+fn reading_of(line: Line, area: Str, given_unit: Str, given_flats: [Text]) -> Reading {
+  var labels = line.labels()
   is_repeated = given_unit == labels.join(" ") or labels.has(given_unit)
   if not given_unit.is_empty() and not is_repeated {
     labels.retain(label => not given_flats.has(label))
@@ -72,113 +74,13 @@ fn Line.reading(self, area: Str, given_unit: Str, given_flats: [Text]) -> Readin
   }
 
   Reading {
-    location: Location { building: "{area}|{building_key(@rest)}", unit: labels.join(" ") },
-    house_number: @rest.first_where(word => word.kind is :number)?.text,
+    location: Location { building: "{area}|{building_key(line.rest)}", unit: labels.join(" ") },
+    house_number: line.rest.first_where(word => word.kind is :number)?.text,
   }
 }
 
 pub fn postcode_key(postcode: Str) -> Text {
   postcode.upper_ascii().replace(" ", "").replace("-", "")
-}
-
-// ## Units
-
-// - `flat`: a word such as "flat" and its label.
-// - `flat_before_area`: the same, but only if the line's first number is the label of the area
-//   after it, as in "Flat B Wing 12". In "Flat B Wing 12 MG Road" that's the house number.
-// - `bare_label`: a # that gives a label and nothing else, as in "12 MG Road #4B".
-// - `doubtful`: it looks like one of those, but may be part of the building's address.
-// - `placeholder`: it says that there's no flat, as "Room N/A" does.
-type Meaning = flat | flat_before_area | bare_label | doubtful | placeholder
-
-// A phrase such as "Flat No. 4B".
-data Phrase { label: Text, words: List<Word> }
-
-// What a line's phrases mean, those that were taken out, and the words that are left.
-data Line { meanings: List<Meaning> = [], phrases: List<Phrase> = [], rest: List<Word> = [] }
-
-fn Line.has(self, meaning: Meaning) -> Bool { @meanings.has(meaning) }
-
-fn Line.labels(self) -> List<Text> {
-  var labels = List<Text>()
-  for phrase in @phrases { labels.push_unique(phrase.label) }
-  labels
-}
-
-type Doubtful = keep | take_out
-
-fn split_line(parts: Parts, doubtful: Doubtful) -> Line {
-  var line = Line {}
-  for part in parts {
-    var at = 0
-    while at < part.size {
-      (phrase, meaning) = phrase_at(part, at, line.rest) else {
-        line.rest.push(part[at])
-        at += 1
-        continue
-      }
-
-      at += phrase.words.size
-      line.meanings.push_unique(meaning)
-      if meaning is :doubtful and doubtful is :keep {
-        line.rest.extend(phrase.words)
-      } else if meaning is not :placeholder and not line.phrases.any(it => it.repeats(phrase)) {
-        line.phrases.push(phrase)
-      }
-    }
-  }
-
-  line
-}
-
-// If a unit is announced at `start`, returns where its label would begin. `part` has no commas, and
-// `earlier` is the rest of the line so far. A # only announces a unit after a number, since
-// "#12 MG Road" is a house.
-fn label_start(part: [Word], start: Size, earlier: [Word]) -> Int? {
-  is_sign = part[start].kind is :hash and has_number(earlier)
-  if not is_sign and not part[start].announces_unit() { return none }
-  start + 1 + (try part[start + 1..].find_where(word => not word.is_filler()))
-}
-
-fn phrase_at(part: [Word], start: Size, earlier: [Word]) -> (Phrase, Meaning)? {
-  var end = try label_start(part, start, earlier)
-  if not part[end].can_be_label() { return none }  // as in "Flat Iron Road"
-
-  end += 1
-  while end < part.size and part[end].is_joined() { end += 1 }
-  if end == part.size - 1 and part[end].can_be_label() { end += 1 }  // as in "Apt 4 B"
-
-  label = unit_label(part[start..end])
-  is_last = end == part.size
-  meaning: Meaning = if means_no_unit(label) {
-    :placeholder
-  } else if part[start].kind is :hash {
-    is_bare = is_last and is_label(part[start..]) and ends_with_street(earlier)
-    if is_bare { :bare_label } else { :doubtful }
-  } else {
-    meaning_of_flat_word(part, start, is_last, earlier)
-  }
-
-  (Phrase { label, words: copy part[start..end] }, meaning)
-}
-
-// "Apt 4" and "#4" repeat "Flat 4", but "Room 4" may be a room in it.
-fn Phrase.repeats(self, other: Phrase) -> Bool {
-  if @label != other.label { return false }
-  (one, two) = (@words[0], other.words[0])
-  not one.announces_unit() or not two.announces_unit() or one.is_room() == two.is_room()
-}
-
-fn unit_label(words: [Word]) -> Text {
-  words
-    .filter(word => not word.is_filler() and not word.announces_unit())
-    .map(word => word.text)
-    .join(" ")
-}
-
-// People type these into a field that doesn't apply to them.
-fn means_no_unit(label: Str) -> Bool {
-  label is "" | "0" | "na" | "n a" | "nil" | "none" | "null" | "not applicable"
 }
 
 // ## Repeated flats
@@ -259,87 +161,6 @@ fn is_lone_area(words: [Word]) -> Bool {
   words.count(word => not word.is_filler()) == 1 and words.any(word => word.is_shared_area())
 }
 
-// ## Flats
-//
-// A block or a hostel can be called anything, so only these forms are taken for one home.
-
-// One letter, or numbers with or without single letters beside them: B, 12, 4B or A-101.
-fn is_label(phrase: [Word]) -> Bool {
-  parts = phrase.filter(word => not word.is_filler())
-  for at, word in parts {
-    is_by_number = has_number(parts[max(at - 1, 0)..min(at + 2, parts.size)])
-    if not word.can_be_label() or (parts.size > 1 and not is_by_number) { return false }
-  }
-
-  not parts.is_empty()
-}
-
-// If the words begin with a label, returns those after it. "2nd" and "P.G." don't begin with one.
-fn after_label(words: [Word]) -> [Word]? {
-  first = try words.find_where(word => not word.is_filler())
-  var end = first + 1
-  while words.get(end) is some(next) and next.is_joined() and next.can_be_label() { end += 1 }
-  if words.get(end) is some(next) and next.is_attached() and not next.is_filler() { return none }
-  if is_label(words[..end]) { words[end..] } else { none }
-}
-
-// Whether the word for a flat at `start` really gives one. `is_last` is true if nothing but its
-// label follows it in the part.
-fn meaning_of_flat_word(part: [Word], start: Size, is_last: Bool, earlier: [Word]) -> Meaning {
-  after = after_label(part[start + 1..]) else return :doubtful
-
-  // In "Flat A Wing", the label is the wing's.
-  if begins_with_unlabeled_area(after) { return :doubtful }
-  is_before_area = begins_with_numbered_area(after) and not has_number(earlier)
-  flat: Meaning = if is_before_area { :flat_before_area } else { :flat }
-  if start == 0 { return flat }
-
-  // After a name, as in "Lotus Apartment 12 MG Road", the word may end that name, and the label be
-  // the house number or the street's initial.
-  can_be_building = part[start].can_end_building()
-  follows_place = ends_with_street(earlier) or ends_with_labeled_area(part[..start])
-  is_sure = if can_be_building { follows_place and is_last } else { follows_place or is_last }
-  if is_sure { flat } else { :doubtful }
-}
-
-// As in "Block B2" and "2nd Floor".
-fn ends_with_labeled_area(words: [Word]) -> Bool {
-  at = words.find_last_where(word => not word.can_be_label() and not word.is_filler())
-    else return false
-  words[at].is_shared_area() and (words[at].text == "floor" or is_label(words[at + 1..]))
-}
-
-// In "Block B Wing", the label is the wing's, so the block has none.
-fn begins_with_unlabeled_area(words: [Word]) -> Bool {
-  var rest = words
-  while rest.first()?.is_shared_area() == true { rest = after_label(rest[1..]) else return true }
-  false
-}
-
-// As in "Wing 12", "Wing No. 12" and "Block B Wing 12".
-fn begins_with_numbered_area(words: [Word]) -> Bool {
-  if words.first()?.is_shared_area() != true { return false }
-  at = words.find_where(word => word.kind is :number) else return false
-  words[..at].last_where(word => not word.is_filler())?.is_shared_area() == true
-}
-
-// It may be in "Wing 12 MG Road", but not in "Wing 2, 12 MG Road" or "Wing 2 Floor 3".
-fn first_number_may_be_house(street: [Word]) -> Bool {
-  parts = street.filter(word => not word.is_filler())
-  at = parts.find_where(word => word.kind is :number) else return false
-  after = after_label(parts[at..]) else return false
-  next = after.first() else return false
-  not next.is_shared_area() and (next.kind is not :number or after_label(after) is none)
-}
-
-// A house number and a street, as in "12 MG Road". After "4th Cross Road" or "Hostel 4", the house
-// number may be still to come.
-fn ends_with_street(words: [Word]) -> Bool {
-  words.last()?.ends_street() == true
-    and words.find_last_where(word => word.kind is :number) is some(at)
-    and after_label(words[at..]) is not none
-}
-
 // ## Buildings
 
 // The numbers come first, so "Elm St 12" is "12 Elm St". The letters run together, so "M.G. Road"
@@ -399,8 +220,8 @@ fn match_up<T>(these: [T], those: [T], fit: fn(T, T) -> Bool) -> Bool {
 
 // The street line's flats and then the unit's own field, whose flats are `given_flats`. What's in
 // both counts once, and a bare label is written as a flat.
-fn Line.home_words(self, given: [Word], given_flats: [Phrase]) -> List<Word> {
-  var phrases = copy @phrases
+fn home_words(line: Line, given: [Word], given_flats: [Phrase]) -> List<Word> {
+  var phrases = copy line.phrases
   whole = Phrase { label: unit_label(given), words: copy given }
   if not given.is_empty() and not phrases.any(it => it.repeats(whole)) {
     phrases.retain(phrase => not given_flats.any(it => it.repeats(phrase)))
