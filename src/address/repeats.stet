@@ -1,0 +1,79 @@
+// Finds the flats that a street line repeats from the unit.
+//
+// Nothing need mark the flat in a unit such as "A Wing 101", so this looks there for the label that
+// the street line gives. A wrong guess only adds a link.
+import ./labels { label_start }
+import ./words { Parts, Word, has_number }
+
+// Returns the street line without the flats that may be the unit's, or none if it has no such flat.
+pub fn without_repeats(street: Parts, unit: Parts) -> Parts? {
+  var rest = Parts(), earlier = List<Word>(), has_repeat = false
+  for part in street {
+    var at = 0
+    begins = earlier.size
+    while at < part.size {
+      if repeat_end(part, at, earlier, unit) is some(end) {
+        at = end
+        has_repeat = true
+      } else {
+        earlier.push(part[at])
+        at += 1
+      }
+    }
+
+    rest.push(copy earlier[begins..])
+  }
+
+  if has_repeat { rest } else { none }
+}
+
+// If a flat is announced at `start`, returns the end of its longest label that the unit has too.
+fn repeat_end(part: [Word], start: Size, earlier: [Word], unit: Parts) -> Int? {
+  first = try label_start(part, start, earlier)
+  var longest: Int? = none
+  for given in unit {
+    for at in 0..given.size {
+      for size in 1..=min(part.size - first, given.size - at) {
+        word = part[first + size - 1]
+        if word.text != given[at + size - 1].text { break }
+
+        // Stopping at the next flat keeps a line such as "#1#1#1" from being reread for each.
+        if word.announces_unit() or word.kind is :hash { break }
+        if size > 1 and not word.can_be_label() and not word.is_attached() { break }
+
+        end = first + size
+        if end > (longest else first)
+            and can_end_label(part[end..], earlier)
+            and can_be_flat(given, at, at + size) {
+          longest = end
+        }
+      }
+    }
+  }
+
+  longest
+}
+
+// "Flat A" isn't all of "Flat A-101", but in "Flat 4B/12 MG Road" the house number may follow.
+fn can_end_label(after: [Word], earlier: [Word]) -> Bool {
+  next = after.first() else return true
+  if next.is_attached() { return false }
+  may_go_on = next.can_be_label() and (next.is_joined() or after.size == 1)
+  not may_go_on or (next.kind is :number and not has_number(earlier))
+}
+
+// Whether these words of a unit's part can be its flat, which the 4 of "4B", "Block 4" or "4 Floor"
+// can't.
+fn can_be_flat(part: [Word], start: Int, end: Int) -> Bool {
+  if part[start].is_attached() and part[start - 1].can_be_label() { return false }
+  if part.get(end)?.is_attached() == true { return false }
+
+  // as in "Block A-101"
+  if part[start + 1..end].any(word => not word.is_attached()) { return true }
+  if part[..start].any(word => word.announces_unit()) { return true }
+  not is_lone_area(part[..start]) and not is_lone_area(part[end..])
+}
+
+fn is_lone_area(words: [Word]) -> Bool {
+  words.count(word => not word.is_filler()) == 1 and words.any(word => word.is_shared_area())
+}
