@@ -1,8 +1,8 @@
 // Reduces an address to a form in which its usual spellings compare equal.
-import ./address/flats { Line, Phrase, first_number_may_be_house, split_line }
+import ./address/flats { Line, first_number_may_be_house, split_line }
 import ./address/labels { is_label, means_no_unit, unit_label }
 import ./address/layout { Layout }
-import ./address/repeats { without_repeats }
+import ./address/repeats { home_label, home_words, without_repeats }
 import ./address/words { Word, abbreviation, parts_of, words_of }
 
 // `unit` is the flat, room or block within the building, and is empty if the shopper named none.
@@ -63,38 +63,18 @@ pub fn normalize(street: Str, unit: Str, postcode: Str) -> Address {
   Address { readings, postcode: area, given_unit, names_flat, layout: Layout(line.rest, home) }
 }
 
-// The unit is made of the street line's flats and the unit's own field, whose flats are
-// `given_flats`. What's in both counts once.
-fn reading_of(line: Line, area: Str, given_unit: Str, given_flats: [Text]) -> Reading {
-  var labels = line.labels()
-  is_repeated = given_unit == labels.join(" ") or labels.has(given_unit)
-  if not given_unit.is_empty() and not is_repeated {
-    labels.retain(label => not given_flats.has(label))
-    labels.push(given_unit)
-  }
-
+fn reading_of(line: Line, area: Str, given_unit: Text, given_flats: [Text]) -> Reading {
   Reading {
-    location: Location { building: "{area}|{building_key(line.rest)}", unit: labels.join(" ") },
+    location: Location {
+      building: "{area}|{building_key(line.rest)}",
+      unit: home_label(line, given_unit, given_flats),
+    },
     house_number: line.rest.first_where(word => word.kind is :number)?.text,
   }
 }
 
 pub fn postcode_key(postcode: Str) -> Text {
   postcode.upper_ascii().replace(" ", "").replace("-", "")
-}
-
-// The street line's flats and then the unit's own field, whose flats are `given_flats`. What's in
-// both counts once, and a bare label is written as a flat.
-fn home_words(line: Line, given: [Word], given_flats: [Phrase]) -> List<Word> {
-  var phrases = copy line.phrases
-  whole = Phrase { label: unit_label(given), words: copy given }
-  if not given.is_empty() and not phrases.any(it => it.repeats(whole)) {
-    phrases.retain(phrase => not given_flats.any(it => it.repeats(phrase)))
-    phrases.push(whole)
-  }
-
-  flat = Word { text: "flat", kind: :letters, spacing: :comma }
-  phrases.flat_map(it => if is_label(it.words) { [flat] + it.words } else { it.words })
 }
 
 // The numbers come first, so "Elm St 12" is "12 Elm St". The letters run together, so "M.G. Road"

@@ -1,9 +1,54 @@
-// Finds the flats that a street line repeats from the unit.
-//
-// Nothing need mark the flat in a unit such as "A Wing 101", so this looks there for the label that
-// the street line gives. A wrong guess only adds a link.
-import ./labels { label_start }
+// Counts a flat once if both the street line and the unit give it. This is done for three purposes,
+// which need more or less evidence that two flats are the same:
+// - `home_words` is for a layout, which can confirm a family. It needs the same label, and it tells
+//   a room from a flat, since "Room 4" may be in "Flat 4".
+// - `home_label` is for a location, which can only link. The same label is enough.
+// - `without_repeats` is for one more reading, which can only add a link. The label may be anywhere
+//   in the unit, with nothing to say that it's a flat's.
+import ./flats { Line, Phrase }
+import ./labels { is_label, label_start, unit_label }
 import ./words { Parts, Word, has_number }
+
+// The street line's flats and then the unit, leaving out what's said twice. `in_unit` has the flats
+// that were found in the unit.
+fn counted_once<T>(
+  take in_street: List<T>,
+  take unit: T,
+  in_unit: [T],
+  are_same: fn(T, T) -> Bool,
+) -> List<T> {
+  if in_street.any(flat => are_same(flat, unit)) { return in_street }
+  in_street.retain(flat => not in_unit.any(it => are_same(it, flat)))
+  in_street.push(unit)
+  in_street
+}
+
+// The words that say which home it is. A bare label is written as a flat.
+pub fn home_words(street: Line, unit: [Word], in_unit: [Phrase]) -> List<Word> {
+  var phrases = copy street.phrases
+  if not unit.is_empty() {
+    whole = Phrase { label: unit_label(unit), words: copy unit }
+    phrases = counted_once(phrases, whole, in_unit, (a, b) => a.repeats(b))
+  }
+
+  flat = Word { text: "flat", kind: :letters, spacing: :comma }
+  phrases.flat_map(it => if is_label(it.words) { [flat] + it.words } else { it.words })
+}
+
+// The labels that say which home it is, as one text.
+pub fn home_label(street: Line, unit: Text, in_unit: [Text]) -> Text {
+  in_street = street.labels()
+  joined = in_street.join(" ")
+
+  // With only labels to go by, the unit "2/1" repeats all of "Flat 2, Room 1".
+  if unit.is_empty() or unit == joined { return joined }
+  counted_once(in_street, unit, in_unit, (a, b) => a == b).join(" ")
+}
+
+// ## A flat that the unit doesn't mark
+//
+// No flat is found in a unit such as "A Wing 101", so `counted_once` has nothing to compare. This
+// looks there for the label that the street line gives, and drops the flat from the street line.
 
 // Returns the street line without the flats that may be the unit's, or none if it has no such flat.
 pub fn without_repeats(street: Parts, unit: Parts) -> Parts? {
