@@ -1,5 +1,5 @@
 // Finds the flats in a street line or a unit.
-import ./labels { after_label, is_label, label_start, means_no_unit, unit_label }
+import ./labels { after_label, is_label, label_start, means_no_unit, unit_label, written_end }
 import ./words { Parts, Word, has_number }
 
 // - `flat`: a word such as "flat" and its label.
@@ -51,13 +51,10 @@ pub fn split_line(parts: Parts, doubtful: Doubtful) -> Line {
 }
 
 fn phrase_at(part: [Word], start: Size, earlier: [Word]) -> (Phrase, Meaning)? {
-  var end = try label_start(part, start, earlier)
-  if not part[end].can_be_label() { return none }  // as in "Flat Iron Road"
+  first = try label_start(part, start, earlier)
+  if not part[first].can_be_label() { return none }  // as in "Flat Iron Road"
 
-  end += 1
-  while end < part.size and part[end].is_joined() { end += 1 }
-  if end == part.size - 1 and part[end].can_be_label() { end += 1 }  // as in "Apt 4 B"
-
+  end = written_end(part, first)
   label = unit_label(part[start..end])
   is_last = end == part.size
   meaning: Meaning = if means_no_unit(label) {

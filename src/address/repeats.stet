@@ -6,8 +6,8 @@
 // - `without_repeats` is for one more reading, which can only add a link. The label may be anywhere
 //   in the unit, with nothing to say that it's a flat's.
 import ./flats { Line, Phrase }
-import ./labels { is_label, label_start, unit_label }
-import ./words { Parts, Word, has_number }
+import ./labels { can_end_label, is_label, label_start, unit_label }
+import ./words { Parts, Word }
 
 // The street line's flats and then the unit, leaving out what's said twice. `in_unit` has the flats
 // that were found in the unit.
@@ -73,6 +73,8 @@ pub fn without_repeats(street: Parts, unit: Parts) -> Parts? {
 }
 
 // If a flat is announced at `start`, returns the end of its longest label that the unit has too.
+// Since the unit vouches for it, this can be a label that isn't otherwise read whole, as "GF1" and
+// "4 B" aren't.
 fn repeat_end(part: [Word], start: Size, earlier: [Word], unit: Parts) -> Int? {
   first = try label_start(part, start, earlier)
   var longest: Int? = none
@@ -97,14 +99,6 @@ fn repeat_end(part: [Word], start: Size, earlier: [Word], unit: Parts) -> Int? {
   }
 
   longest
-}
-
-// "Flat A" isn't all of "Flat A-101", but in "Flat 4B/12 MG Road" the house number may follow.
-fn can_end_label(after: [Word], earlier: [Word]) -> Bool {
-  next = after.first() else return true
-  if next.is_attached() { return false }
-  may_go_on = next.can_be_label() and (next.is_joined() or after.size == 1)
-  not may_go_on or (next.kind is :number and not has_number(earlier))
 }
 
 // Whether these words of a unit's part can be its flat, which the 4 of "4B", "Block 4" or "4 Floor"
