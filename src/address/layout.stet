@@ -76,10 +76,10 @@ fn tie_before(words: [Word], at: Int) -> Tie {
   }
 
   // What's between two numbers goes with the nearer, as the A does in "12A/3" and in "12/A3".
-  (before, after) = (left.spacing, words.get(at + 1)?.spacing else :comma)
-  is_number = [at - 2, at - 1, at, at + 1].map(i => words.get(i)?.kind == Kind.number)
-  if (is_number[0] and is_number[2] and Int(before) < Int(right.spacing))
-      or (is_number[1] and is_number[3] and Int(after) < Int(right.spacing)) {
+  (before, between, after) = (left.spacing, right.spacing, words.get(at + 1)?.spacing else :comma)
+  left_goes_back = is_between_numbers(words, at - 1) and before.is_narrower_than(between)
+  right_goes_on = is_between_numbers(words, at) and after.is_narrower_than(between)
+  if left_goes_back or right_goes_on {
     return if right.is_joined() { :divided } else { :parted }
   }
 
@@ -87,6 +87,10 @@ fn tie_before(words: [Word], at: Int) -> Tie {
   is_alone =
     (left.kind is :letters and before is :comma) or (right.kind is :letters and after is :comma)
   if right.is_joined() or is_alone { :joined } else { :unclear }
+}
+
+fn is_between_numbers(words: [Word], at: Int) -> Bool {
+  words.get(at - 1)?.kind == Kind.number and words.get(at + 1)?.kind == Kind.number
 }
 
 fn offsets_in(street: [Word]) -> List<Int?> {

@@ -5,10 +5,12 @@ import ./words { words_of }
 // `full` has the name's words in sorted order, and `family` is its last word.
 pub data Name { full: Text, family: Text }
 
-const titles: List<Text> = ["mr", "mrs", "ms", "miss", "dr", "shri", "smt", "jr", "sr", "#"]
+const titles: List<Text> = ["mr", "mrs", "ms", "miss", "dr", "shri", "smt", "jr", "sr"]
 
 pub fn name_of(recipient: Str) -> Name {
-  parts = words_of(recipient).map(word => word.text).filter(text => not titles.has(text))
+  // `words_of` keeps a #, since it can announce a flat. In a name it's only punctuation.
+  parts =
+    words_of(recipient).map(word => word.text).filter(text => text != "#" and not titles.has(text))
   Name { full: parts.sorted().join(" "), family: parts.last() else "" }
 }
 

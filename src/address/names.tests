@@ -1,5 +1,6 @@
 expect name_of("Dr. Zoë  O'Neil") == Name { full: "oneil zoe", family: "oneil" }
 expect name_of("RAO, Asha").full == name_of("Asha Rao").full
+expect name_of("Asha Rao #") == name_of("Asha Rao")
 expect name_of("?!") == Name { full: "", family: "" }
 
 test "a recipient has a name just when it has a word that isn't a title" {

@@ -9,6 +9,8 @@ pub type Kind = letters | number | hash | gap
 // "4, B". A line's first word counts as following a comma.
 pub type Spacing = nothing | hyphen | sign | space | comma
 
+pub fn Spacing.is_narrower_than(self, other: Spacing) -> Bool { Int(self) < Int(other) }
+
 pub data Word { text: Text, kind: Kind, spacing: Spacing }
 
 pub fn Word.is_attached(self) -> Bool { @spacing is :nothing }
