@@ -1,5 +1,5 @@
 // Reduces an address to a form in which its usual spellings compare equal.
-import ./address/flats { Line, first_number_may_be_house, split_line }
+import ./address/flats { Scan, first_number_may_be_house, scan }
 import ./address/labels { is_label, means_no_unit, unit_label }
 import ./address/layout { Layout }
 import ./address/repeats { home_label, home_words, without_repeats }
@@ -38,17 +38,17 @@ pub fn normalize(street: Str, unit: Str, postcode: Str) -> Address {
   if means_no_unit(given_unit) { given_unit.clear() }
 
   (street_parts, unit_parts) = (parts_of(street), parts_of(unit))
-  line = split_line(street_parts, doubtful: :keep)
-  unit_line = split_line(unit_parts, doubtful: :keep)
+  line = scan(street_parts, doubtful: :keep)
+  unit_line = scan(unit_parts, doubtful: :keep)
   given_flats = unit_line.labels()
   var readings: List<Reading> = [reading_of(line, area, given_unit, given_flats)]
   if line.has(:doubtful) {
-    other = split_line(street_parts, doubtful: :take_out)
+    other = scan(street_parts, doubtful: :take_out)
     readings.push(reading_of(other, area, given_unit, given_flats))
   }
 
   if without_repeats(street_parts, unit_parts) is some(rest) {
-    other = split_line(rest, doubtful: :take_out)
+    other = scan(rest, doubtful: :take_out)
     readings.push_unique(reading_of(other, area, given_unit, given_flats))
   }
 
@@ -63,7 +63,7 @@ pub fn normalize(street: Str, unit: Str, postcode: Str) -> Address {
   Address { readings, postcode: area, given_unit, names_flat, layout: Layout(line.rest, home) }
 }
 
-fn reading_of(line: Line, area: Str, given_unit: Text, given_flats: [Text]) -> Reading {
+fn reading_of(line: Scan, area: Str, given_unit: Text, given_flats: [Text]) -> Reading {
   Reading {
     location: Location {
       building: "{area}|{building_key(line.rest)}",

@@ -6,7 +6,7 @@ import ./stock { Code }
 pub type Ranking = List<Code>
   where 1 <= it.size <= 20 and Set.of(it).size == it.size, "must have 1 to 20 different items"
 
-pub type Line = Text where not it.is_blank() and it.size <= 200, "must have 1 to 200 bytes"
+pub type AddressField = Text where not it.is_blank() and it.size <= 200, "must have 1 to 200 bytes"
 pub type Unit = Text where it.size <= 60, "must have at most 60 bytes"
 pub type Postcode = Text where is_postcode(it), "must be 1 to 12 letters, digits, spaces or -"
 
@@ -24,7 +24,14 @@ fn is_payment(text: Str) -> Bool {
   8 <= text.size <= 128 and text.bytes.all(b => b is '!'..='~')
 }
 
-pub data Delivery { recipient: Line, street: Line, unit: Unit = "", town: Line, postcode: Postcode }
+pub data Delivery {
+  recipient: AddressField,
+  street: AddressField,
+  unit: Unit = "",
+  town: AddressField,
+  postcode: Postcode,
+}
+
 pub Delivery is Json
 
 pub fn Delivery.postcode_key(self) -> Text { address.postcode_key(@postcode) }

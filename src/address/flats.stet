@@ -13,12 +13,13 @@ pub type Meaning = flat | flat_before_area | bare_label | doubtful | placeholder
 // A phrase such as "Flat No. 4B".
 pub data Phrase { label: Text, words: List<Word> }
 
-// What a line's phrases mean, those that were taken out, and the words that are left.
-pub data Line { meanings: List<Meaning> = [], phrases: List<Phrase> = [], rest: List<Word> = [] }
+// What was found in a street line or a unit: what its phrases mean, those that were taken out, and
+// the words that are left.
+pub data Scan { meanings: List<Meaning> = [], phrases: List<Phrase> = [], rest: List<Word> = [] }
 
-pub fn Line.has(self, meaning: Meaning) -> Bool { @meanings.has(meaning) }
+pub fn Scan.has(self, meaning: Meaning) -> Bool { @meanings.has(meaning) }
 
-pub fn Line.labels(self) -> List<Text> {
+pub fn Scan.labels(self) -> List<Text> {
   var labels = List<Text>()
   for phrase in @phrases { labels.push_unique(phrase.label) }
   labels
@@ -26,8 +27,8 @@ pub fn Line.labels(self) -> List<Text> {
 
 pub type Doubtful = keep | take_out
 
-pub fn split_line(parts: Parts, doubtful: Doubtful) -> Line {
-  var line = Line {}
+pub fn scan(parts: Parts, doubtful: Doubtful) -> Scan {
+  var line = Scan {}
   for part in parts {
     var at = 0
     while at < part.size {

@@ -5,7 +5,7 @@
 // - `home_label` is for a location, which can only link. The same label is enough.
 // - `without_repeats` is for one more reading, which can only add a link. The label may be anywhere
 //   in the unit, with nothing to say that it's a flat's.
-import ./flats { Line, Phrase }
+import ./flats { Scan, Phrase }
 import ./labels { can_end_label, is_label, label_start, unit_label }
 import ./words { Parts, Word }
 
@@ -24,7 +24,7 @@ fn counted_once<T>(
 }
 
 // The words that say which home it is. A bare label is written as a flat.
-pub fn home_words(street: Line, unit: [Word], in_unit: [Phrase]) -> List<Word> {
+pub fn home_words(street: Scan, unit: [Word], in_unit: [Phrase]) -> List<Word> {
   var phrases = copy street.phrases
   if not unit.is_empty() {
     whole = Phrase { label: unit_label(unit), words: copy unit }
@@ -36,7 +36,7 @@ pub fn home_words(street: Line, unit: [Word], in_unit: [Phrase]) -> List<Word> {
 }
 
 // The labels that say which home it is, as one text.
-pub fn home_label(street: Line, unit: Text, in_unit: [Text]) -> Text {
+pub fn home_label(street: Scan, unit: Text, in_unit: [Text]) -> Text {
   in_street = street.labels()
   joined = in_street.join(" ")
 
