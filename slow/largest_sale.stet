@@ -16,8 +16,9 @@ import server/private_rows { Private }
 import server/rules
 import server/saved_state
 import ../src/closing
+import ../src/delivery { Delivery }
 import ../src/entries { max_entries }
-import ../src/entry { Delivery, Entry }
+import ../src/entry { Entry }
 import ../src/sale { Sale, Terms }
 import ../src/state { State, database }
 import ../src/stock { Area, Code, Stock, Warehouse }

@@ -7,8 +7,9 @@ import error
 import json { Json }
 import tasks
 import web
+import ../src/delivery { Delivery }
 import ../src/entries { max_entries }
-import ../src/entry { Delivery, Entry }
+import ../src/entry { Entry }
 import ../src/sale { Sale, Terms }
 import ../src/state { State }
 import ../src/stock { Area, Code, Stock, Warehouse }

@@ -4,7 +4,8 @@ import server/http
 import server/private_rows { Private, Reader }
 import server/saved_state { Tx }
 import server/verbs
-import ./entry { Delivery, Entry }
+import ./delivery { Delivery }
+import ./entry { Entry }
 import ./state { EntryKey, State }
 
 // Each role may also do whatever a lower one may.

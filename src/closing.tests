@@ -1,6 +1,7 @@
 import server/private_rows { Private }
 import server/scenarios { anonymous, kill, move_clock, start, stored_rows }
-import ./entry { Delivery, Entry }
+import ./delivery { Delivery }
+import ./entry { Entry }
 import ./household { Match }
 import ./sale { Sale, Terms }
 import ./scenes { Form, announce, enter, log_in, wait_for_phase, with_server }

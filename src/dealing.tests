@@ -1,7 +1,8 @@
 // These deal generated sales on a plain State, in small batches, and compare with a plain model.
 import error
 import server/private_rows { Private }
-import ./entry { Delivery, Entry }
+import ./delivery { Delivery }
+import ./entry { Entry }
 import ./offer { Cancellation, Status }
 import ./sale { Sale, Terms }
 import ./stock { Code, Stock }

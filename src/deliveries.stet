@@ -5,8 +5,7 @@ import json { Json }
 import server/http { Request, Response }
 import server/verbs { Verbs }
 import ./access { Organizer }
-import ./entries
-import ./entry { Delivery }
+import ./delivery { Delivery }
 import ./offer { Offer }
 import ./state { State, database }
 
@@ -33,8 +32,7 @@ fn correct(
     state.check_has_reached(sale_id, :offering)
     offer = error.found(state.offers.get((sale_id, household)))
     check_can_be_redirected(offer, tx.now)
-    entries.check_has_name(delivery.recipient)
-    entries.check_postcode(state.sale(sale_id).terms, delivery.postcode)
+    delivery.check_fits(state.sale(sale_id).terms)
     check_is_in_reach(state, offer, delivery)
     state.correct_delivery((sale_id, household), delivery)
     http.json_of(200, Corrected { household, delivery })

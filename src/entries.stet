@@ -5,9 +5,8 @@ import server/http { Request, Response, SignedIn }
 import server/private_rows { Private }
 import server/verbs { Verbs }
 import ./access
-import ./address/names
-import ./entry { Delivery, Entry, Payment, Postcode, Ranking }
-import ./sale { Terms }
+import ./delivery { Delivery }
+import ./entry { Entry, Payment, Ranking }
 import ./state { State, database }
 
 pub fn add_routes(edit router: http.Router<Text>) {
@@ -27,8 +26,7 @@ fn enter(caller: SignedIn<Text>, request: Request, sale_id: Str, new: NewEntry) 
   entry = Entry { ranking: new.ranking, delivery: new.delivery, payment: new.payment }
   database.write(request, caller, (state, tx) => {
     check_is_open(state, sale_id, tx.now)
-    check_has_name(entry.delivery.recipient)
-    check_postcode(state.sale(sale_id).terms, entry.delivery.postcode)
+    entry.delivery.check_fits(state.sale(sale_id).terms)
     check_can_be_sent(state, sale_id, entry)
     earlier = access.writer_for(tx).entry_in(state, sale_id)
     if earlier is none and state.entries.count_under(sale_id) >= max_entries {
@@ -55,25 +53,6 @@ fn check_is_open(state: State, sale_id: Str, now: Moment) {
   if not error.found(state.sales.get(sale_id)).takes_entries(now) {
     fail error.conflict("the entry period is over", code: "closed")
   }
-}
-
-// With no name, each rewording of a street would escape the links.
-pub fn check_has_name(recipient: Str) {
-  error.check(names.has_name(recipient), "the recipient needs a name", code: "no_name")
-}
-
-// A padded postcode would count as another one, and so would escape every link by address.
-pub fn check_postcode(terms: Terms, postcode: Postcode) {
-  claim succeeds
-    == (terms.postcode_length is none
-      or terms.postcode_length == postcode.bytes.count(b => b.is_letter() or b.is_digit()))
-
-  length = terms.postcode_length else return
-  error.check(
-    postcode.bytes.count(b => b is not ' ' | '-') == length,
-    "the postcode has to have {length} letters or digits",
-    code: "bad_postcode",
-  )
 }
 
 // The shopper is told now if the entry could never win, while there's time to change it.

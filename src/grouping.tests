@@ -1,4 +1,4 @@
-import ./entry { Delivery }
+import ./delivery { Delivery }
 
 fn to(recipient: Str, street: Str, unit: Str = "", postcode: Str = "560001") -> Delivery {
   Delivery { recipient, street, unit, town: "Pune", postcode }

@@ -8,9 +8,6 @@ pub data Match { group: Text, payer: Text }
 // A doubtful group.
 pub data Review { doubt: Doubt, decision: Decision? = none }
 
-// Why a member of staff decided as they did.
-pub type Reason = Text where not it.is_blank() and it.size <= 1_000, "must have 1 to 1,000 bytes"
-
 pub type Verdict = one_household | separate
 pub Verdict is Json
 

@@ -1,6 +1,6 @@
 // What a household is offered.
 import json { Json }
-import ./household { Reason }
+import ./reason { Reason }
 import ./stock { StockKey, Units }
 
 // Without `restock`, the unit is written off.

@@ -4,7 +4,7 @@ import json { Json }
 import server/http { Request, Response, SignedIn }
 import server/verbs { Verbs }
 import ./access { Organizer }
-import ./entry { Delivery }
+import ./delivery { Delivery }
 import ./offer { Offer, Status, status_name }
 import ./paging { Listing, Wanted }
 import ./state { database }

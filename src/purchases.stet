@@ -4,7 +4,7 @@ import json { Json }
 import server/http { Request, Response }
 import server/verbs { Verbs }
 import ./access { Organizer }
-import ./entry { Delivery }
+import ./delivery { Delivery }
 import ./offer { Cancellation, Offer, Status, status_name }
 import ./paging { Listing, Wanted }
 import ./state { EntryKey, State, database }

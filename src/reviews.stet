@@ -4,10 +4,11 @@ import json { Json }
 import server/http { Request, Response, Staff }
 import server/verbs { Verbs }
 import ./access
-import ./entry { Delivery }
+import ./delivery { Delivery }
 import ./grouping { Doubt }
-import ./household { Decision, Reason, Review, Verdict }
+import ./household { Decision, Review, Verdict }
 import ./paging { Listing, Wanted }
+import ./reason { Reason }
 import ./state { State, database }
 
 pub fn add_routes(edit router: http.Router<Text>) {

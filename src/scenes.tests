@@ -3,7 +3,7 @@ import json { Json }
 import server/scenarios {
   Reply, TestClient, anonymous, as_user, becomes_true, checkpoint, move_clock, wait,
 }
-import ./entry { Delivery }
+import ./delivery { Delivery }
 import ./main
 
 pub fn with_server(scene: fn()) {

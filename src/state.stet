@@ -7,7 +7,8 @@ import server/saved_state { Tx }
 import server/store
 import ./access
 import ./address/names
-import ./entry { Delivery, Entry }
+import ./delivery { Delivery }
+import ./entry { Entry }
 import ./household { Match, Review }
 import ./lottery
 import ./offer { Offer, Status, status_name }
