@@ -47,7 +47,7 @@ fn entry_for(n: Int) -> Entry {
 }
 
 // Gives these warehouses the same total of each of their first `items` items.
-fn correct(api: web.Client, warehouses: [Int], items: Size, units: Int) {
+fn correct_stock(api: web.Client, warehouses: [Int], items: Size, units: Int) {
   stock = Map.of_pairs(List.filled_by(items, item => (code(item), units)))
   _ = api.post("/sales/big/stock", :json(json.encode(Map.of(warehouses, n => (code(n), stock)))))
 }
@@ -120,7 +120,7 @@ fn main() {
   wait_for_phase(api, "finished")
 
   timed("950 stocks that reach nobody", () => {
-    correct(api, List.filled_by(19, n => n), items: 50, units: 1_000_000)
+    correct_stock(api, List.filled_by(19, n => n), items: 50, units: 1_000_000)
     wait_for_phase(api, "finished")
   })
 
@@ -136,7 +136,7 @@ fn main() {
   })
 
   timed("an offer for everyone else, and the list of them", () => {
-    correct(api, [19], items: 49, units: 1_000_000)
+    correct_stock(api, [19], items: 49, units: 1_000_000)
     wait_for_offers(api, max_entries - 1)
   })
 

@@ -45,7 +45,7 @@ pub fn Shopper.entry_in(self, state: State, sale_id: Str) -> OwnEntry? {
 
 // Where the shopper's purchase goes: their corrected address, or else the one that they entered.
 pub fn Shopper.delivery_in(self, state: State, sale_id: Str, own: OwnEntry) -> Delivery {
-  claim result == (stored_correction(state, (sale_id, own.id)) else own.entry.delivery)
+  claim result == (stored_corrected_delivery(state, (sale_id, own.id)) else own.entry.delivery)
   claim (state.deliveries.row((sale_id, own.id))?.owner else @reader.owner) == @reader.owner
 
   stored = state.deliveries.get((sale_id, own.id)) else return own.entry.delivery
@@ -68,14 +68,14 @@ pub spec fn stored_entry(state: State, sale_id: Str, entry_id: Str) -> Entry? {
   stored.read(private_rows.read_as(stored.owner))
 }
 
-pub spec fn stored_correction(state: State, key: EntryKey) -> Delivery? {
+pub spec fn stored_corrected_delivery(state: State, key: EntryKey) -> Delivery? {
   stored = try state.deliveries.row(key)
   stored.read(private_rows.read_as(stored.owner))
 }
 
 // Returns none if the household's address hasn't been corrected.
 pub fn corrected_delivery(_: Organizer, state: State, key: EntryKey) -> Delivery? {
-  claim result == stored_correction(state, key)
+  claim result == stored_corrected_delivery(state, key)
 
   stored = try state.deliveries.get(key)
   stored.read(private_rows.read_as(stored.owner)) else panic("a row's owner can read it")

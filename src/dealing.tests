@@ -21,12 +21,12 @@ type Event =
   | decline(Few)
   | ship(Few)
   | cancel(Few, Bool)
-  | correct(Correction)
+  | correct_stock(StockCorrection)
   | pass_half_a_window
 
-data Correction { is_second_depot: Bool, item: Item, units: Few }
+data StockCorrection { is_second_depot: Bool, item: Item, units: Few }
 
-fn Correction.depot(self) -> Size {
+fn StockCorrection.depot(self) -> Size {
   if @is_second_depot { 1 } else { 0 }
 }
 
@@ -104,7 +104,7 @@ fn Event.happen(self, edit state: State, edit now: Moment, line_size: Size) -> (
     :decline(n) => (n, Status.declined)
     :ship(n) => (n, Status.shipped)
     :cancel(n, restock) => (n, Status.canceled(Cancellation { reason: "Unpaid", restock }))
-    :correct(new) => {
+    :correct_stock(new) => {
       key: StockKey = ("s", "{new.depot()}", new.item.name)
       state.correct_units(key, new.units, now) catch error.Error { status: 409, .. } {}
       return none
@@ -189,7 +189,7 @@ test "offers match a model that searches the whole line each time" (
       }
     }
 
-    if event is :correct(new) and new.units >= taken_in(model, new.depot(), new.item) {
+    if event is :correct_stock(new) and new.units >= taken_in(model, new.depot(), new.item) {
       stocked.depots[new.depot()].units[Int(new.item)] = new.units
     }
   }

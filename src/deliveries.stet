@@ -1,5 +1,5 @@
-// The route by which the shop corrects where a winner's purchase goes. A correction is saved apart
-// from the entry, so it changes no group, position or offer.
+// The route by which the shop corrects where a winner's purchase goes. The new address is saved
+// apart from the entry, so it changes no group, position or offer.
 import error
 import json { Json }
 import server/http { Request, Response }
@@ -11,12 +11,12 @@ import ./state { State, database }
 
 pub fn add_routes(edit router: http.Router<Text>) {
   // allow(mass-assignment): the organizer gives every field of the address
-  router.write("PUT /sales/:sale_id/offers/:household/delivery", correct)
+  router.write("PUT /sales/:sale_id/offers/:household/delivery", correct_delivery)
 }
 
-data Corrected is Json { household: Text, delivery: Delivery }
+data CorrectedDelivery is Json { household: Text, delivery: Delivery }
 
-fn correct(
+fn correct_delivery(
   organizer: Organizer,
   request: Request,
   sale_id: Str,
@@ -31,15 +31,15 @@ fn correct(
     access.check_is_for_organizer(tx)
     state.check_has_reached(sale_id, :offering)
     offer = error.found(state.offers.get((sale_id, household)))
-    check_can_be_redirected(offer, tx.now)
+    check_delivery_can_change(offer, tx.now)
     delivery.check_fits(state.sale(sale_id).terms)
     check_is_in_reach(state, offer, delivery)
     state.correct_delivery((sale_id, household), delivery)
-    http.json_of(200, Corrected { household, delivery })
+    http.json_of(200, CorrectedDelivery { household, delivery })
   })
 }
 
-fn check_can_be_redirected(offer: Offer, now: Moment) {
+fn check_delivery_can_change(offer: Offer, now: Moment) {
   if offer.status is :shipped | :canceled(_) {
     fail error.conflict("this purchase is already shipped or canceled", code: "settled")
   }

@@ -38,7 +38,7 @@ test "a corrected address is used for that purchase, and nothing else changes" w
     expect drawn.summary() == "finished, console 2/0/2"
     (entry, payment) = (drawn.line[0].get("{drawn.sale}/entry"), drawn.listed(0, field: "payment"))
 
-    reply = drawn.redirect(0, church_street)
+    reply = drawn.correct_delivery(0, church_street)
     expect reply.status() == 200
     expect reply.body == "\{\"household\":\"{drawn.household(0)}\",\"delivery\":{church_street}}"
     for query in ["", "?status=purchased"] {
@@ -59,7 +59,7 @@ test "an open offer shows its corrected address, and keeps its deadline" with sc
     expect before.text_at("status") == "open" and before.json_at("delivery") == drawn.entered(0)
 
     wait(5m)
-    expect drawn.redirect(0, church_street).status() == 200
+    expect drawn.correct_delivery(0, church_street).status() == 200
     expect drawn.line[0].get("{drawn.sale}/offer").body
       == before.body.replace(drawn.entered(0), church_street)
     for _ in 0..2 {
@@ -73,7 +73,10 @@ test "an open offer shows its corrected address, and keeps its deadline" with sc
 test "an offer that ends keeps its address, and the next household gets its own" with scenarios {
   with_server(() => {
     drawn = sale_with_claims(0)
-    for at in 0..2 { expect drawn.redirect(at, church_street).status() == 200 }
+    for at in 0..2 {
+      expect drawn.correct_delivery(at, church_street).status() == 200
+    }
+
     wait(5m)
     expect drawn.answer(0, "decline").json_at("delivery") == church_street
     wait(5m)
@@ -92,7 +95,7 @@ test "a correction in one sale leaves the shopper's address in another" with sce
     }
 
     for drawn in sales { _ = run_draw(olga, drawn.sale, []) }
-    expect sales[1].redirect(0, church_street).status() == 200
+    expect sales[1].correct_delivery(0, church_street).status() == 200
     expect sales.map(drawn => drawn.offered_to(0)) == [sales[0].entered(0), church_street]
   })
 }
@@ -101,15 +104,17 @@ test "the latest address outlasts a restart, and is final once it's shipped" wit
   with_server(() => {
     drawn = sale_with_claims(1)
     without_unit = hill_road.replace(`"unit":"",`, "")
-    expect drawn.redirect(0, church_street).status() == 200
-    for _ in 0..2 { expect drawn.redirect(0, without_unit).status() == 200 }
+    expect drawn.correct_delivery(0, church_street).status() == 200
+    for _ in 0..2 {
+      expect drawn.correct_delivery(0, without_unit).status() == 200
+    }
 
     kill()
     start([])
     expect drawn.listed(0) == hill_road
     expect drawn.ship(0).json_at("delivery") == hill_road
     for body in [church_street, hill_road] {
-      expect refusal(drawn.redirect(0, body)) == "409 settled"
+      expect refusal(drawn.correct_delivery(0, body)) == "409 settled"
     }
 
     expect drawn.listed(0, "?status=shipped") == hill_road
@@ -119,12 +124,12 @@ test "the latest address outlasts a restart, and is final once it's shipped" wit
 test "a canceled purchase keeps its address, and its unit goes on without it" with scenarios {
   with_server(() => {
     drawn = sale_with_claims(1)
-    expect drawn.redirect(0, church_street).status() == 200
+    expect drawn.correct_delivery(0, church_street).status() == 200
     expect drawn.cancel(0, restock: true).json_at("delivery") == church_street
     wait(1s)
     expect drawn.answer(2, "claim").status() == 200
     expect drawn.listed(2) == drawn.entered(2)
-    expect refusal(drawn.redirect(0, hill_road)) == "409 settled"
+    expect refusal(drawn.correct_delivery(0, hill_road)) == "409 settled"
     expect drawn.listed(0, "?status=canceled") == church_street
   })
 }
@@ -140,25 +145,25 @@ test "only a household with an open offer or a purchase can be corrected" with s
       if phase == "review" { close(sale) }
       if phase == "frozen" { freeze(olga, sale) }
       for body in [church_street, unusable] {
-        expect refusal(entered.redirect(0, body)) == "409 wrong_phase"
+        expect refusal(entered.correct_delivery(0, body)) == "409 wrong_phase"
       }
     }
 
-    expect entered.redirect(0, "\{}").status() == 400
+    expect entered.correct_delivery(0, "\{}").status() == 400
     scenes.draw(olga, sale)
     wait(1s)
     drawn = Drawn { sale, olga, line: scenes.in_line(sale, line) }
     expect drawn.answer(0, "claim").status() == 200 and drawn.ship(0).status() == 200
     expect drawn.answer(1, "decline").status() == 200
     for body in [church_street, unusable] {
-      expect refusal(drawn.redirect(0, body)) == "409 settled"
-      expect refusal(drawn.redirect(1, body)) == "409 offer_ended"
-      expect drawn.redirect(3, body).status() == 404
+      expect refusal(drawn.correct_delivery(0, body)) == "409 settled"
+      expect refusal(drawn.correct_delivery(1, body)) == "409 offer_ended"
+      expect drawn.correct_delivery(3, body).status() == 404
       expect olga.put("{sale}/offers/unknown/delivery", body).status() == 404
       expect olga.put("/sales/unknown/offers/{drawn.household(0)}/delivery", body).status() == 404
     }
 
-    for at in 0..4 { expect drawn.redirect(at, "\{}").status() == 400 }
+    for at in 0..4 { expect drawn.correct_delivery(at, "\{}").status() == 400 }
   })
 }
 
@@ -168,24 +173,26 @@ test "an offer whose time has run out can't be corrected" with scenarios {
     sale = announce(olga, offer_seconds: 1)
     line = run_draw(olga, sale, [enter(sale, "ann", Form { name: "Ann" })])
     move_clock(2s)
-    expect refusal(Drawn { sale, olga, line }.redirect(0, church_street)) == "409 offer_ended"
+    expect refusal(Drawn { sale, olga, line }.correct_delivery(0, church_street))
+      == "409 offer_ended"
   })
 }
 
 test "an offer ends at its deadline, even if dealing hasn't marked it as lapsed" {
   deadline = Moment.epoch() + 1h
   open = Offer { stock: ("s", "hub", "console"), expires_at: deadline }
-  check_can_be_redirected(open, deadline - 1ms)
-  expect check_can_be_redirected(open, deadline) fails error.Error { status: 409, .. }
-  check_can_be_redirected(Offer { ..open, status: :purchased }, deadline + 1_000h)
+  check_delivery_can_change(open, deadline - 1ms)
+  expect check_delivery_can_change(open, deadline) fails error.Error { status: 409, .. }
+  check_delivery_can_change(Offer { ..open, status: :purchased }, deadline + 1_000h)
 }
 
 test "a bad address, or anyone but the organizer, is refused and saves nothing" with scenarios {
   with_server(() => {
     drawn = sale_with_claims(1)
-    expect drawn.redirect(0, church_street).status() == 200
+    expect drawn.correct_delivery(0, church_street).status() == 200
     for street in ["", `"street":" ",`, "\"street\":\"{"x".repeat(201)}\","] {
-      expect drawn.redirect(0, hill_road.replace(`"street":"31 Hill Road",`, street)).status()
+      expect drawn.correct_delivery(0, hill_road.replace(`"street":"31 Hill Road",`, street))
+          .status()
         == 400
     }
 
@@ -195,7 +202,7 @@ test "a bad address, or anyone but the organizer, is refused and saves nothing" 
       (copy unusable[..], "400 no_name"),
       (unusable.replace("Miss", "Ann Rao"), "400 bad_postcode"),
     ] {
-      expect refusal(drawn.redirect(0, body)) == expected
+      expect refusal(drawn.correct_delivery(0, body)) == expected
     }
 
     rita = sign_up("rita")
@@ -220,13 +227,13 @@ test "the offer's own warehouse has to deliver to the new address" with scenario
     for has_claimed in [false, true] {
       if has_claimed { expect drawn.answer(0, "claim").status() == 200 }
       for postcode in ["110001", "999999"] {
-        expect refusal(drawn.redirect(0, hill_road.replace("560001", postcode)))
+        expect refusal(drawn.correct_delivery(0, hill_road.replace("560001", postcode)))
           == "422 undeliverable"
       }
     }
 
     expect drawn.listed(0) == drawn.entered(0)
-    expect drawn.redirect(0, hill_road.replace("560001", "6-00 001")).status() == 200
+    expect drawn.correct_delivery(0, hill_road.replace("560001", "6-00 001")).status() == 200
   })
 }
 
@@ -235,7 +242,7 @@ test "a correction to another household's address merges nobody" with scenarios 
     drawn = sale_with_claims(2)
     lists = ["households", "draw", "reviews"]
     before = lists.map(list => drawn.olga.get("{drawn.sale}/{list}").body)
-    expect drawn.redirect(0, drawn.entered(1)).status() == 200
+    expect drawn.correct_delivery(0, drawn.entered(1)).status() == 200
     expect drawn.offers() == ["console purchased", "console purchased", "none", "none"]
     expect lists.map(list => drawn.olga.get("{drawn.sale}/{list}").body) == before
     for at in 0..2 {

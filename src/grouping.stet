@@ -31,8 +31,11 @@ pub fn clues_of(id: Str, entry: Entry) -> Clues {
 // Why a group needs a reviewer. Each kind has more than one payment reference.
 // - `shared_building`: an entry names no flat, so it may be a family's house or a hostel.
 // - `different_names`: one unit may have several family names, as a dormitory or an office does.
+//   Or a name has something added, such as ", Acme Ltd", so its last word may not be the family's.
 // - `crowded_unit`: one unit has more entries than a family would make.
 // - `several_addresses`: a name, a payment reference or a likeness links one address with another.
+//   Or the location is the same but the layouts disagree, as in "Flat 2, Room 1" and
+//   "Room 2, Flat 1".
 pub type Doubt = shared_building | different_names | crowded_unit | several_addresses
 
 const largest_family = 8
@@ -92,6 +95,7 @@ fn doubt_about(entries: [Clues]) -> Doubt? {
     return :several_addresses
   }
 
+  // This comes last, so that it only holds back a group that its address would confirm.
   if entries.any(each => each.has_addition) { :different_names } else { none }
 }
 

@@ -81,7 +81,7 @@ test "whatever fails, a canceled unit and an added one are each offered once" wi
     cancel_path = "{drawn.sale}/purchases/{drawn.household(0)}/cancel"
     totals = `{"south":{"console":2}}`
     (canceled, corrected) = simulate(() => {
-      replies = (drawn.olga.post(cancel_path, cancellation(true)), drawn.correct(totals))
+      replies = (drawn.olga.post(cancel_path, cancellation(true)), drawn.correct_stock(totals))
       wait(1s)
       replies
     })
@@ -92,7 +92,7 @@ test "whatever fails, a canceled unit and an added one are each offered once" wi
     }
 
     if corrected.end is not :status(200) {
-      expect scenarios.becomes_true(2m, () => drawn.correct(totals).status() == 200)
+      expect scenarios.becomes_true(2m, () => drawn.correct_stock(totals).status() == 200)
     }
 
     expect scenarios.becomes_true(2m, () => drawn.summary() == "offering, console 2/2/0")
@@ -360,7 +360,8 @@ test "offers that an earlier release saved can have their addresses corrected" w
       == ["1 bo Road", "1 di Road"]
 
     for at, delivery in [church_street, hill_road] {
-      expect drawn.redirect(at, delivery).status() == 200 and drawn.offered_to(at) == delivery
+      expect drawn.correct_delivery(at, delivery).status() == 200
+        and drawn.offered_to(at) == delivery
     }
   })
 }

@@ -204,7 +204,7 @@ test "offers are listed by expiry and then by household, each with its first acc
     shoppers = ["ann", "bo", "cy", "di", "ed"].map(name => enter(sale, name, Form { name }))
     for name in ["ann", "bo"] { _ = enter(sale, "{name}2", Form { name }) }
     drawn = Drawn { sale, olga, line: run_draw(olga, sale, shoppers) }
-    expect drawn.correct(`{"hub":{"console":5}}`).status() == 200
+    expect drawn.correct_stock(`{"hub":{"console":5}}`).status() == 200
 
     positions: List<Int> = [1, 2, 3, 4, 5]
     expect open_positions(drawn) == positions.sorted_by(n => (n > 2, drawn.household(n - 1)))

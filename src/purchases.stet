@@ -30,7 +30,7 @@ fn view(organizer: Organizer, state: State, key: EntryKey, offer: Offer) -> Purc
   // A purchase goes to its own household's address, and never to another's.
   claim result.household == key.1
   claim result.delivery
-    == (access.stored_correction(state, key)
+    == (access.stored_corrected_delivery(state, key)
       else access.stored_entry(state, key.0, key.1)?.delivery)
 
   (sale_id, household) = key

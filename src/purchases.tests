@@ -223,7 +223,7 @@ test "a correction that races a cancellation never takes away an offered unit" w
       only: [],
       () => tasks.all(
         () => drawn.olga.post("{purchase}/cancel", cancellation(true)),
-        () => drawn.correct(`{"south":{"console":0}}`),
+        () => drawn.correct_stock(`{"south":{"console":0}}`),
       ),
     )
 

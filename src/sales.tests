@@ -89,7 +89,7 @@ test "added units are offered all at once, and nobody is moved up" with scenario
     drawn = drawn_sale(`{"console":0,"tv":1}`, ranking: ["console", "tv"])
     expect drawn.offers() == ["tv open", "none", "none", "none"]
     for _ in 0..2 {
-      corrected = drawn.correct(`{"south":{"tv":2,"console":1}}`)
+      corrected = drawn.correct_stock(`{"south":{"tv":2,"console":1}}`)
       expect corrected.status() == 200 and corrected.int_at("warehouses.0.stock.tv.units") == 2
       expect drawn.offers() == ["tv open", "console open", "tv open", "none"]
       expect drawn.summary() == "offering, console 1/1/0, tv 2/2/0"
@@ -102,7 +102,7 @@ test "a correction that's refused changes nothing" with scenarios {
     drawn = drawn_sale(`{"console":2,"tv":5}`)
     expect drawn.answer(0, "claim").status() == 200
     for totals in [`{"south":{"console":1,"tv":9}}`, `{"south":{"tv":9,"console":1}}`] {
-      expect refusal(drawn.correct(totals)) == "409 promised"
+      expect refusal(drawn.correct_stock(totals)) == "409 promised"
     }
 
     for totals in [
@@ -112,23 +112,23 @@ test "a correction that's refused changes nothing" with scenarios {
       `{"south":{"a/b":1}}`,
       `{"south":{"long":1}}`.replace("long", "x".repeat(50_000)),
     ] {
-      expect refusal(drawn.correct(totals)) == "400 unknown_item"
+      expect refusal(drawn.correct_stock(totals)) == "400 unknown_item"
     }
 
     bad_totals = ["-1", "1000001", "1.5", `"3"`, "null"].map(
       total => `{"south":{"phone":1,"console":N}}`.replace("N", total)
     )
     for totals in bad_totals + ["\{}", `{"south":{}}`, `{"north":{}}`, `{"south":3}`, "[]", ""] {
-      refused = drawn.correct(totals)
+      refused = drawn.correct_stock(totals)
       expect refused.status() == 400 and not refused.contains("unknown_item")
     }
 
     expect drawn.olga.post("/sales/unknown/stock", `{"south":{"tv":1}}`).status() == 404
     expect drawn.summary() == "offering, console 2/1/1, tv 5/0/0"
 
-    expect drawn.correct(`{"south":{"console":2,"tv":0}}`).status() == 200
+    expect drawn.correct_stock(`{"south":{"console":2,"tv":0}}`).status() == 200
     expect drawn.summary() == "offering, console 2/1/1, tv 0/0/0"
-    expect drawn.correct(`{"south":{"tv":1000000}}`).status() == 200
+    expect drawn.correct_stock(`{"south":{"tv":1000000}}`).status() == 200
     expect drawn.summary() == "offering, console 2/1/1, tv 1000000/0/0"
   })
 }
@@ -139,9 +139,9 @@ test "only a correction that adds a unit reopens a finished sale" with scenarios
     expect drawn.answer(0, "claim").status() == 200
     expect drawn.summary() == "finished, console 1/0/1, tv 5/0/0"
     line = drawn.olga.get("{drawn.sale}/draw").body
-    expect drawn.correct(`{"south":{"console":1,"tv":4}}`).text_at("phase") == "finished"
+    expect drawn.correct_stock(`{"south":{"console":1,"tv":4}}`).text_at("phase") == "finished"
 
-    expect drawn.correct(`{"south":{"console":2}}`).text_at("phase") == "offering"
+    expect drawn.correct_stock(`{"south":{"console":2}}`).text_at("phase") == "offering"
     expect drawn.offers() == ["console purchased", "console open", "none", "none"]
     expect drawn.answer(1, "claim").status() == 200
     expect drawn.summary() == "finished, console 2/0/2, tv 4/0/0"

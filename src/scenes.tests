@@ -180,7 +180,7 @@ pub fn Drawn.cancel(self, at: Size, restock: Bool, reason: Str = "Card declined"
   @olga.post("{@sale}/purchases/{@household(at)}/cancel", cancellation(restock, reason))
 }
 
-pub fn Drawn.correct(self, totals: Str) -> Reply { @olga.post("{@sale}/stock", totals) }
+pub fn Drawn.correct_stock(self, totals: Str) -> Reply { @olga.post("{@sale}/stock", totals) }
 
 // Two addresses, as a reply shows them.
 pub const church_street = `{"recipient":"Ann Rao","street":"90 Church Street","unit":"Flat 7",`
@@ -191,8 +191,7 @@ pub const hill_road = `{"recipient":"Ann Rao","street":"31 Hill Road","unit":"",
 
 pub fn Drawn.delivery_path(self, at: Size) -> Text { "{@sale}/offers/{@household(at)}/delivery" }
 
-// Corrects a household's address.
-pub fn Drawn.redirect(self, at: Size, delivery: Str) -> Reply {
+pub fn Drawn.correct_delivery(self, at: Size, delivery: Str) -> Reply {
   @olga.put(@delivery_path(at), delivery)
 }
 

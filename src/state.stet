@@ -203,7 +203,7 @@ pub fn State.settle(edit self, key: EntryKey, status: Status, now: Moment) {
 
 // The address belongs to the shopper whose entry counts, and not to the organizer who gave it.
 pub fn State.correct_delivery(edit self, key: EntryKey, delivery: Delivery) {
-  claim access.stored_correction(self, key) == delivery
+  claim access.stored_corrected_delivery(self, key) == delivery
   claim every other: EntryKey {
     other == key or identical(@deliveries.row(other), (old self).deliveries.row(other))
   }
