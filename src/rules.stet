@@ -1,5 +1,5 @@
 // The rules that every change has to follow, whichever route or job makes it. A change that breaks
-// one saves nothing.
+// one saves nothing. They come in the order in which a sale meets them.
 part of state
 
 pub State is saved_state.Stored {
@@ -21,6 +21,7 @@ pub State is saved_state.Stored {
       deliveries: _,
     } = after
 
+    // These are proved of every route and job, and also checked on every change.
     kept_terms = tx.keeps_rule("a sale's terms and seed are fixed", terms_are_fixed(before, after))
     proved require kept_terms
 
@@ -40,21 +41,11 @@ pub State is saved_state.Stored {
       tx.keeps_rule("an entry has a name to link it by", entries_are_named(before, after, tx))
     proved require kept_names
 
-    kept_stock =
-      tx.keeps_rule("stock counts every offer and purchase", stock_adds_up(before, after))
-    proved require kept_stock
-
-    kept_purchases = tx.keeps_rule(
-      "a purchase is settled once, by an organizer",
-      purchases_are_settled_once(before, after, tx),
+    kept_doubts = tx.keeps_rule(
+      "only an impartial reviewer settles a doubt",
+      doubts_wait_for_reviewers(before, after, tx),
     )
-    proved require kept_purchases
-
-    kept_units = tx.keeps_rule(
-      "units change only by an organizer's correction, or a write-off",
-      units_are_accounted_for(before, after, tx),
-    )
-    proved require kept_units
+    proved require kept_doubts
 
     kept_groups = tx.keeps_rule(
       "an entry's household is the one that its group or its reviewer gives",
@@ -62,17 +53,27 @@ pub State is saved_state.Stored {
     )
     proved require kept_groups
 
-    kept_doubts = tx.keeps_rule(
-      "only an impartial reviewer settles a doubt",
-      doubts_wait_for_reviewers(before, after, tx),
-    )
-    proved require kept_doubts
-
     kept_wants = tx.keeps_rule(
       "an offer is for a ranked item, from a warehouse that delivers",
       offers_are_wanted(before, after),
     )
     proved require kept_wants
+
+    kept_purchases = tx.keeps_rule(
+      "a purchase is settled once, by an organizer",
+      purchases_are_settled_once(before, after, tx),
+    )
+    proved require kept_purchases
+
+    kept_stock =
+      tx.keeps_rule("stock counts every offer and purchase", stock_adds_up(before, after))
+    proved require kept_stock
+
+    kept_units = tx.keeps_rule(
+      "units change only by an organizer's correction, or a write-off",
+      units_are_accounted_for(before, after, tx),
+    )
+    proved require kept_units
 
     kept_addresses = tx.keeps_rule(
       "only an organizer corrects an address, while its offer is open or purchased",
@@ -105,6 +106,8 @@ pub State is saved_state.Stored {
     }
   }
 }
+
+// ## Sales
 
 fn terms_are_fixed(before: State, after: State) -> Bool {
   after.sales.all_changes(before.sales, (_, was, now) => {
@@ -143,6 +146,8 @@ fn State.is_ready_for(self, sale_id: Str, phase: Phase) -> Bool {
   }
 }
 
+// ## Entries
+
 // This doesn't call `takes_entries`, as the routes do, or a mistake there would be in the rule too.
 fn entries_are_sealed(before: State, after: State, tx: Tx) -> Bool {
   after.entries.all_changes(before.entries, ((sale_id, _), was, now) => {
@@ -173,6 +178,8 @@ fn entries_are_named(before: State, after: State, tx: Tx) -> Bool {
       and not names.name_of(entry.delivery.recipient).full.is_empty()
   })
 }
+
+// ## Groups and households
 
 fn groups_stay_frozen(before: State, after: State) -> Bool {
   after.matches.all_changes(before.matches, (key, _, _) => before.is_in(key.0, :grouping))
@@ -232,6 +239,8 @@ fn households_are_sound(before: State, after: State) -> Bool {
   })
 }
 
+// ## The line
+
 // With the unique index and the count in `is_ready_for`, this gives each household one position.
 fn places_are_sound(before: State, after: State) -> Bool {
   after.places.all_changes(before.places, ((sale_id, _), was, now) => {
@@ -252,58 +261,7 @@ fn line_follows_seed(before: State, after: State) -> Bool {
   })
 }
 
-// A Stock can't have more held and sold than its units, so this keeps the offers within them too.
-fn stock_adds_up(before: State, after: State) -> Bool {
-  claim if keeps_counts(before, after) { result }
-
-  after.offers.totals_match(
-    before.offers,
-    key: offer => offer.stock,
-    amount: offer => if offer.status is :open { 1 } else { 0 },
-    totals: after.stocks,
-    totals_before: before.stocks,
-    total: row => row.held,
-  )
-    and after.offers.totals_match(
-      before.offers,
-      key: offer => offer.stock,
-      amount: offer => if offer.status is :purchased | :shipped { 1 } else { 0 },
-      totals: after.stocks,
-      totals_before: before.stocks,
-      total: row => row.sold,
-    )
-}
-
-// A purchase can only be settled, and nothing else can be. After that it never changes.
-fn purchases_are_settled_once(before: State, after: State, tx: Tx) -> Bool {
-  claim if keeps_purchases(before, after) { result }
-
-  after.offers.all_changes(before.offers, (_, was, now) => match (was?.status, now?.status) {
-    (some(:purchased), some(:shipped | :canceled(_))) =>
-      access.is_for_organizer(tx) and now?.stock == was?.stock
-    (some(:purchased | :shipped | :canceled(_)), _) | (_, some(:shipped | :canceled(_))) => false
-    else => true
-  })
-}
-
-// A correction is an organizer's change that touches no offer. So one that settles a purchase can't
-// pass for it, and has to take off exactly the units that it writes off.
-fn units_are_accounted_for(before: State, after: State, tx: Tx) -> Bool {
-  if after.offers.all_changes(before.offers, (_, _, _) => false) {
-    return after.stocks.all_changes(before.stocks, (_, was, now) => {
-      was is none or now?.units == was?.units or access.is_for_organizer(tx)
-    })
-  }
-
-  after.offers.totals_match(
-    before.offers,
-    key: offer => offer.stock,
-    amount: offer => if offer.status is :canceled(made) and not made.restock { -1 } else { 0 },
-    totals: after.stocks,
-    totals_before: before.stocks,
-    total: row => row.units,
-  )
-}
+// ## Offers and purchases
 
 fn offers_are_wanted(before: State, after: State) -> Bool {
   claim if adds_only_wanted_offers(before, after) { result }
@@ -326,32 +284,6 @@ fn is_wanted(state: State, household_id: Str, key: StockKey) -> Bool {
   })
 
   first.ranking.any(ranked => ranked == item) and is_delivered == true
-}
-
-// Entries are sealed by then, so this is the only way to change where a purchase goes. Removing a
-// correction would be another. This doesn't call `can_be_answered`, as the route does.
-fn addresses_are_corrected_in_time(before: State, after: State, tx: Tx) -> Bool {
-  after.deliveries.all_changes(before.deliveries, (key, _, now) => {
-    access.is_for_organizer(tx)
-      and now is not none
-      and before.offers.get(key) is some(offer)
-      and (offer.status is :purchased or (offer.status is :open and tx.now < offer.expires_at))
-  })
-}
-
-// A correction has to pass what an entry would, at the warehouse that its offer already has.
-fn corrected_addresses_fit(before: State, after: State, tx: Tx) -> Bool {
-  after.deliveries.all_changes(before.deliveries, (key, _, now) => {
-    stored = now else return true
-    delivery = access.delivery_seen_by(tx, stored) else return false
-    offer = after.offers.get(key) else return false
-    length = after.sales.get(key.0)?.terms.postcode_length
-    after.entries.get(key)?.owner == stored.owner
-      and not names.name_of(delivery.recipient).full.is_empty()
-      and (length is none
-        or length == delivery.postcode.bytes.count(b => b.is_letter() or b.is_digit()))
-      and after.delivers(offer.stock, delivery.postcode_key())
-  })
 }
 
 fn State.delivers(self, key: StockKey, postcode: Str) -> Bool {
@@ -380,61 +312,85 @@ fn offers_are_sound(before: State, after: State, tx: Tx) -> Bool {
   })
 }
 
-// ## What the proofs of these rules need from a change that deals offers
+// A purchase can only be settled, and nothing else can be. After that it never changes.
+fn purchases_are_settled_once(before: State, after: State, tx: Tx) -> Bool {
+  claim if keeps_purchases(before, after) { result }
 
-pub spec fn keeps_terms(before: State, after: State) -> Bool {
-  identical(after.warehouses, before.warehouses)
-    and every id: Text {
-      after.sales.row(id)?.terms == before.sales.row(id)?.terms
-        and after.sales.row(id)?.secret() == before.sales.row(id)?.secret()
-    }
-    and every key: StockKey {
-      after.stocks.row(key)?.units == before.stocks.row(key)?.units
-    }
+  after.offers.all_changes(before.offers, (_, was, now) => match (was?.status, now?.status) {
+    (some(:purchased), some(:shipped | :canceled(_))) =>
+      access.is_for_organizer(tx) and now?.stock == was?.stock
+    (some(:purchased | :shipped | :canceled(_)), _) | (_, some(:shipped | :canceled(_))) => false
+    else => true
+  })
 }
 
-pub spec fn keeps_counts(before: State, after: State) -> Bool {
-  after.stocks.has_same_origin(before.stocks)
-    and after.offers.has_same_origin(before.offers)
-    and every key: StockKey {
-      held = (after.stocks.row(key)?.held else 0) - (before.stocks.row(key)?.held else 0)
-      sold = (after.stocks.row(key)?.sold else 0) - (before.stocks.row(key)?.sold else 0)
-      after.offers.sum_change(before.offers, offer => held_by(offer, key)) == held
-        and after.offers.sum_change(before.offers, offer => sold_by(offer, key)) == sold
-    }
+// ## Stock
+
+// A Stock can't have more held and sold than its units, so this keeps the offers within them too.
+fn stock_adds_up(before: State, after: State) -> Bool {
+  claim if keeps_counts(before, after) { result }
+
+  after.offers.totals_match(
+    before.offers,
+    key: offer => offer.stock,
+    amount: offer => if offer.status is :open { 1 } else { 0 },
+    totals: after.stocks,
+    totals_before: before.stocks,
+    total: row => row.held,
+  )
+    and after.offers.totals_match(
+      before.offers,
+      key: offer => offer.stock,
+      amount: offer => if offer.status is :purchased | :shipped { 1 } else { 0 },
+      totals: after.stocks,
+      totals_before: before.stocks,
+      total: row => row.sold,
+    )
 }
 
-spec fn held_by(offer: Offer, key: StockKey) -> Int {
-  if offer.stock == key and offer.status is :open { 1 } else { 0 }
-}
-
-spec fn sold_by(offer: Offer, key: StockKey) -> Int {
-  if offer.stock == key and offer.status is :purchased | :shipped { 1 } else { 0 }
-}
-
-// Only offers that were open, or are new, have changed, and each is now open or has lapsed.
-pub spec fn keeps_purchases(before: State, after: State) -> Bool {
-  every key: EntryKey {
-    (was, now) = (before.offers.row(key), after.offers.row(key))
-    identical(was, now)
-      or (was?.status is none | some(:open) and now?.status is some(:open | :lapsed))
+// A correction is an organizer's change that touches no offer. So one that settles a purchase can't
+// pass for it, and has to take off exactly the units that it writes off.
+fn units_are_accounted_for(before: State, after: State, tx: Tx) -> Bool {
+  if after.offers.all_changes(before.offers, (_, _, _) => false) {
+    return after.stocks.all_changes(before.stocks, (_, was, now) => {
+      was is none or now?.units == was?.units or access.is_for_organizer(tx)
+    })
   }
+
+  after.offers.totals_match(
+    before.offers,
+    key: offer => offer.stock,
+    amount: offer => if offer.status is :canceled(made) and not made.restock { -1 } else { 0 },
+    totals: after.stocks,
+    totals_before: before.stocks,
+    total: row => row.units,
+  )
 }
 
-// The household's first entry ranks the stock's item, and its warehouse delivers to that entry.
-pub spec fn State.is_eligible(self, household_id: Str, key: StockKey) -> Bool {
-  (sale_id, warehouse_id, item) = key
-  first = access.stored_entry(self, sale_id, household_id) else return false
-  warehouses = @warehouses.row(sale_id) else return false
-  (any ranked in first.ranking { ranked == item }) and any each in warehouses {
-    each.id == warehouse_id and each.reaches(first.delivery.postcode_key())
-  }
+// ## Corrected addresses
+
+// Entries are sealed by then, so this is the only way to change where a purchase goes. Removing a
+// correction would be another. This doesn't call `can_be_answered`, as the route does.
+fn addresses_are_corrected_in_time(before: State, after: State, tx: Tx) -> Bool {
+  after.deliveries.all_changes(before.deliveries, (key, _, now) => {
+    access.is_for_organizer(tx)
+      and now is not none
+      and before.offers.get(key) is some(offer)
+      and (offer.status is :purchased or (offer.status is :open and tx.now < offer.expires_at))
+  })
 }
 
-pub spec fn adds_only_wanted_offers(before: State, after: State) -> Bool {
-  every key: EntryKey {
-    if after.offers.row(key) is some(offer) and before.offers.row(key)?.stock != offer.stock {
-      offer.stock.0 == key.0 and before.is_eligible(key.1, offer.stock)
-    }
-  }
+// A correction has to pass what an entry would, at the warehouse that its offer already has.
+fn corrected_addresses_fit(before: State, after: State, tx: Tx) -> Bool {
+  after.deliveries.all_changes(before.deliveries, (key, _, now) => {
+    stored = now else return true
+    delivery = access.delivery_seen_by(tx, stored) else return false
+    offer = after.offers.get(key) else return false
+    length = after.sales.get(key.0)?.terms.postcode_length
+    after.entries.get(key)?.owner == stored.owner
+      and not names.name_of(delivery.recipient).full.is_empty()
+      and (length is none
+        or length == delivery.postcode.bytes.count(b => b.is_letter() or b.is_digit()))
+      and after.delivers(offer.stock, delivery.postcode_key())
+  })
 }

@@ -1,5 +1,5 @@
 // The stored data. rules.stet has the rules that every change to it has to follow.
-part rules, fairness
+part rules, dealing_specs, fairness
 
 import error
 import server/private_rows { Private }
