@@ -91,13 +91,19 @@ pub State is saved_state.Stored {
     tx.guard_rule("a sale goes through its phases in order", phases_are_in_order(before, after))
     tx.guard_rule("a phase ends only when its work is complete", phases_are_complete(before, after))
     tx.guard_rule("groups change only before they're frozen", groups_stay_frozen(before, after))
-    tx.guard_rule("an entry is in its payer's group", matches_are_sound(before, after))
-    tx.guard_rule("an entry joins one household", households_are_sound(before, after))
-    tx.guard_rule("a position goes to a household, for good", places_are_sound(before, after))
+    tx.guard_rule(
+      "an entry is in its payer's group",
+      entries_are_grouped_with_payers(before, after),
+    )
+    tx.guard_rule("an entry joins one household", entries_join_one_household(before, after))
+    tx.guard_rule(
+      "a position goes to a household, for good",
+      positions_go_to_households(before, after),
+    )
     tx.guard_rule("the line has no gaps, and follows the seed", line_follows_seed(before, after))
     tx.guard_rule(
       "an offer is answered once, in time, by its shopper",
-      offers_are_sound(before, after, tx),
+      offers_are_answered_once(before, after, tx),
     )
 
     // This is proved, but not checked, since that would search the whole line for each offer.
@@ -160,24 +166,29 @@ fn entries_are_sealed(before: State, after: State, tx: Tx) -> Bool {
 }
 
 // A sale's terms are fixed before it has any entries, so only the entries that change need a look.
-// This counts for itself, or a mistake in the route's count would be in the rule too.
 fn postcodes_fit(before: State, after: State, tx: Tx) -> Bool {
   after.entries.all_changes(before.entries, ((sale_id, _), _, now) => {
     stored = now else return true
     length = after.sales.get(sale_id)?.terms.postcode_length else return true
-    access.writer_for(tx).read(stored) is some(entry)
-      and entry.delivery.postcode.bytes.count(b => b.is_letter() or b.is_digit()) == length
+    access.writer_for(tx).read(stored) is some(entry) and postcode_length(entry.delivery) == length
   })
 }
 
-// This is what `no_street_parts_a_shopper` needs. An earlier release's entries may not have it.
+// This counts for itself, or a mistake in `check_postcode` would be in the rules too.
+fn postcode_length(delivery: Delivery) -> Int {
+  delivery.postcode.bytes.count(b => b.is_letter() or b.is_digit())
+}
+
+// An earlier release's entries may have no name.
 fn entries_are_named(before: State, after: State, tx: Tx) -> Bool {
   after.entries.all_changes(before.entries, (_, _, now) => {
     stored = now else return true
-    access.writer_for(tx).read(stored) is some(entry)
-      and not names.name_of(entry.delivery.recipient).full.is_empty()
+    access.writer_for(tx).read(stored) is some(entry) and is_named(entry.delivery)
   })
 }
+
+// This is what `no_street_parts_a_shopper` needs. It doesn't call `has_name`, as the routes do.
+fn is_named(delivery: Delivery) -> Bool { not names.name_of(delivery.recipient).full.is_empty() }
 
 // ## Groups and households
 
@@ -192,7 +203,7 @@ fn groups_stay_frozen(before: State, after: State) -> Bool {
 }
 
 // A match is for a real entry, so the count in `is_ready_for` shows that every entry has one.
-fn matches_are_sound(before: State, after: State) -> Bool {
+fn entries_are_grouped_with_payers(before: State, after: State) -> Bool {
   after.matches.all_changes(before.matches, (key, _, now) => {
     after.entries.has(key)
       and now is some(found)
@@ -227,7 +238,7 @@ fn households_follow_groups(before: State, after: State) -> Bool {
 
 // A membership is saved once, for a real entry, and names a household whose first entry is in it.
 // Whatever a decision says, no payer is split and no household takes in two groups.
-fn households_are_sound(before: State, after: State) -> Bool {
+fn entries_join_one_household(before: State, after: State) -> Bool {
   after.memberships.all_changes(before.memberships, (key, was, now) => {
     was is none
       and after.entries.has(key)
@@ -242,7 +253,7 @@ fn households_are_sound(before: State, after: State) -> Bool {
 // ## The line
 
 // With the unique index and the count in `is_ready_for`, this gives each household one position.
-fn places_are_sound(before: State, after: State) -> Bool {
+fn positions_go_to_households(before: State, after: State) -> Bool {
   after.places.all_changes(before.places, ((sale_id, _), was, now) => {
     was is none
       and before.is_in(sale_id, :drawing)
@@ -276,23 +287,21 @@ fn offers_are_wanted(before: State, after: State) -> Bool {
 fn is_wanted(state: State, household_id: Str, key: StockKey) -> Bool {
   claim result == state.is_eligible(household_id, key)
 
-  (sale_id, warehouse_id, item) = key
+  (sale_id, _, item) = key
   first = access.closed_entry(state, sale_id, household_id)
-  postcode = first.delivery.postcode_key()
-  is_delivered = state.warehouses.read(sale_id, warehouses => {
-    warehouses.any(each => each.id == warehouse_id and each.reaches(postcode))
-  })
-
-  first.ranking.any(ranked => ranked == item) and is_delivered == true
+  first.ranking.any(ranked => ranked == item) and state.delivers(key, first.delivery)
 }
 
-fn State.delivers(self, key: StockKey, postcode: Str) -> Bool {
+fn State.delivers(self, key: StockKey, delivery: Delivery) -> Bool {
+  postcode = delivery.postcode_key()
   @warehouses.read(key.0, warehouses => {
     warehouses.any(each => each.id == key.1 and each.reaches(postcode))
   }) == true
 }
 
-fn offers_are_sound(before: State, after: State, tx: Tx) -> Bool {
+// An offer begins open, for a household, while its sale is offering. It keeps its stock and its
+// deadline, and is never removed.
+fn offers_are_answered_once(before: State, after: State, tx: Tx) -> Bool {
   after.offers.all_changes(before.offers, (key, was, now) => match (was, now) {
     (none, some(offer)) => offer.status is :open
       and offer.stock.0 == key.0
@@ -348,8 +357,8 @@ fn stock_adds_up(before: State, after: State) -> Bool {
     )
 }
 
-// A correction is an organizer's change that touches no offer. So one that settles a purchase can't
-// pass for it, and has to take off exactly the units that it writes off.
+// A correction of stock is an organizer's change that touches no offer. So one that settles a
+// purchase can't pass for it, and has to take off exactly the units that it writes off.
 fn units_are_accounted_for(before: State, after: State, tx: Tx) -> Bool {
   if after.offers.all_changes(before.offers, (_, _, _) => false) {
     return after.stocks.all_changes(before.stocks, (_, was, now) => {
@@ -370,7 +379,7 @@ fn units_are_accounted_for(before: State, after: State, tx: Tx) -> Bool {
 // ## Corrected addresses
 
 // Entries are sealed by then, so this is the only way to change where a purchase goes. Removing a
-// correction would be another. This doesn't call `can_be_answered`, as the route does.
+// corrected address would be another. This doesn't call `can_be_answered`, as the route does.
 fn addresses_are_corrected_in_time(before: State, after: State, tx: Tx) -> Bool {
   after.deliveries.all_changes(before.deliveries, (key, _, now) => {
     access.is_for_organizer(tx)
@@ -380,7 +389,7 @@ fn addresses_are_corrected_in_time(before: State, after: State, tx: Tx) -> Bool 
   })
 }
 
-// A correction has to pass what an entry would, at the warehouse that its offer already has.
+// A corrected address has to pass what an entry would, at the warehouse that its offer already has.
 fn corrected_addresses_fit(before: State, after: State, tx: Tx) -> Bool {
   after.deliveries.all_changes(before.deliveries, (key, _, now) => {
     stored = now else return true
@@ -388,9 +397,8 @@ fn corrected_addresses_fit(before: State, after: State, tx: Tx) -> Bool {
     offer = after.offers.get(key) else return false
     length = after.sales.get(key.0)?.terms.postcode_length
     after.entries.get(key)?.owner == stored.owner
-      and not names.name_of(delivery.recipient).full.is_empty()
-      and (length is none
-        or length == delivery.postcode.bytes.count(b => b.is_letter() or b.is_digit()))
-      and after.delivers(offer.stock, delivery.postcode_key())
+      and is_named(delivery)
+      and (length is none or length == postcode_length(delivery))
+      and after.delivers(offer.stock, delivery)
   })
 }
