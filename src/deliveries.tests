@@ -2,14 +2,13 @@ import tasks
 import server/scenarios { anonymous, kill, move_clock, start, wait }
 import ./scenes {
   Drawn, Form, announce, church_street, close, column, enter, freeze, hill_road, log_in, refusal,
-  run_draw, sign_up, south_with, terms_with_postcode_length, with_server,
+  run_draw, sign_up, south_with, with_server,
 }
 
 // An open sale of two consoles, which four households in 560001 have entered.
 fn entered_sale() -> Drawn {
   olga = log_in("olga")
-  announced = olga.post("/sales", terms_with_postcode_length("6", south_with(`{"console":2}`)))
-  sale = "/sales/{announced.text_at("id")}"
+  sale = announce(olga, south_with(`{"console":2}`), postcode_length: "6")
   Drawn {
     sale,
     olga,

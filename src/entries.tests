@@ -1,8 +1,7 @@
 import tasks
 import server/scenarios { anonymous, move_clock }
 import ./scenes {
-  Form, announce, close, entry_id, freeze, log_in, sign_up, south_only, terms_with_postcode_length,
-  with_server,
+  Form, announce, close, entry_id, freeze, log_in, sign_up, south_with, with_server,
 }
 
 const ann_form: Form = Form { name: "Ann Rao" }
@@ -52,7 +51,7 @@ test "an entry that's replaced stays as early as it was, and one that's made aga
 
 test "an entry that could never win is refused" with scenarios {
   with_server(() => {
-    sale = announce(log_in("olga"), south_only)
+    sale = announce(log_in("olga"), south_with(`{"console":1}`))
     ann = sign_up("ann")
     for (form, status) in [
       (Form { ..ann_form, postcode: "110001" }, 422),
@@ -71,9 +70,8 @@ test "an entry that could never win is refused" with scenarios {
 
 test "a postcode of another length than the sale's is refused" with scenarios {
   with_server(() => {
-    announced = log_in("olga").post("/sales", terms_with_postcode_length("6"))
-    expect announced.status() == 201
-    path = "/sales/{announced.text_at("id")}/entry"
+    sale = announce(log_in("olga"), south_with(`{"console":1}`), postcode_length: "6")
+    path = "{sale}/entry"
     (ann, bo) = (sign_up("ann"), sign_up("bo"))
     expect ann.put(path, Form { ..ann_form, postcode: "560-001" }.body()).status() == 201
     expect ann.put(path, Form { ..ann_form, postcode: "560 001" }.body()).status() == 200
@@ -99,7 +97,7 @@ test "a postcode of another length than the sale's is refused" with scenarios {
 
 test "a sale with no postcode length shows none, and takes any" with scenarios {
   with_server(() => {
-    sale = announce(log_in("olga"), south_only)
+    sale = announce(log_in("olga"), south_with(`{"console":1}`))
     expect not anonymous().get(sale).contains("postcode_length")
     form = Form { ..ann_form, postcode: "560001 IN" }
     expect sign_up("ann").put("{sale}/entry", form.body()).status() == 201
@@ -108,7 +106,8 @@ test "a sale with no postcode length shows none, and takes any" with scenarios {
 
 test "a recipient with no name is refused" with scenarios {
   with_server(() => {
-    path = "{announce(log_in("olga"), south_only)}/entry"
+    sale = announce(log_in("olga"), south_with(`{"console":1}`))
+    path = "{sale}/entry"
     (ann, bo) = (sign_up("ann"), sign_up("bo"))
     expect ann.put(path, ann_form.body()).status() == 201
     for name in ["?", "Miss", "Mr. & Mrs.", "##"] {
@@ -131,8 +130,7 @@ test "a recipient with no name is refused" with scenarios {
 
 test "an entry with several faults is refused for the first of them" with scenarios {
   with_server(() => {
-    announced = log_in("olga").post("/sales", terms_with_postcode_length("6"))
-    sale = "/sales/{announced.text_at("id")}"
+    sale = announce(log_in("olga"), south_with(`{"console":1}`), postcode_length: "6")
     ann = sign_up("ann")
     worst = Form { name: "Miss", postcode: "11001", ranking: ["pony"] }
     for (form, expected) in [

@@ -1,7 +1,7 @@
 import server/scenarios { anonymous, kill, start }
 import ./scenes {
   Drawn, Form, announce, close, column, draw, drawn_sale, enter, freeze, in_line, log_in, refusal,
-  sale_terms, sign_up, south_with, terms_with_postcode_length, with_server,
+  sale_terms, sign_up, south_with, with_server,
 }
 
 test "only an organizer can announce a sale" with scenarios {
@@ -64,7 +64,7 @@ test "a sale needs sensible warehouses" with scenarios {
 test "a sale shows its postcode length, even after a restart" with scenarios {
   length = each(1, 6, 12)
   with_server(() => {
-    announced = log_in("olga").post("/sales", terms_with_postcode_length("{length}"))
+    announced = log_in("olga").post("/sales", sale_terms(postcode_length: "{length}"))
     expect announced.status() == 201 and announced.int_at("postcode_length") == length
 
     kill()
@@ -77,7 +77,7 @@ test "a postcode length is a whole number from 1 to 12" with scenarios {
   with_server(() => {
     olga = log_in("olga")
     for length in ["0", "13", "6.5", "-6", `"6"`, "null"] {
-      expect olga.post("/sales", terms_with_postcode_length(length)).status() == 400
+      expect olga.post("/sales", sale_terms(postcode_length: length)).status() == 400
     }
 
     expect anonymous().get("/sales").int_at("items.size") == 0

@@ -22,24 +22,30 @@ pub fn log_in(name: Str) -> TestClient {
 
 pub const one_console = `[{"id":"hub","delivers_to":[""],"stock":{"console":1}}]`
 
+// One warehouse, which delivers to "56". `stock` is JSON.
+pub fn south_with(stock: Str) -> Text {
+  "[\{\"id\":\"south\",\"delivers_to\":[\"56\"],\"stock\":{stock}}]"
+}
+
+fn raw(text: Str) -> json.RawJson {
+  json.decode<json.RawJson>(text) catch _ { panic("that isn't JSON") }
+}
+
+// `warehouses` and `postcode_length` are JSON, so that a test can send what should be refused.
 pub fn sale_terms(
   warehouses: Str = one_console,
   closes_in: Duration = 1h,
   offer_seconds: Int = 600,
+  postcode_length: Str? = none,
 ) -> Text {
-  json.object()
+  terms = json.object()
     .put("title", "Festival")
     .put("closes_at", Moment.from_ms(checkpoint().at) + closes_in)
     .put("offer_seconds", offer_seconds)
-    .put("warehouses", json.decode<json.RawJson>(warehouses) catch _ { panic("that isn't JSON") })
-    .finish()
-}
+    .put("warehouses", raw(warehouses))
 
-pub const south_only = `[{"id":"south","delivers_to":["56"],"stock":{"console":1}}]`
-
-// `length` is any JSON.
-pub fn terms_with_postcode_length(length: Str, warehouses: Str = south_only) -> Text {
-  "{sale_terms(warehouses).trim_suffix("}")},\"postcode_length\":{length}}"
+  length = postcode_length else return terms.finish()
+  terms.put("postcode_length", raw(length)).finish()
 }
 
 // Returns the new sale's path.
@@ -48,8 +54,11 @@ pub fn announce(
   warehouses: Str = one_console,
   closes_in: Duration = 1h,
   offer_seconds: Int = 600,
+  postcode_length: Str? = none,
 ) -> Text {
-  reply = organizer.post("/sales", sale_terms(warehouses, closes_in, offer_seconds))
+  terms = sale_terms(warehouses, closes_in, offer_seconds, postcode_length)
+  reply = organizer.post("/sales", terms)
+  expect reply.status() == 201
   "/sales/{reply.text_at("id")}"
 }
 
@@ -143,11 +152,6 @@ pub fn offer_of(sale: Str, shopper: TestClient) -> Text {
 
 // A sale that has been drawn, with its organizer and its shoppers in line.
 pub data Drawn { sale: Text, olga: TestClient, line: List<TestClient> }
-
-// One warehouse, which delivers to "56". `stock` is JSON.
-pub fn south_with(stock: Str) -> Text {
-  "[\{\"id\":\"south\",\"delivers_to\":[\"56\"],\"stock\":{stock}}]"
-}
 
 // Draws a sale from "south" for households that all have the same ranking.
 pub fn drawn_sale(
