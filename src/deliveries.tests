@@ -1,28 +1,11 @@
 import tasks
 import server/scenarios { anonymous, kill, move_clock, start, wait }
 import ./scenes {
-  Drawn, Form, announce, church_street, close, column, enter, freeze, hill_road, log_in, refusal,
-  run_draw, sign_up, south_with, with_server,
+  Drawn, Form, announce, church_street, close, column, drawn_sale, enter, entry_id, freeze,
+  hill_road, log_in, refusal, run_draw, sign_up, south_with, with_server,
 }
 
-// An open sale of two consoles, which four households in 560001 have entered.
-fn entered_sale() -> Drawn {
-  olga = log_in("olga")
-  sale = announce(olga, south_with(`{"console":2}`), postcode_length: "6")
-  Drawn {
-    sale,
-    olga,
-    line: ["ann", "bo", "cy", "di"].map(name => enter(sale, name, Form { name })),
-  }
-}
-
-// That sale once it's drawn, and the first `claims` households have claimed.
-fn sale_with_claims(claims: Size) -> Drawn {
-  Drawn { sale, olga, line } = entered_sale()
-  drawn = Drawn { sale, olga, line: run_draw(olga, sale, line) }
-  for at in 0..claims { expect drawn.answer(at, "claim").status() == 200 }
-  drawn
-}
+const two_consoles = `{"console":2}`
 
 // A field of a household's purchase in a list, as JSON.
 fn Drawn.listed(self, at: Size, query: Str = "", field: Str = "delivery") -> Text {
@@ -33,7 +16,7 @@ fn Drawn.listed(self, at: Size, query: Str = "", field: Str = "delivery") -> Tex
 
 test "a corrected address is used for that purchase, and nothing else changes" with scenarios {
   with_server(() => {
-    drawn = sale_with_claims(2)
+    drawn = drawn_sale(two_consoles, claims: 2, postcode_length: "6")
     expect drawn.summary() == "finished, console 2/0/2"
     (entry, payment) = (drawn.line[0].get("{drawn.sale}/entry"), drawn.listed(0, field: "payment"))
 
@@ -53,7 +36,7 @@ test "a corrected address is used for that purchase, and nothing else changes" w
 
 test "an open offer shows its corrected address, and keeps its deadline" with scenarios {
   with_server(() => {
-    drawn = sale_with_claims(0)
+    drawn = drawn_sale(two_consoles, postcode_length: "6")
     before = drawn.line[0].get("{drawn.sale}/offer")
     expect before.text_at("status") == "open" and before.json_at("delivery") == drawn.entered(0)
 
@@ -71,7 +54,7 @@ test "an open offer shows its corrected address, and keeps its deadline" with sc
 
 test "an offer that ends keeps its address, and the next household gets its own" with scenarios {
   with_server(() => {
-    drawn = sale_with_claims(0)
+    drawn = drawn_sale(two_consoles, postcode_length: "6")
     for at in 0..2 {
       expect drawn.correct_delivery(at, church_street).status() == 200
     }
@@ -88,12 +71,12 @@ test "an offer that ends keeps its address, and the next household gets its own"
 test "a correction in one sale leaves the shopper's address in another" with scenarios {
   with_server(() => {
     (olga, ann) = (log_in("olga"), sign_up("ann"))
-    sales = List.filled_by(2, _ => Drawn { sale: announce(olga), olga, line: [ann] })
-    for drawn in sales {
-      expect ann.put("{drawn.sale}/entry", Form { name: "Ann" }.body()).status() == 201
+    paths = [announce(olga), announce(olga)]
+    for sale in paths {
+      expect ann.put("{sale}/entry", Form { name: "Ann" }.body()).status() == 201
     }
 
-    for drawn in sales { _ = run_draw(olga, drawn.sale, []) }
+    sales = paths.map(sale => run_draw(olga, sale, [ann]))
     expect sales[1].correct_delivery(0, church_street).status() == 200
     expect sales.map(drawn => drawn.offered_to(0)) == [sales[0].entered(0), church_street]
   })
@@ -101,7 +84,7 @@ test "a correction in one sale leaves the shopper's address in another" with sce
 
 test "the latest address outlasts a restart, and is final once it's shipped" with scenarios {
   with_server(() => {
-    drawn = sale_with_claims(1)
+    drawn = drawn_sale(two_consoles, claims: 1, postcode_length: "6")
     without_unit = hill_road.replace(`"unit":"",`, "")
     expect drawn.correct_delivery(0, church_street).status() == 200
     for _ in 0..2 {
@@ -122,7 +105,7 @@ test "the latest address outlasts a restart, and is final once it's shipped" wit
 
 test "a canceled purchase keeps its address, and its unit goes on without it" with scenarios {
   with_server(() => {
-    drawn = sale_with_claims(1)
+    drawn = drawn_sale(two_consoles, claims: 1, postcode_length: "6")
     expect drawn.correct_delivery(0, church_street).status() == 200
     expect drawn.cancel(0, restock: true).json_at("delivery") == church_street
     wait(1s)
@@ -138,20 +121,22 @@ const unusable = `{"recipient":"Miss","street":"1 Ring Road","town":"Delhi","pos
 
 test "only a household with an open offer or a purchase can be corrected" with scenarios {
   with_server(() => {
-    entered = entered_sale()
-    Drawn { sale, olga, line } = entered
+    olga = log_in("olga")
+    sale = announce(olga, south_with(two_consoles), postcode_length: "6")
+    shoppers = ["ann", "bo", "cy", "di"].map(name => enter(sale, name, Form { name }))
+    anns = "{sale}/offers/{entry_id(sale, shoppers[0])}/delivery"
     for phase in ["open", "review", "frozen"] {
       if phase == "review" { close(sale) }
       if phase == "frozen" { freeze(olga, sale) }
       for body in [church_street, unusable] {
-        expect refusal(entered.correct_delivery(0, body)) == "409 wrong_phase"
+        expect refusal(olga.put(anns, body)) == "409 wrong_phase"
       }
     }
 
-    expect entered.correct_delivery(0, "\{}").status() == 400
+    expect olga.put(anns, "\{}").status() == 400
     scenes.draw(olga, sale)
     wait(1s)
-    drawn = Drawn { sale, olga, line: scenes.in_line(sale, line) }
+    drawn = Drawn(olga, sale, shoppers)
     expect drawn.answer(0, "claim").status() == 200 and drawn.ship(0).status() == 200
     expect drawn.answer(1, "decline").status() == 200
     for body in [church_street, unusable] {
@@ -170,10 +155,9 @@ test "an offer whose time has run out can't be corrected" with scenarios {
   with_server(() => {
     olga = log_in("olga")
     sale = announce(olga, offer_seconds: 1)
-    line = run_draw(olga, sale, [enter(sale, "ann", Form { name: "Ann" })])
+    drawn = run_draw(olga, sale, [enter(sale, "ann", Form { name: "Ann" })])
     move_clock(2s)
-    expect refusal(Drawn { sale, olga, line }.correct_delivery(0, church_street))
-      == "409 offer_ended"
+    expect refusal(drawn.correct_delivery(0, church_street)) == "409 offer_ended"
   })
 }
 
@@ -187,7 +171,7 @@ test "an offer ends at its deadline, even if dealing hasn't marked it as lapsed"
 
 test "a bad address, or anyone but the organizer, is refused and saves nothing" with scenarios {
   with_server(() => {
-    drawn = sale_with_claims(1)
+    drawn = drawn_sale(two_consoles, claims: 1, postcode_length: "6")
     expect drawn.correct_delivery(0, church_street).status() == 200
     for street in ["", `"street":" ",`, "\"street\":\"{"x".repeat(201)}\","] {
       expect drawn.correct_delivery(0, hill_road.replace(`"street":"31 Hill Road",`, street))
@@ -221,8 +205,7 @@ test "the offer's own warehouse has to deliver to the new address" with scenario
        \{"id":"south","delivers_to":["56","60"],"stock":\{"console":1}}]
       """)
 
-    line = run_draw(olga, sale, [enter(sale, "ann", Form { name: "Ann" })])
-    drawn = Drawn { sale, olga, line }
+    drawn = run_draw(olga, sale, [enter(sale, "ann", Form { name: "Ann" })])
     for has_claimed in [false, true] {
       if has_claimed { expect drawn.answer(0, "claim").status() == 200 }
       for postcode in ["110001", "999999"] {
@@ -238,7 +221,7 @@ test "the offer's own warehouse has to deliver to the new address" with scenario
 
 test "a correction to another household's address merges nobody" with scenarios {
   with_server(() => {
-    drawn = sale_with_claims(2)
+    drawn = drawn_sale(two_consoles, claims: 2, postcode_length: "6")
     lists = ["households", "draw", "reviews"]
     before = lists.map(list => drawn.olga.get("{drawn.sale}/{list}").body)
     expect drawn.correct_delivery(0, drawn.entered(1)).status() == 200
@@ -252,7 +235,7 @@ test "a correction to another household's address merges nobody" with scenarios 
 
 test "a purchase keeps the address that it was settled with, whatever races" with scenarios {
   with_server(() => {
-    drawn = sale_with_claims(1)
+    drawn = drawn_sale(two_consoles, claims: 1, postcode_length: "6")
     (action, body, status) =
       each(("ship", "", "shipped"), ("cancel", scenes.cancellation(true), "canceled"))
     (path, purchase) = (drawn.delivery_path(0), "{drawn.sale}/purchases/{drawn.household(0)}")
@@ -282,7 +265,7 @@ test "a purchase keeps the address that it was settled with, whatever races" wit
 
 test "a correction that races the shopper's answer loses neither" with scenarios {
   with_server(() => {
-    drawn = sale_with_claims(0)
+    drawn = drawn_sale(two_consoles, postcode_length: "6")
     (path, action) = (drawn.delivery_path(0), each("claim", "decline"))
     (corrected, answered) = simulate(
       only: [],

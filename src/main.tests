@@ -53,7 +53,8 @@ test "whatever fails, a unit is passed on once, and a purchase is kept" with sce
   with_server(() => {
     olga = log_in("olga")
     sale = announce(olga)
-    line = run_draw(olga, sale, ["ann", "bo", "cy"].map(name => enter(sale, name, Form { name })))
+    shoppers = ["ann", "bo", "cy"].map(name => enter(sale, name, Form { name }))
+    line = run_draw(olga, sale, shoppers).line
     claimed = simulate(() => {
       _ = line[0].post("{sale}/offer/decline", "")
       wait(1s)
@@ -75,8 +76,7 @@ test "whatever fails, a unit is passed on once, and a purchase is kept" with sce
 test "whatever fails, a canceled unit and an added one are each offered once" with scenarios {
   set_time_limit(120s)
   with_server(() => {
-    drawn = scenes.drawn_sale(`{"console":1}`)
-    expect drawn.answer(0, "claim").status() == 200
+    drawn = scenes.drawn_sale(`{"console":1}`, claims: 1)
     wait_for_phase(drawn.sale, "finished")
     cancel_path = "{drawn.sale}/purchases/{drawn.household(0)}/cancel"
     totals = `{"south":{"console":2}}`
@@ -103,8 +103,7 @@ test "whatever fails, a canceled unit and an added one are each offered once" wi
 test "whatever fails, a purchase is shipped to the address that was last accepted" with scenarios {
   set_time_limit(120s)
   with_server(() => {
-    drawn = scenes.drawn_sale(`{"console":1}`, names: ["ann"])
-    expect drawn.answer(0, "claim").status() == 200
+    drawn = scenes.drawn_sale(`{"console":1}`, names: ["ann"], claims: 1)
     (path, purchase) = (drawn.delivery_path(0), "{drawn.sale}/purchases/{drawn.household(0)}")
     (corrected, shipped) =
       simulate(() => (drawn.olga.put(path, church_street), drawn.olga.post("{purchase}/ship", "")))
@@ -306,7 +305,7 @@ test "entries that an earlier release accepted keep their chance" with scenarios
     expect ann.get("{sale}/entry").text_at("delivery.postcode") == "560001 IN"
     expect bo.get("{sale}/entry").text_at("delivery.recipient") == "Bo Li"
 
-    line = run_draw(olga, sale, [ann, bo])
+    line = run_draw(olga, sale, [ann, bo]).line
     expect olga.get("{sale}/reviews").int_at("items.size") == 0
     expect line.map(each => each.get("{sale}/entry").int_at("household.position")) == [1, 2]
   })
@@ -332,7 +331,7 @@ test "a purchase that an earlier release saved can be canceled, and its unit pas
     expect column(olga.get("{sale}/purchases"), "status") == ["purchased"]
     expect offer_of(sale, ann) == "console from south, purchased"
 
-    drawn = Drawn { sale, olga, line: [ann, di] }
+    drawn = Drawn(olga, sale, [ann, di])
     expect drawn.cancel(0, restock: true).status() == 200
     expect drawn.offers() == ["console canceled", "console open"]
     expect drawn.summary() == "offering, console 1/1/0"
@@ -353,7 +352,7 @@ test "offers that an earlier release saved can have their addresses corrected" w
     bo = as_user("bo").with_header("authorization", "Bearer [REDACTED]")
     di = as_user("di").with_header("authorization", "Bearer [REDACTED]")
 
-    drawn = Drawn { sale, olga, line: [bo, di] }
+    drawn = Drawn(olga, sale, [bo, di])
     expect drawn.offers() == ["console purchased", "console open"]
     expect column(olga.get("{sale}/purchases"), "delivery.street") == ["1 bo Road"]
     expect drawn.line.map(each => each.get("{sale}/offer").text_at("delivery.street"))

@@ -1,5 +1,5 @@
 import tasks
-import server/scenarios { TestClient, anonymous, kill, move_clock, start, wait }
+import server/scenarios { anonymous, kill, move_clock, start, wait }
 import ./scenes {
   Drawn, Form, announce, cancellation, close, drawn_sale, enter, entry_id, freeze, log_in, offer_of,
   refusal, run_draw, sign_up, with_server,
@@ -17,7 +17,7 @@ test "each household in turn gets its best item, from a warehouse that delivers"
       enter(sale, name, Form { name, ranking: ["phone", "console"] })
     })
 
-    expect run_draw(olga, sale, shoppers).map(each => offer_of(sale, each))
+    expect run_draw(olga, sale, shoppers).line.map(each => offer_of(sale, each))
       == ["phone from south, open", "console from south, open", "none"]
   })
 }
@@ -36,44 +36,35 @@ test "a second account's ranking and address bring its household nothing" with s
       enter(sale, "eve3", Form { name: "Eve", ranking: ["phone"] }),
     ]
 
-    expect run_draw(olga, sale, shoppers).all(each => offer_of(sale, each) == "none")
+    expect run_draw(olga, sale, shoppers).line.all(each => offer_of(sale, each) == "none")
   })
 }
 
-// Announces a sale of one console, and returns its path and its shoppers in line.
-fn console_sale(names: List<Text>) -> (Text, List<TestClient>) {
-  olga = log_in("olga")
-  sale = announce(olga)
-  (sale, run_draw(olga, sale, names.map(name => enter(sale, name, Form { name }))))
-}
-
-fn statuses(sale: Str, line: [TestClient]) -> List<Text> {
-  wait(3s)
-  line.map(each => offer_of(sale, each).replace("console from hub, ", ""))
-}
+// Dealing can take this long to see what `move_clock` has made due.
+const to_notice_the_clock = 2s
 
 test "an offer that's declined or unclaimed passes to the next household" with scenarios {
   with_server(() => {
-    (sale, line) = console_sale(["ann", "bo", "cy", "di"])
-    expect line[1].post("{sale}/offer/claim", "").status() == 404
-    expect line[0].post("{sale}/offer/decline", "").status() == 200
-    expect statuses(sale, line) == ["declined", "open", "none", "none"]
-    expect line[0].post("{sale}/offer/claim", "").status() == 409
+    drawn = drawn_sale(`{"console":1}`)
+    expect drawn.answer(1, "claim").status() == 404
+    expect drawn.answer(0, "decline").status() == 200
+    expect drawn.offers() == ["console declined", "console open", "none", "none"]
+    expect drawn.answer(0, "claim").status() == 409
 
     move_clock(10m)
-    expect line[1].post("{sale}/offer/claim", "").status() == 409
-    expect statuses(sale, line) == ["declined", "lapsed", "open", "none"]
+    expect drawn.answer(1, "claim").status() == 409
+    wait(to_notice_the_clock)
+    expect drawn.offers() == ["console declined", "console lapsed", "console open", "none"]
 
     move_clock(9m)
-    for _ in 0..2 {
-      expect line[2].post("{sale}/offer/claim", "").status() == 200
-    }
+    for _ in 0..2 { expect drawn.answer(2, "claim").status() == 200 }
 
-    expect line[2].post("{sale}/offer/decline", "").status() == 409
+    expect drawn.answer(2, "decline").status() == 409
     move_clock(1h)
-    expect statuses(sale, line) == ["declined", "lapsed", "purchased", "none"]
+    wait(to_notice_the_clock)
+    expect drawn.offers() == ["console declined", "console lapsed", "console purchased", "none"]
 
-    shown = anonymous().get(sale)
+    shown = anonymous().get(drawn.sale)
     expect shown.json_at("warehouses.0.stock.console") == `{"units":1,"held":0,"sold":1}`
     expect shown.text_at("phase") == "finished"
   })
@@ -94,66 +85,70 @@ test "an offer's time runs while the server is down, and the next one's starts a
 }
 
 test "a sale that nobody enters finishes" with scenarios {
-  with_server(() => expect anonymous().get(console_sale([]).0).text_at("phase") == "finished")
+  with_server(() => {
+    drawn = drawn_sale(`{"console":1}`, names: [])
+    expect anonymous().get(drawn.sale).text_at("phase") == "finished"
+  })
 }
 
 test "of a claim and a decline at the same time, exactly one counts" with scenarios {
   with_server(() => {
-    (sale, line) = console_sale(["ann", "bo"])
+    drawn = drawn_sale(`{"console":1}`, names: ["ann", "bo"])
     answers = simulate(
       only: [],
       () => tasks.all(
-        () => line[0].post("{sale}/offer/claim", "").status(),
-        () => line[0].post("{sale}/offer/decline", "").status(),
+        () => drawn.answer(0, "claim").status(),
+        () => drawn.answer(0, "decline").status(),
       ),
     )
 
     expect answers == (200, 409) or answers == (409, 200)
     expected: List<Text> = if answers.0 == 200 {
-      ["purchased", "none"]
+      ["console purchased", "none"]
     } else {
-      ["declined", "open"]
+      ["console declined", "console open"]
     }
 
-    expect statuses(sale, line) == expected
+    expect drawn.offers() == expected
   })
 }
 
 test "a claim at the moment of expiry never sells one unit twice" with scenarios {
   with_server(() => {
-    (sale, line) = console_sale(["ann", "bo"])
+    drawn = drawn_sale(`{"console":1}`, names: ["ann", "bo"])
     claims = simulate(
       only: [],
       () => tasks.all(
         () => move_clock(10m),
-        () => tasks.map_index(2, at => line[at].post("{sale}/offer/claim", "").status()),
+        () => tasks.map_index(2, at => drawn.answer(at, "claim").status()),
       ),
     ).1
 
     expected: List<Text> = match claims[..] {
-      [200, _] => ["purchased", "none"]
-      [_, 200] => ["lapsed", "purchased"]
-      else => ["lapsed", "open"]
+      [200, _] => ["console purchased", "none"]
+      [_, 200] => ["console lapsed", "console purchased"]
+      else => ["console lapsed", "console open"]
     }
 
-    expect claims.count(status => status == 200) <= 1 and statuses(sale, line) == expected
+    wait(to_notice_the_clock)
+    expect claims.count(status => status == 200) <= 1 and drawn.offers() == expected
   })
 }
 
 test "only the organizer sees the purchases, with where to send and what to charge" with scenarios {
   with_server(() => {
-    (sale, line) = console_sale(["ann", "bo"])
-    (olga, path) = (log_in("olga"), "{sale}/purchases")
+    drawn = drawn_sale(`{"console":1}`, names: ["ann", "bo"])
+    (olga, path) = (drawn.olga, "{drawn.sale}/purchases")
     expect olga.get(path).int_at("items.size") == 0
-    expect line[0].post("{sale}/offer/claim", "").status() == 200
+    expect drawn.answer(0, "claim").status() == 200
 
-    (purchases, entry) = (olga.get(path), line[0].get("{sale}/entry"))
+    (purchases, entry) = (olga.get(path), drawn.line[0].get("{drawn.sale}/entry"))
     expect purchases.int_at("items.size") == 1 and purchases.text_at("items.0.item") == "console"
     expect purchases.json_at("items.0.delivery") == entry.json_at("delivery")
     expect purchases.text_at("items.0.payment") == entry.text_at("payment")
 
     expect olga.put("/reviewers/ann", "").status() == 204
-    expect line.all(shopper => shopper.get(path).status() == 403)
+    expect drawn.line.all(shopper => shopper.get(path).status() == 403)
   })
 }
 
@@ -203,7 +198,7 @@ test "offers are listed by expiry and then by household, each with its first acc
     sale = announce(olga, `[{"id":"hub","delivers_to":[""],"stock":{"console":2}}]`)
     shoppers = ["ann", "bo", "cy", "di", "ed"].map(name => enter(sale, name, Form { name }))
     for name in ["ann", "bo"] { _ = enter(sale, "{name}2", Form { name }) }
-    drawn = Drawn { sale, olga, line: run_draw(olga, sale, shoppers) }
+    drawn = run_draw(olga, sale, shoppers)
     expect drawn.correct_stock(`{"hub":{"console":5}}`).status() == 200
 
     positions: List<Int> = [1, 2, 3, 4, 5]

@@ -1,14 +1,13 @@
 import tasks
 import server/scenarios { kill, move_clock, start, wait }
 import ./scenes {
-  Drawn, Form, announce, cancellation, column, drawn_sale, enter, in_line, log_in, offer_of,
-  refusal, run_draw, with_server,
+  Drawn, Form, announce, cancellation, column, drawn_sale, enter, log_in, offer_of, refusal,
+  run_draw, with_server,
 }
 
 test "a shipped purchase stays sold, however often it's shipped or claimed" with scenarios {
   with_server(() => {
-    drawn = drawn_sale(`{"console":2}`)
-    for at in 0..2 { expect drawn.answer(at, "claim").status() == 200 }
+    drawn = drawn_sale(`{"console":2}`, claims: 2)
     shipped = drawn.ship(1)
     expect shipped.status() == 200 and shipped.text_at("status") == "shipped"
     expect shipped.text_at("household") == drawn.household(1)
@@ -45,8 +44,7 @@ test "a household that never claimed has no purchase to settle" with scenarios {
 
 test "a canceled purchase's unit goes down the line, and the sale finishes again" with scenarios {
   with_server(() => {
-    drawn = drawn_sale(`{"console":2}`)
-    for at in 0..2 { expect drawn.answer(at, "claim").status() == 200 }
+    drawn = drawn_sale(`{"console":2}`, claims: 2)
     expect drawn.summary() == "finished, console 2/0/2"
 
     expect drawn.ship(0).status() == 200
@@ -91,8 +89,7 @@ fn listed(drawn: Drawn, query: Str) -> List<Text> {
 
 test "a unit that isn't restocked is written off, once, and a settlement is final" with scenarios {
   with_server(() => {
-    drawn = drawn_sale(`{"console":2}`)
-    for at in 0..2 { expect drawn.answer(at, "claim").status() == 200 }
+    drawn = drawn_sale(`{"console":2}`, claims: 2)
     canceled = drawn.cancel(0, restock: false, reason: "Broken")
     expect canceled.status() == 200 and canceled.json_at("restock") == "false"
     expect drawn.summary() == "finished, console 1/0/1"
@@ -112,8 +109,7 @@ test "a unit that isn't restocked is written off, once, and a settlement is fina
 
 test "a household whose purchase is canceled isn't offered the unit again" with scenarios {
   with_server(() => {
-    drawn = drawn_sale(`{"console":1}`, names: ["ann"])
-    expect drawn.answer(0, "claim").status() == 200
+    drawn = drawn_sale(`{"console":1}`, names: ["ann"], claims: 1)
     expect drawn.cancel(0, restock: true).status() == 200
     expect drawn.offers() == ["console canceled"]
     expect drawn.summary() == "finished, console 1/0/0"
@@ -130,8 +126,8 @@ test "a restocked unit is offered for the full time, where its warehouse deliver
 
     homes = [("ann", "560001"), ("bo", "560001"), ("cy", "110001"), ("di", "110001")]
     shoppers = homes.map(((name, postcode)) => enter(sale, name, Form { name, postcode }))
-    south = run_draw(olga, sale, shoppers[..2])
-    north = Drawn { sale, olga, line: in_line(sale, shoppers[2..]) }
+    south = run_draw(olga, sale, shoppers[..2]).line
+    north = Drawn(olga, sale, shoppers[2..])
     for winner in [south[0], north.line[0]] {
       expect winner.post("{sale}/offer/claim", "").status() == 200
     }
@@ -148,8 +144,7 @@ test "a restocked unit is offered for the full time, where its warehouse deliver
 
 test "canceling needs a reason, and has to say whether to restock" with scenarios {
   with_server(() => {
-    drawn = drawn_sale(`{"console":1}`, names: ["ann"])
-    expect drawn.answer(0, "claim").status() == 200
+    drawn = drawn_sale(`{"console":1}`, names: ["ann"], claims: 1)
     for reason in ["", " ", "x".repeat(1_001)] {
       expect drawn.cancel(0, true, reason).status() == 400
     }
@@ -166,8 +161,7 @@ test "canceling needs a reason, and has to say whether to restock" with scenario
 
 test "purchases of one status come in pages, and no other status can be asked for" with scenarios {
   with_server(() => {
-    drawn = drawn_sale(`{"console":4}`)
-    for at in 0..4 { expect drawn.answer(at, "claim").status() == 200 }
+    drawn = drawn_sale(`{"console":4}`, claims: 4)
     for at in 0..3 { expect drawn.ship(at).status() == 200 }
 
     path = "{drawn.sale}/purchases?status="
@@ -185,8 +179,7 @@ test "purchases of one status come in pages, and no other status can be asked fo
 
 test "of a shipment and two cancellations at the same time, exactly one counts" with scenarios {
   with_server(() => {
-    drawn = drawn_sale(`{"console":1}`, names: ["ann", "bo", "cy"])
-    expect drawn.answer(0, "claim").status() == 200
+    drawn = drawn_sale(`{"console":1}`, names: ["ann", "bo", "cy"], claims: 1)
     purchase = "{drawn.sale}/purchases/{drawn.household(0)}"
     (shipped, restocked, written_off) = simulate(
       only: [],
@@ -216,8 +209,7 @@ test "of a shipment and two cancellations at the same time, exactly one counts" 
 
 test "a correction that races a cancellation never takes away an offered unit" with scenarios {
   with_server(() => {
-    drawn = drawn_sale(`{"console":1}`, names: ["ann", "bo"])
-    expect drawn.answer(0, "claim").status() == 200
+    drawn = drawn_sale(`{"console":1}`, names: ["ann", "bo"], claims: 1)
     purchase = "{drawn.sale}/purchases/{drawn.household(0)}"
     (canceled, corrected) = simulate(
       only: [],

@@ -1,6 +1,6 @@
 import server/scenarios { anonymous, kill, start }
 import ./scenes {
-  Drawn, Form, announce, close, column, draw, drawn_sale, enter, freeze, in_line, log_in, refusal,
+  Drawn, Form, announce, close, column, draw, drawn_sale, enter, freeze, log_in, refusal,
   sale_terms, sign_up, south_with, with_server,
 }
 
@@ -99,8 +99,7 @@ test "added units are offered all at once, and nobody is moved up" with scenario
 
 test "a correction that's refused changes nothing" with scenarios {
   with_server(() => {
-    drawn = drawn_sale(`{"console":2,"tv":5}`)
-    expect drawn.answer(0, "claim").status() == 200
+    drawn = drawn_sale(`{"console":2,"tv":5}`, claims: 1)
     for totals in [`{"south":{"console":1,"tv":9}}`, `{"south":{"tv":9,"console":1}}`] {
       expect refusal(drawn.correct_stock(totals)) == "409 promised"
     }
@@ -135,8 +134,7 @@ test "a correction that's refused changes nothing" with scenarios {
 
 test "only a correction that adds a unit reopens a finished sale" with scenarios {
   with_server(() => {
-    drawn = drawn_sale(`{"console":1,"tv":5}`)
-    expect drawn.answer(0, "claim").status() == 200
+    drawn = drawn_sale(`{"console":1,"tv":5}`, claims: 1)
     expect drawn.summary() == "finished, console 1/0/1, tv 5/0/0"
     line = drawn.olga.get("{drawn.sale}/draw").body
     expect drawn.correct_stock(`{"south":{"console":1,"tv":4}}`).text_at("phase") == "finished"
@@ -167,7 +165,7 @@ test "stock that comes before the draw waits for it" with scenarios {
     }
 
     draw(olga, sale)
-    drawn = Drawn { sale, olga, line: in_line(sale, shoppers) }
+    drawn = Drawn(olga, sale, shoppers)
     expect drawn.offers() == ["console open", "console open", "console open", "none"]
   })
 }

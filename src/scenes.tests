@@ -130,19 +130,6 @@ pub fn column(list: Reply, field: Str) -> List<Text> {
   List.filled_by(list.int_at("items.size"), at => list.text_at("items.{at}.{field}"))
 }
 
-// Runs a sale that has no doubtful groups up to its first offers. Returns the shoppers in line.
-pub fn run_draw(organizer: TestClient, sale: Str, shoppers: [TestClient]) -> List<TestClient> {
-  close(sale)
-  freeze(organizer, sale)
-  draw(organizer, sale)
-  wait(1s)
-  in_line(sale, shoppers)
-}
-
-pub fn in_line(sale: Str, shoppers: [TestClient]) -> List<TestClient> {
-  shoppers.sorted_by(each => each.get("{sale}/entry").int_at("household.position"))
-}
-
 // Describes a shopper's offer, as in "console from hub, open".
 pub fn offer_of(sale: Str, shopper: TestClient) -> Text {
   reply = shopper.get("{sale}/offer")
@@ -150,19 +137,43 @@ pub fn offer_of(sale: Str, shopper: TestClient) -> Text {
   "{reply.text_at("item")} from {reply.text_at("warehouse")}, {reply.text_at("status")}"
 }
 
-// A sale that has been drawn, with its organizer and its shoppers in line.
-pub data Drawn { sale: Text, olga: TestClient, line: List<TestClient> }
+// A sale that has been drawn, with its organizer and some of its shoppers in line.
+pub type Drawn {
+  pub readonly sale: Text,
+  pub readonly olga: TestClient,
+  pub readonly line: List<TestClient>,
+}
 
-// Draws a sale from "south" for households that all have the same ranking.
+// This fails the scene if the sale hasn't been drawn.
+pub fn Drawn.new(olga: TestClient, sale: Str, shoppers: [TestClient]) -> Drawn {
+  expect anonymous().get("{sale}/draw").status() == 200
+  line = shoppers.sorted_by(each => each.get("{sale}/entry").int_at("household.position"))
+  Drawn { sale, olga, line }
+}
+
+// Runs a sale that has no doubtful groups up to its first offers.
+pub fn run_draw(organizer: TestClient, sale: Str, shoppers: [TestClient]) -> Drawn {
+  close(sale)
+  freeze(organizer, sale)
+  draw(organizer, sale)
+  wait(1s)
+  Drawn(organizer, sale, shoppers)
+}
+
+// Draws a sale from "south" for households that all have the same ranking. The first `claims` of
+// them claim their offers.
 pub fn drawn_sale(
   stock: Str,
   names: List<Text> = ["ann", "bo", "cy", "di"],
   ranking: List<Text> = ["console"],
+  claims: Size = 0,
+  postcode_length: Str? = none,
 ) -> Drawn {
   olga = log_in("olga")
-  sale = announce(olga, south_with(stock))
-  line = run_draw(olga, sale, names.map(name => enter(sale, name, Form { name, ranking })))
-  Drawn { sale, olga, line }
+  sale = announce(olga, south_with(stock), postcode_length: postcode_length)
+  drawn = run_draw(olga, sale, names.map(name => enter(sale, name, Form { name, ranking })))
+  for at in 0..claims { expect drawn.answer(at, "claim").status() == 200 }
+  drawn
 }
 
 // `action` is "claim" or "decline".
