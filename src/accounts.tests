@@ -1,19 +1,5 @@
-import json
-import server/scenarios { TestClient, anonymous, as_user, start }
-import ./scenes { announce, close, refusal, with_server }
-
-data Account { id: Text, client: TestClient }
-
-// `path` is "/join" or "/login". Returns none if the name isn't allowed.
-fn try_account(path: Str, name: Str, password: Str = "a long password") -> Account? {
-  reply = anonymous().post(path, json.object().put("name", name).put("password", password).finish())
-  if reply.status() == 400 { return none }
-  Account { id: reply.text_at("id"), client: as_user(reply.text_at("id")).with_login(reply) }
-}
-
-fn account(path: Str, name: Str, password: Str = "a long password") -> Account {
-  try_account(path, name, password) else panic("that name is allowed")
-}
+import server/scenarios { TestClient, as_user, start }
+import ./scenes { account_id, announce, close, refusal, send_password, sign_up, with_server }
 
 test "logging out ends that token, and no other" with scenarios {
   with_server(() => {
@@ -29,7 +15,7 @@ test "a new ORGANIZER_PASSWORD is ignored" with scenarios {
   with_server(() => {
     olga = scenes.log_in("olga")
     start(["ORGANIZER_NAME=olga", "ORGANIZER_PASSWORD=another password"])
-    expect anonymous().post("/login", "name=olga&password=another+password", :form).status() == 401
+    expect send_password("/login", "olga", "another password").status() == 401
     for organizer in [olga, scenes.log_in("olga")] {
       expect organizer.post("/sales", scenes.sale_terms()).status() == 201
     }
@@ -47,46 +33,48 @@ test "an account that's named with an email address is appointed by its id" with
   with_server(() => {
     olga = scenes.log_in("olga")
     reviews = reviews_of_a_sale(olga)
-    rita = account("/join", "rita@shop.example")
-    impostor = account("/join", rita.id)
-    expect account("/login", "rita@shop.example").id == rita.id
+    joined = send_password("/join", "rita@shop.example")
+    (rita, ritas_id) = (as_user("rita").with_login(joined), joined.text_at("id"))
+    impostor = sign_up(ritas_id)
+    expect account_id("rita@shop.example") == ritas_id
 
     for name in ["rita@shop.example", "rita%40shop.example", "nobody@shop.example"] {
       for reply in [olga.put("/reviewers/{name}", ""), olga.delete("/reviewers/{name}")] {
         expect refusal(reply) == "400 use_id" and reply.contains("joining or logging in")
       }
 
-      expect rita.client.get(reviews).status() == 403
+      expect rita.get(reviews).status() == 403
     }
 
-    expect olga.put("/reviewers/{rita.id}", "").status() == 204
-    expect rita.client.get(reviews).status() == 200
-    expect impostor.client.get(reviews).status() == 403
+    expect olga.put("/reviewers/{ritas_id}", "").status() == 204
+    expect rita.get(reviews).status() == 200
+    expect impostor.get(reviews).status() == 403
 
-    expect olga.delete("/reviewers/{rita.id}").status() == 204
-    expect rita.client.get(reviews).status() == 403
+    expect olga.delete("/reviewers/{ritas_id}").status() == 204
+    expect rita.get(reviews).status() == 403
   })
 }
 
 test "only an organizer appoints, by a name or an id, and they stay the organizer" with scenarios {
   with_server(() => {
-    olga = account("/login", "olga", "olga password")
-    (sam, ann) = (account("/join", "sam"), account("/join", "ann"))
-    expect olga.client.put("/reviewers/sam", "").status() == 204
-    expect olga.client.put("/reviewers/nobody", "").status() == 404
+    (olga, sam, ann) = (scenes.log_in("olga"), sign_up("sam"), sign_up("ann"))
+    expect olga.put("/reviewers/sam", "").status() == 204
+    expect olga.put("/reviewers/nobody", "").status() == 404
 
-    for own in ["/reviewers/olga", "/reviewers/{olga.id}"] {
-      expect olga.client.put(own, "").status() == 403 and olga.client.delete(own).status() == 403
+    for own in ["/reviewers/olga", "/reviewers/{account_id("olga")}"] {
+      expect olga.put(own, "").status() == 403 and olga.delete(own).status() == 403
     }
 
-    for caller in [sam.client, ann.client] {
-      for path in [ann.id, sam.id, "ann@shop.example"].map(it => "/reviewers/{it}") {
+    for caller in [sam, ann] {
+      for path in [account_id("ann"), account_id("sam"), "ann@shop.example"].map(
+        it => "/reviewers/{it}"
+      ) {
         expect caller.put(path, "").status() == 403 and caller.delete(path).status() == 403
       }
     }
 
-    reviews = reviews_of_a_sale(olga.client)
-    expect [sam, ann].map(it => it.client.get(reviews).status()) == [200, 403]
+    reviews = reviews_of_a_sale(olga)
+    expect [sam, ann].map(it => it.get(reviews).status()) == [200, 403]
   })
 }
 
@@ -112,15 +100,17 @@ test "anyone who can join can be appointed and dismissed, but never by an addres
     is_address = pieces[1..].any(piece => piece is :at | :domain)
     if is_address { expect refusal(olga.put(by_name, "")) == "400 use_id" }
 
-    joined = try_account("/join", name) else return
+    reply = send_password("/join", name)
+    if reply.status() == 400 { return }  // The name isn't allowed.
+    joined = as_user("joined").with_login(reply)
     if is_address { expect refusal(olga.put(by_name, "")) == "400 use_id" }
-    expect joined.client.get(reviews).status() == 403
+    expect joined.get(reviews).status() == 403
 
-    by_id = "/reviewers/{joined.id}"
+    by_id = "/reviewers/{reply.text_at("id")}"
     paths: List<Text> = if is_address { [by_id] } else { [by_id, by_name] }
     for path in paths {
-      expect olga.put(path, "").status() == 204 and joined.client.get(reviews).status() == 200
-      expect olga.delete(path).status() == 204 and joined.client.get(reviews).status() == 403
+      expect olga.put(path, "").status() == 204 and joined.get(reviews).status() == 200
+      expect olga.delete(path).status() == 204 and joined.get(reviews).status() == 403
     }
   })
 }

@@ -1,7 +1,7 @@
-import server/scenarios { TestClient, anonymous }
+import server/scenarios { TestClient }
 import ./scenes {
-  Form, announce, close, column, decision, enter, enter_hostel, entry_id, log_in, sign_up,
-  with_server,
+  Form, account_id, announce, close, column, decision, enter, enter_hostel, entry_id, log_in,
+  sign_up, with_server,
 }
 
 fn households(reviewer: TestClient, group: Str) -> List<Text> {
@@ -58,9 +58,8 @@ test "undecided groups are listed first, and a decided one shows who decided and
 
     listed = olga.get("{sale}/reviews")
     expect column(listed, "id") == [cy, ann] and not listed.json_at("items.0").contains("decision")
-    olgas_id = anonymous().post("/login", "name=olga&password=olga+password", :form).text_at("id")
-    expect listed.json_at("items.1.decision")
-      == `{"verdict":"separate","reason":"A hostel","reviewer_id":"ID"}`.replace("ID", olgas_id)
+    expected = `{"verdict":"separate","reason":"A hostel","reviewer_id":"ID"}`
+    expect listed.json_at("items.1.decision") == expected.replace("ID", account_id("olga"))
   })
 }
 

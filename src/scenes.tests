@@ -6,19 +6,22 @@ import server/scenarios {
 import ./delivery { Delivery }
 import ./main
 
+fn password_of(name: Str) -> Text { "a long password for {name}" }
+
 pub fn with_server(scene: fn()) {
-  settings = ["ORGANIZER_NAME=olga", "ORGANIZER_PASSWORD=olga password"]
+  settings = ["ORGANIZER_NAME=olga", "ORGANIZER_PASSWORD={password_of("olga")}"]
   scenarios.run(main.main, settings: settings, scene)
 }
 
-pub fn sign_up(name: Str) -> TestClient {
-  as_user(name).with_login(anonymous().post("/join", "name={name}&password={name}+password", :form))
+// `path` is "/join" or "/login". The password is the account's own, unless another is given.
+pub fn send_password(path: Str, name: Str, password: Str? = none) -> Reply {
+  sent: Text = password else password_of(name)
+  anonymous().post(path, "name={name.percent_encode()}&password={sent.percent_encode()}", :form)
 }
 
-pub fn log_in(name: Str) -> TestClient {
-  as_user(name)
-    .with_login(anonymous().post("/login", "name={name}&password={name}+password", :form))
-}
+pub fn sign_up(name: Str) -> TestClient { as_user(name).with_login(send_password("/join", name)) }
+pub fn log_in(name: Str) -> TestClient { as_user(name).with_login(send_password("/login", name)) }
+pub fn account_id(name: Str) -> Text { send_password("/login", name).text_at("id") }
 
 pub const one_console = `[{"id":"hub","delivers_to":[""],"stock":{"console":1}}]`
 
