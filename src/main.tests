@@ -284,20 +284,34 @@ test "no sequence of requests breaks a rule" (seed: request_search.Seed) with sc
   request_search.run(with_server, seed, set_up_shopper)
 }
 
+// ## Stores that earlier releases saved
+
+// Starts the server on a store's files, at a time in RFC 3339.
+fn with_saved_store(files: [(Str, [u8])], now: Str, scene: fn()) {
+  moment = time.parse(now) else panic("that's a time")
+  scenarios.run(main, autostart: false, files: files, () => {
+    move_clock(moment - Moment.from_ms(checkpoint().at))
+    start([])
+    scene()
+  })
+}
+
+// A scene can't check a password that a real server hashed, so a saved store's users keep the
+// tokens that they were given.
+fn with_token(name: Str, token: Str) -> TestClient {
+  as_user(name).with_header("authorization", "Bearer {token}")
+}
+
 // The release before `postcode_length` and `no_name` saved this store. It has one open sale, which
-// "?" and Bo Li have entered. A scene can't check a password that a real server hashed, so its
-// users keep the tokens that they were given.
+// closes at midnight, and which "?" and Bo Li have entered.
 const earlier_store = embed "../test/earlier_store/"
 
 test "entries that an earlier release accepted keep their chance" with scenarios {
-  closes_at = time.parse("2027-01-10T00:00:00Z") else panic("that's a time")
-  scenarios.run(main, autostart: false, files: earlier_store, () => {
-    move_clock(closes_at - 1h - Moment.from_ms(checkpoint().at))
-    start([])
+  with_saved_store(earlier_store, now: "2027-01-09T23:00:00Z", () => {
     sale = "/sales/0664a1bca17ca00d946a28376b00f3c0"
-    olga = as_user("olga").with_header("authorization", "Bearer [REDACTED]")
-    ann = as_user("ann").with_header("authorization", "Bearer [REDACTED]")
-    bo = as_user("bo").with_header("authorization", "Bearer [REDACTED]")
+    olga = with_token("olga", "[REDACTED]")
+    ann = with_token("ann", "[REDACTED]")
+    bo = with_token("bo", "[REDACTED]")
 
     shown = anonymous().get(sale)
     expect shown.text_at("phase") == "open" and not shown.contains("postcode_length")
@@ -317,14 +331,11 @@ const finished_store = embed "../test/finished_store/"
 
 test "a purchase that an earlier release saved can be canceled, and its unit passed on"
     with scenarios {
-  saved_at = time.parse("2027-01-09T13:00:00Z") else panic("that's a time")
-  scenarios.run(main, autostart: false, files: finished_store, () => {
-    move_clock(saved_at - Moment.from_ms(checkpoint().at))
-    start([])
+  with_saved_store(finished_store, now: "2027-01-09T13:00:00Z", () => {
     sale = "/sales/0664a22138ad5061b54547da1eee23e6"
-    olga = as_user("olga").with_header("authorization", "Bearer [REDACTED]")
-    ann = as_user("ann").with_header("authorization", "Bearer [REDACTED]")
-    di = as_user("di").with_header("authorization", "Bearer [REDACTED]")
+    olga = with_token("olga", "[REDACTED]")
+    ann = with_token("ann", "[REDACTED]")
+    di = with_token("di", "[REDACTED]")
 
     expect olga.get(sale).text_at("phase") == "finished"
     expect column(olga.get("{sale}/purchases"), "household") == [entry_id(sale, ann)]
@@ -343,14 +354,11 @@ test "a purchase that an earlier release saved can be canceled, and its unit pas
 const offering_store = embed "../test/offering_store/"
 
 test "offers that an earlier release saved can have their addresses corrected" with scenarios {
-  saved_at = time.parse("2027-01-09T13:17:00Z") else panic("that's a time")
-  scenarios.run(main, autostart: false, files: offering_store, () => {
-    move_clock(saved_at - Moment.from_ms(checkpoint().at))
-    start([])
+  with_saved_store(offering_store, now: "2027-01-09T13:17:00Z", () => {
     sale = "/sales/0664a2e2766750bc8b463d09bbec54be"
-    olga = as_user("olga").with_header("authorization", "Bearer [REDACTED]")
-    bo = as_user("bo").with_header("authorization", "Bearer [REDACTED]")
-    di = as_user("di").with_header("authorization", "Bearer [REDACTED]")
+    olga = with_token("olga", "[REDACTED]")
+    bo = with_token("bo", "[REDACTED]")
+    di = with_token("di", "[REDACTED]")
 
     drawn = Drawn(olga, sale, [bo, di])
     expect drawn.offers() == ["console purchased", "console open"]
