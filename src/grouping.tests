@@ -1,84 +1,56 @@
-import ./delivery { Delivery }
-
-fn to(recipient: Str, street: Str, unit: Str = "", postcode: Str = "560001") -> Delivery {
-  Delivery { recipient, street, unit, town: "Pune", postcode }
+import ./grouping/helpers {
+  Place, apart, both_sharmas, clues, grouped, merged, paid_by, sharmas, to,
 }
-
-fn clues_at(at: Int, delivery: Delivery, card: Str) -> Clues {
-  clues_of("{at}", Entry { ranking: ["console"], delivery, payment: "card-of-{card}" })
-}
-
-// The groups that entries make if each has a card of its own.
-fn groups_for(deliveries: List<Delivery>) -> List<Group> {
-  groups_of(List.filled_by(deliveries.size, at => clues_at(at, deliveries[at], "{at}")))
-}
-
-// A recipient, a street line and a card.
-type Row = (Text, Text, Text)
-
-fn clues(rows: [Row]) -> List<Clues> {
-  List.filled_by(rows.size, at => {
-    (recipient, street, card) = rows[at]
-    clues_at(at, to(recipient, street), card)
-  })
-}
-
-// Describes each group, as in "0 2 shared_building".
-fn described(rows: List<Row>) -> List<Text> {
-  groups_of(clues(rows)).map(group => {
-    "{group.entries.map(each => each.id).join(" ")} {group.doubt?.name else "confirmed"}"
-  })
-}
+import ./scenes { Form }
 
 test "one card is one household, wherever it's sent" {
-  expect described([("Ann", "1 Elm St", "x"), ("Bo", "2 Oak St", "y"), ("Cy", "3 Ash St", "X")])
-    == ["0 2 confirmed", "1 confirmed"]
+  expect grouped([
+    paid_by("x", to("Ann", "1 Elm St")),
+    paid_by("y", to("Bo", "2 Oak St")),
+    paid_by("X", to("Cy", "3 Ash St")),
+  ]) == ["0 2 confirmed", "1 confirmed"]
 }
 
 test "a family in one flat is one household, and its neighbors aren't in it" {
-  expect described([
-    ("Ann Rao", "Flat 4B, 12 Elm Street", "a"),
-    ("Cy Rao", "Flat 5, 12 Elm Street", "c"),
-    ("BO RAO", "12 elm st apt 4-b", "b"),
-    ("Di Rao", "12 Elm Street", "d"),
+  expect grouped([
+    to("Ann Rao", "Flat 4B, 12 Elm Street"),
+    to("Cy Rao", "Flat 5, 12 Elm Street"),
+    to("BO RAO", "12 elm st apt 4-b"),
+    to("Di Rao", "12 Elm Street"),
   ]) == ["0 2 confirmed", "1 confirmed", "3 confirmed"]
 }
 
 test "a hostel goes to a reviewer" {
-  expect described([("Ann Rao", "9 Hill Rd", "a"), ("Bo Rao", "9 Hill Road", "b")])
+  expect grouped([to("Ann Rao", "9 Hill Rd"), to("Bo Rao", "9 Hill Road")])
     == ["0 1 shared_building"]
-  expect described([("Ann Rao", "Room 1, 9 Hill Rd", "a"), ("Bo Li", "Room 1, 9 Hill Rd", "b")])
+  expect grouped([to("Ann Rao", "Room 1, 9 Hill Rd"), to("Bo Li", "Room 1, 9 Hill Rd")])
     == ["0 1 different_names"]
-  expect described([("?", "Room 1, 9 Hill Rd", "a"), ("?", "Room 1, 9 Hill Rd", "b")])
+  expect grouped([to("?", "Room 1, 9 Hill Rd"), to("?", "Room 1, 9 Hill Rd")])
     == ["0 1 different_names"]
 }
 
 test "namesakes who only name their block go to a reviewer" {
   in_block = ["Ann Rao", "Bo Rao"].map(name => to(name, "9 Hill Rd", "Block A"))
-  expect groups_for(in_block).map(group => group.doubt) == [some(Doubt.shared_building)]
+  expect grouped(in_block) == ["0 1 shared_building"]
 }
 
 test "a ninth entry from one flat is too many for a family" {
-  nine = List.filled_by(9, n => (copy "Ann Rao", copy "Flat 1, 9 Hill Rd", "{n}"))
-  expect described(nine[..8]) == ["0 1 2 3 4 5 6 7 confirmed"]
-  expect described(nine) == ["0 1 2 3 4 5 6 7 8 crowded_unit"]
+  nine = List.filled(9, to("Ann Rao", "Flat 1, 9 Hill Rd"))
+  expect grouped(nine[..8]) == ["0 1 2 3 4 5 6 7 confirmed"]
+  expect grouped(nine) == ["0 1 2 3 4 5 6 7 8 crowded_unit"]
 }
 
 test "one name at two flats goes to a reviewer" {
-  expect described([("Ann Rao", "Flat 1, 9 Hill Rd", "a"), ("Rao Ann", "Flat 2, 9 Hill Rd", "b")])
+  expect grouped([to("Ann Rao", "Flat 1, 9 Hill Rd"), to("Rao Ann", "Flat 2, 9 Hill Rd")])
     == ["0 1 several_addresses"]
 }
 
 test "a stranger can't chain two families together by entering at both of their doors" {
-  expect described([
-    ("Ann Rao", "Flat 1, 9 Hill Rd", "a"),
-    ("Bo Li", "Flat 2, 9 Hill Rd", "b"),
-    ("Ann Rao", "Flat 1, 9 Hill Rd", "x"),
-    ("Bo Li", "Flat 2, 9 Hill Rd", "x"),
-  ]) == ["0 1 2 3 several_addresses"]
+  (ann, bo) = (to("Ann Rao", "Flat 1, 9 Hill Rd"), to("Bo Li", "Flat 2, 9 Hill Rd"))
+  expect grouped([ann, bo, paid_by("x", ann), paid_by("x", bo)]) == ["0 1 2 3 several_addresses"]
 }
 
-expect described([]) == []
+expect grouped([]) == []
 
 // ## Rewording a street
 
@@ -113,12 +85,12 @@ fn Wording.with_no_number(self) -> Text {
 
 test "no wording of a street with a house number gets a second group" (a: Wording, b: Wording) {
   unit = each("", "4B", "Block B2")
-  expect groups_for([a, b].map(it => to("Ann Rao", it.of_house_12(), unit))).size == 1
+  expect grouped([a, b].map(it => to("Ann Rao", it.of_house_12(), unit))).size == 1
 }
 
 test "no wording of a street with no number gets a unit a second group" (a: Wording, b: Wording) {
   unit = each("4B", "4B, 4th Floor")
-  expect groups_for([a, b].map(it => to("Ann Rao", it.with_no_number(), unit))).size == 1
+  expect grouped([a, b].map(it => to("Ann Rao", it.with_no_number(), unit))).size == 1
 }
 
 // Any line that the server accepts.
@@ -133,8 +105,8 @@ test "no street line gets a name, unit and postcode a second group" (
 ) {
   unit = each("", "4B", "Block B2", drawn_unit.first_bytes(60))
   streets = [any_street(a.0, a.1), any_street(b.0, b.1), "Twelve MG Road", "Room 1, Gate 7"]
-  groups = groups_for(streets.map(street => to("Ann Rao", street, unit)))
-  expect groups.map(group => group.doubt) == [some(Doubt.several_addresses)]
+  expect grouped(streets.map(street => to("Ann Rao", street, unit)))
+    == ["0 1 2 3 several_addresses"]
 }
 
 // ## Naming a flat
@@ -175,11 +147,6 @@ fn Area.text(self) -> Text {
   }
 }
 
-fn doubts_about_sharmas(street: Str, unit: Str) -> List<Doubt?> {
-  sharmas = ["Amit Sharma", "Neha Sharma"].map(name => to(name, street, unit))
-  groups_for(sharmas).map(group => group.doubt)
-}
-
 test "naming a shared area never merges strangers" (area: Area, label: Label) {
   (name, mark) = (area.text(), label.text())
   text = each(
@@ -194,7 +161,7 @@ test "naming a shared area never merges strangers" (area: Area, label: Label) {
 
   (street, unit) =
     each(("9 Hill Road", text), ("9 Hill Road, {text}", ""), ("9 Hill Road {text}", ""))
-  expect doubts_about_sharmas(street, unit) == [some(Doubt.shared_building)]
+  expect grouped(both_sharmas(street, unit)) == ["0 1 shared_building"]
 }
 
 test "a label after a word for a flat confirms a family, in any area" (area: Area, label: Label) {
@@ -207,7 +174,7 @@ test "a label after a word for a flat confirms a family, in any area" (area: Are
     ("{flat}, 9 Hill Road", area.text()),
   )
 
-  expect doubts_about_sharmas(street, unit) == [none]
+  expect grouped(both_sharmas(street, unit)) == merged
 }
 
 test "a unit that's only a label confirms a family" (label: Label) {
@@ -219,7 +186,7 @@ test "a unit that's only a label confirms a family" (label: Label) {
     ("9 Hill Road, #{mark}", ""),
   )
 
-  expect doubts_about_sharmas(street, unit) == [none]
+  expect grouped(both_sharmas(street, unit)) == merged
 }
 
 // Something in a street line that a whole building, or a part of it, has in common.
@@ -262,7 +229,7 @@ fn Building.text(self) -> Text {
 }
 
 test "no way of writing a building's address merges strangers" (building: Building) {
-  expect doubts_about_sharmas(building.text(), each("", "Block A")) == [some(Doubt.shared_building)]
+  expect grouped(both_sharmas(building.text(), each("", "Block A"))) == ["0 1 shared_building"]
 }
 
 test "a wing isn't taken for a flat" {
@@ -275,13 +242,13 @@ test "a wing isn't taken for a flat" {
     ("12 MG Road Flat B Wing", ""),
   )
 
-  expect doubts_about_sharmas(street, unit) == [some(Doubt.shared_building)]
+  expect grouped(both_sharmas(street, unit)) == ["0 1 shared_building"]
 }
 
 // README.md gives these limits.
 test "a label with two letters names no flat, and a flat's size names one" {
-  expect doubts_about_sharmas("12 MG Road", "Flat GF1") == [some(Doubt.shared_building)]
-  expect doubts_about_sharmas("12 MG Road", "Flat 2 BHK") == [none]
+  expect grouped(both_sharmas("12 MG Road", "Flat GF1")) == ["0 1 shared_building"]
+  expect grouped(both_sharmas("12 MG Road", "Flat 2 BHK")) == merged
 }
 
 test "a flat beside a wing still confirms a family" {
@@ -293,14 +260,13 @@ test "a flat beside a wing still confirms a family" {
     "Flat 4B 2nd Floor",
   )
 
-  expect doubts_about_sharmas("12 MG Road", unit) == [none]
+  expect grouped(both_sharmas("12 MG Road", unit)) == merged
 }
 
 test "a wing's label is never an apartment's" (label: Label) {
   before = each("", "Lotus ", "12 Kings Court ", "Block 2 ")
   wing = "{label.text()}{each(" ", "-")}{each("Wing", "Block")}"
-  expect doubts_about_sharmas("{before}Apartment {wing}, MG Road", "")
-    == [some(Doubt.shared_building)]
+  expect grouped(both_sharmas("{before}Apartment {wing}, MG Road", "")) == ["0 1 shared_building"]
 }
 
 test "a shared area's label is never a flat's, whatever word comes before it" (label: Label) {
@@ -319,7 +285,7 @@ test "a shared area's label is never a flat's, whatever word comes before it" (l
     ("{text} No. 12, T Nagar, Sector 5", ""),
   )
 
-  expect doubts_about_sharmas(street, unit) == [some(Doubt.shared_building)]
+  expect grouped(both_sharmas(street, unit)) == ["0 1 shared_building"]
 }
 
 test "a flat confirms a family if the area after it has its own label" (flat: Label, own: Label) {
@@ -334,7 +300,7 @@ test "a flat confirms a family if the area after it has its own label" (flat: La
   )
 
   if unit.size > 60 { return }  // The server refuses such a unit.
-  expect doubts_about_sharmas(street, unit) == [none]
+  expect grouped(both_sharmas(street, unit)) == merged
 }
 
 test "a flat confirms a family, however its building is written" (
@@ -344,7 +310,7 @@ test "a flat confirms a family, however its building is written" (
   (line, flat) = (building.text(), "{each("Flat", "Apt.")} {label.text()}")
   (street, unit) = each((line, flat), ("{flat}, {line}", ""), ("{line}, {flat}", ""))
   if street.size > 200 { return }  // The server refuses such a line.
-  expect doubts_about_sharmas(street, unit) == [none]
+  expect grouped(both_sharmas(street, unit)) == merged
 }
 
 // The same, but with 12 as the line's first number.
@@ -363,7 +329,7 @@ test "no way of writing its building gets a family a second group" (a: Building,
   )
 
   family = [to("Ann Rao", line, unit), to(each("Ann Rao", "Bo Rao"), other_street, other_unit)]
-  expect groups_for(family).size == 1
+  expect grouped(family).size == 1
 }
 
 test "what may be a flat is linked with that flat, and isn't confirmed" (label: Label) {
@@ -372,7 +338,7 @@ test "what may be a flat is linked with that flat, and isn't confirmed" (label: 
     each("12 Broadway Apt {mark}", "Lotus Apartment {mark}, 12 Broadway", "12 Broadway #{mark}")
 
   family = [to("Ann Rao", "12 Broadway", mark), to("Bo Rao", street)]
-  expect groups_for(family).map(group => group.doubt is not none) == [true]
+  expect grouped(family).size == 1 and grouped(family) != merged
 }
 
 test "a room and an area that swap labels aren't one home" (area: Area, a: Label, b: Label) {
@@ -381,12 +347,9 @@ test "a room and an area that swap labels aren't one home" (area: Area, a: Label
   // Punctuation beside a letter means nothing, so "1B/2" and "1/B2" are one label.
   if address.normalize("", one, "1") == address.normalize("", other, "1") { return }
 
-  sharmas = [
-    to("Amit Sharma", "9 Hill Road, Room {one}, {name} #{other}"),
-    to("Neha Sharma", "9 Hill Road, {name} #{one}, Room {other}"),
-  ]
-
-  expect groups_for(sharmas).all(group => group.entries.size == 1 or group.doubt is not none)
+  amits = "9 Hill Road, Room {one}, {name} #{other}"
+  nehas = "9 Hill Road, {name} #{one}, Room {other}"
+  expect grouped(sharmas((amits, ""), (nehas, ""))) != merged
 }
 
 test "a flat that's in both the unit and the street counts once" (area: Area, label: Label) {
@@ -394,16 +357,12 @@ test "a flat that's in both the unit and the street counts once" (area: Area, la
   unit = each(flat, "{area.text()} 5, {flat}", "{flat}, 2nd Floor", "{flat}, Room 1/2/3")
   street = each("{flat}, 9 Hill Road", "9 Hill Road {flat}", "9 Hill Road #{label.text()}")
   family = [to("Ann Rao", "9 Hill Road", unit), to("Bo Rao", street, unit)]
-  expect groups_for(family).map(group => group.doubt) == [none]
+  expect grouped(family) == merged
 }
 
 test "a flat isn't mistaken for a block or a floor that has its number" {
   unit = each("Block 2, Floor 3", "Hall #2, Floor 3")
-  neighbors = [
-    to("Amit Sharma", "Flat 2, 9 Hill Road", unit),
-    to("Neha Sharma", "Flat 3, 9 Hill Road", unit),
-  ]
-  expect groups_for(neighbors).size == 2
+  expect grouped(sharmas(("Flat 2, 9 Hill Road", unit), ("Flat 3, 9 Hill Road", unit))) == apart
 }
 
 test "a flat confirms a family with no comma, if it follows a street or a block" (label: Label) {
@@ -415,30 +374,17 @@ test "a flat confirms a family with no comma, if it follows a street or a block"
     ("9 Hill Road", "2nd Floor {flat}"),
   )
 
-  expect doubts_about_sharmas(street, unit) == [none]
+  expect grouped(both_sharmas(street, unit)) == merged
 }
 
 test "one entry that names no flat sends its group to a reviewer" {
   // These normalize to the same unit.
   (first, second) = each(("Hall Room 5", "Hall 5"), ("Hall 5", "Hall Room 5"))
-  sharmas = [to("Amit Sharma", "9 Hill Road", first), to("Neha Sharma", "9 Hill Road", second)]
-  expect groups_for(sharmas).map(group => group.doubt) == [some(Doubt.shared_building)]
+  expect grouped(sharmas(("9 Hill Road", first), ("9 Hill Road", second)))
+    == ["0 1 shared_building"]
 }
 
 // ## Telling homes apart
-
-// A street line and a unit.
-type Place = (Text, Text)
-
-// Whether two entries are "merged" or "apart" with no review, or else why they wait for one.
-fn outcome(a: Delivery, b: Delivery) -> Text {
-  [group] = groups_for([a, b]) else return "apart"
-  group.doubt?.name else "merged"
-}
-
-fn sharmas_at(amits: Place, nehas: Place) -> Text {
-  outcome(to("Amit Sharma", amits.0, amits.1), to("Neha Sharma", nehas.0, nehas.1))
-}
 
 test "homes that are written with the same letters and numbers aren't merged" {
   (one, other): (Place, Place) = each(
@@ -451,9 +397,9 @@ test "homes that are written with the same letters and numbers aren't merged" {
     (("12 MG Road", "2 Flat, Room 1"), ("12 MG Road", "2 Room, Flat 1")),
   )
 
-  expect sharmas_at(one, other) != "merged"
-  expect outcome(to("Ann Rao", one.0, one.1), to("Ann Rao", other.0, other.1))
-    == "several_addresses"
+  expect grouped(sharmas(one, other)) != merged
+  expect grouped([to("Ann Rao", one.0, one.1), to("Ann Rao", other.0, other.1)])
+    == ["0 1 several_addresses"]
 }
 
 // Each field is a label. `room` is inside `flat`, and is empty if the flat isn't divided.
@@ -503,7 +449,7 @@ test "nobody is merged with someone who wrote another house, block, flat or room
       location = copy address.normalize(place.0, place.1, "560001").location()
       for (other_door, other) in by_location.get_or_insert(location, []) {
         if other_door == door { continue }
-        expect (place, other, sharmas_at(place, other)) != (place, other, "merged")
+        expect (place, other, grouped(sharmas(place, other))) != (place, other, merged)
       }
 
       by_location.get_or_insert(location, []).push((door, place))
@@ -527,7 +473,7 @@ test "the spaces, hyphens and words in a home's address don't keep its family fr
   unit = "Block {block.respelled(between)}{comma} {each("Flat No.", "Room", "Unit")} "
     + flat.respelled(between)
   usual = ("{house.text()} MG Road", "Block {block.text()}, Flat {flat.text()}")
-  expect sharmas_at(usual, (road, unit)) == "merged"
+  expect grouped(sharmas(usual, (road, unit))) == merged
 }
 
 test "a flat's usual spellings are merged" {
@@ -544,7 +490,7 @@ test "a flat's usual spellings are merged" {
     ("Lotus Apartment, Flat 4", "Lotus, Apt 4"),
   )
 
-  expect sharmas_at(("12 MG Road", one), ("12 MG Road", other)) == "merged"
+  expect grouped(sharmas(("12 MG Road", one), ("12 MG Road", other))) == merged
 }
 
 test "a house's usual spellings are merged" {
@@ -557,7 +503,7 @@ test "a house's usual spellings are merged" {
     ("12 Lotus Apartments, M G Road", "Lotus Apartments, 12 M G Road"),
   )
 
-  expect sharmas_at((one, "Flat 4"), (other, "4")) == "merged"
+  expect grouped(sharmas((one, "Flat 4"), (other, "4"))) == merged
 }
 
 // ## Repeating a flat
@@ -570,11 +516,12 @@ test "a family is one group if one of them repeats the flat in the street line" 
     ("4B, 2nd Floor", "12 MG Road, Flat 4B"),
   )
 
-  expect sharmas_at(("12 MG Road", unit), (street, unit)) != "apart"
+  expect grouped(sharmas(("12 MG Road", unit), (street, unit))) != apart
 }
 
-expect sharmas_at(("12 MG Road", "Flat 4B, Block A"), ("Flat 4B, 12 MG Road", "Flat 4B, Block A"))
-  == "merged"
+expect grouped(
+  sharmas(("12 MG Road", "Flat 4B, Block A"), ("Flat 4B, 12 MG Road", "Flat 4B, Block A"))
+) == merged
 
 // Ways to write a unit whose flat is FLAT.
 const units_with_a_flat: List<Text> = [
@@ -618,19 +565,19 @@ test "repeating the unit's flat in any street line never parts a family" (
   (unit, street) = (each(units_with_a_flat).replace("FLAT", flat), each(streets_with_a_flat))
   repeated = street.replace("FLAT", flat).replace("LINE", line)
   if repeated.size > 200 { return }  // The server refuses such a line.
-  expect (line, repeated, unit, sharmas_at((line, unit), (repeated, unit)))
-    != (line, repeated, unit, "apart")
+  expect (line, repeated, unit, grouped(sharmas((line, unit), (repeated, unit))))
+    != (line, repeated, unit, apart)
 }
 
-test "nor does running the flat into the house number" (label: Label) {
+test "running the unit's flat into the house number never parts a family" (label: Label) {
   unit = each(units_with_a_flat).replace("FLAT", label.text())
   street = "Flat {label.text()}{each("/", "-")}12 MG Road"
-  expect sharmas_at(("12 MG Road", unit), (street, unit)) != "apart"
+  expect grouped(sharmas(("12 MG Road", unit), (street, unit))) != apart
 }
 
 test "a flat that has the number of the unit's room sends a family to a reviewer" {
-  expect sharmas_at(("12 MG Road", "Room 4"), ("Flat 4, 12 MG Road", "Room 4"))
-    == "several_addresses"
+  expect grouped(sharmas(("12 MG Road", "Room 4"), ("Flat 4, 12 MG Road", "Room 4")))
+    == ["0 1 several_addresses"]
 }
 
 // README.md gives these limits.
@@ -640,7 +587,7 @@ test "a repeated flat escapes behind another number, or if it reads as a hostel'
     ("12 MG Road", "Flat 12, 12 MG Road", "Hostel 12"),
   )
 
-  expect sharmas_at((line, unit), (repeated, unit)) == "apart"
+  expect grouped(sharmas((line, unit), (repeated, unit))) == apart
 }
 
 test "no block's label links neighbors in different flats" (area: Area) {
@@ -650,19 +597,21 @@ test "no block's label links neighbors in different flats" (area: Area) {
 
   unit = each("{area.text()} {block}", "{block} {area.text()}", "Tower 4, A Wing")
   street = each("Flat FLAT, 12 MG Road", "12 MG Road, Flat FLAT")
-  expect sharmas_at((street.replace("FLAT", one), unit), (street.replace("FLAT", other), unit))
-    == "apart"
+  expect grouped(
+    sharmas((street.replace("FLAT", one), unit), (street.replace("FLAT", other), unit))
+  ) == apart
 }
 
 test "neighbors who give only their block as their unit stay apart" {
   (unit, one, other) = each(("Block A", "4B", "5C"), ("Block 4", "4", "5"))
-  expect sharmas_at(("Flat {one}, 12 MG Road", unit), ("Flat {other}, 12 MG Road", unit)) == "apart"
+  expect grouped(sharmas(("Flat {one}, 12 MG Road", unit), ("Flat {other}, 12 MG Road", unit)))
+    == apart
 }
 
 // ## Names with something added
 
-fn in_suite(one: Str, other: Str) -> Text {
-  outcome(to(one, "12 MG Road", "Suite 200"), to(other, "12 MG Road", "Suite 200"))
+fn in_one_suite(names: [Str]) -> List<Form> {
+  names.map(name => to(name, "12 MG Road", "Suite 200"))
 }
 
 test "colleagues and roommates aren't taken for a family" {
@@ -673,11 +622,11 @@ test "colleagues and roommates aren't taken for a family" {
     ("Ann Rao", "Bo Shah C/O Rao"),
   )
 
-  expect in_suite(ann, bo) == "different_names"
+  expect grouped(in_one_suite([ann, bo])) == ["0 1 different_names"]
 }
 
-expect in_suite("Ann Rao", "Dr. Bo Rao") == "merged"
-expect in_suite("Wang Wei", "Li Wei") == "merged"  // README.md gives this limit.
+expect grouped(in_one_suite(["Ann Rao", "Dr. Bo Rao"])) == merged
+expect grouped(in_one_suite(["Wang Wei", "Li Wei"])) == merged  // README.md gives this limit.
 
 test "one name with anything added sends a whole family to a reviewer" (
   before: Text,
@@ -690,23 +639,24 @@ test "one name with anything added sends a whole family to a reviewer" (
   names = List.filled(ahead + 1, copy "Ann Rao") + List.filled(behind, copy "Bo Rao")
   var family = names.map(name => to(name, "12 MG Road", "Suite 200"))
   family.insert(each(0, ahead + 1), to(added, "12 MG Road", "Suite 200"))
-  expect groups_for(family).map(group => group.doubt) == [some(Doubt.different_names)]
+  everyone = List.filled_by(family.size, at => "{at}").join(" ")
+  expect grouped(family) == ["{everyone} different_names"]
 }
 
 test "no other punctuation keeps a family from being merged" (drawn: Text) {
   plain = drawn.bytes.filter(b => b.is_letter() or b is ' ' | '.' | '-' | '\'' | '&' | '[' | ';')
   name = "{plain.utf8_lossy().first_bytes(80)} {each("", "Co", "S/O", "C.O.")} Rao"
-  expect in_suite("Ann Rao", name) == "merged"
+  expect grouped(in_one_suite(["Ann Rao", name])) == merged
 }
 
 test "a firm's name changes only a group that its address would confirm" {
   ann = to("Ann Rao, Acme Ltd", "12 MG Road", "Suite 200")
   bo = to("Bo Shah, Acme Ltd", "12 MG Road", "Suite 200")
-  expect groups_of([clues_at(0, ann, "x"), clues_at(1, bo, "x")]).map(it => it.doubt) == [none]
-  expect outcome(ann, Delivery { ..bo, unit: "Suite 300" }) == "apart"
-  expect outcome(ann, Delivery { ..bo, street: "12 Gandhi Road" }) == "several_addresses"
-  expect outcome(Delivery { ..ann, unit: "" }, Delivery { ..bo, unit: "" }) == "shared_building"
-  expect groups_for(List.filled(9, ann)).map(it => it.doubt) == [some(Doubt.crowded_unit)]
+  expect grouped([paid_by("x", ann), paid_by("x", bo)]) == merged
+  expect grouped([ann, Form { ..bo, unit: "Suite 300" }]) == apart
+  expect grouped([ann, Form { ..bo, street: "12 Gandhi Road" }]) == ["0 1 several_addresses"]
+  expect grouped([Form { ..ann, unit: "" }, Form { ..bo, unit: "" }]) == ["0 1 shared_building"]
+  expect grouped(List.filled(9, ann)) == ["0 1 2 3 4 5 6 7 8 crowded_unit"]
 }
 
 // ## A plain model
@@ -725,19 +675,19 @@ type Few = Int where 0 <= it <= 3
 data Home { postcode: Bool, street: Bool, house: Few, flat: Few, is_flat_in_street: Bool }
 data Pick { person: Person, home: Home, card: Few, bank: Few }
 
-fn Pick.clues(self, at: Int) -> Clues {
+fn Pick.form(self) -> Form {
   home = @home
   flat: Text = if home.flat == 0 { "" } else { "Flat {home.flat}" }
   house: Text = if home.house == 0 { "" } else { "{home.house}" }
   street = "{house} {if home.street { "Elm St" } else { "Oak Road" }}"
   postcode = if home.postcode { "560001" } else { "560002" }
-  delivery = if home.is_flat_in_street {
+  form = if home.is_flat_in_street {
     to(@person.written, "{flat}, {street}", "", postcode)
   } else {
     to(@person.written, street, flat, postcode)
   }
 
-  clues_at(at, delivery, "{@bank}-{@card}")
+  paid_by("{@bank}-{@card}", form)
 }
 
 fn Home.unit_field(self) -> Few {
@@ -774,7 +724,7 @@ test "two entries are in one group just when the model links them" (a: Pick, b: 
     },
   }
 
-  expect (groups_of([a.clues(0), other.clues(1)]).size == 1) == are_linked(a, other)
+  expect (grouped([a.form(), other.form()]).size == 1) == are_linked(a, other)
 }
 
 // The slow way to find all that an entry is linked with, in order.
@@ -793,7 +743,7 @@ fn reached_from(start: Int, picks: [Pick]) -> List<Int> {
 
 test "the groups and their payers match a plain search" (picks: List<Pick>) {
   var seen = List<Int>()
-  for group in groups_of(List.filled_by(picks.size, at => picks[at].clues(at))) {
+  for group in groups_of(clues(picks.map(pick => pick.form()))) {
     members = group.entries.map(each => each.id.to_int() else panic("an id is a position"))
     expect members == reached_from(members[0], picks)
     for at, payer in group.payers() {

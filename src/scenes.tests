@@ -77,13 +77,15 @@ pub data Form {
 
 data FormBody is Json { ranking: List<Text>, delivery: Delivery, payment: Text }
 
-pub fn Form.body(self) -> Text {
+pub fn Form.delivery(self) -> Delivery {
   street = @street else "1 {@name} Road"
-  json.encode(FormBody {
-    ranking: @ranking,
-    delivery: Delivery { recipient: @name, street, unit: @unit, town: "Pune", postcode: @postcode },
-    payment: "card-of-{@card else @name.replace(" ", "-")}",
-  })
+  Delivery { recipient: @name, street, unit: @unit, town: "Pune", postcode: @postcode }
+}
+
+pub fn Form.payment(self) -> Text { "card-of-{@card else @name.replace(" ", "-")}" }
+
+pub fn Form.body(self) -> Text {
+  json.encode(FormBody { ranking: @ranking, delivery: @delivery(), payment: @payment() })
 }
 
 // Enters the sale from a new account.
