@@ -1,14 +1,9 @@
 import tasks
 import server/scenarios { anonymous }
+import ./grouping/helpers { closed_sale, decide, doubts, sizes_once_frozen }
 import ./scenes {
-  Form, announce, close, decision, enter, enter_hostel, entry_id, log_in, wait_for_phase,
-  with_server,
-}
-
-// How many entries each household has, in the order of their first entries.
-fn sizes(sale: Str) -> List<Int> {
-  roster = anonymous().get("{sale}/households")
-  List.filled_by(roster.int_at("items.size"), at => roster.int_at("items.{at}.entries"))
+  Form, announce, close, decision, enter, enter_hostel, entry_id, household_sizes, log_in,
+  wait_for_phase, with_server,
 }
 
 test "groups freeze once all are decided, and then no decision changes" with scenarios {
@@ -31,7 +26,7 @@ test "groups freeze once all are decided, and then no decision changes" with sce
 
     scenes.freeze(olga, sale)
     expect olga.put(group, decision("one_household")).status() == 409
-    expect sizes(sale) == [1, 1, 2, 3]
+    expect household_sizes(sale) == [1, 1, 2, 3]
   })
 }
 
@@ -52,39 +47,9 @@ test "a decision that races with the freeze either counts or is refused" with sc
 
     expect frozen == 202
     wait_for_phase(sale, "frozen")
-    expect (merged == 200 and sizes(sale) == [4]) or (merged == 409 and sizes(sale) == [1, 1, 2])
+    expect (merged == 200 and household_sizes(sale) == [4])
+      or (merged == 409 and household_sizes(sale) == [1, 1, 2])
   })
-}
-
-// Closes a new sale, in which each form has an account and, unless it names one, a card of its own.
-// Returns the sale's path and its entries' ids.
-fn closed_sale(forms: List<Form>) -> (Text, List<Text>) {
-  sale = announce(log_in("olga"))
-  ids = List.filled_by(forms.size, at => {
-    form = Form { ..forms[at], card: forms[at].card else "{at}" }
-    entry_id(sale, enter(sale, "shopper{at}", form))
-  })
-
-  close(sale)
-  (sale, ids)
-}
-
-// Describes each doubtful group, as in "2 shared_building".
-fn doubts(sale: Str) -> List<Text> {
-  list = log_in("olga").get("{sale}/reviews")
-  List.filled_by(list.int_at("items.size"), at => {
-    "{list.int_at("items.{at}.entries")} {list.text_at("items.{at}.doubt")}"
-  })
-}
-
-fn decide(sale: Str, group_id: Str, verdict: Str, together: List<List<Text>> = []) {
-  expect log_in("olga").put("{sale}/reviews/{group_id}", decision(verdict, together)).status()
-    == 200
-}
-
-fn sizes_once_frozen(sale: Str) -> List<Int> {
-  scenes.freeze(log_in("olga"), sale)
-  sizes(sale)
 }
 
 fn ann_five_ways(card: Text?) -> List<Form> {

@@ -1,6 +1,7 @@
 import ./grouping/helpers {
   Place, apart, both_sharmas, clues, grouped, merged, paid_by, sharmas, to,
 }
+import ./grouping/samples { Area, Building, Few, Label, Number, Sign }
 import ./scenes { Form }
 
 test "one card is one household, wherever it's sent" {
@@ -67,7 +68,6 @@ table Phrase | text: Str {
 }
 
 type Phrases = List<Phrase> where it.size <= 2
-type Sign = Int where 0 <= it <= 3
 data Wording { before: Phrases, sign: Sign, after: Phrases, free_text: Text }
 
 fn parts(phrases: [Phrase]) -> Text { phrases.map(phrase => "{phrase.text}, ").join("") }
@@ -111,42 +111,6 @@ test "no street line gets a name, unit and postcode a second group" (
 
 // ## Naming a flat
 
-// One letter, or one or two numbers with or without single letters beside them.
-type Label = letter(Letter) | numbers(Number, Number?)
-data Number { before: Letter?, value: Positive, after: Letter?, has_hyphens: Bool }
-type Positive = Int where 1 <= it <= 9_999
-type Letter = Int where 0 <= it <= 3
-
-fn letter_text(letter: Letter) -> Str { ["B", "h", "É", "ब"][letter] }
-
-fn Number.text(self) -> Text {
-  var pieces: List<Text> = ["{@value}"]
-  if @before is some(letter) { pieces.insert(0, letter_text(letter)) }
-  if @after is some(letter) { pieces.push(letter_text(letter)) }
-  pieces.join(if @has_hyphens { "-" } else { "" })
-}
-
-fn Label.text(self) -> Text {
-  match self {
-    :letter(letter) => letter_text(letter)
-    :numbers(first, none) => first.text()
-    :numbers(first, some(second)) => "{first.text()}/{second.text()}"
-  }
-}
-
-// Something that many homes share. Its name can be any word, so no list of them would pass.
-type Area = block | hall | hostel | initials | made_up(u16)
-
-fn Area.text(self) -> Text {
-  match self {
-    :block => "Block"
-    :hall => "Hall"
-    :hostel => "I.I.T. Hostel"
-    :initials => "P.G. Annex"
-    :made_up(n) => "Zo{Int(n).to_radix(36, 1).bytes.filter(b => b.is_letter()).utf8_lossy()}"
-  }
-}
-
 test "naming a shared area never merges strangers" (area: Area, label: Label) {
   (name, mark) = (area.text(), label.text())
   text = each(
@@ -187,45 +151,6 @@ test "a unit that's only a label confirms a family" (label: Label) {
   )
 
   expect grouped(both_sharmas(street, unit)) == merged
-}
-
-// Something in a street line that a whole building, or a part of it, has in common.
-type Shared = named(Area, Suffix) | labeled(Area, Label) | wing(Label) | floor | cross_road
-
-table Suffix | text: Str {
-  apartment  | "Apartment"
-  apt        | "Apt."
-  plural     | "Apartments"
-  tower      | "Tower Apartment"
-  initials   | "S.K. Apartment"
-  second     | "Apartment 2"
-}
-
-fn Shared.text(self) -> Text {
-  match self {
-    :named(area, suffix) => "{area.text()} {suffix.text}"
-    :labeled(area, label) => "{area.text()} {label.text()}"
-    :wing(label) => "{label.text()} Wing"
-    :floor => "2nd Floor"
-    :cross_road => "4th Cross Road"
-  }
-}
-
-type SharedParts = List<Shared> where it.size <= 2
-data Building { before: SharedParts, sign: Sign, road: Few, after: SharedParts, gaps: [Few; 6] }
-
-// A street line for house 12 that says nothing of a flat.
-fn Building.text(self) -> Text {
-  house = ["12", "No. 12", "#12", "House No 12"][@sign]
-  road = ["MG Road", "M G Road", "J P Nagar", "T. Nagar"][@road]
-  pieces = @before.map(it => it.text()) + [house, road] + @after.map(it => it.text())
-  var line = ""
-  for at, piece in pieces {
-    if at > 0 { line.add([" ", ", ", " - ", "\n"][@gaps[at]]) }
-    line.add(piece)
-  }
-
-  line
 }
 
 test "no way of writing a building's address merges strangers" (building: Building) {
@@ -313,14 +238,14 @@ test "a flat confirms a family, however its building is written" (
   expect grouped(both_sharmas(street, unit)) == merged
 }
 
-// The same, but with 12 as the line's first number.
-fn Building.with_house_first(self) -> Text {
-  before = @before.filter(it => not it.text().bytes.any(b => b.is_digit()))
-  Building { ..self, before }.text()
+// The building's street line, with 12 as its first number.
+fn with_house_first(building: Building) -> Text {
+  before = building.before.filter(it => not it.text().bytes.any(b => b.is_digit()))
+  Building { ..building, before }.text()
 }
 
 test "no way of writing its building gets a family a second group" (a: Building, b: Building) {
-  (line, other) = (a.with_house_first(), b.with_house_first())
+  (line, other) = (with_house_first(a), with_house_first(b))
   (unit, other_street, other_unit): (Text, Text, Text) = each(
     ("", other, ""),
     ("4B", other, "4B"),
@@ -455,12 +380,6 @@ test "nobody is merged with someone who wrote another house, block, flat or room
       by_location.get_or_insert(location, []).push((door, place))
     }
   }
-}
-
-// A label as people also write it: "4B" as "04-b" or "4 B".
-fn Number.respelled(self, between: Str) -> Text {
-  plain = Number { ..self, has_hyphens: true }.text()
-  plain.replace("{@value}", "0{@value}").replace("-", between).lower_ascii()
 }
 
 test "the spaces, hyphens and words in a home's address don't keep its family from being merged" (
@@ -671,7 +590,6 @@ table Person | written: Str | full: Str | family: Str {
 }
 
 // There are few of each, so that entries often overlap. A house or a flat that's 0 is left out.
-type Few = Int where 0 <= it <= 3
 data Home { postcode: Bool, street: Bool, house: Few, flat: Few, is_flat_in_street: Bool }
 data Pick { person: Person, home: Home, card: Few, bank: Few }
 

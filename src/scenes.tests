@@ -125,6 +125,12 @@ pub fn freeze(organizer: TestClient, sale: Str) {
   wait_for_phase(sale, "frozen")
 }
 
+// How many entries each household has, in the order of their first entries.
+pub fn household_sizes(sale: Str) -> List<Int> {
+  roster = anonymous().get("{sale}/households")
+  List.filled_by(roster.int_at("items.size"), at => roster.int_at("items.{at}.entries"))
+}
+
 pub fn draw(organizer: TestClient, sale: Str) {
   expect organizer.post("{sale}/draw", "").status() == 202
   expect becomes_true(5m, () => anonymous().get("{sale}/draw").status() == 200)

@@ -1,7 +1,9 @@
 // How the tests of grouping make entries, and ask what became of them.
 import ../entry { Entry }
 import ../grouping { Clues, clues_of, groups_of }
-import ../scenes { Form }
+import ../scenes {
+  Form, announce, close, decision, enter, entry_id, freeze, household_sizes, log_in,
+}
 
 pub fn to(name: Str, street: Str, unit: Str = "", postcode: Str = "560001") -> Form {
   Form { name, street, unit, postcode }
@@ -46,3 +48,33 @@ pub fn grouped(forms: [Form]) -> List<Text> {
 // What `grouped` says of two entries that need no reviewer.
 pub const merged: List<Text> = ["0 1 confirmed"]
 pub const apart: List<Text> = ["0 confirmed", "1 confirmed"]
+
+// ## The same on a server, where a reviewer can then decide
+
+// Closes a new sale, in which each form has an account and, unless it names one, a card of its own.
+// Returns the sale's path and its entries' ids.
+pub fn closed_sale(forms: List<Form>) -> (Text, List<Text>) {
+  sale = announce(log_in("olga"))
+  paid = with_cards(forms)
+  ids = List.filled_by(paid.size, at => entry_id(sale, enter(sale, "shopper{at}", paid[at])))
+  close(sale)
+  (sale, ids)
+}
+
+// Describes each group in the list of reviews by its size and its doubt, as in "2 shared_building".
+pub fn doubts(sale: Str) -> List<Text> {
+  list = log_in("olga").get("{sale}/reviews")
+  List.filled_by(list.int_at("items.size"), at => {
+    "{list.int_at("items.{at}.entries")} {list.text_at("items.{at}.doubt")}"
+  })
+}
+
+pub fn decide(sale: Str, group_id: Str, verdict: Str, together: List<List<Text>> = []) {
+  expect log_in("olga").put("{sale}/reviews/{group_id}", decision(verdict, together)).status()
+    == 200
+}
+
+pub fn sizes_once_frozen(sale: Str) -> List<Int> {
+  freeze(log_in("olga"), sale)
+  household_sizes(sale)
+}
