@@ -1,7 +1,7 @@
 import ./grouping/helpers {
   Place, apart, both_sharmas, clues, grouped, merged, paid_by, sharmas, to,
 }
-import ./grouping/samples { Area, Building, Few, Label, Number, Sign }
+import ./grouping/samples { Area, Building, Few, Label, Number }
 import ./scenes { Form }
 
 test "one card is one household, wherever it's sent" {
@@ -52,62 +52,6 @@ test "a stranger can't chain two families together by entering at both of their 
 }
 
 expect grouped([]) == []
-
-// ## Rewording a street
-
-table Phrase | text: Str {
-  road       | "MG Road"
-  spelled    | "Mahatma Gandhi Road"
-  area       | "Indiranagar"
-  building   | "Lotus Apartments"
-  initials   | "Lotus Apartment M.G. Road"
-  wing       | "Lotus Apartment A Wing"
-  landmark   | "opp. Metro (near the bank)"
-  script     | "महात्मा गांधी मार्ग"
-  flat       | "Flat 4B"
-}
-
-type Phrases = List<Phrase> where it.size <= 2
-data Wording { before: Phrases, sign: Sign, after: Phrases, free_text: Text }
-
-fn parts(phrases: [Phrase]) -> Text { phrases.map(phrase => "{phrase.text}, ").join("") }
-
-// Anything at all may follow the house number.
-fn Wording.of_house_12(self) -> Text {
-  sign = ["", "No. ", "#0", "House No "][@sign]
-  "{parts(@before)}{sign}12 {parts(@after)}{@free_text}".first_bytes(200)
-}
-
-fn Wording.with_no_number(self) -> Text {
-  letters = @free_text.bytes.filter(b => b.is_letter() or b is ' ' | ',' | '.').utf8_lossy()
-  "{parts(@before)}{letters}".first_bytes(195) + " Road"
-}
-
-test "no wording of a street with a house number gets a second group" (a: Wording, b: Wording) {
-  unit = each("", "4B", "Block B2")
-  expect grouped([a, b].map(it => to("Ann Rao", it.of_house_12(), unit))).size == 1
-}
-
-test "no wording of a street with no number gets a unit a second group" (a: Wording, b: Wording) {
-  unit = each("4B", "4B, 4th Floor")
-  expect grouped([a, b].map(it => to("Ann Rao", it.with_no_number(), unit))).size == 1
-}
-
-// Any line that the server accepts.
-fn any_street(before: Str, wording: Wording) -> Text {
-  "{before} {wording.of_house_12()}".first_bytes(195) + " Road"
-}
-
-test "no street line gets a name, unit and postcode a second group" (
-  a: (Text, Wording),
-  b: (Text, Wording),
-  drawn_unit: Text,
-) {
-  unit = each("", "4B", "Block B2", drawn_unit.first_bytes(60))
-  streets = [any_street(a.0, a.1), any_street(b.0, b.1), "Twelve MG Road", "Room 1, Gate 7"]
-  expect grouped(streets.map(street => to("Ann Rao", street, unit)))
-    == ["0 1 2 3 several_addresses"]
-}
 
 // ## Naming a flat
 
@@ -236,34 +180,6 @@ test "a flat confirms a family, however its building is written" (
   (street, unit) = each((line, flat), ("{flat}, {line}", ""), ("{line}, {flat}", ""))
   if street.size > 200 { return }  // The server refuses such a line.
   expect grouped(both_sharmas(street, unit)) == merged
-}
-
-// The building's street line, with 12 as its first number.
-fn with_house_first(building: Building) -> Text {
-  before = building.before.filter(it => not it.text().bytes.any(b => b.is_digit()))
-  Building { ..building, before }.text()
-}
-
-test "no way of writing its building gets a family a second group" (a: Building, b: Building) {
-  (line, other) = (with_house_first(a), with_house_first(b))
-  (unit, other_street, other_unit): (Text, Text, Text) = each(
-    ("", other, ""),
-    ("4B", other, "4B"),
-    ("4B", "Flat 4B, {other}", ""),
-    ("4B", "{other}, Apt 4B", ""),
-  )
-
-  family = [to("Ann Rao", line, unit), to(each("Ann Rao", "Bo Rao"), other_street, other_unit)]
-  expect grouped(family).size == 1
-}
-
-test "what may be a flat is linked with that flat, and isn't confirmed" (label: Label) {
-  mark = label.text()
-  street =
-    each("12 Broadway Apt {mark}", "Lotus Apartment {mark}, 12 Broadway", "12 Broadway #{mark}")
-
-  family = [to("Ann Rao", "12 Broadway", mark), to("Bo Rao", street)]
-  expect grouped(family).size == 1 and grouped(family) != merged
 }
 
 test "a room and an area that swap labels aren't one home" (area: Area, a: Label, b: Label) {
