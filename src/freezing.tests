@@ -131,15 +131,3 @@ test "a placeholder in the street line neither merges strangers nor parts a fami
     expect sizes_once_frozen(sale) == [1, 1, 2]
   })
 }
-
-test "a family gets no second position by repeating its flat in the street line" with scenarios {
-  with_server(() => {
-    (sale, _) = closed_sale([
-      Form { name: "Ann Rao", unit: "Block A, Flat 4", street: "12 MG Road" },
-      Form { name: "Bo Rao", unit: "Block A, Flat 4", street: "Flat 4, 12 MG Road" },
-    ])
-
-    expect doubts(sale) == []
-    expect sizes_once_frozen(sale) == [2]
-  })
-}

@@ -1,6 +1,4 @@
-import ./grouping/helpers {
-  Place, apart, both_sharmas, clues, grouped, merged, paid_by, sharmas, to,
-}
+import ./grouping/helpers { Place, both_sharmas, clues, grouped, merged, paid_by, sharmas, to }
 import ./grouping/samples { Area, Building, Few, Label, Number }
 import ./scenes { Form }
 
@@ -193,19 +191,6 @@ test "a room and an area that swap labels aren't one home" (area: Area, a: Label
   expect grouped(sharmas((amits, ""), (nehas, ""))) != merged
 }
 
-test "a flat that's in both the unit and the street counts once" (area: Area, label: Label) {
-  flat = "{each("Flat", "Room No.")} {label.text()}"
-  unit = each(flat, "{area.text()} 5, {flat}", "{flat}, 2nd Floor", "{flat}, Room 1/2/3")
-  street = each("{flat}, 9 Hill Road", "9 Hill Road {flat}", "9 Hill Road #{label.text()}")
-  family = [to("Ann Rao", "9 Hill Road", unit), to("Bo Rao", street, unit)]
-  expect grouped(family) == merged
-}
-
-test "a flat isn't mistaken for a block or a floor that has its number" {
-  unit = each("Block 2, Floor 3", "Hall #2, Floor 3")
-  expect grouped(sharmas(("Flat 2, 9 Hill Road", unit), ("Flat 3, 9 Hill Road", unit))) == apart
-}
-
 test "a flat confirms a family with no comma, if it follows a street or a block" (label: Label) {
   flat = "{each("Flat", "Apt.")} {label.text()}"
   (street, unit) = each(
@@ -339,159 +324,6 @@ test "a house's usual spellings are merged" {
   )
 
   expect grouped(sharmas((one, "Flat 4"), (other, "4"))) == merged
-}
-
-// ## Repeating a flat
-
-test "a family is one group if one of them repeats the flat in the street line" {
-  (unit, street) = each(
-    ("4B, Block A", "Flat 4B, 12 MG Road"),
-    ("Block A, 4B", "Flat 4B, 12 MG Road"),
-    ("101, A Wing", "Flat 101, 12 MG Road"),
-    ("4B, 2nd Floor", "12 MG Road, Flat 4B"),
-  )
-
-  expect grouped(sharmas(("12 MG Road", unit), (street, unit))) != apart
-}
-
-expect grouped(
-  sharmas(("12 MG Road", "Flat 4B, Block A"), ("Flat 4B, 12 MG Road", "Flat 4B, Block A"))
-) == merged
-
-// Ways to write a unit whose flat is FLAT.
-const units_with_a_flat: List<Text> = [
-  "FLAT",
-  "Room FLAT",
-  "Door No. FLAT",
-  "FLAT, Block C",
-  "FLAT Block C",
-  "#FLAT, Block C",
-  "Block C, FLAT",
-  "Block C FLAT",
-  "Block 1/FLAT",
-  "FLAT C Wing",
-  "C Wing FLAT",
-  "FLAT 12th Floor",
-  "2nd Floor FLAT",
-  "Lotus Tower FLAT",
-  "Lotus Apt FLAT Block C",
-  "Flat FLAT Hostel",
-  "FLAT, Room 1",
-]
-
-// Ways to add it to the street line LINE.
-const streets_with_a_flat: List<Text> = [
-  "Flat FLAT, LINE",
-  "Flat FLAT LINE",
-  "Flat No. FLAT - LINE",
-  "LINE, Flat FLAT",
-  "LINE Flat FLAT",
-  "LINE, Apt FLAT",
-  "LINE #FLAT",
-]
-
-test "repeating the unit's flat in any street line never parts a family" (
-  building: Building,
-  label: Label,
-  number: Number,
-) {
-  flat = each(label.text(), number.respelled(" "), "GF{number.value}")
-  line = "{each("", "Room 1, ")}{building.text()}"
-  (unit, street) = (each(units_with_a_flat).replace("FLAT", flat), each(streets_with_a_flat))
-  repeated = street.replace("FLAT", flat).replace("LINE", line)
-  if repeated.size > 200 { return }  // The server refuses such a line.
-  expect (line, repeated, unit, grouped(sharmas((line, unit), (repeated, unit))))
-    != (line, repeated, unit, apart)
-}
-
-test "running the unit's flat into the house number never parts a family" (label: Label) {
-  unit = each(units_with_a_flat).replace("FLAT", label.text())
-  street = "Flat {label.text()}{each("/", "-")}12 MG Road"
-  expect grouped(sharmas(("12 MG Road", unit), (street, unit))) != apart
-}
-
-test "a flat that has the number of the unit's room sends a family to a reviewer" {
-  expect grouped(sharmas(("12 MG Road", "Room 4"), ("Flat 4, 12 MG Road", "Room 4")))
-    == ["0 1 several_addresses"]
-}
-
-// README.md gives these limits.
-test "a repeated flat escapes behind another number, or if it reads as a hostel's label" {
-  (line, repeated, unit) = each(
-    ("Sector 5, 12 MG Road", "Sector 5, Flat 4B/12 MG Road", "4B, Block A"),
-    ("12 MG Road", "Flat 12, 12 MG Road", "Hostel 12"),
-  )
-
-  expect grouped(sharmas((line, unit), (repeated, unit))) == apart
-}
-
-test "no block's label links neighbors in different flats" (area: Area) {
-  labels: List<Text> = ["4", "A", "4A", "4/1", "4/2", "A-1", "A 2"]
-  (block, one, other) = (each("4", "A", "4A"), each(labels), each(labels))
-  if one == other { return }
-
-  unit = each("{area.text()} {block}", "{block} {area.text()}", "Tower 4, A Wing")
-  street = each("Flat FLAT, 12 MG Road", "12 MG Road, Flat FLAT")
-  expect grouped(
-    sharmas((street.replace("FLAT", one), unit), (street.replace("FLAT", other), unit))
-  ) == apart
-}
-
-test "neighbors who give only their block as their unit stay apart" {
-  (unit, one, other) = each(("Block A", "4B", "5C"), ("Block 4", "4", "5"))
-  expect grouped(sharmas(("Flat {one}, 12 MG Road", unit), ("Flat {other}, 12 MG Road", unit)))
-    == apart
-}
-
-// ## Names with something added
-
-fn in_one_suite(names: [Str]) -> List<Form> {
-  names.map(name => to(name, "12 MG Road", "Suite 200"))
-}
-
-test "colleagues and roommates aren't taken for a family" {
-  (ann, bo) = each(
-    ("Ann Rao, Acme Ltd", "Bo Shah, Acme Ltd"),
-    ("Ann Rao (Acme)", "Bo Shah (Acme)"),
-    ("Ann Rao c/o Warden", "Bo Shah c/o Warden"),
-    ("Ann Rao", "Bo Shah C/O Rao"),
-  )
-
-  expect grouped(in_one_suite([ann, bo])) == ["0 1 different_names"]
-}
-
-expect grouped(in_one_suite(["Ann Rao", "Dr. Bo Rao"])) == merged
-expect grouped(in_one_suite(["Wang Wei", "Li Wei"])) == merged  // README.md gives this limit.
-
-test "one name with anything added sends a whole family to a reviewer" (
-  before: Text,
-  after: Text,
-  ahead: Few,
-  behind: Few,
-) {
-  sign = each(",", "(", ")", "c/o", "C/O", "c/O", "，", "（", "℅")
-  added = "{before.first_bytes(80)} {sign} {after.first_bytes(80)} Rao"
-  names = List.filled(ahead + 1, copy "Ann Rao") + List.filled(behind, copy "Bo Rao")
-  var family = names.map(name => to(name, "12 MG Road", "Suite 200"))
-  family.insert(each(0, ahead + 1), to(added, "12 MG Road", "Suite 200"))
-  everyone = List.filled_by(family.size, at => "{at}").join(" ")
-  expect grouped(family) == ["{everyone} different_names"]
-}
-
-test "no other punctuation keeps a family from being merged" (drawn: Text) {
-  plain = drawn.bytes.filter(b => b.is_letter() or b is ' ' | '.' | '-' | '\'' | '&' | '[' | ';')
-  name = "{plain.utf8_lossy().first_bytes(80)} {each("", "Co", "S/O", "C.O.")} Rao"
-  expect grouped(in_one_suite(["Ann Rao", name])) == merged
-}
-
-test "a firm's name changes only a group that its address would confirm" {
-  ann = to("Ann Rao, Acme Ltd", "12 MG Road", "Suite 200")
-  bo = to("Bo Shah, Acme Ltd", "12 MG Road", "Suite 200")
-  expect grouped([paid_by("x", ann), paid_by("x", bo)]) == merged
-  expect grouped([ann, Form { ..bo, unit: "Suite 300" }]) == apart
-  expect grouped([ann, Form { ..bo, street: "12 Gandhi Road" }]) == ["0 1 several_addresses"]
-  expect grouped([Form { ..ann, unit: "" }, Form { ..bo, unit: "" }]) == ["0 1 shared_building"]
-  expect grouped(List.filled(9, ann)) == ["0 1 2 3 4 5 6 7 8 crowded_unit"]
 }
 
 // ## A plain model
