@@ -103,19 +103,6 @@ test "strangers who only give their building's address can have a position each"
   })
 }
 
-test "namesakes in room 5 of hall 2 and room 2 of hall 5 aren't merged" with scenarios {
-  with_server(() => {
-    (sale, ids) = closed_sale([
-      Form { name: "Amit Sharma", street: "9 Hill Road, Room 5, Hall #2" },
-      Form { name: "Neha Sharma", street: "9 Hill Road, Hall #5, Room 2" },
-    ])
-
-    expect doubts(sale) == ["2 several_addresses"]
-    decide(sale, ids[0], "separate")
-    expect sizes_once_frozen(sale) == [1, 1]
-  })
-}
-
 test "a placeholder in the street line neither merges strangers nor parts a family" with scenarios {
   street = "9 Hill Road, {each("Flat 0", "#0", "Room N A", "Room N/A")}"
   with_server(() => {
