@@ -1,5 +1,7 @@
-import ./grouping/helpers { Place, both_sharmas, clues, grouped, merged, paid_by, sharmas, to }
-import ./grouping/samples { Area, Building, Few, Label }
+// What makes a group, and a plain model of the links. Each rule about how an address or a name is
+// written has a file in grouping/.
+import ./grouping/helpers { clues, grouped, paid_by, to }
+import ./grouping/samples { Few }
 import ./scenes { Form }
 
 test "one card is one household, wherever it's sent" {
@@ -28,11 +30,6 @@ test "a hostel goes to a reviewer" {
     == ["0 1 different_names"]
 }
 
-test "namesakes who only name their block go to a reviewer" {
-  in_block = ["Ann Rao", "Bo Rao"].map(name => to(name, "9 Hill Rd", "Block A"))
-  expect grouped(in_block) == ["0 1 shared_building"]
-}
-
 test "a ninth entry from one flat is too many for a family" {
   nine = List.filled(9, to("Ann Rao", "Flat 1, 9 Hill Rd"))
   expect grouped(nine[..8]) == ["0 1 2 3 4 5 6 7 confirmed"]
@@ -50,154 +47,6 @@ test "a stranger can't chain two families together by entering at both of their 
 }
 
 expect grouped([]) == []
-
-// ## Naming a flat
-
-test "naming a shared area never merges strangers" (area: Area, label: Label) {
-  (name, mark) = (area.text(), label.text())
-  text = each(
-    name,
-    "{name} {mark}",
-    "{name} No. {mark}",
-    "{name} #{mark}",
-    "{mark} {name}",
-    "{name} {mark}, 2nd Floor",
-    "Lotus Apartment, {mark} {name}",
-  )
-
-  (street, unit) =
-    each(("9 Hill Road", text), ("9 Hill Road, {text}", ""), ("9 Hill Road {text}", ""))
-  expect grouped(both_sharmas(street, unit)) == ["0 1 shared_building"]
-}
-
-test "a label after a word for a flat confirms a family, in any area" (area: Area, label: Label) {
-  word =
-    each("Flat", "Apartment", "Apt.", "Unit", "Suite", "Ste", "Room No.", "Rm #", "Flat Number")
-  flat = "{word} {label.text()}"
-  (street, unit) = each(
-    ("9 Hill Road", "{area.text()} 5, {flat}"),
-    ("9 Hill Road", "{flat} {area.text()} B2"),
-    ("{flat}, 9 Hill Road", area.text()),
-  )
-
-  expect grouped(both_sharmas(street, unit)) == merged
-}
-
-test "a unit that's only a label confirms a family" (label: Label) {
-  mark = label.text()
-  (street, unit) = each(
-    ("9 Hill Road", mark),
-    ("9 Hill Road", "No. {mark}"),
-    ("9 Hill Road #{mark}", ""),
-    ("9 Hill Road, #{mark}", ""),
-  )
-
-  expect grouped(both_sharmas(street, unit)) == merged
-}
-
-test "no way of writing a building's address merges strangers" (building: Building) {
-  expect grouped(both_sharmas(building.text(), each("", "Block A"))) == ["0 1 shared_building"]
-}
-
-test "a wing isn't taken for a flat" {
-  (street, unit) = each(
-    ("12 MG Road", "Flat B Wing"),
-    ("12 MG Road", "Room - B Block"),
-    ("12 MG Road", "Unit A Wing"),
-    ("12 MG Road", "Flat A Block"),
-    ("12 MG Road", "Flat 2 Floor"),
-    ("12 MG Road Flat B Wing", ""),
-  )
-
-  expect grouped(both_sharmas(street, unit)) == ["0 1 shared_building"]
-}
-
-// README.md gives these limits.
-test "a label with two letters names no flat, and a flat's size names one" {
-  expect grouped(both_sharmas("12 MG Road", "Flat GF1")) == ["0 1 shared_building"]
-  expect grouped(both_sharmas("12 MG Road", "Flat 2 BHK")) == merged
-}
-
-test "a flat beside a wing still confirms a family" {
-  unit = each(
-    "Flat 101, B Wing",
-    "Flat 101 B Wing",
-    "B Wing Flat 101",
-    "Flat 4 Block A",
-    "Flat 4B 2nd Floor",
-  )
-
-  expect grouped(both_sharmas("12 MG Road", unit)) == merged
-}
-
-test "a wing's label is never an apartment's" (label: Label) {
-  before = each("", "Lotus ", "12 Kings Court ", "Block 2 ")
-  wing = "{label.text()}{each(" ", "-")}{each("Wing", "Block")}"
-  expect grouped(both_sharmas("{before}Apartment {wing}, MG Road", "")) == ["0 1 shared_building"]
-}
-
-test "a shared area's label is never a flat's, whatever word comes before it" (label: Label) {
-  word = each("Flat", "Apartment", "Apt.", "Unit", "Suite", "Ste", "Room -", "Rm No.")
-  area =
-    each("Wing", "Block", "Blk", "Tower", "Floor", "Building", "Bldg", "Hostel", "Dorm", "Hall")
-  text = "{word} {label.text()}{each(" ", "-")}{area}"
-  (street, unit): Place = each(
-    ("12 MG Road", text),
-    ("12 MG Road", "Block C {text}"),
-    ("12 MG Road", "{text} 2nd Floor"),
-    ("12 MG Road", "{text} C Wing"),
-    ("12 MG Road {text}", ""),
-    ("{text}, 12 MG Road", ""),
-    ("{text} 12 MG Road", ""),
-    ("{text} No. 12, T Nagar, Sector 5", ""),
-  )
-
-  expect grouped(both_sharmas(street, unit)) == ["0 1 shared_building"]
-}
-
-test "a flat confirms a family if the area after it has its own label" (flat: Label, own: Label) {
-  text = "{each("Flat", "Room")} {flat.text()} {each("Block", "Wing")} {own.text()}"
-  (street, unit): Place = each(
-    ("12 MG Road", text),
-    ("12 MG Road", "{text} Floor 3"),
-    ("12 MG Road", "{text}, Lotus Apartments"),
-    ("12 MG Road {text}", ""),
-    ("{text} 12 MG Road", ""),
-    ("{text}, No. 12 MG Road", ""),
-  )
-
-  if unit.size > 60 { return }  // The server refuses such a unit.
-  expect grouped(both_sharmas(street, unit)) == merged
-}
-
-test "a flat confirms a family, however its building is written" (
-  building: Building,
-  label: Label,
-) {
-  (line, flat) = (building.text(), "{each("Flat", "Apt.")} {label.text()}")
-  (street, unit) = each((line, flat), ("{flat}, {line}", ""), ("{line}, {flat}", ""))
-  if street.size > 200 { return }  // The server refuses such a line.
-  expect grouped(both_sharmas(street, unit)) == merged
-}
-
-test "a flat confirms a family with no comma, if it follows a street or a block" (label: Label) {
-  flat = "{each("Flat", "Apt.")} {label.text()}"
-  (street, unit) = each(
-    ("9 Hill Road {flat}", ""),
-    ("9, Hill Road {flat}", ""),
-    ("Block B2 {flat}, 9 Hill Road", ""),
-    ("9 Hill Road", "2nd Floor {flat}"),
-  )
-
-  expect grouped(both_sharmas(street, unit)) == merged
-}
-
-test "one entry that names no flat sends its group to a reviewer" {
-  // These normalize to the same unit.
-  (first, second) = each(("Hall Room 5", "Hall 5"), ("Hall 5", "Hall Room 5"))
-  expect grouped(sharmas(("9 Hill Road", first), ("9 Hill Road", second)))
-    == ["0 1 shared_building"]
-}
 
 // ## A plain model
 
