@@ -65,10 +65,9 @@ test "only an organizer appoints, by a name or an id, and they stay the organize
       expect olga.put(own, "").status() == 403 and olga.delete(own).status() == 403
     }
 
+    names = [account_id("ann"), account_id("sam"), "ann@shop.example"]
     for caller in [sam, ann] {
-      for path in [account_id("ann"), account_id("sam"), "ann@shop.example"].map(
-        it => "/reviewers/{it}"
-      ) {
+      for path in names.map(it => "/reviewers/{it}") {
         expect caller.put(path, "").status() == 403 and caller.delete(path).status() == 403
       }
     }

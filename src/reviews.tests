@@ -38,6 +38,25 @@ test "a reviewer can merge a hostel, split it, or merge part of it" with scenari
   })
 }
 
+test "nobody decides a group that was confirmed" with scenarios {
+  with_server(() => {
+    olga = log_in("olga")
+    sale = announce(olga)
+    family = [("ann", "Ann Rao"), ("bo", "Bo Rao")].map(((account, name)) => {
+      enter(sale, account, Form { name, street: "12 MG Road", unit: "Flat 4" })
+    })
+
+    close(sale)
+    for shopper in family {
+      expect olga.put("{sale}/reviews/{entry_id(sale, shopper)}", decision("separate")).status()
+        == 404
+    }
+
+    scenes.freeze(olga, sale)
+    expect scenes.household_sizes(sale) == [2]
+  })
+}
+
 test "undecided groups are listed first, and a decided one shows who decided and why"
     with scenarios {
   with_server(() => {
