@@ -38,16 +38,8 @@ None.
 
 ## Other rules
 - The shop vouches for payment references, and charges and ships to exactly what the purchase says.
-  The service takes a reference and an address as given, and charges nothing. So someone who knows a
-  shopper's reference, or their flat and family name, can enter first and be the entry that counts.
-- Only a household's first entry counts, and only that account gets the offer, or sees its
-  corrected address.
-- The service notifies nobody. Shoppers ask for their offer, or the shop lists the open offers and
-  tells them.
-- Entries with the same payment reference, ignoring case, are one household. A reviewer can't split
-  them, and can't decide a group that has their own entry in it.
-- A reviewer sees the addresses in doubtful groups only, and never payment references or rankings.
-  A decision can be replaced until the freeze.
+  The service takes a reference and an address as given. So someone who knows a shopper's reference,
+  or their flat and family name, can enter first and be the entry that counts.
 - A unit such as "N/A" or "0" counts as empty, and "Flat 0" in the street line counts as nothing.
 - A flat that's in both the unit and the street line counts once. If it only may be the same flat,
   as with "4B, Block A" and "Flat 4B", or "Room 4" and "Flat 4", relatives who leave it out of
@@ -67,22 +59,16 @@ None.
 - A closed sale answers 409 `closed` before `no_name` or `bad_postcode`. Those two come in that
   order, and before `unknown_item`.
 - A `postcode_length` of null is refused.
-- If several warehouses can send an item, the one that's listed first does.
 - An offer lasts from 1 second to 30 days, and its time runs even while the server is down.
 - Repeating a claim or a decline succeeds and changes nothing, unless the purchase was canceled.
-- A `finished` sale goes back to `offering` whenever a unit is freed or added, even if it turns out
-  that nobody can be offered it. It then finishes again by itself.
+- A `finished` sale reopens for a freed or added unit even if nobody can be offered it, and then
+  finishes again by itself.
 - An offer whose time has just run out counts as `held`, and is listed as open, until dealing has
   marked it as lapsed.
 - A bad body or query gets its 400 before 404 or `wrong_phase`. So a cancellation that's repeated
   still needs a `reason` and `restock`. An empty `?status=` gets 400.
 - A correction of stock may name a warehouse with no items, if it names an item of another. The sale
   still has to have that warehouse.
-- A corrected address gets `no_name`, `bad_postcode` and `undeliverable` in that order, after every
-  other refusal. Only the latest one is kept.
-- A winner can't be moved out of their own warehouse's area, whether the offer is open or claimed,
-  and even if another warehouse delivers there.
 - An offer that's declined or lapses goes on showing its corrected address to its shopper.
-- A shopper sees why their purchase was canceled, but not whether it was restocked.
 - Once a sale is announced, only its units can be edited, and it can't be canceled. Accounts and
   closed entries are kept.
